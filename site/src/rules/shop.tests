@@ -1,0 +1,42 @@
+test "a shop is known under a bank's noise" {
+  description = each(
+    "Netflix",
+    "NETFLIX.COM",
+    "www.netflix.com",
+    "NETFLIX.COM 866-579-7172",
+    "PAYPAL *NETFLIX",
+    "Card payment to Netflix, Inc.",
+    "POS DEBIT NETFLIX 03/14",
+    "Netflix #12",
+    "Netflix P1A2B3C4",
+  )
+  expect Shop(description).key == "netflix"
+}
+
+test "accents, apostrophes and spaces don't make another shop" {
+  expect Shop("Café Nero").key == Shop("CAFE NERO").key
+  expect Shop("Trader Joe’s").key == Shop("TRADER JOES").key
+  expect Shop("Hello Fresh").key == Shop("HelloFresh").key
+}
+
+test "different shops stay apart" {
+  expect Shop("Uber").key != Shop("Uber Eats").key
+  expect Shop("PAYPAL *SPOTIFY").key != Shop("PAYPAL *EBAY").key
+  expect Shop("1-800-FLOWERS").key != Shop("1-800-CONTACTS").key
+  expect Shop("すき家").key != Shop("松屋").key
+}
+
+test "a name is tidied for reading" {
+  expect Shop("SQ *BLUE HERON CAFE 0231").name == "Blue Heron Cafe"
+  expect Shop("CVS PHARMACY #88").name == "CVS Pharmacy"
+  expect Shop("APPLE.COM/BILL").name == "Apple"
+  expect Shop("iCloud").name == "iCloud"
+  expect Shop("7-Eleven").name == "7-Eleven"
+  expect Shop("PayPal").name == "PayPal"
+  expect Shop("76").name == "76"
+  expect Shop("www.com").name == "www.com"
+}
+
+test "any description gives a name" (description: Text) {
+  expect description.is_empty() or not Shop(description).name.is_empty()
+}
