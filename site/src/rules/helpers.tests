@@ -1,3 +1,19 @@
 import time { Date }
+import ./purchase { Cents, Purchase }
+import ./shop { Shop }
 
 pub fn day(text: Str) -> Date { Date.parse(text) else panic("that isn't a date") }
+
+// One purchase on each of the dates, which have spaces between them.
+pub fn bought(shop: Str, cents: Cents, dates: Str) -> List<Purchase> {
+  bought_on(shop, cents, dates.words().list().map(day))
+}
+
+pub fn bought_on(shop: Str, cents: Cents, dates: [Date]) -> List<Purchase> {
+  numbered(dates.map(date => Purchase { line: 0, date, shop: Shop(shop), cents }))
+}
+
+pub fn numbered(take purchases: List<Purchase>) -> List<Purchase> {
+  for i, edit purchase in purchases { purchase.line = i + 1 }
+  purchases
+}

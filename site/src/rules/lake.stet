@@ -1,0 +1,56 @@
+// A lake holds every purchase exactly once, either in a stack or loose.
+import time { Date }
+import ./cadence { Cadence }
+import ./purchase { Purchase, total_of }
+import ./stack { Stack }
+
+pub type Lake {
+  pub readonly purchases: List<Purchase>,
+  pub readonly stacks: List<Stack>,
+  pub readonly loose: List<Purchase>,
+}
+  // No purchase is lost, made up or put in two places.
+  claim every purchase: Purchase {
+    @stacks.sum(stack => stack.charges.count_of(purchase)) + @loose.count_of(purchase)
+      == @purchases.count_of(purchase)
+  }
+  claim @stacks.sum(stack => cents_in(stack.charges)) + cents_in(@loose) == cents_in(@purchases)
+
+spec fn cents_in(purchases: [Purchase]) -> Int { purchases.sum(purchase => purchase.cents) }
+
+// Every purchase starts out loose.
+pub fn Lake.new(purchases: [Purchase]) -> Lake { Lake { purchases, stacks: [], loose: purchases } }
+
+// Moves the loose purchases that are on these lines into a new stack, if they make one.
+pub fn Lake.gather(edit self, cadence: Cadence, lines: Set<Int>) -> Bool {
+  claim identical(@purchases, old @purchases)
+  claim if result { @stacks.size == old @stacks.size + 1 } else { identical(self, old self) }
+
+  charges = @loose.filter(purchase => lines.has(purchase.line)).sorted_by(charge => charge.date)
+  stack = Stack.of(cadence, charges) else return false
+  @stacks.push(stack)
+  @loose = @loose.filter(purchase => not lines.has(purchase.line))
+  true
+}
+
+pub data Totals { stacked: Int, loose: Int, all: Int }
+
+pub fn Lake.totals(self) -> Totals {
+  claim result.stacked + result.loose == result.all
+  claim result.all == cents_in(@purchases)
+  claim result.loose == cents_in(@loose)
+
+  Totals {
+    stacked: @stacks.sum(stack => stack.total()),
+    loose: total_of(@loose),
+    all: total_of(@purchases),
+  }
+}
+
+pub data Span { first: Date, last: Date }
+
+// The dates of the oldest and the newest purchase, if there are any.
+pub fn Lake.span(self) -> Span? {
+  dates = @purchases.map(purchase => purchase.date)
+  Span { first: try dates.min(), last: try dates.max() }
+}

@@ -1,0 +1,13 @@
+import time { Date }
+import ./shop { Shop }
+
+// The limit is far above any price, and far enough below an Int's that no total can overflow.
+pub type Cents = Int where 1 <= it <= 1_000_000_000_000
+
+// `line` is where it stands in the pasted text, which tells apart two purchases that look alike.
+pub data Purchase { key line: Int, date: Date, shop: Shop, cents: Cents }
+
+pub fn total_of(purchases: [Purchase]) -> Int { purchases.sum(purchase => purchase.cents) }
+
+// A price change is small if the higher price is at most a quarter more than the lower.
+pub fn are_close(a: Cents, b: Cents) -> Bool { 4 * max(a, b) <= 5 * min(a, b) }

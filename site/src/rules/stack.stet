@@ -1,0 +1,64 @@
+// A stack is one recurring charge, with each of its appearances.
+import time { Date }
+import ./cadence { Cadence }
+import ./purchase { Purchase, are_close, total_of }
+
+pub const fewest_charges = 3
+
+// The charges are in order, with the oldest first.
+pub type Stack { pub readonly cadence: Cadence, pub readonly charges: List<Purchase> }
+  claim @charges.size >= 3
+  claim every i in 1..@charges.size { can_follow(@charges[i - 1], @charges[i]) }
+  // A charge may be missed or paused now and then, but two gaps in three are the right length.
+  claim 3 * count_on_time(@cadence, @charges) >= 2 * (@charges.size - 1)
+
+// This is the only way to make a stack, so no search can call anything else recurring.
+pub fn Stack.of(cadence: Cadence, charges: [Purchase]) -> Stack? {
+  claim if result is some(stack) {
+    stack.cadence == cadence and identical(stack.charges, charges)
+  }
+
+  if charges.size < fewest_charges { return none }
+  for i in 1..charges.size {
+    if not can_follow(charges[i - 1], charges[i]) { return none }
+  }
+
+  if 3 * count_on_time(cadence, charges) < 2 * (charges.size - 1) { return none }
+  Stack { cadence, charges }
+}
+
+fn can_follow(earlier: Purchase, later: Purchase) -> Bool {
+  earlier.shop.key == later.shop.key
+    and earlier.date < later.date
+    and are_close(earlier.cents, later.cents)
+}
+
+fn count_on_time(cadence: Cadence, charges: [Purchase]) -> Int {
+  List
+    .filled_by(charges.size, i => i)
+    .count(i => i > 0 and cadence.is_on_time(charges[i - 1].date, charges[i].date))
+}
+
+pub fn Stack.first(self) -> read Purchase { @charges[0] }
+pub fn Stack.latest(self) -> read Purchase { @charges[@charges.size - 1] }
+pub fn Stack.id(self) -> Int { @first().line }
+pub fn Stack.name(self) -> Text { @latest().shop.name }
+pub fn Stack.total(self) -> Int { total_of(@charges) }
+
+// What a year without this charge would save, at its latest price.
+pub fn Stack.yearly_cost(self) -> Int {
+  spec price = @charges[@charges.size - 1].cents
+  claim result
+    == price * match @cadence {
+      :weekly => 52
+      :monthly => 12
+      :yearly => 1
+    }
+
+  @latest().cents * @cadence.times_a_year
+}
+
+// Whether the statement, which ends on `last_day`, went on for a good while without this charge.
+pub fn Stack.has_stopped(self, last_day: Date) -> Bool {
+  time.days_between(@latest().date, last_day) > @cadence.silent_days
+}
