@@ -11,27 +11,26 @@ test "a weekly charge may be two days early or late" {
   expect not follows(:weekly, "2026-03-02", "2026-03-12")
 }
 
-test "a monthly charge may be five days early or late, even in another month" {
-  expect follows(:monthly, "2026-12-01", "2026-12-27")
+test "a monthly charge comes 23 to 36 days after the last" {
+  expect follows(:monthly, "2026-12-01", "2026-12-24")
   expect follows(:monthly, "2026-12-01", "2027-01-06")
-  expect not follows(:monthly, "2026-12-01", "2026-12-26")
+  expect not follows(:monthly, "2026-12-01", "2026-12-23")
   expect not follows(:monthly, "2026-12-01", "2027-01-07")
 }
 
-test "a yearly charge may be two weeks early or late" {
+test "a yearly charge comes 351 to 380 days after the last" {
   expect follows(:yearly, "2025-06-15", "2026-06-01")
-  expect follows(:yearly, "2025-06-15", "2026-06-29")
-  expect not follows(:yearly, "2025-06-15", "2026-06-30")
+  expect follows(:yearly, "2025-06-15", "2026-06-30")
+  expect not follows(:yearly, "2025-06-15", "2026-05-31")
+  expect not follows(:yearly, "2025-06-15", "2026-07-01")
 }
 
-test "after the end of February, lateness counts from the end of March" {
-  expect follows(:monthly, "2026-02-28", "2026-04-05")
-  expect not follows(:monthly, "2026-02-28", "2026-04-06")
-
-  // In a leap year, the 28th isn't the end of the month.
-  expect not follows(:monthly, "2024-02-28", "2024-04-05")
+test "a shift of two days across the end of February doesn't break the beat" {
+  // These are billed on the 1st and on the 28th.
+  expect follows(:monthly, "2026-02-27", "2026-04-03")
+  expect follows(:monthly, "2026-03-02", "2026-03-26")
 }
 
-test "nothing is due past the end of the calendar" (cadence: Cadence) {
+test "the next day is too soon, even at the end of the calendar" (cadence: Cadence) {
   expect not follows(cadence, "9999-12-30", "9999-12-31")
 }

@@ -55,10 +55,10 @@ pub fn Stack.yearly_cost(self) -> Int {
       :yearly => 1
     }
 
-  @latest().cents * @cadence.times_a_year
+  @latest().cents * @cadence.per_year
 }
 
 // Whether the statement, which ends on `last_day`, went on for a good while without this charge.
 pub fn Stack.has_stopped(self, last_day: Date) -> Bool {
-  time.days_between(@latest().date, last_day) > @cadence.silent_days
+  time.days_between(@latest().date, last_day) > @cadence.silence
 }

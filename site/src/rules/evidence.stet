@@ -1,0 +1,54 @@
+// Someone who often visits a café is bound to go three Mondays running. This tells such chance from
+// a real subscription, by how exact the chain is and how many similar purchases it leaves over.
+import time { Date }
+import ./cadence { Cadence }
+import ./chain { Chain }
+
+// `lookalikes` is how many of the shop's purchases at such a price aren't in the chain.
+pub fn is_convincing(chain: Chain, lookalikes: Int) -> Bool {
+  size = chain.charges.size
+  strays = size / 3
+  if not is_punctual(chain) { return has_steady_price(chain) and lookalikes <= strays }
+  lookalikes <= strays + size * twins_allowed(chain.cadence, count_on_the_dot(chain))
+}
+
+// A family may pay one shop for several memberships. The longer a chain keeps to its exact day, the
+// more others may run beside it.
+table twins_allowed(cadence: Cadence, on_the_dot: Int) -> Int {
+  :weekly | 8..   => 1
+  :weekly | _     => 0
+  _       | 6..   => 5
+  _       | 4..=5 => 2
+  _       | _     => 1
+}
+
+pub fn is_punctual(chain: Chain) -> Bool {
+  on_the_dot = count_on_the_dot(chain)
+  on_the_dot >= 3 and 2 * on_the_dot > chain.charges.size
+}
+
+// How many of the charges fall on the chain's usual day of the week or the month.
+fn count_on_the_dot(chain: Chain) -> Int {
+  var counts = Map<Int, Int>()
+  for charge in chain.charges {
+    counts.get_or_insert(billing_day(chain.cadence, charge.date), 0) += 1
+  }
+
+  counts.values().max() else 0
+}
+
+fn billing_day(cadence: Cadence, date: Date) -> Int {
+  if cadence == :weekly { return date.weekday() }
+  if date.day == time.days_in_month(date.year, date.month) { 31 } else { date.day }
+}
+
+// A subscription's price may jump now and then, but it doesn't jump most of the time.
+fn has_steady_price(chain: Chain) -> Bool {
+  var jumps = 0
+  for i in 1..chain.charges.size {
+    (before, after) = (chain.charges[i - 1].cents, chain.charges[i].cents)
+    if 10 * (after - before).abs() > before { jumps += 1 }
+  }
+
+  2 * jumps < chain.charges.size
+}

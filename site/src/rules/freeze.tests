@@ -1,0 +1,145 @@
+import random
+import time { Date }
+import ./helpers { bought, bought_on, day, numbered }
+
+// Each stack, as in "Gym monthly 3", in alphabetical order.
+fn found(purchases: List<Purchase>) -> List<Text> {
+  lake = freeze(numbered(purchases))
+  lake.stacks.map(stack => "{stack.name()} {stack.cadence.name} {stack.charges.size}").sorted()
+}
+
+fn later(date: Date, days: Int) -> Date { date.plus_days(days) else panic("that's in range") }
+
+fn every_days(days: Int, start: Str, count: Size) -> List<Date> {
+  List.filled_by(count, i => later(day(start), i * days))
+}
+
+fn every_months(months: Int, start: Str, count: Size) -> List<Date> {
+  List.filled_by(count, i => day(start).plus_months(i * months) else panic("that's in range"))
+}
+
+test "each rhythm is found at its third appearance, though its dates shift" {
+  (dates, name) = each(
+    ("2026-01-05 2026-01-13 2026-01-19", "weekly"),
+    ("2026-01-02 2026-01-30 2026-03-03", "monthly"),
+    ("2024-02-29 2025-03-07 2026-02-26", "yearly"),
+  )
+  charges = bought("Club", 999, dates)
+  expect found(charges) == ["Club {name} 3"]
+  expect found(charges[..2]) == []
+}
+
+test "three charges on one day aren't three appearances" {
+  expect found(bought("Club", 999, "2026-01-05 2026-01-05 2026-01-05")) == []
+  expect found(bought("Club", 999, "2026-01-05 2026-02-05 2026-02-05")) == []
+}
+
+test "month-end charges stay together through every short month" {
+  (billing_day, count) = (each(28..=31), each(3, 14))
+  months = every_months(1, "2023-01-01", 40)
+  for start in 0..24 {
+    dates = months[start..start + count].map(date => date.with_day(billing_day))
+    expect found(bought_on("Gym", 4200, dates)) == ["Gym monthly {count}"]
+  }
+}
+
+test "a weekly charge isn't also monthly, nor a monthly one yearly" {
+  expect found(bought_on("Box", 1800, every_days(7, "2023-01-02", 170))) == ["Box weekly 170"]
+  expect found(bought_on("Gym", 4200, every_months(1, "2023-01-09", 40))) == ["Gym monthly 40"]
+}
+
+test "other rhythms aren't passed off as one of the three" {
+  count = each(3, 5, 6, 12, 26)
+  expect found(bought_on("Bus", 275, every_days(each(1, 14), "2026-01-05", count))) == []
+}
+
+test "small price changes stay in the stack" {
+  charges = bought("Tv", 999, "2026-01-14")
+    + bought("Tv", 1049, "2026-02-16")
+    + bought("Tv", 1249, "2026-03-13")
+  expect found(charges) == ["Tv monthly 3"]
+}
+
+test "a missed month, a pause or a new billing day doesn't split a stack" {
+  spring = bought("Tv", 999, "2026-01-14 2026-02-14 2026-03-14")
+  expect found(spring + bought("Tv", 999, "2026-05-14")) == ["Tv monthly 4"]
+  expect found(spring + bought("Tv", 1099, "2026-09-02 2026-10-02")) == ["Tv monthly 5"]
+}
+
+test "a one-off at the same shop stays loose" {
+  gym = bought_on("Gym", 4200, every_months(1, "2026-01-09", 4))
+  lake =
+    freeze(numbered(gym + bought("Gym", 4200, "2026-02-11") + bought("Gym", 350, "2026-03-09")))
+  expect lake.loose.map(purchase => purchase.line) == [5, 6]
+}
+
+test "one shop can have two subscriptions, even at one price on one day" {
+  (cents, start) =
+    each((299, "2026-01-03"), (1099, "2026-01-20"), (1099, "2026-01-03"), (999, "2026-01-03"))
+  first = bought_on("Apple", 999, every_months(1, "2026-01-03", 3))
+  lake = freeze(numbered(first + bought_on("Apple", cents, every_months(1, start, 3))))
+  expect lake.stacks.map(stack => stack.total()).sorted() == [3 * cents, 2997].sorted()
+}
+
+// Purchases on random days from the start of 2026, at random prices.
+fn visits(
+  edit rng: random.Rng,
+  count: Size,
+  days: Int,
+  cheapest: Int,
+  dearest: Int,
+) -> List<Purchase> {
+  var purchases = List<Purchase>()
+  for _ in 0..count {
+    date = later(day("2026-01-01"), rng.below(days))
+    purchases.append(bought_on("Shop", cheapest + rng.below(dearest - cheapest + 1), [date]))
+  }
+
+  purchases
+}
+
+test "a membership is found among a crowd of the same shop's orders" {
+  var rng = random.new(each(0..10))
+  membership = bought_on("Shop", 1499, every_months(1, "2026-01-17", 12))
+  lake = freeze(numbered(visits(edit rng, 150, 365, 500, 9000) + membership))
+  expect lake.stacks.map(stack => stack.total()) == [12 * 1499]
+}
+
+test "a coffee on every working day isn't five subscriptions" {
+  days = every_days(1, "2026-01-05", each(30, 365)).filter(date => date.weekday() <= 5)
+  expect found(bought_on("Cafe", 450, days)) == []
+}
+
+test "at most one in ten shops that are visited at random gets a stack" {
+  (count, days) = each((4, 365), (12, 365), (50, 365), (12, 90), (30, 90), (12, 30))
+  (cheapest, dearest) = each((450, 450), (400, 700), (1000, 9000))
+  var rng = random.new(1), mistakes = 0
+  for _ in 0..100 {
+    if not found(visits(edit rng, count, days, cheapest, dearest)).is_empty() { mistakes += 1 }
+  }
+
+  expect mistakes <= 10
+}
+
+test "a subscription is found whole, however its dates wobble and its lines are ordered" (
+  cadence: Cadence,
+  seed: u32,
+) {
+  var rng = random.new(seed)
+  count = 3 + rng.below(20)
+  start = "{later(day("2023-01-01"), rng.below(730))}"
+  (dates, wobble) = match cadence {
+    :weekly => (every_days(7, start, count), 1)
+    :monthly => (every_months(1, start, count), 2)
+    :yearly => (every_months(12, start, count), 6)
+  }
+
+  var charges = List<Purchase>(), cents = 500 + rng.below(9000)
+  for date in dates {
+    cents += cents * (rng.below(9) - 3) / 100
+    charges.append(bought_on("Club", cents, [later(date, rng.below(2 * wobble + 1) - wobble)]))
+  }
+
+  rng.shuffle(edit charges)
+  expect found(charges) == ["Club {cadence.name} {count}"]
+}
