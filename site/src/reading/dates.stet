@@ -21,7 +21,8 @@ pub fn parse_date(text: Str) -> WrittenDate? {
 
 fn without_time(text: Str) -> Text {
   (before, after) = text.cut(':')
-  if after is none { return text.trim() }
+  has_time = after is some(rest) and rest.trim_chars(ascii_set("0123456789:.+- ampzutc")).is_empty()
+  if not has_time { return text.trim() }
   before.trim_end_chars(ascii_set("0123456789")).trim_end_chars(ascii_set("t, "))
 }
 

@@ -1,0 +1,77 @@
+// Finds the date, the shop and the amount in one line, with no headings to go by.
+import csv
+import ./amounts { Amount, parse_amount }
+import ./dates { WrittenDate, parse_date }
+
+pub data Entry { date: WrittenDate, description: Text, amount: Amount }
+
+// Why a line isn't a purchase.
+pub table Reason | label: Str {
+  heading        | "Headings"
+  no_date        | "No full date"
+  no_amount      | "No amount"
+  no_shop        | "No shop"
+  money_in       | "Money in"
+  other_currency | "Another currency"
+}
+
+pub fn parse_entry(line: Str) -> Entry fails Reason {
+  for separator in "\t;|,".bytes {
+    cells = split_cells(line, separator)
+    pieces = if separator == ',' { rejoin(cells, ",") } else { cells }
+    if pieces.size >= 3 and pieces.any(is_date) { return entry_of(pieces, are_words: false) }
+  }
+
+  words = line.words().list().map(word => "{word.trim_chars(ascii_set(",;|\""))}")
+  entry_of(rejoin(words, " "), are_words: true)
+}
+
+pub fn split_cells(line: Str, separator: csv.Separator) -> List<Text> {
+  if not line.has('"') { return line.split(separator).list().map(cell => copy cell) }
+  leniency = csv.Leniency { quotes: :allow_bare, trim_around_quotes: true }
+  rows = csv.rows(csv.repair(line, separator, leniency), separator) catch _ { return [] }
+  rows.first() else []
+}
+
+// Splitting a line cuts up "Jan 3, 2026" and "1,200.00", so this puts them together again.
+fn rejoin(parts: [Text], separator: Str) -> List<Text> {
+  var pieces = List<Text>(), start = 0
+  while start < parts.size {
+    end = [start + 3, start + 2].first_where(
+      it => it <= parts.size and is_date_or_amount(parts[start..it].join(separator))
+    ) else (start + 1)
+    pieces.push(parts[start..end].join(separator))
+    start = end
+  }
+
+  pieces
+}
+
+// Among words, all that's left names the shop. Among cells, the later ones are categories and
+// notes.
+fn entry_of(pieces: [Text], are_words: Bool) -> Entry fails Reason {
+  date = pieces.filter_map(parse_date).first() else fail Reason.no_date
+  var rest = pieces.filter(piece => not is_date(piece))
+  position = find_price(rest.map(parse_amount)) else fail Reason.no_amount
+  amount = parse_amount(rest.remove(position)) else fail Reason.no_amount
+  names = rest.filter(is_name)
+  first = names.first_where(name => parse_amount(name) is none)
+    else names.first()
+    else fail Reason.no_shop
+  Entry { date, description: if are_words { names.join(" ") } else { first.trim() }, amount }
+}
+
+// A balance comes after the price, and a branch's number before it.
+fn find_price(amounts: [Amount?]) -> Int? {
+  amounts.find_where(it => it is some(amount) and amount.has_cents)
+    else amounts.find_where(it => it is some(amount) and not amount.currency.is_empty())
+    else amounts.find_last_where(it => it is not none)
+}
+
+fn is_date(text: Str) -> Bool { parse_date(text) is not none }
+fn is_date_or_amount(text: Str) -> Bool { is_date(text) or parse_amount(text) is not none }
+
+fn is_name(text: Str) -> Bool {
+  is_balance = parse_amount(text) is some(amount) and amount.has_cents
+  not is_balance and text.trim() is not "" | "*" | "-" | "–" | "—"
+}

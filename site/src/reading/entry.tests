@@ -1,0 +1,48 @@
+pub fn summary(entry: Entry) -> Text {
+  date = entry.date.month_first else entry.date.day_first else panic("it has a date")
+  "{date} | {entry.description} | {entry.amount.cents} {entry.amount.sign.name}"
+}
+
+fn reading(line: Str) -> Text {
+  summary(parse_entry(line)) catch reason { reason.label }
+}
+
+test "a line is read whatever separates its parts, and in any order" {
+  line = each(
+    "2026-01-03 Oak Rentals 1200.50",
+    "2026-01-03,Oak Rentals,1200.50",
+    "2026-01-03, Oak Rentals, $1,200.50",
+    "Jan 3, 2026, Oak Rentals, $1,200.50",
+    "Jan 3, 2026 Oak Rentals $1,200.50",
+    "3 Jan 2026 - Oak Rentals - 1 200,50 €",
+    "2026-01-03;Oak Rentals;1.200,50",
+    "2026-01-03\tOak Rentals\t1,200.50",
+    "| 2026-01-03 | Oak Rentals | 1200.50 |",
+    `"01/03/2026","1,200.50","*","","Oak Rentals"`,
+    "Oak Rentals $ 1200.50 2026-01-03",
+    "2026-01-03 09:15 Oak Rentals 1200.5",
+    "2026-01-03 09:15,004417,Oak Rentals,1200.50",
+  )
+  expect reading(line) == "2026-01-03 | Oak Rentals | 120050 plain"
+}
+
+test "a second date, a category and a balance are passed over" {
+  line = each("2026-01-03,2026-01-05,Gym,Health,-42.00,958.00", "1/3/26 1/5/26 Gym -42.00 958.00")
+  expect reading(line) == "2026-01-03 | Gym | 4200 minus"
+}
+
+test "a number in a shop's name isn't its price" {
+  expect reading(
+    each("2026-01-03 Motel 6 120", "2026-01-03 Motel 6 120.00", "$120 Motel 6 2026-01-03")
+  ) == "2026-01-03 | Motel 6 | 12000 plain"
+  expect reading("2026-01-03,76,40.00") == "2026-01-03 | 76 | 4000 plain"
+}
+
+test "a line that lacks something says what" {
+  expect reading(each("Netflix 15.49", "Jan 3 Netflix 15.49", "2026-02-30,Netflix,15.49"))
+    == "No full date"
+  expect reading(each("2026-01-03 Netflix", "2026-01-03,Netflix,")) == "No amount"
+  expect reading(each("2026-01-03 15.49", "2026-01-03,,15.49")) == "No shop"
+}
+
+test "no line makes it panic" (line: Text) { _ = reading(line) }
