@@ -1,7 +1,4 @@
-pub fn summary(entry: Entry) -> Text {
-  date = entry.date.month_first else entry.date.day_first else panic("it has a date")
-  "{date} | {entry.description} | {entry.amount.cents} {entry.amount.sign.name}"
-}
+import ./helpers { summary }
 
 fn reading(line: Str) -> Text {
   summary(parse_entry(line)) catch reason { reason.label }

@@ -1,0 +1,109 @@
+// A bank's export begins with headings, which say what each cell of the later lines is.
+import csv
+import text_search
+import ./amounts { Amount, currency_symbol, parse_amount }
+import ./dates { parse_date }
+import ./entry { Entry, Reason, parse_entry, split_cells }
+
+// Each Int is a cell's position. There's always an `amount` or a `money_out`.
+pub type Columns {
+  separator: csv.Separator,
+  count: Int,
+  date: Int,
+  shops: List<Int>,
+  amount: Int?,
+  money_out: Int?,
+  money_in: Int?,
+  direction: Int?,
+  currency: Int?,
+}
+
+// These are how the headings start, with the best first.
+const shop_headings: List<Text> = [
+  "merchant name",
+  "payee",
+  "shop",
+  "store",
+  "vendor",
+  "counterparty",
+  "counter party",
+  "description",
+  "transaction description",
+  "merchant",
+  "name",
+  "details",
+  "narrative",
+  "memo",
+  "libelle",
+]
+
+const amount_headings: List<Text> = [
+  "amount", "transaction amount", "price", "cost", "betrag", "montant",
+]
+
+const out_headings: List<Text> = ["debit", "withdrawal", "paid out", "money out", "outflow"]
+const in_headings: List<Text> = ["credit", "deposit", "paid in", "money in", "inflow"]
+const direction_headings: List<Text> = ["transaction type", "credit debit", "debit/credit"]
+
+// This is none unless the line is a row of headings.
+pub fn parse_headings(line: Str) -> Columns? {
+  folded = text_search.fold(line)
+  if not folded.contains("dat") { return none }
+  for separator in "\t;|,".bytes {
+    names = split_cells(folded, separator).map(cell => "{cell.trim()}")
+    if columns_named(names, separator) is some(columns) { return columns }
+  }
+
+  none
+}
+
+fn columns_named(names: [Text], separator: csv.Separator) -> Columns? {
+  if names.any(name => parse_date(name) is not none) { return none }
+  columns = Columns {
+    separator,
+    count: names.size,
+    date: try names.find_where(name => name.contains("date") or name.contains("datum")),
+    shops: positions(names, shop_headings),
+    amount: positions(names, amount_headings).first(),
+    money_out: positions(names, out_headings).first(),
+    money_in: positions(names, in_headings).first(),
+    direction: positions(names, direction_headings).first(),
+    currency: positions(names, ["currency"]).first(),
+  }
+
+  has_money = columns.amount is not none or columns.money_out is not none
+  if has_money and not columns.shops.is_empty() { columns } else { none }
+}
+
+fn positions(names: [Text], headings: [Text]) -> List<Int> {
+  headings.filter_map(heading => names.find_where(name => name.starts_with(heading)))
+}
+
+pub fn Columns.parse_row(self, line: Str) -> Entry fails Reason {
+  cells = split_cells(line, @separator)
+
+  // A line that doesn't fit was added by hand, or has a stray separator that shifts its cells.
+  fits = cells.size >= 3 and (cells.find_last_where(it => not it.is_blank()) else 0) < @count
+  if not fits { return parse_entry(line) }
+  date = parse_date(cell(cells, @date)) else return parse_entry(line)
+
+  var amount = @amount_in(cells) else fail Reason.no_amount
+  if amount.currency.is_empty() { amount.currency = currency_symbol(cell(cells, @currency)) }
+  if cell(cells, @direction).equals_no_case_ascii("credit") { amount.sign = :money_in }
+  shop = @shops.first_where(it => not cell(cells, it).is_empty()) else fail Reason.no_shop
+  Entry { date, description: cell(cells, shop), amount }
+}
+
+fn Columns.amount_in(self, cells: [Text]) -> Amount? {
+  if parse_amount(cell(cells, @money_out)) is some(spent) and spent.cents > 0 {
+    return Amount { ..spent, sign: :money_out }
+  }
+
+  if parse_amount(cell(cells, @money_in)) is some(received) and received.cents > 0 {
+    return Amount { ..received, sign: :money_in }
+  }
+
+  parse_amount(cell(cells, @amount))
+}
+
+fn cell(cells: [Text], position: Int?) -> Text { cells.get(position else -1)?.trim() else "" }
