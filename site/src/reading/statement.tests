@@ -1,0 +1,82 @@
+fn purchases(statement: Statement) -> List<Text> {
+  statement.purchases.map(it => "{it.line}: {it.date} {it.shop.name} {it.cents}")
+}
+
+fn left_out(statement: Statement) -> List<Text> {
+  statement.left_out.map(it => "{it.line}: {it.reason.label}")
+}
+
+test "a bank's export gives its purchases, and a reason for each other line" {
+  statement = read_statement("""
+    \u{feff}Account ending 4417
+
+    Date,Description,Amount,Currency\r
+    01/31/2026,NETFLIX.COM 866-579,-15.49,USD\r
+    02/01/2026,PAYROLL,2100.00,USD
+    02/02/2026,CARD CHECK,0.00,USD
+    02/03/2026,LE CAFE,-4.50,EUR
+    02/04/2026,SQ *BLUE CUP,-4.75,USD
+    """)
+  expect purchases(statement) == ["4: 2026-01-31 Netflix 1549", "8: 2026-02-04 Blue Cup 475"]
+  expect left_out(statement)
+    == ["1: No full date", "3: Headings", "5: Money in", "6: No amount", "7: Another currency"]
+  expect statement.currency == "$"
+}
+
+test "one telling date settles the order of all of them" {
+  statement = read_statement("03/04/2026 Gym 42\n13/04/2026 Gym 42", prefers_month_first: true)
+  expect purchases(statement) == ["1: 2026-04-03 Gym 4200", "2: 2026-04-13 Gym 4200"]
+  expect not statement.has_unclear_dates
+}
+
+test "with no telling date, the reader's custom decides until they choose" {
+  text = "03/04/2026 Gym 42"
+  expect read_statement(text).has_unclear_dates
+  expect purchases(read_statement(text, true)) == ["1: 2026-03-04 Gym 4200"]
+  expect purchases(read_statement(text, false)) == ["1: 2026-04-03 Gym 4200"]
+  expect purchases(read_statement(text, true, Choices { is_month_first: false }))
+    == ["1: 2026-04-03 Gym 4200"]
+}
+
+test "the commoner sign is spending, unless the person says otherwise" {
+  text = "2026-01-03 Gym 42\n2026-01-04 Cafe 4\n2026-01-05 Shoes -80"
+  expect read_statement(text).has_mixed_signs
+  expect left_out(read_statement(text)) == ["3: Money in"]
+  expect purchases(read_statement(text, choices: Choices { is_minus_spent: true }))
+    == ["3: 2026-01-05 Shoes 8000"]
+}
+
+test "a second export brings its own headings" {
+  statement = read_statement(
+    "Date,Shop,Amount\n2026-01-03,Gym,42\nBalance;Date;Debit;Payee\n958;2026-01-04;4;Cafe"
+  )
+  expect purchases(statement) == ["2: 2026-01-03 Gym 4200", "4: 2026-01-04 Cafe 400"]
+}
+
+table Scrap | text: Str {
+  date      | "2026-01-03"
+  us_date   | "1/13/26"
+  uk_date   | "13/1/26"
+  shop      | "Café"
+  price     | "4.50"
+  refund    | "-€9"
+  zero      | "0"
+  headings  | "\nDate,Shop,Amount\n"
+  purchase  | "\n2026-01-03,Gym,42"
+  comma     | ","
+  space     | " "
+  quote     | "\""
+  new_line  | "\n"
+}
+
+test "every line that isn't blank is a purchase or is listed, and never both" (
+  scraps: List<Scrap>,
+) {
+  text = scraps.map(scrap => scrap.text).join("")
+  statement = read_statement(text)
+  lines = text.lines()
+  expected =
+    List.filled_by(lines.size, i => i + 1).filter(number => not lines[number - 1].is_blank())
+  expect (statement.purchases.map(it => it.line) + statement.left_out.map(it => it.line)).sorted()
+    == expected
+}
