@@ -54,3 +54,11 @@ pub fn Lake.span(self) -> Span? {
   dates = @purchases.map(purchase => purchase.date)
   Span { first: try dates.min(), last: try dates.max() }
 }
+
+pub fn Lake.last_day(self) -> Date? { @span()?.last }
+
+// The dearest in a year comes first, and those that have stopped come last.
+pub fn Lake.ranked_stacks(self) -> List<Stack> {
+  last_day = @last_day() else return []
+  @stacks.sorted_by(stack => (stack.has_stopped(last_day), -stack.yearly_cost()))
+}
