@@ -1,0 +1,34 @@
+.page {
+  display: grid;
+  grid-template: auto 1fr / minmax(0, 1fr);
+  min-height: 100dvh;
+  color: var(--frost);
+}
+
+.shore {
+  position: relative;
+  display: flex;
+  flex-wrap: wrap;
+  gap: 14px 32px;
+  align-items: start;
+  justify-content: space-between;
+  padding: 26px clamp(16px, 3vw, 40px) calc(var(--surface-height) + 76px);
+  background: linear-gradient(#060d26, #274a7c calc(100% - var(--surface-height)), #cfe8f5 0);
+}
+
+.shore h1 {
+  font-size: clamp(1.75rem, 4vw, 2.6rem);
+  font-weight: 500;
+  line-height: 1.1;
+}
+
+.shore hgroup p {
+  max-width: 34rem;
+  margin-top: 6px;
+  color: #cfe2f3;
+}
+
+.page > main {
+  position: relative;
+  background: linear-gradient(#11577c, #0b3a5e 18%, #07223f 55%, var(--deep));
+}
