@@ -5,15 +5,19 @@
   color: var(--frost);
 }
 
-.shore {
+/* Each of these has a backdrop. */
+.shore, .page > main {
   position: relative;
+  isolation: isolate;
+}
+
+.shore {
   display: flex;
   flex-wrap: wrap;
   gap: 14px 32px;
   align-items: start;
   justify-content: space-between;
   padding: 26px clamp(16px, 3vw, 40px) calc(var(--surface-height) + 76px);
-  background: linear-gradient(#060d26, #274a7c calc(100% - var(--surface-height)), #cfe8f5 0);
 }
 
 .shore h1 {
@@ -29,6 +33,5 @@
 }
 
 .page > main {
-  position: relative;
   background: linear-gradient(#11577c, #0b3a5e 18%, #07223f 55%, var(--deep));
 }

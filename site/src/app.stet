@@ -1,4 +1,5 @@
 import site
+import ./views/backdrop { Backdrop }
 import ./views/lake_view { LakeView }
 
 // Nearly everything is on a canvas, so there's no use in sending the first screen as HTML.
@@ -7,6 +8,7 @@ const config = site.Config { render: :in_browser }
 view Page() {
   <div class="page dark">
     <header class="shore">
+      <Backdrop scenery={:shore}/>
       <hgroup>
         <h1>"Spending Under the Ice"</h1>
         <p>
@@ -15,6 +17,9 @@ view Page() {
         </p>
       </hgroup>
     </header>
-    <main><LakeView/></main>
+    <main>
+      <Backdrop scenery={:ice}/>
+      <LakeView/>
+    </main>
   </div>
 }

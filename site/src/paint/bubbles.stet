@@ -7,9 +7,9 @@ import ./pen { Pen, with_stops }
 // Any smaller, and a purchase would vanish beside a large one.
 const smallest_radius = 1.5
 
-pub table Tint | light: Str | body: Str | edge: Str | rim: Str {
-  stacked | "#ffffff" | "#d2f4ffe6" | "#6cc9f0d0" | "#ffffffd0"
-  loose   | "#cfeaffa0" | "#8fc4e858" | "#6aa6d648" | "#bfe2fa78"
+pub table Tint | light: Str  | body: Str   | edge: Str   | rim: Str {
+  stacked      | "#ffffff"   | "#d2f4ffe6" | "#6cc9f0d0" | "#ffffffd0"
+  loose        | "#cfeaffa0" | "#8fc4e858" | "#6aa6d648" | "#bfe2fa78"
 }
 
 // A gradient is slow to make, so one serves every bubble of its tint.
@@ -17,7 +17,11 @@ pub data Brush { pen: Pen, tint: Tint, fill: CanvasGradient }
 
 pub fn Brush.new(pen: Pen, tint: Tint) -> Brush {
   gradient = pen.create_radial_gradient(-0.3, -0.45, 0, 0, 0, 1)
-  Brush { pen, tint, fill: with_stops(gradient, [(0.0, tint.light), (0.55, tint.body), (1.0, tint.edge)]) }
+  Brush {
+    pen,
+    tint,
+    fill: with_stops(gradient, [(0.0, tint.light), (0.55, tint.body), (1.0, tint.edge)]),
+  }
 }
 
 pub fn Brush.paint(self, x: F64, y: F64, radius: F64, opacity: F64 = 1.0) {

@@ -6,7 +6,8 @@ pub type Pen = CanvasRenderingContext2D
 const most_pixels = 12_000_000.0
 const longest_side = 16_000.0
 
-// Wipes the canvas, and gives a pen that counts in CSS pixels but draws as finely as the screen can.
+// Wipes the canvas, and gives a pen that counts in CSS pixels but draws as finely as the screen
+// can.
 pub fn fresh_pen(canvas: HTMLCanvasElement, width: F64, height: F64) -> Pen? {
   if width < 1.0 or height < 1.0 { return none }
   finest = min((most_pixels / (width * height)).sqrt(), longest_side / max(width, height))
@@ -25,4 +26,9 @@ pub fn with_stops(gradient: CanvasGradient, stops: [(F64, Text)]) -> CanvasGradi
 
 pub fn downward(pen: Pen, top: F64, bottom: F64, stops: [(F64, Text)]) -> CanvasGradient {
   with_stops(pen.create_linear_gradient(0, top, 0, bottom), stops)
+}
+
+// Evenly spaced places, from the left edge to just past the right.
+pub fn across(width: F64, gap: F64) -> List<F64> {
+  List.filled_by((width / gap).to_int_clamped(0, 10_000) + 2, i => gap * F64(i))
 }

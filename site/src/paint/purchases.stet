@@ -23,7 +23,14 @@ fn paint_glow(pen: Pen, column: Column) {
   pen.fill_style = "#c8f3ff48"
   pen.fill_rect(column.x - 0.5, 0, 1, oldest.y)
   half_height = (oldest.y - newest.y) / 2.0
-  pen.transform(newest.radius + 16.0, 0, 0, 1.15 * half_height + 40.0, column.x, newest.y + half_height)
+  pen.transform(
+    newest.radius + 16.0,
+    0,
+    0,
+    1.15 * half_height + 40.0,
+    column.x,
+    newest.y + half_height,
+  )
   glow = pen.create_radial_gradient(0, 0, 0, 0, 0, 1)
   pen.fill_style = with_stops(glow, [(0.0, "#6fe3ff40"), (0.6, "#6fe3ff24"), (1.0, "#6fe3ff00")])
   pen.begin_path()

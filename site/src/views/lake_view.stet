@@ -10,7 +10,11 @@ var room = 0.0
 live layout = lay_out(spending.lake, @room)
 
 pub view LakeView() {
-  <section class="lake" aria-label="The lake" on.mount={ResizeObserver(_ => @room = F64(element.client_width)).observe(element)}>
+  <section
+    class="lake"
+    aria-label="The lake"
+    on.mount={ResizeObserver(_ => @room = F64(element.client_width)).observe(element)}
+  >
     if @room > 0.0 and @layout is some(layout) {
       <div class="scene" style.width="{layout.width}px" style.height="{layout.depths.height()}px">
         for mark in layout.depths.marks() key "{mark.month}" {
@@ -20,7 +24,11 @@ pub view LakeView() {
         }
         <Bubbles layout={layout}/>
         for column in layout.columns key column.stack.id() {
-          <div class="column" style.left="{column.x - column.width / 2.0}px" style.width="{column.width}px">
+          <div
+            class="column"
+            style.left="{column.x - column.width / 2.0}px"
+            style.width="{column.width}px"
+          >
             <span>{column.stack.name()}</span>
           </div>
         }
@@ -41,5 +49,6 @@ view Bubbles(layout: Layout) {
 
   columns = layout.columns.size.with_noun("column", "columns")
   loose = layout.loose.size.with_noun("loose bubble", "loose bubbles")
+
   <canvas id="bubbles" role="img" aria-label="A frozen lake with {columns} and {loose}"></canvas>
 }
