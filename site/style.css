@@ -13,4 +13,13 @@
   --surface-height: 96px;
 }
 
+/* The page is always at night, and its dialogs are the color of its water. */
+:root, .dark {
+  color-scheme: dark;
+  --background: #08192f;
+  --card: #0c213c;
+  --popover: #0c213c;
+  --muted-foreground: var(--mist);
+}
+
 body { background: var(--deep); }

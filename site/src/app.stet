@@ -1,6 +1,7 @@
 import site
 import ./views/backdrop { Backdrop }
 import ./views/lake_view { LakeView }
+import ./views/paste_dialog { PasteButton }
 
 // Nearly everything is on a canvas, so there's no use in sending the first screen as HTML.
 const config = site.Config { render: :in_browser }
@@ -16,6 +17,7 @@ view Page() {
           "Charges that keep coming back line up in columns."
         </p>
       </hgroup>
+      <div class="row"><PasteButton/></div>
     </header>
     <main>
       <Backdrop scenery={:ice}/>

@@ -1,7 +1,22 @@
 // The purchases that the page is showing.
-import ./reading/statement { read_statement }
+import locale
+import ./reading/statement { Choices, Statement, read_statement }
 import ./rules/freeze { freeze }
 import ./sample { sample_statement }
+import ./wording { money_in }
 
-live statement = read_statement(sample_statement())
+// What a person pasted, and how they asked for it to be read.
+pub data Pasted { text: Text = "", choices: Choices = Choices {} }
+
+pub fn Pasted.statement(self) -> Statement {
+  read_statement(@text, locale.is_month_first(), @choices)
+}
+
+// The sample shows until something is pasted.
+pub var pasted: Pasted? = none
+pub live statement = @pasted?.statement() else read_statement(sample_statement())
 pub live lake = freeze(@statement.purchases)
+
+pub fn money(cents: Int) -> Text { money_in(@statement.currency, cents) }
+
+pub fn show(fresh: Pasted) { @pasted = fresh }

@@ -75,20 +75,27 @@ fn survey(entries: [Entry], prefers_month_first: Bool, choices: Choices) -> Stat
   only_day_first = entries.count(entry => entry.date.month_first is none)
   is_tied = only_month_first == only_day_first
   seems_month_first = if is_tied { prefers_month_first } else { only_month_first > only_day_first }
+  has_unclear_dates = is_tied and entries.any(it => it.date.month_first != it.date.day_first)
 
   // People pay more often than they're paid, so the commoner sign is the one for spending.
   minuses = entries.count(entry => entry.amount.sign == :minus)
   plains = entries.count(entry => entry.amount.sign == :plain)
+  has_mixed_signs = minuses > 0 and plains > 0
 
   Statement {
     currency: commonest_currency(entries),
     habits: Habits {
-      is_month_first: choices.is_month_first else seems_month_first,
-      is_minus_spent: choices.is_minus_spent else (minuses > plains),
+      is_month_first: decide(seems_month_first, has_unclear_dates, choices.is_month_first),
+      is_minus_spent: decide(minuses > plains, has_mixed_signs, choices.is_minus_spent),
     },
-    has_unclear_dates: is_tied and entries.any(it => it.date.month_first != it.date.day_first),
-    has_mixed_signs: minuses > 0 and plains > 0,
+    has_unclear_dates,
+    has_mixed_signs,
   }
+}
+
+// A choice counts only while there's doubt, since it may have been made about other text.
+fn decide(guess: Bool, is_in_doubt: Bool, choice: Bool?) -> Bool {
+  if is_in_doubt { choice else guess } else { guess }
 }
 
 fn commonest_currency(entries: [Entry]) -> Text {

@@ -1,0 +1,52 @@
+import test_tabs { BrowserTab, css, open_blank_tab, wait }
+
+// Box is weekly, Gym is on the last of the month, Tv's price rises, Club is yearly, Paper has
+// stopped, and Shoes has come only twice.
+pub const spring = """
+  2026-04-15 Box $10.00
+  2026-04-23 Box $10.00
+  2026-04-29 Box $10.00
+  2026-01-31 Gym $42.00
+  2026-02-28 Gym $42.00
+  2026-03-31 Gym $42.00
+  2026-04-30 Gym $42.00
+  2026-02-13 Tv $9.99
+  2026-03-16 Tv $9.99
+  2026-04-14 Tv $11.49
+  2024-02-29 Club $60.00
+  2025-02-28 Club $60.00
+  2026-03-02 Club $60.00
+  2025-06-05 Paper $7.00
+  2025-07-05 Paper $7.00
+  2025-08-05 Paper $7.00
+  2025-10-10 Shoes $80.01
+  2025-11-10 Shoes $80.01
+  2026-04-02 Cafe $4.55
+  """
+
+// Most tests ask for no motion, so that they needn't wait for it.
+pub fn open_still() -> BrowserTab {
+  tab = open_blank_tab()
+  tab.set_reduced_motion(true)
+  tab.visit("/")
+  wait(100ms)
+  tab
+}
+
+pub fn open_with(text: Str) -> BrowserTab {
+  tab = open_still()
+  freeze_in(tab, text)
+  tab
+}
+
+pub fn paste_over(tab: BrowserTab, text: Str) {
+  tab.type(css("textarea"), "")
+  tab.paste(css("textarea"), text)
+}
+
+pub fn freeze_in(tab: BrowserTab, text: Str) {
+  tab.click(css(".shore .primary"))
+  paste_over(tab, text)
+  tab.click("Freeze")
+  wait(100ms)
+}

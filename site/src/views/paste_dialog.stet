@@ -1,0 +1,96 @@
+// Where a person pastes their purchases.
+import icons { Icon }
+import uploads
+import widgets/dialog
+import ../spending { Pasted }
+import ./preview { Preview }
+
+const largest_file = 2_000_000
+
+pub view PasteButton() {
+  var is_open = false
+
+  // This outlasts the dialog, so that a stray click or Escape loses nothing.
+  var draft = Pasted {}
+
+  task follow_lake {
+    restart on spending.pasted
+
+    @draft = spending.pasted else Pasted {}
+  }
+
+  fn freeze() {
+    spending.show(@draft)
+    @is_open = false
+  }
+
+  <button class="primary" on.click={@is_open = true}>
+    <Icon name={icons.clipboard_paste}/>
+    if spending.pasted is none { "Paste your purchases" } else { "Edit your purchases" }
+  </button>
+  if @is_open {
+    <dialog.Dialog class="paste" aria-label="Your purchases" on.close={@is_open = false}>
+      <PasteForm draft={edit @draft} on.freeze={freeze()} on.close={@is_open = false}/>
+    </dialog.Dialog>
+  }
+}
+
+view PasteForm(edit draft: Pasted, on.freeze, on.close) {
+  var file_problem = ""
+  live statement = @draft.statement()
+
+  action add_files(files: List<File>) {
+    queue if running
+
+    @file_problem = ""
+    for file in files {
+      if await add_file(file) is some(problem) { @file_problem += "{Files.name(file)} {problem} " }
+    }
+  }
+
+  // Returns what's wrong with the file, if anything is.
+  fn add_file(file: File) -> Text? {
+    if Files.size(file) > largest_file { return "is over 2 MB, which is too large." }
+    text = await Files.read_text(file)
+      else return "isn't plain UTF-8 text. Try opening it, and pasting its lines here."
+
+    // A file that's added twice would double every charge.
+    lines = text.lines().join("\n")
+    if @draft.text.contains(lines) { return "has nothing that isn't here already." }
+    @draft.text = if @draft.text.is_blank() { lines } else { "{@draft.text}\n{lines}" }
+    none
+  }
+
+  <form on.submit={on.freeze()}>
+    <hgroup>
+      <h2>"Your purchases"</h2>
+      <p>
+        "Paste them from your bank's site, a spreadsheet or your notes. They never leave this device."
+      </p>
+    </hgroup>
+    <uploads.DropZone on.files={add_files(value)}>
+      <label>
+        "A date, a shop and an amount on each line"
+        <textarea
+          rows="9"
+          wrap="off"
+          spellcheck="false"
+          autofocus
+          placeholder="2026-10-31  Ironworks Gym  44.00\nNov 14, 2026, Flixly, $17.99\n3 Dec 2026  Corner Market  23.80"
+          value={edit @draft.text}
+        ></textarea>
+      </label>
+    </uploads.DropZone>
+    if not @file_problem.is_empty() { <p class="alert warning" role="alert">{@file_problem}</p> }
+    <Preview statement={@statement} choices={edit @draft.choices}/>
+    <footer>
+      <uploads.FileButton accept=".csv,.tsv,.txt" on.files={add_files(value)}>
+        <Icon name={icons.file_up}/>"Add a CSV file"
+      </uploads.FileButton>
+      <button type="button" class="ghost end" on.click={on.close()}>"Close"</button>
+      <button class="primary" disabled={@statement.purchases.is_empty() or add_files.running}>
+        <Icon name={icons.snowflake}/>"Freeze"
+      </button>
+    </footer>
+  </form>
+}

@@ -1,0 +1,59 @@
+// Shows how pasted text is being read, so that a person can catch a mistake before they freeze it.
+import locale
+import ../reading/statement { Choices, LeftOut, Statement }
+import ../rules/lake { Lake }
+import ../wording { money_in }
+
+const most_listed = 200
+
+pub view Preview(statement: Statement, edit choices: Choices) {
+  <p role="status">{summary(statement)}</p>
+  if statement.has_unclear_dates {
+    <label>
+      <input
+        type="checkbox"
+        checked={not statement.habits.is_month_first}
+        on.change={@choices.is_month_first = not checked}
+      />
+      "The day comes first, so 03/04 is 3 April"
+    </label>
+  }
+
+  if statement.has_mixed_signs {
+    <label>
+      <input
+        type="checkbox"
+        checked={statement.habits.is_minus_spent}
+        on.change={@choices.is_minus_spent = checked}
+      />
+      "Purchases are the amounts with a minus"
+    </label>
+  }
+
+  <LeftOutLines lines={statement.left_out.filter(it => it.reason != :heading)}/>
+}
+
+fn summary(statement: Statement) -> Text {
+  lake = Lake(statement.purchases)
+  span = lake.span() else return "No purchases yet. A monthly charge needs three months to show."
+  count = lake.purchases.size.with_noun("purchase", "purchases")
+  total = money_in(statement.currency, lake.totals().all)
+  "{count} for {total}, from {locale.date(span.first)} to {locale.date(span.last)}"
+}
+
+view LeftOutLines(lines: [LeftOut]) {
+  if lines.is_empty() { return }
+
+  // The lines that couldn't be read are the ones that a person can mend, so they go first.
+  listed = lines.sorted_by(it => it.reason == :money_in)
+
+  <details>
+    <summary>"{lines.size.with_noun("line is", "lines are")} left out"</summary>
+    <ul tabindex="0">
+      for item in listed[..min(listed.size, most_listed)] {
+        <li><span>"Line {item.line}: {item.reason.label}"</span>" "<code>{item.text}</code></li>
+      }
+      if lines.size > most_listed { <li>"…and {lines.size - most_listed} more"</li> }
+    </ul>
+  </details>
+}
