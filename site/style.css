@@ -16,9 +16,9 @@
 /* The page is always at night, and its dialogs are the color of its water. */
 :root, .dark {
   color-scheme: dark;
-  --background: #08192f;
-  --card: #0c213c;
-  --popover: #0c213c;
+  --background: light-dark(#fff, #08192f);
+  --card: light-dark(#fff, #0c213c);
+  --popover: light-dark(#fff, #0c213c);
   --muted-foreground: var(--mist);
 }
 

@@ -35,3 +35,11 @@
 .page > main {
   background: linear-gradient(#11577c, #0b3a5e 18%, #07223f 55%, var(--deep));
 }
+
+@media (min-width: 900px) {
+  .page > main {
+    display: grid;
+    grid-template-columns: minmax(0, 1fr) 356px;
+    align-items: start;
+  }
+}

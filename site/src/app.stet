@@ -1,6 +1,7 @@
 import site
 import ./views/backdrop { Backdrop }
 import ./views/lake_view { LakeView }
+import ./views/ledger { Ledger }
 import ./views/paste_dialog { PasteButton }
 
 // Nearly everything is on a canvas, so there's no use in sending the first screen as HTML.
@@ -22,6 +23,7 @@ view Page() {
     <main>
       <Backdrop scenery={:ice}/>
       <LakeView/>
+      <Ledger/>
     </main>
   </div>
 }

@@ -2,6 +2,8 @@
 import locale
 import ./reading/statement { Choices, Statement, read_statement }
 import ./rules/freeze { freeze }
+import ./rules/savings { yearly_saving }
+import ./rules/stack { Stack }
 import ./sample { sample_statement }
 import ./wording { money_in }
 
@@ -20,3 +22,8 @@ pub live lake = freeze(@statement.purchases)
 pub fn money(cents: Int) -> Text { money_in(@statement.currency, cents) }
 
 pub fn show(fresh: Pasted) { @pasted = fresh }
+
+live last_day = @lake.last_day()
+
+pub fn has_stopped(stack: Stack) -> Bool { @last_day is some(day) and stack.has_stopped(day) }
+pub fn a_year_of(stacks: [Stack]) -> Int { @last_day.map(day => yearly_saving(stacks, day)) else 0 }

@@ -1,0 +1,67 @@
+// The lake in words and figures.
+import locale
+import ../rules/stack { Stack }
+import ../spending { a_year_of, has_stopped, money }
+import ./totals { Totals }
+
+pub view Ledger() {
+  live stacks = spending.lake.ranked_stacks()
+
+  <aside aria-label="Ledger">
+    <header>
+      if spending.lake.span() is some(span) {
+        <p class="period">
+          if spending.pasted is none { <span class="badge primary">"Sample"</span>" " }
+          "{locale.date(span.first)} to {locale.date(span.last)}"
+        </p>
+      }
+      <Headline stacks={@stacks}/>
+    </header>
+    if not @stacks.is_empty() {
+      <ul>
+        for stack in @stacks key stack.id() { <li><Charge stack={stack}/></li> }
+      </ul>
+    }
+    <Totals/>
+  </aside>
+}
+
+view Headline(stacks: [Stack]) {
+  running = stacks.count(stack => not has_stopped(stack))
+
+  if running > 0 {
+    <h2>
+      "{running.with_noun("running charge costs", "running charges cost")} "
+      <strong>"{money(a_year_of(stacks))} a year"</strong>
+    </h2>
+  } else if stacks.is_empty() {
+    <h2>"Nothing repeats yet"</h2>
+    <p class="muted">
+      "A charge forms a column once it has come three times, a week, a month or a year apart. "
+      "Try pasting a longer stretch."
+    </p>
+  } else {
+    <h2>"Every recurring charge has stopped"</h2>
+  }
+}
+
+view Charge(stack: Stack) {
+  (first, latest) = (stack.first(), stack.latest())
+
+  <div class="charge" class.stopped={has_stopped(stack)}>
+    <span class="name">{stack.name()}</span>
+    " "
+    <span class="yearly">
+      if has_stopped(stack) { "Stopped" } else { {money(stack.yearly_cost())} }
+    </span>
+    " "
+    <small>
+      "{money(latest.cents)} a {stack.cadence.unit}"
+      if has_stopped(stack) {
+        ", until {locale.date(latest.date)}"
+      } else if latest.cents > first.cents {
+        ", " <span class="rise">"up from {money(first.cents)}"</span>
+      }
+    </small>
+  </div>
+}
