@@ -50,3 +50,24 @@ pub fn freeze_in(tab: BrowserTab, text: Str) {
   tab.click("Freeze")
   wait(100ms)
 }
+
+// These span 100 days, so the newest is 48 pixels deep and each day adds 4. The gym's bubbles are
+// at 448, 336 and 212, and the others at 128 and 48.
+pub const hundred_days = """
+  2026-01-31 Gym $16.00
+  2026-02-28 Gym $16.00
+  2026-03-31 Gym $16.00
+  2026-04-21 Cafe $4.00
+  2026-05-11 Shoes $64.00
+  """
+
+pub fn only_column_x(tab: BrowserTab) -> F64 {
+  box = tab.bounding_box(css(".column"))
+  box.x + box.width / 2.0
+}
+
+// This looks beside the middle of a column, where its thread runs.
+pub fn has_frozen_bubble(tab: BrowserTab, x: F64, y: F64) -> Bool {
+  color = tab.color_at(css("#bubbles"), x - 4.0, y)
+  color.a > 200 and color.b > 240
+}

@@ -2,6 +2,7 @@
 import browser
 import math { pi, tau }
 import ../scene/layout { flatness }
+import ../scene/motion { Pose }
 import ./pen { Pen, with_stops }
 
 // Any smaller, and a purchase would vanish beside a large one.
@@ -24,11 +25,12 @@ pub fn Brush.new(pen: Pen, tint: Tint) -> Brush {
   }
 }
 
-pub fn Brush.paint(self, x: F64, y: F64, radius: F64, opacity: F64 = 1.0) {
-  size = max(radius, smallest_radius)
+pub fn Brush.paint(self, pose: Pose, opacity: F64 = 1.0) {
+  if pose.radius == 0.0 { return }
+  size = max(pose.radius, smallest_radius)
   pen = @pen
   pen.save()
-  pen.transform(size, 0, 0, size * flatness, x, y)
+  pen.transform(size, 0, 0, size * flatness, pose.x, pose.y)
   pen.global_alpha = opacity
   pen.fill_style = @fill
   pen.stroke_style = @tint.rim

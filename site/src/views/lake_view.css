@@ -8,12 +8,6 @@
 
 .scene { position: relative; }
 
-.scene canvas {
-  position: absolute;
-  width: 100%;
-  height: 100%;
-}
-
 .mark {
   position: absolute;
   width: 100%;
@@ -51,4 +45,10 @@
   white-space: nowrap;
   rotate: -42deg;
   transform-origin: 0 50%;
+  transition: opacity 0.6s;
+}
+
+.column.forming span {
+  opacity: 0;
+  transition: none;
 }

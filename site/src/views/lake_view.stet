@@ -1,10 +1,9 @@
 // The lake in cross-section. The bubbles are on a canvas, and the words are laid over it.
 import browser
 import locale
-import ../paint/pen { fresh_pen }
-import ../paint/purchases { paint_purchases }
-import ../scene/layout { Layout, lay_out }
+import ../scene/layout { lay_out }
 import ../spending
+import ./canvases { Bubbles, Glitter }
 
 var room = 0.0
 live layout = lay_out(spending.lake, @room)
@@ -23,9 +22,11 @@ pub view LakeView() {
           </div>
         }
         <Bubbles layout={layout}/>
+        if canvases.has_columns { <Glitter layout={layout}/> }
         for column in layout.columns key column.stack.id() {
           <div
             class="column"
+            class.forming={not canvases.has_columns}
             style.left="{column.x - column.width / 2.0}px"
             style.width="{column.width}px"
           >
@@ -35,20 +36,4 @@ pub view LakeView() {
       </div>
     }
   </section>
-}
-
-view Bubbles(layout: Layout) {
-  task paint {
-    restart on layout
-
-    await next_draw()
-    canvas = document.element("canvas#bubbles")
-    pen = fresh_pen(canvas, layout.width, layout.depths.height()) else return
-    paint_purchases(pen, layout)
-  }
-
-  columns = layout.columns.size.with_noun("column", "columns")
-  loose = layout.loose.size.with_noun("loose bubble", "loose bubbles")
-
-  <canvas id="bubbles" role="img" aria-label="A frozen lake with {columns} and {loose}"></canvas>
 }

@@ -1,0 +1,51 @@
+import test_tabs { BrowserTab, css, wait }
+import ../helpers {
+  freeze_in, has_frozen_bubble, hundred_days, only_column_x, open_still, open_with,
+}
+
+with test_tabs
+
+// How many pixels are painted along a line across the lake, to the nearest four.
+fn painted_width(tab: BrowserTab, left: Int, y: F64) -> Int {
+  var pixels = 0
+  for x in left..tab.bounding_box(css("#bubbles")).width.to_int_clamped(0, 2000) by 4 {
+    if tab.color_at(css("#bubbles"), F64(x), y).a > 40 { pixels += 4 }
+  }
+
+  pixels
+}
+
+test "a column has a bubble at the depth of each charge, and none between" {
+  tab = open_with(hundred_days)
+  x = only_column_x(tab)
+  expect [48.0, 128.0, 212.0, 274.0, 336.0, 392.0, 448.0].filter(y => has_frozen_bubble(tab, x, y))
+    == [212.0, 336.0, 448.0]
+  expect tab.texts(css(".mark")) == ["Feb 2026", "Mar 2026", "Apr 2026", "May 2026"]
+  expect tab.bounding_box(css(".mark", text: "Apr 2026")).y - tab.bounding_box(css("#bubbles")).y
+    == 208.0
+}
+
+test "a bubble that cost sixteen times as much is four times as wide" {
+  tab = open_with(hundred_days)
+
+  // With this much room, a dollar's bubble is 16 pixels wide.
+  expect (painted_width(tab, 150, 48.0) - 128).abs() <= 4
+  expect (painted_width(tab, 150, 128.0) - 32).abs() <= 4
+  expect painted_width(tab, 150, 336.0) == 0
+}
+
+test "bubbles freeze scattered, and then slide into their column, even if the window changes" {
+  tab = open_still()
+  tab.set_reduced_motion(false)
+  tab.set_frame_rate(10)
+  freeze_in(tab, hundred_days)
+  wait(1100ms)
+  expect not [212.0, 336.0, 448.0].all(y => has_frozen_bubble(tab, only_column_x(tab), y))
+  expect painted_width(tab, 0, 336.0) >= 60
+  expect tab.count(css("#glitter")) == 0
+
+  tab.resize(700, 800)
+  wait(2500ms)
+  expect [212.0, 336.0, 448.0].all(y => has_frozen_bubble(tab, only_column_x(tab), y))
+  expect tab.count(css("#glitter")) == 1
+}
