@@ -3,6 +3,7 @@ import ./views/backdrop { Backdrop }
 import ./views/lake_view { LakeView }
 import ./views/ledger { Ledger }
 import ./views/paste_dialog { PasteButton }
+import ./views/savings { SavingCard }
 
 // Nearly everything is on a canvas, so there's no use in sending the first screen as HTML.
 const config = site.Config { render: :in_browser }
@@ -15,7 +16,7 @@ view Page() {
         <h1>"Spending Under the Ice"</h1>
         <p>
           "Each purchase is a frozen bubble: deeper is older, and bigger cost more. "
-          "Charges that keep coming back line up in columns."
+          "Charges that keep coming back line up in columns. Tap one to melt it."
         </p>
       </hgroup>
       <div class="row"><PasteButton/></div>
@@ -25,5 +26,6 @@ view Page() {
       <LakeView/>
       <Ledger/>
     </main>
+    <SavingCard/>
   </div>
 }

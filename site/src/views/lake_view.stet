@@ -1,7 +1,7 @@
 // The lake in cross-section. The bubbles are on a canvas, and the words are laid over it.
 import browser
 import locale
-import ../scene/layout { lay_out }
+import ../scene/layout { Column, Layout, lay_out }
 import ../spending
 import ./canvases { Bubbles, Glitter }
 
@@ -14,26 +14,40 @@ pub view LakeView() {
     aria-label="The lake"
     on.mount={ResizeObserver(_ => @room = F64(element.client_width)).observe(element)}
   >
-    if @room > 0.0 and @layout is some(layout) {
-      <div class="scene" style.width="{layout.width}px" style.height="{layout.depths.height()}px">
-        for mark in layout.depths.marks() key "{mark.month}" {
-          <div class="mark" style.top="{mark.y}px" aria-hidden="true">
-            <span>"{locale.month_name(mark.month.month, short: true)} {mark.month.year}"</span>
-          </div>
-        }
-        <Bubbles layout={layout}/>
-        if canvases.has_columns { <Glitter layout={layout}/> }
-        for column in layout.columns key column.stack.id() {
-          <div
-            class="column"
-            class.forming={not canvases.has_columns}
-            style.left="{column.x - column.width / 2.0}px"
-            style.width="{column.width}px"
-          >
-            <span>{column.stack.name()}</span>
-          </div>
-        }
+    if @room > 0.0 and @layout is some(layout) { <Scene layout={layout}/> }
+  </section>
+}
+
+view Scene(layout: Layout) {
+  <div
+    class="scene"
+    class.forming={not canvases.has_columns}
+    style.width="{layout.width}px"
+    style.height="{layout.depths.height()}px"
+  >
+    for mark in layout.depths.marks() key "{mark.month}" {
+      <div class="mark" style.top="{mark.y}px" aria-hidden="true">
+        <span>"{locale.month_name(mark.month.month, short: true)} {mark.month.year}"</span>
       </div>
     }
-  </section>
+    <Bubbles layout={layout}/>
+    if canvases.has_columns { <Glitter layout={layout}/> }
+    for column in layout.columns key column.stack.id() { <ColumnButton column={column}/> }
+  </div>
+}
+
+// A real button lies over each column, so a keyboard or a screen reader can melt it too.
+view ColumnButton(column: Column) {
+  stack = column.stack
+
+  <button
+    class="plain column"
+    style.left="{column.x - column.width / 2.0}px"
+    style.width="{column.width}px"
+    aria-label="Melt {stack.name()}, {spending.money(stack.latest().cents)} a {stack.cadence.unit}"
+    aria-pressed={spending.melted.has(stack.id())}
+    on.click={spending.melt_or_refreeze(stack.id())}
+  >
+    <span>{stack.name()}</span>
+  </button>
 }

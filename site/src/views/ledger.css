@@ -53,6 +53,12 @@ li { margin: 0; }
   text-align: start;
 }
 
+.charge:hover { background: #bfe6ff14; }
+
+.charge[aria-pressed="true"] { color: var(--ember); }
+
+.charge[aria-pressed="true"] .name { text-decoration: line-through; }
+
 .name {
   font-weight: 600;
   overflow-wrap: anywhere;

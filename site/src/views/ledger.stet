@@ -2,6 +2,7 @@
 import locale
 import ../rules/stack { Stack }
 import ../spending { a_year_of, has_stopped, money }
+import ./savings { SavingTotal }
 import ./totals { Totals }
 
 pub view Ledger() {
@@ -18,6 +19,7 @@ pub view Ledger() {
       <Headline stacks={@stacks}/>
     </header>
     if not @stacks.is_empty() {
+      <SavingTotal/>
       <ul>
         for stack in @stacks key stack.id() { <li><Charge stack={stack}/></li> }
       </ul>
@@ -48,7 +50,12 @@ view Headline(stacks: [Stack]) {
 view Charge(stack: Stack) {
   (first, latest) = (stack.first(), stack.latest())
 
-  <div class="charge" class.stopped={has_stopped(stack)}>
+  <button
+    class="plain charge"
+    class.stopped={has_stopped(stack)}
+    aria-pressed={spending.melted.has(stack.id())}
+    on.click={spending.melt_or_refreeze(stack.id())}
+  >
     <span class="name">{stack.name()}</span>
     " "
     <span class="yearly">
@@ -63,5 +70,5 @@ view Charge(stack: Stack) {
         ", " <span class="rise">"up from {money(first.cents)}"</span>
       }
     </small>
-  </div>
+  </button>
 }

@@ -1,0 +1,57 @@
+import test_tabs { css }
+import ../helpers { freeze_in, open_with, spring }
+
+with test_tabs
+
+const card = css(".saving h2")
+const total = css(".total p")
+const melted = css(".column[aria-pressed=true]")
+
+test "tapping a column shows what a year without it would save, at its latest price" {
+  tab = open_with(spring)
+  for (shop, saving) in [
+    ("Box", "$520.00"), ("Gym", "$504.00"), ("Club", "$60.00"), ("Tv", "$137.88"),
+  ] {
+    tab.click(css(".column", text: shop))
+    expect tab.texts(card) == ["A year without {shop} would save {saving}"]
+  }
+
+  expect tab.texts(css(".saving p")) == [
+    "That's 12 payments of $11.49. Since Feb 13, 2026 you've paid 3 times, $31.47 in all.",
+    "With all you've melted, that's $1,221.88 a year.",
+  ]
+
+  // What's been spent stays spent.
+  expect tab.texts(css("dd")) == ["$430.47", "+ $164.57", "= $595.04"]
+}
+
+test "a second tap refreezes a column, whether in the lake or in the ledger" {
+  tab = open_with(spring)
+  tab.click("Melt Box, $10.00 a week")
+  tab.click(css("li:nth-child(2) .charge"))
+  expect tab.texts(melted) == ["Box", "Gym"]
+  expect tab.texts(total) == ["Melting 2 saves $1,024.00 a year"]
+  tab.press_in("Melt Gym, $42.00 a month", "enter")
+  expect tab.texts(total) == ["Melting 1 saves $520.00 a year"] and tab.count(card) == 0
+  expect tab.texts(css(".charge[aria-pressed=true] .name")) == ["Box"]
+  tab.click("Refreeze")
+  expect tab.count(melted) == 0
+}
+
+test "a charge that has stopped shows its cost, but adds nothing to the saving" {
+  tab = open_with(spring)
+  tab.click("Melt Club, $60.00 a year")
+  tab.click("Melt Paper, $7.00 a month")
+  expect tab.texts(card) == ["A year without Paper would save $84.00"]
+  expect tab.has_text(css(".saving .note"), "It hasn't come since Aug 5, 2025")
+  expect tab.texts(total) == ["Melting 2 saves $60.00 a year"]
+}
+
+test "dismissing the card leaves the column melted, and new purchases start frozen" {
+  tab = open_with(spring)
+  tab.click("Melt Box, $10.00 a week")
+  tab.click("Dismiss")
+  expect tab.count(card) == 0 and tab.texts(melted) == ["Box"]
+  freeze_in(tab, spring.replace("Box", "Milk"))
+  expect tab.count(melted) == 0
+}
