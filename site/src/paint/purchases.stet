@@ -2,7 +2,7 @@
 import browser
 import math { tau }
 import ../scene/layout { Column, Layout }
-import ../scene/motion { Motion }
+import ../scene/motion { Motion, Pose, rising_pose }
 import ./bubbles { Brush }
 import ./pen { Pen, with_stops }
 
@@ -11,19 +11,40 @@ pub fn paint_purchases(pen: Pen, layout: Layout, motion: Motion) {
   loose = Brush(pen, :loose)
   for bubble in layout.loose { loose.paint(motion.pose(bubble, height)) }
 
-  stacked = Brush(pen, :stacked)
   for column in layout.columns {
-    paint_glow(pen, column, motion.gathered())
-    for bubble in column.bubbles { stacked.paint(motion.pose(bubble, height)) }
+    thaw = motion.thaw(column.stack.id())
+    paint_glow(pen, column, "#7fe6ff", motion.gathered() * (1.0 - thaw))
+    if thaw > 0.0 {
+      paint_melting(pen, column, thaw, height)
+    } else {
+      stacked = Brush(pen, :stacked)
+      for bubble in column.bubbles { stacked.paint(motion.pose(bubble, height)) }
+    }
+  }
+}
+
+// The bubbles warm up and leave. Their outlines stay, since that money is still spent.
+fn paint_melting(pen: Pen, column: Column, thaw: F64, lake_height: F64) {
+  (frozen, warm, outline) = (Brush(pen, :stacked), Brush(pen, :melting), Brush(pen, :melted))
+  warmth = min(1.0, 6.0 * thaw)
+  paint_glow(pen, column, "#ffab4a", warmth)
+  for bubble in column.bubbles {
+    outline.paint(Pose { x: bubble.x, y: bubble.y, radius: bubble.radius }, thaw)
+  }
+
+  for bubble in column.bubbles {
+    pose = rising_pose(bubble, thaw, lake_height)
+    if warmth < 1.0 { frozen.paint(pose, 1.0 - warmth * warmth) }
+    warm.paint(pose, warmth)
   }
 }
 
 // A glow and a thread tie a column to its name, even if its bubbles are a year apart.
-fn paint_glow(pen: Pen, column: Column, opacity: F64) {
+fn paint_glow(pen: Pen, column: Column, color: Str, opacity: F64) {
   [oldest, .., newest] = column.bubbles else return
   pen.save()
   pen.global_alpha = opacity
-  pen.fill_style = "#c8f3ff48"
+  pen.fill_style = "{color}50"
   pen.fill_rect(column.x - 0.5, 0, 1, oldest.y)
   half_height = (oldest.y - newest.y) / 2.0
   pen.transform(
@@ -35,7 +56,7 @@ fn paint_glow(pen: Pen, column: Column, opacity: F64) {
     newest.y + half_height,
   )
   glow = pen.create_radial_gradient(0, 0, 0, 0, 0, 1)
-  pen.fill_style = with_stops(glow, [(0.0, "#6fe3ff40"), (0.6, "#6fe3ff24"), (1.0, "#6fe3ff00")])
+  pen.fill_style = with_stops(glow, [(0.0, "{color}40"), (0.6, "{color}24"), (1.0, "{color}00")])
   pen.begin_path()
   pen.arc(0, 0, 1, 0, tau)
   pen.fill()

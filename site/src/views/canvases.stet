@@ -23,19 +23,19 @@ fn prefers_stillness() -> Bool { Window.matches_media("(prefers-reduced-motion: 
 
 pub view Bubbles(layout: Layout) {
   task animate {
-    restart on layout
+    restart on layout, spending.melted
 
     await next_draw()
     height = layout.depths.height()
     pen = fresh_pen(document.element("canvas#bubbles"), layout.width, height) else return
-    if prefers_stillness() { @motion.advance(skip_seconds) }
+    if prefers_stillness() { @motion.advance(skip_seconds, spending.melted) }
     var last_frame: F64? = none
     loop {
       pen.clear_rect(0, 0, layout.width, height)
       paint_purchases(pen, layout, @motion)
-      if @motion.has_settled() { return }
+      if @motion.has_settled(spending.melted) { return }
       now = await Window.next_frame()
-      @motion.advance((now - (last_frame else now)) / 1000.0)
+      @motion.advance((now - (last_frame else now)) / 1000.0, spending.melted)
       last_frame = now
     }
   }
@@ -48,16 +48,17 @@ pub view Bubbles(layout: Layout) {
 
 pub view Glitter(layout: Layout) {
   task animate {
-    restart on layout
+    restart on layout, spending.melted
 
     await next_draw()
     height = layout.depths.height()
     pen = fresh_pen(document.element("canvas#glitter"), layout.width, height) else return
+    frozen = layout.columns.filter(column => not spending.melted.has(column.stack.id()))
     var now = 0.0
     loop {
       pen.clear_rect(0, 0, layout.width, height)
-      paint_glitter(pen, layout.columns, now / 1000.0)
-      if prefers_stillness() or layout.columns.is_empty() { return }
+      paint_glitter(pen, frozen, now / 1000.0)
+      if prefers_stillness() or frozen.is_empty() { return }
       now = await Window.next_frame()
     }
   }

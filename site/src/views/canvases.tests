@@ -49,3 +49,26 @@ test "bubbles freeze scattered, and then slide into their column, even if the wi
   expect [212.0, 336.0, 448.0].all(y => has_frozen_bubble(tab, only_column_x(tab), y))
   expect tab.count(css("#glitter")) == 1
 }
+
+test "a melted column's bubbles go, and they come back even if it's refrozen halfway" {
+  tab = open_with(hundred_days)
+  x = only_column_x(tab)
+  tab.set_reduced_motion(false)
+  tab.set_frame_rate(10)
+  tab.click(css(".column"))
+  wait(each(1s, 3s))
+  expect not [212.0, 336.0, 448.0].any(y => has_frozen_bubble(tab, x, y))
+  expect (painted_width(tab, 150, 48.0) - 128).abs() <= 4
+  tab.click(css(".column"))
+  wait(1200ms)
+  expect [212.0, 336.0, 448.0].all(y => has_frozen_bubble(tab, x, y))
+}
+
+test "only the column that's tapped melts" {
+  tab = open_with("{hundred_days}\n{hundred_days.replace("Gym", "Pool")}")
+  tab.click(css(".column", text: "Pool"))
+  wait(100ms)
+
+  // The columns start 40 pixels in, and each is 72 wide.
+  expect has_frozen_bubble(tab, 76.0, 336.0) and not has_frozen_bubble(tab, 148.0, 336.0)
+}
