@@ -18,6 +18,7 @@ const columns_share = 0.62
 const least_spare_width = 30.0
 const least_loose_width = 90.0
 const largest_radius = 96.0
+const fingertip = 16.0
 
 // A bubble freezes at `start_x`, and then slides to `x`. Its radius is half its width.
 pub data Bubble { purchase: Purchase, start_x: F64, x: F64, y: F64, radius: F64 }
@@ -117,4 +118,12 @@ fn clearance(bubble: Bubble, x: F64, neighbors: [Bubble]) -> F64 {
 pub fn Bubble.distance_to(self, x: F64, y: F64) -> F64 {
   (across, down) = (x - @x, (y - @y) / flatness)
   (across * across + down * down).sqrt() - @radius
+}
+
+// The bubble under a point, or else one that's within a fingertip of it. Where bubbles overlap,
+// it's the one whose middle is nearest, so that each of them can be reached.
+pub fn Layout.bubble_at(self, x: F64, y: F64) -> Bubble? {
+  column: read Column? = @columns.first_where(it => (x - it.x).abs() <= it.width / 2.0)
+  near = (column?.bubbles else @loose).filter(it => it.distance_to(x, y) <= fingertip)
+  near.min_by(it => (it.distance_to(x, y) > 0.0, it.distance_to(x, y) + it.radius))
 }

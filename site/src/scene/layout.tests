@@ -60,3 +60,9 @@ test "the columns start with the dearest in a year, and end with those that have
 }
 
 test "an empty lake has no layout" { expect lay_out(Lake([]), 900.0) is none }
+
+test "each bubble can be pointed at, even under another" (seed: u32) {
+  layout = layout_of(some_purchases(seed), 390.0)
+  expect all_bubbles(layout).all(it => layout.bubble_at(it.x, it.y)?.purchase == it.purchase)
+  expect layout.bubble_at(0.0, 0.0) is none
+}

@@ -6,7 +6,10 @@
   scrollbar-width: thin;
 }
 
-.scene { position: relative; }
+.scene {
+  position: relative;
+  overflow-x: clip;
+}
 
 .mark {
   position: absolute;

@@ -3,6 +3,7 @@ import browser
 import locale
 import ../scene/layout { Column, Layout, lay_out }
 import ../spending
+import ./bubble_tip { BubbleTip }
 import ./canvases { Bubbles, Glitter }
 
 var room = 0.0
@@ -19,11 +20,23 @@ pub view LakeView() {
 }
 
 view Scene(layout: Layout) {
+  var pointer: (F64, F64)? = none
+
+  task drop_tip {
+    restart on layout
+
+    @pointer = none
+  }
+
   <div
     class="scene"
     class.forming={not canvases.has_columns}
     style.width="{layout.width}px"
     style.height="{layout.depths.height()}px"
+    on.pointerenter={@pointer = (event.x, event.y)}
+    on.pointermove={@pointer = (event.x, event.y)}
+    on.pointerleave={if not event.touch { @pointer = none }}
+    on.pointercancel={@pointer = none}
   >
     for mark in layout.depths.marks() key "{mark.month}" {
       <div class="mark" style.top="{mark.y}px" aria-hidden="true">
@@ -33,6 +46,11 @@ view Scene(layout: Layout) {
     <Bubbles layout={layout}/>
     if canvases.has_columns { <Glitter layout={layout}/> }
     for column in layout.columns key column.stack.id() { <ColumnButton column={column}/> }
+    if canvases.has_columns
+        and @pointer is some((x, y))
+        and layout.bubble_at(x, y) is some(bubble) {
+      <BubbleTip bubble={bubble} lake_width={layout.width}/>
+    }
   </div>
 }
 

@@ -1,0 +1,29 @@
+import locale
+import ../scene/layout { Bubble, flatness }
+import ../spending
+
+const tip_width = 176.0
+
+// Rings a bubble, and says which purchase it is.
+pub view BubbleTip(bubble: Bubble, lake_width: F64) {
+  purchase = bubble.purchase
+  (width, height) = (2.0 * bubble.radius + 8.0, 2.0 * bubble.radius * flatness + 8.0)
+  left = max(0.0, min(bubble.x - tip_width / 2.0, lake_width - tip_width))
+
+  <div
+    class="ring"
+    style.left="{bubble.x}px"
+    style.top="{bubble.y}px"
+    style.width="{width}px"
+    style.height="{height}px"
+  ></div>
+  <p
+    class="tip"
+    style.left="{left}px"
+    style.top="{bubble.y - height / 2.0}px"
+    style.width="{tip_width}px"
+  >
+    <strong>{purchase.shop.name}</strong>
+    " {spending.money(purchase.cents)} on {locale.date(purchase.date)}"
+  </p>
+}

@@ -1,0 +1,45 @@
+import test_tabs { BrowserTab, css }
+import ../helpers { hundred_days, only_column_x, open_with }
+
+with test_tabs
+
+const scene = css(".scene")
+const tip = css(".tip")
+
+fn find_cafe(tab: BrowserTab) -> F64 {
+  List
+      .filled_by(50, i => 120.0 + 16.0 * F64(i))
+      .first_where(x => tab.color_at(css("#bubbles"), x, 128.0).a > 40)
+    else panic("the cafe's bubble is painted")
+}
+
+test "pointing at a bubble says which purchase it is" {
+  tab = open_with(hundred_days)
+  tab.point_at(scene, only_column_x(tab), 336.0)
+  expect tab.texts(tip) == ["Gym $16.00 on Feb 28, 2026"]
+  tab.point_at(scene, 400.0, 336.0)
+  expect tab.count(tip) == 0
+  tab.point_at(scene, find_cafe(tab), 128.0)
+  expect tab.texts(tip) == ["Cafe $4.00 on Apr 21, 2026"]
+  tab.hover(css("h1"))
+  expect tab.count(tip) == 0
+}
+
+test "a tapped bubble's tip stays after the finger lifts, and nothing melts" {
+  tab = open_with(hundred_days)
+  tab.finger_down(scene, find_cafe(tab), 128.0)
+  tab.finger_up()
+  expect tab.texts(tip) == ["Cafe $4.00 on Apr 21, 2026"]
+  expect tab.attribute(css(".column"), "aria-pressed") == "false"
+}
+
+test "a finger that scrolls along a column doesn't melt it, and one that taps does" {
+  tab = open_with(hundred_days)
+  tab.resize(390, 800)
+  tab.finger_down(scene, only_column_x(tab), 336.0)
+  tab.finger_move(scene, only_column_x(tab), 200.0)
+  tab.finger_up()
+  expect tab.attribute(css(".column"), "aria-pressed") == "false" and tab.count(tip) == 0
+  tab.tap(css(".column"))
+  expect tab.attribute(css(".column"), "aria-pressed") == "true"
+}
