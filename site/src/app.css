@@ -32,6 +32,13 @@
   color: #cfe2f3;
 }
 
+.shore .row { outline: none; }
+
+.forget {
+  border: 1px solid #bfe6ff50;
+  background: #081c34d0;
+}
+
 .page > main {
   background: linear-gradient(#11577c, #0b3a5e 18%, #07223f 55%, var(--deep));
 }

@@ -1,4 +1,6 @@
 import site
+import widgets/dialog
+import ./spending
 import ./views/backdrop { Backdrop }
 import ./views/lake_view { LakeView }
 import ./views/ledger { Ledger }
@@ -7,6 +9,22 @@ import ./views/savings { SavingCard }
 
 // Nearly everything is on a canvas, so there's no use in sending the first screen as HTML.
 const config = site.Config { render: :in_browser }
+
+claim before spending.forget() { dialog.confirm returned true }
+
+action ask_to_forget() {
+  skip if running
+
+  detail = "They'll be erased from this browser, and the sample will come back."
+  if await dialog.confirm(
+    "Forget your purchases?",
+    detail: detail,
+    accept: "Forget",
+    is_destructive: true,
+  ) {
+    spending.forget()
+  }
+}
 
 view Page() {
   <div class="page dark">
@@ -19,7 +37,12 @@ view Page() {
           "Charges that keep coming back line up in columns. Tap one to melt it."
         </p>
       </hgroup>
-      <div class="row"><PasteButton/></div>
+      <div class="row" tabindex="-1">
+        <PasteButton/>
+        if spending.pasted is not none {
+          <button class="forget" on.click={ask_to_forget()}>"Forget them"</button>
+        }
+      </div>
     </header>
     <main>
       <Backdrop scenery={:ice}/>
@@ -27,5 +50,6 @@ view Page() {
       <Ledger/>
     </main>
     <SavingCard/>
+    <dialog.ConfirmDialog/>
   </div>
 }

@@ -1,4 +1,5 @@
 // Turns pasted text into purchases, and accounts for each line that isn't one.
+import json { Json }
 import ../rules/purchase { Purchase }
 import ../rules/shop { Shop }
 import ./amounts { Sign }
@@ -10,6 +11,7 @@ pub data Habits { is_month_first: Bool, is_minus_spent: Bool }
 
 // The person may overrule either guess.
 pub data Choices { is_month_first: Bool? = none, is_minus_spent: Bool? = none }
+pub Choices is Json
 
 pub data LeftOut { key line: Int, text: Text, reason: Reason }
 

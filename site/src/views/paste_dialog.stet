@@ -65,7 +65,8 @@ view PasteForm(edit draft: Pasted, on.freeze, on.close) {
     <hgroup>
       <h2>"Your purchases"</h2>
       <p>
-        "Paste them from your bank's site, a spreadsheet or your notes. They never leave this device."
+        "Paste them from your bank's site, a spreadsheet or your notes. "
+        "They're kept in this browser, and sent nowhere."
       </p>
     </hgroup>
     <uploads.DropZone on.files={add_files(value)}>

@@ -1,0 +1,60 @@
+import test_tabs { css, wait }
+import ./helpers { freeze_in, hundred_days, open_still, open_with, spring }
+
+with test_tabs
+
+const columns = css(".column")
+const melted_columns = css(".column[aria-pressed=true]")
+
+test "purchases, choices and melted columns outlast a reload" {
+  tab = open_still()
+  tab.click("Paste your purchases")
+  tab.paste(css("textarea"), "05/01/26 Gym 42\n05/02/26 Gym 42\n05/03/26 Gym 42")
+  tab.click("The day comes first, so 03/04 is 3 April")
+  tab.click("Freeze")
+  tab.click("Melt Gym, 42.00 a month")
+  tab.reload()
+  wait(100ms)
+  expect tab.texts(melted_columns) == ["Gym"]
+  expect tab.texts(css(".total p")) == ["Melting 1 saves 504.00 a year"]
+}
+
+test "forgetting asks first, and then leaves no trace" {
+  tab = open_with(spring)
+  tab.click("Forget them")
+  tab.click("Cancel")
+  expect tab.stored(:local, "spending")?.contains("Gym") == true
+  tab.click("Forget them")
+  tab.click("Forget")
+  expect tab.stored(:local, "spending")?.contains("Gym") == false
+  expect tab.stored(:local, "spending.replaced") is none
+  expect tab.count(columns) == 9
+  tab.click("Paste your purchases")
+  expect tab.value(css("textarea")) == ""
+}
+
+test "two tabs share one lake" {
+  first = open_with(spring)
+  second = open_still()
+  first.click("Melt Box, $10.00 a week")
+  second.click("Melt Gym, $42.00 a month")
+  expect first.texts(melted_columns) == ["Box", "Gym"]
+  freeze_in(second, hundred_days)
+  expect first.texts(columns) == ["Gym"]
+  expect first.count(melted_columns) == 0 and first.count(css(".saving")) == 0
+}
+
+test "the lake works even if nothing can be saved" {
+  tab = open_still()
+  tab.set_storage_full(true)
+  freeze_in(tab, spring)
+  tab.click("Melt Box, $10.00 a week")
+  expect tab.texts(melted_columns) == ["Box"] and tab.count(columns) == 5
+}
+
+test "saved text that has no purchases gives an empty lake" {
+  tab = open_still()
+  tab.store(:local, "spending", `{"pasted":{"text":"hello"},"melted":[7]}`)
+  wait(100ms)
+  expect tab.texts(css("dd")) == ["0.00", "+ 0.00", "= 0.00"]
+}
