@@ -19,6 +19,10 @@
   --background: light-dark(#fff, #08192f);
   --card: light-dark(#fff, #0c213c);
   --popover: light-dark(#fff, #0c213c);
+  --secondary: light-dark(#eee, #153050);
+  --muted: light-dark(#eee, #153050);
+  --accent: light-dark(#eee, #153050);
+  --border: light-dark(#ddd, #21405f);
   --muted-foreground: var(--mist);
 }
 

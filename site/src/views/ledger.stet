@@ -2,6 +2,7 @@
 import locale
 import ../rules/stack { Stack }
 import ../spending { a_year_of, has_stopped, money }
+import ./purchase_table { PurchasesButton }
 import ./savings { SavingTotal }
 import ./totals { Totals }
 
@@ -25,6 +26,7 @@ pub view Ledger() {
       </ul>
     }
     <Totals/>
+    <PurchasesButton/>
   </aside>
 }
 
