@@ -1,4 +1,7 @@
+import random
 import test_tabs { css, open_tab, wait }
+import time { Date }
+import ./helpers { open_with, spring }
 
 with test_tabs
 
@@ -19,4 +22,39 @@ test "the sky is dark behind the title, and the surface is pale behind the colum
   shore = css(".shore canvas")
   expect tab.color_at(shore, 40.0, 40.0).g < 60
   expect tab.color_at(shore, 380.0, tab.bounding_box(css("main")).y - 20.0).g > 200
+}
+
+// Five years of rent, 29 other monthly charges, and 8,200 visits to 20 shops.
+fn long_statement() -> Text {
+  start = Date { year: 2022, month: 1, day: 31 }
+  var rng = random.new(2), lines = List<Text>()
+  for month in 0..60 {
+    date = start.plus_months(month) else continue
+    lines.push("{date},Rent,$1450.00")
+    for club in 1..=29 { lines.push("{date},The Very Long Name of Club{club},$25.00") }
+  }
+
+  for i in 0..8200 {
+    date = start.plus_days(rng.below(1790)) else continue
+    lines.push("{date} Shop{i % 20} ${4 + i / 20 % 5}.00")
+  }
+
+  lines.join("\n")
+}
+
+test "ten thousand purchases add up, and their thirty columns scroll within a phone's screen" {
+  set_time_limit(120s)
+  tab = open_with(long_statement())
+  expect tab.count(css(".column")) == 30
+  expect tab.texts(css("dd")) == ["$130,500.00", "+ $49,200.00", "= $179,700.00"]
+  tab.resize(360, 700)
+  wait(100ms)
+  tab.click(css(".column:last-of-type"))
+  expect tab.texts(css(".saving strong")) == ["$300.00"]
+  expect not tab.overflows_horizontally(css("html"))
+}
+
+test "no run of clicks, keys and reloads breaks the page" {
+  set_time_limit(120s)
+  open_with(spring).run_random_steps(60)
 }
