@@ -11,8 +11,7 @@ test "the first screen shows the sample's columns, with the dearest first" {
     "Greenbox Meals", "North Mobile", "Ironworks Gym", "Flixly", "Daily Ledger", "Tunebird",
     "Lingo Owl", "Cloudlocker", "Spark Dating",
   ]
-  expect tab.attribute(css("#bubbles"), "aria-label")
-    == "A frozen lake with 9 columns and 258 loose bubbles"
+  expect tab.attribute(css("#loose"), "aria-label") == "258 loose bubbles"
 }
 
 test "the sky is dark behind the title, and the surface is pale behind the columns' names" {

@@ -68,6 +68,6 @@ pub fn only_column_x(tab: BrowserTab) -> F64 {
 
 // This looks beside the middle of a column, where its thread runs.
 pub fn has_frozen_bubble(tab: BrowserTab, x: F64, y: F64) -> Bool {
-  color = tab.color_at(css("#bubbles"), x - 4.0, y)
+  color = tab.color_at(css("#columns"), x - 4.0, y)
   color.a > 200 and color.b > 240
 }

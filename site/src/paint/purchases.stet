@@ -6,11 +6,14 @@ import ../scene/motion { Motion, Pose, rising_pose }
 import ./bubbles { Brush }
 import ./pen { Pen, with_stops }
 
-pub fn paint_purchases(pen: Pen, layout: Layout, motion: Motion) {
+pub fn paint_loose(pen: Pen, layout: Layout, motion: Motion) {
   height = layout.depths.height()
   loose = Brush(pen, :loose)
   for bubble in layout.loose { loose.paint(motion.pose(bubble, height)) }
+}
 
+pub fn paint_columns(pen: Pen, layout: Layout, motion: Motion) {
+  height = layout.depths.height()
   for column in layout.columns {
     thaw = motion.thaw(column.stack.id())
     paint_glow(pen, column, "#7fe6ff", motion.gathered() * (1.0 - thaw))

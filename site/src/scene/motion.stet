@@ -4,18 +4,18 @@ import ./layout { Bubble }
 
 const freeze_seconds = 1.1
 const slide_starts = 1.3
-const slide_seconds = 1.9
+const slide_ends = 3.2
 const melt_seconds = 2.2
 const refreeze_seconds = 0.9
 
 // `age` is the seconds since the purchases arrived. `thaws` goes from 0 to 1 for each stack that
 // melts, and back again, so a change of mind just turns the movement around.
-pub type Motion { age: F64 = 0.0, thaws: Map<Int, F64> = Map<Int, F64>() }
+pub type Motion { pub readonly age: F64 = 0.0, thaws: Map<Int, F64> = Map<Int, F64>() }
 
 pub fn Motion.new() -> Motion { Motion {} }
 
 pub fn Motion.advance(edit self, seconds: F64, melted: [Int]) {
-  @age += seconds
+  @age = min(@age + seconds, slide_ends)
   if @gathered() < 1.0 { return }
   for id in melted { _ = @thaws.get_or_insert(id, 0.0) }
   for id, edit thaw in @thaws {
@@ -33,7 +33,9 @@ pub fn Motion.has_settled(self, melted: [Int]) -> Bool {
 pub fn Motion.thaw(self, id: Int) -> F64 { @thaws.get(id) else 0.0 }
 
 // This goes from 0 to 1 as the columns form.
-pub fn Motion.gathered(self) -> F64 { ((@age - slide_starts) / slide_seconds).clamp(0.0, 1.0) }
+pub fn Motion.gathered(self) -> F64 {
+  ((@age - slide_starts) / (slide_ends - slide_starts)).clamp(0.0, 1.0)
+}
 
 pub data Pose { x: F64, y: F64, radius: F64 }
 

@@ -9,7 +9,7 @@ const tip = css(".tip")
 fn find_cafe(tab: BrowserTab) -> F64 {
   List
       .filled_by(50, i => 120.0 + 16.0 * F64(i))
-      .first_where(x => tab.color_at(css("#bubbles"), x, 128.0).a > 40)
+      .first_where(x => tab.color_at(css("#loose"), x, 128.0).a > 40)
     else panic("the cafe's bubble is painted")
 }
 

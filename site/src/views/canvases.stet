@@ -1,8 +1,9 @@
-// The bubbles are painted only while they move. The glitter never rests, so it has its own canvas.
+// The lake has three canvases, so that each movement paints only what it changes. The loose bubbles
+// move once, the columns move whenever one melts, and the glitter never rests.
 import browser
 import ../paint/glitter { paint_glitter }
 import ../paint/pen { fresh_pen }
-import ../paint/purchases { paint_purchases }
+import ../paint/purchases { paint_columns, paint_loose }
 import ../scene/layout { Layout }
 import ../scene/motion { Motion }
 import ../spending
@@ -11,6 +12,7 @@ import ../spending
 const skip_seconds = 60.0
 
 var motion = Motion()
+live age = @motion.age
 pub live has_columns = @motion.gathered() > 0.9
 
 task start_over {
@@ -19,31 +21,49 @@ task start_over {
   @motion = Motion()
 }
 
+task move {
+  run while not @motion.has_settled(spending.melted)
+
+  var last_frame = await Window.next_frame()
+  loop {
+    now = await Window.next_frame()
+    seconds = if prefers_stillness() { skip_seconds } else { (now - last_frame) / 1000.0 }
+    @motion.advance(seconds, spending.melted)
+    last_frame = now
+  }
+}
+
 fn prefers_stillness() -> Bool { Window.matches_media("(prefers-reduced-motion: reduce)") }
 
 pub view Bubbles(layout: Layout) {
-  task animate {
-    restart on layout, spending.melted
+  live height = layout.depths.height()
+
+  task keep_loose_painted {
+    restart on layout, @age
 
     await next_draw()
-    height = layout.depths.height()
-    pen = fresh_pen(document.element("canvas#bubbles"), layout.width, height) else return
-    if prefers_stillness() { @motion.advance(skip_seconds, spending.melted) }
-    var last_frame: F64? = none
-    loop {
-      pen.clear_rect(0, 0, layout.width, height)
-      paint_purchases(pen, layout, @motion)
-      if @motion.has_settled(spending.melted) { return }
-      now = await Window.next_frame()
-      @motion.advance((now - (last_frame else now)) / 1000.0, spending.melted)
-      last_frame = now
-    }
+    pen = fresh_pen(document.element("canvas#loose"), layout.width, @height) else return
+    paint_loose(pen, layout, @motion)
   }
 
-  columns = layout.columns.size.with_noun("column", "columns")
-  loose = layout.loose.size.with_noun("loose bubble", "loose bubbles")
+  task keep_columns_painted {
+    restart on layout, @motion
 
-  <canvas id="bubbles" role="img" aria-label="A frozen lake with {columns} and {loose}"></canvas>
+    await next_draw()
+    pen = fresh_pen(document.element("canvas#columns"), layout.width, @height) else return
+    paint_columns(pen, layout, @motion)
+  }
+
+  <canvas
+    id="loose"
+    role="img"
+    aria-label={layout.loose.size.with_noun("loose bubble", "loose bubbles")}
+  ></canvas>
+  <canvas
+    id="columns"
+    role="img"
+    aria-label={layout.columns.size.with_noun("column", "columns")}
+  ></canvas>
 }
 
 pub view Glitter(layout: Layout) {

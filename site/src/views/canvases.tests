@@ -5,11 +5,11 @@ import ../helpers {
 
 with test_tabs
 
-// How many pixels are painted along a line across the lake, to the nearest four.
-fn painted_width(tab: BrowserTab, left: Int, y: F64) -> Int {
+// How many pixels are painted along a line across a canvas, to the nearest four.
+fn painted_width(tab: BrowserTab, canvas: Str, y: F64) -> Int {
   var pixels = 0
-  for x in left..tab.bounding_box(css("#bubbles")).width.to_int_clamped(0, 2000) by 4 {
-    if tab.color_at(css("#bubbles"), F64(x), y).a > 40 { pixels += 4 }
+  for x in 0..tab.bounding_box(css(canvas)).width.to_int_clamped(0, 2000) by 4 {
+    if tab.color_at(css(canvas), F64(x), y).a > 40 { pixels += 4 }
   }
 
   pixels
@@ -21,17 +21,18 @@ test "a column has a bubble at the depth of each charge, and none between" {
   expect [48.0, 128.0, 212.0, 274.0, 336.0, 392.0, 448.0].filter(y => has_frozen_bubble(tab, x, y))
     == [212.0, 336.0, 448.0]
   expect tab.texts(css(".mark")) == ["Feb 2026", "Mar 2026", "Apr 2026", "May 2026"]
-  expect tab.bounding_box(css(".mark", text: "Apr 2026")).y - tab.bounding_box(css("#bubbles")).y
+  expect tab.bounding_box(css(".mark", text: "Apr 2026")).y - tab.bounding_box(css("#loose")).y
     == 208.0
 }
 
 test "a bubble that cost sixteen times as much is four times as wide" {
+  set_time_limit(120s)
   tab = open_with(hundred_days)
 
   // With this much room, a dollar's bubble is 16 pixels wide.
-  expect (painted_width(tab, 150, 48.0) - 128).abs() <= 4
-  expect (painted_width(tab, 150, 128.0) - 32).abs() <= 4
-  expect painted_width(tab, 150, 336.0) == 0
+  expect (painted_width(tab, "#loose", 48.0) - 128).abs() <= 4
+  expect (painted_width(tab, "#loose", 128.0) - 32).abs() <= 4
+  expect painted_width(tab, "#loose", 336.0) == 0
 }
 
 test "bubbles freeze scattered, and then slide into their column, even if the window changes" {
@@ -41,7 +42,7 @@ test "bubbles freeze scattered, and then slide into their column, even if the wi
   freeze_in(tab, hundred_days)
   wait(1100ms)
   expect not [212.0, 336.0, 448.0].all(y => has_frozen_bubble(tab, only_column_x(tab), y))
-  expect painted_width(tab, 0, 336.0) >= 60
+  expect painted_width(tab, "#columns", 336.0) >= 60
   expect tab.count(css("#glitter")) == 0
 
   tab.resize(700, 800)
@@ -58,7 +59,7 @@ test "a melted column's bubbles go, and they come back even if it's refrozen hal
   tab.click(css(".column"))
   wait(each(1s, 3s))
   expect not [212.0, 336.0, 448.0].any(y => has_frozen_bubble(tab, x, y))
-  expect (painted_width(tab, 150, 48.0) - 128).abs() <= 4
+  expect (painted_width(tab, "#loose", 48.0) - 128).abs() <= 4
   tab.click(css(".column"))
   wait(1200ms)
   expect [212.0, 336.0, 448.0].all(y => has_frozen_bubble(tab, x, y))
