@@ -11,7 +11,7 @@ const leading_noise: List<Text> = [
   "recurring", "sq", "to", "tst", "visa",
 ]
 
-const trailing_noise: List<Text> = ["bill", "gmbh", "inc", "llc", "ltd"]
+const trailing_noise: List<Text> = ["bill", "gmbh", "id", "inc", "llc", "ltd", "ppd", "web"]
 const web_endings: List<Text> = [".com", ".co.uk", ".net", ".org"]
 const separators = ascii_set(" \t*/,")
 const punctuation = ascii_set_where(c => c is '!'..='/' | ':'..='@' | '['..='`' | '{'..='~')
@@ -34,7 +34,9 @@ pub fn Shop.new(description: Str) -> Shop {
 // An order number, a date or a branch's number differs from one charge to the next.
 fn is_reference(word: Str) -> Bool {
   digits = word.bytes.count(byte => byte.is_digit())
-  word.starts_with("#") or digits >= 3 or digits == word.size
+  is_code =
+    word.size >= 8 and word.split_in(ascii_set("0123456789")).count(it => not it.is_empty()) > 2
+  word.starts_with("#") or digits >= 3 or digits == word.size or is_code
 }
 
 fn without_web_address(word: Str) -> Text {

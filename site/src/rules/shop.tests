@@ -9,6 +9,8 @@ test "a shop is known under a bank's noise" {
     "POS DEBIT NETFLIX 03/14",
     "Netflix #12",
     "Netflix P1A2B3C4",
+    "Netflix*RT4KL9QZ",
+    "NETFLIX WEB ID: 92837",
   )
   expect Shop(description).key == "netflix"
 }
