@@ -51,8 +51,8 @@ To check it all, run `stet prove --thorough` and `stet test --thorough --scripts
 ## What was decided where the brief is silent
 
 - The next charge is on time after 5 to 9 days if it's weekly, 23 to 36 if it's monthly, and 351 to
-  380 if it's yearly. Two gaps in three have to be on time. Other rhythms, such as fortnightly, stay
-  loose.
+  380 if it's yearly. Two gaps in three have to be on time. A fortnightly or quarterly charge stays
+  loose. One that comes twice a month or twice a year may show as two columns.
 - A price change is small if the higher price is at most a quarter more than the lower. After a
   larger jump, the charge starts a new stack.
 - A charge has stopped if the statement goes on without it for over 28, 70 or 400 days. Its column

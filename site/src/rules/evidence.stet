@@ -13,10 +13,11 @@ pub fn is_convincing(chain: Chain, lookalikes: Int) -> Bool {
 }
 
 // A family may pay one shop for several memberships. The longer a chain keeps to its exact day, the
-// more others may run beside it.
+// more others may run beside it. But a yearly chain with several others is really a quarterly bill.
 table twins_allowed(cadence: Cadence, on_the_dot: Int) -> Int {
   :weekly | 8..   => 1
   :weekly | _     => 0
+  :yearly | _     => 1
   _       | 6..   => 5
   _       | 4..=5 => 2
   _       | _     => 1

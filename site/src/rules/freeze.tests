@@ -53,6 +53,10 @@ test "other rhythms aren't passed off as one of the three" {
   expect found(bought_on("Bus", 275, every_days(each(1, 14), "2026-01-05", count))) == []
 }
 
+test "a quarterly bill isn't passed off as a yearly one that costs a quarter as much" {
+  expect found(bought_on("Water", 9000, every_months(each(2, 3), "2020-01-10", each(9..30)))) == []
+}
+
 test "small price changes stay in the stack" {
   charges = bought("Tv", 999, "2026-01-14")
     + bought("Tv", 1049, "2026-02-16")
