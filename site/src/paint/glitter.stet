@@ -13,7 +13,7 @@ pub fn paint_glitter(pen: Pen, columns: [Column], seconds: F64) {
   for column in columns {
     count = min(most_glints, 1 + column.bubbles.size / 5)
     for i in 0..count {
-      paint_glint(pen, column, seconds / glint_seconds + 97.382 * F64(i) + column.x)
+      paint_glint(pen, column, seconds / glint_seconds + 97.382 * F64(i + 1) + column.x)
     }
   }
 }

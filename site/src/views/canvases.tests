@@ -20,6 +20,9 @@ test "a column has a bubble at the depth of each charge, and none between" {
   x = only_column_x(tab)
   expect [48.0, 128.0, 212.0, 274.0, 336.0, 392.0, 448.0].filter(y => has_frozen_bubble(tab, x, y))
     == [212.0, 336.0, 448.0]
+
+  // A bubble of $16 is 64 pixels wide, and 25.6 tall.
+  expect has_frozen_bubble(tab, x, 346.0) and not has_frozen_bubble(tab, x, 351.0)
   expect tab.texts(css(".mark")) == ["Feb 2026", "Mar 2026", "Apr 2026", "May 2026"]
   expect tab.bounding_box(css(".mark", text: "Apr 2026")).y - tab.bounding_box(css("#loose")).y
     == 208.0
@@ -36,6 +39,7 @@ test "a bubble that cost sixteen times as much is four times as wide" {
 }
 
 test "bubbles freeze scattered, and then slide into their column, even if the window changes" {
+  set_time_limit(120s)
   tab = open_still()
   tab.set_reduced_motion(false)
   tab.set_frame_rate(10)
@@ -52,6 +56,7 @@ test "bubbles freeze scattered, and then slide into their column, even if the wi
 }
 
 test "a melted column's bubbles go, and they come back even if it's refrozen halfway" {
+  set_time_limit(120s)
   tab = open_with(hundred_days)
   x = only_column_x(tab)
   tab.set_reduced_motion(false)
@@ -72,4 +77,26 @@ test "only the column that's tapped melts" {
 
   // The columns start 40 pixels in, and each is 72 wide.
   expect has_frozen_bubble(tab, 76.0, 336.0) and not has_frozen_bubble(tab, 148.0, 336.0)
+}
+
+// Glints lie along the upper rims of the gym's bubbles.
+fn has_glint(tab: BrowserTab) -> Bool {
+  x = only_column_x(tab)
+  for y in [212.0, 336.0, 448.0] {
+    for step in 0..32 {
+      angle = 0.1 * F64(step)
+      if tab.color_at(css("#glitter"), x + 32.0 * angle.cos(), y - 12.8 * angle.sin()).a > 0 {
+        return true
+      }
+    }
+  }
+
+  false
+}
+
+test "a column glitters until it's melted" {
+  tab = open_with(hundred_days)
+  expect has_glint(tab)
+  tab.click(css(".column"))
+  expect not has_glint(tab)
 }

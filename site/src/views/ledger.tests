@@ -20,6 +20,8 @@ test "the columns and the loose bubbles add up to the cent" {
   tab = open_with("{spring}\n2026-04-03 Shoes -$80.01")
   expect tab.texts(css("dt")) == ["16 in columns", "3 loose", "19 purchases"]
   expect tab.texts(css("dd")) == ["$430.47", "+ $164.57", "= $595.04"]
+  share = tab.bounding_box(css(".share div")).width / tab.bounding_box(css(".share")).width
+  expect share.to_fixed(2) == "0.72"
   expect tab.is_visible("1 pasted line isn't counted. Edit your purchases to see why.")
 }
 
