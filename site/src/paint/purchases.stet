@@ -50,14 +50,7 @@ fn paint_glow(pen: Pen, column: Column, color: Str, opacity: F64) {
   pen.fill_style = "{color}50"
   pen.fill_rect(column.x - 0.5, 0, 1, oldest.y)
   half_height = (oldest.y - newest.y) / 2.0
-  pen.transform(
-    newest.radius + 16.0,
-    0,
-    0,
-    1.15 * half_height + 40.0,
-    column.x,
-    newest.y + half_height,
-  )
+  pen.transform(newest.radius + 16.0, 0, 0, half_height + 48.0, column.x, newest.y + half_height)
   glow = pen.create_radial_gradient(0, 0, 0, 0, 0, 1)
   pen.fill_style = with_stops(glow, [(0.0, "{color}40"), (0.6, "{color}24"), (1.0, "{color}00")])
   pen.begin_path()
