@@ -9,6 +9,10 @@ pub const fewest_charges = 3
 pub type Stack { pub readonly cadence: Cadence, pub readonly charges: List<Purchase> }
   claim @charges.size >= 3
   claim every i in 1..@charges.size { can_follow(@charges[i - 1], @charges[i]) }
+  // Whatever can_follow comes to say, a double charge isn't two appearances, and shops don't mix.
+  claim every i in 1..@charges.size {
+    @charges[i - 1].date < @charges[i].date and @charges[i - 1].shop.key == @charges[i].shop.key
+  }
   // A charge may be missed or paused now and then, but two gaps in three are the right length.
   claim 3 * count_on_time(@cadence, @charges) >= 2 * (@charges.size - 1)
 
