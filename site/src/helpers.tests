@@ -71,3 +71,25 @@ pub fn has_frozen_bubble(tab: BrowserTab, x: F64, y: F64) -> Bool {
   color = tab.color_at(css("#columns"), x - 4.0, y)
   color.a > 200 and color.b > 240
 }
+
+// A line for each price, on one day of each month of 2026. The prices have spaces between them.
+pub fn monthly(shop: Str, day: Int, prices: Str, first_month: Int = 1) -> Text {
+  var text = ""
+  for i, price in prices.words().list() {
+    text.add("2026-{(first_month + i).zero_pad(2)}-{day.zero_pad(2)} {shop} ${price}\n")
+  }
+
+  text
+}
+
+pub const box_after_its_offer = """
+  2026-01-01 Box $30.00
+  2026-01-08 Box $30.00
+  2026-01-15 Box $30.00
+  2026-01-22 Box $30.00
+  2026-01-29 Box $30.00
+  2026-02-05 Box $30.00
+  2026-02-12 Box $60.00
+  2026-02-19 Box $60.00
+  2026-02-26 Box $60.00
+  """

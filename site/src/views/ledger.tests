@@ -1,5 +1,5 @@
 import test_tabs { css }
-import ../helpers { open_still, open_with, spring }
+import ../helpers { box_after_its_offer, monthly, open_still, open_with, spring }
 
 with test_tabs
 
@@ -33,4 +33,55 @@ test "a lake with no columns says why" {
 
 test "the sample is marked as one" {
   expect open_still().texts(css(".period .badge")) == ["Sample"]
+}
+
+test "a charge is still running after a steep rise, and melting it saves the new price" {
+  mouse = monthly("Mouse", 5, "7.99 ".repeat(10) + "10.99 10.99")
+  tab = open_with("{mouse}2026-12-31 Cafe $4.00")
+  expect tab.texts(css(".charge")) == ["Mouse $131.88 $10.99 a month, up from $7.99"]
+  expect tab.texts(css("dt")) == ["12 in columns", "1 loose", "13 purchases"]
+  expect tab.texts(css("dd")) == ["$101.88", "+ $4.00", "= $105.88"]
+  tab.click("Melt Mouse, $10.99 a month")
+  expect tab.texts(css(".total p")) == ["Melting 1 saves $131.88 a year"]
+  expect tab.count(css(".saving .note")) == 0
+}
+
+test "a bill that follows the seasons is one column" {
+  tab = open_with(monthly("Power", 10, "150 148 140 100 70 66 68 72 95 125 160 152"))
+  expect tab.texts(css(".charge")) == ["Power $1,824.00 $152.00 a month, up from $150.00"]
+  expect tab.texts(css("dd")) == ["$1,346.00", "+ $0.00", "= $1,346.00"]
+}
+
+test "a box whose opening offer ended is counted once" {
+  tab = open_with(box_after_its_offer)
+  expect tab.texts(css("aside h2")) == ["1 running charge costs $3,120.00 a year"]
+  expect tab.texts(css("dt")) == ["9 in columns", "0 loose", "9 purchases"]
+}
+
+test "a shop's second subscription doesn't get in the way of a steep rise" {
+  rising = monthly("Apple", 20, "6.99 ".repeat(6) + "9.99 9.99")
+  tab = open_with(monthly("Apple", 3, "2.99 ".repeat(8)) + rising)
+  expect tab.texts(css(".charge"))
+    == ["Apple $119.88 $9.99 a month, up from $6.99", "Apple $35.88 $2.99 a month"]
+  expect tab.texts(css("aside h2")) == ["2 running charges cost $155.76 a year"]
+  expect tab.texts(css("dt")) == ["16 in columns", "0 loose", "16 purchases"]
+}
+
+test "a shop's second subscription doesn't carry on one that has stopped" {
+  tab = open_with(monthly("Apple", 3, "2.99 ".repeat(8)) + monthly("Apple", 3, "6.99 ".repeat(4)))
+  expect tab.texts(css(".charge"))
+    == ["Apple $35.88 $2.99 a month", "Apple Stopped $6.99 a month, until Apr 3, 2026"]
+  expect tab.texts(css("dt")) == ["12 in columns", "0 loose", "12 purchases"]
+}
+
+test "a jump among a shop's other orders isn't followed" {
+  orders = "2026-05-02 Bazaar $61.20\n2026-05-18 Bazaar $33.00\n2026-08-01 Bazaar $95.00"
+  tab = open_with(monthly("Bazaar", 17, "14.99 ".repeat(4)) + orders)
+  expect tab.texts(css(".charge")) == ["Bazaar Stopped $14.99 a month, until Apr 17, 2026"]
+  expect tab.texts(css("dd")) == ["$59.96", "+ $189.20", "= $249.16"]
+}
+
+test "a large jump at the third appearance makes no column" {
+  tab = open_with(monthly("Club", 1, "8.00 8.00 10.01"))
+  expect tab.texts(css("aside h2")) == ["Nothing repeats yet"]
 }
