@@ -125,12 +125,8 @@ test "at most one in ten shops that are visited at random gets a stack" {
   expect mistakes <= 10
 }
 
-test "a subscription is found whole, however its dates wobble and its lines are ordered" (
-  cadence: Cadence,
-  seed: u32,
-) {
-  var rng = random.new(seed)
-  count = 3 + rng.below(20)
+// Each of these dates is on time after the one before it.
+fn wobbling_dates(edit rng: random.Rng, cadence: Cadence, count: Size) -> List<Date> {
   start = "{later(day("2023-01-01"), rng.below(730))}"
   (dates, wobble) = match cadence {
     :weekly => (every_days(7, start, count), 1)
@@ -138,12 +134,43 @@ test "a subscription is found whole, however its dates wobble and its lines are 
     :yearly => (every_months(12, start, count), 6)
   }
 
+  dates.map(date => later(date, rng.below(2 * wobble + 1) - wobble))
+}
+
+test "a subscription is found whole, however its dates wobble and its lines are ordered" (
+  cadence: Cadence,
+  seed: u32,
+) {
+  var rng = random.new(seed)
+  count = 3 + rng.below(20)
   var charges = List<Purchase>(), cents = 500 + rng.below(9000)
-  for date in dates {
+  for date in wobbling_dates(edit rng, cadence, count) {
     cents += cents * (rng.below(9) - 3) / 100
-    charges.append(bought_on("Club", cents, [later(date, rng.below(2 * wobble + 1) - wobble)]))
+    charges.append(bought_on("Club", cents, [date]))
   }
 
   rng.shuffle(edit charges)
   expect found(charges) == ["Club {cadence.name} {count}"]
+}
+
+test "a charge that keeps coming on time keeps its one column, whatever happens to its price" (
+  cadence: Cadence,
+  seed: u32,
+) {
+  var rng = random.new(seed)
+  dates = wobbling_dates(edit rng, cadence, 30)
+
+  // With only a few prices, the charge often comes back to one that it had before.
+  prices = List.filled_by(2 + rng.below(8), _ => 500 + rng.below(3000))
+  percent_changed = 20 + rng.below(81)
+  var charges = List<Purchase>(), cents = prices[0], column = List<Int>()
+  for date in dates {
+    if rng.below(100) < percent_changed { cents = prices[rng.below(prices.size)] }
+    charges.append(bought_on("Club", cents, [date]))
+    columns = freeze(numbered(charges)).stacks
+      .filter(stack => stack.cadence == cadence)
+      .map(stack => stack.charges.map(charge => charge.line))
+    if not column.is_empty() { expect columns == [column + [charges.size]] }
+    column = columns.first() else []
+  }
 }
