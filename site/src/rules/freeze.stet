@@ -1,75 +1,16 @@
 // Sorts purchases into stacks of recurring charges, and leaves the rest loose.
-import ./cadence { Cadence }
-import ./chain { Chain, best_chain }
-import ./evidence
 import ./lake { Lake }
-import ./purchase { Purchase, are_close }
-import ./stack { fewest_charges }
-
-// A busy shop has so many prices that a few will line up by chance. So a chain that's picked out by
-// its exact price has to be punctual, or else this long.
-const fewest_in_a_crowd = 5
+import ./purchase { Purchase, lines_of }
+import ./search { find_stacks }
 
 pub fn freeze(purchases: [Purchase]) -> Lake {
   claim identical(result.purchases, purchases)
 
   var lake = Lake(purchases)
-  for chain in find_chains(purchases) { _ = lake.gather(chain.cadence, lines_of(chain)) }
+  ordered = purchases.sorted_by(purchase => (purchase.shop.key[..], purchase.date))
+  for stack in ordered.chunks_by(purchase => purchase.shop.key[..]).flat_map(find_stacks) {
+    _ = lake.gather(stack.cadence, lines_of(stack.charges))
+  }
+
   lake
 }
-
-fn find_chains(purchases: [Purchase]) -> List<Chain> {
-  var chains = List<Chain>()
-  for band in price_bands(purchases) {
-    var pool = band.sorted_by(purchase => purchase.date)
-    chains.append(take_chains(edit pool))
-    chains.append(chains_at_one_price(pool))
-  }
-
-  chains
-}
-
-// Groups the purchases by shop, and then wherever there's a gap in the shop's prices.
-fn price_bands(purchases: [Purchase]) -> List<List<Purchase>> {
-  var bands = List<List<Purchase>>()
-  ordered = purchases.sorted_by(purchase => (purchase.shop.key[..], purchase.cents))
-  for i, purchase in ordered {
-    joins_band = i > 0
-      and ordered[i - 1].shop.key == purchase.shop.key
-      and are_close(ordered[i - 1].cents, purchase.cents)
-    if joins_band { bands[bands.size - 1].push(purchase) } else { bands.push([purchase]) }
-  }
-
-  bands
-}
-
-// Takes chains out of the pool, best first, until the best that's left looks like chance.
-fn take_chains(edit pool: List<Purchase>) -> List<Chain> {
-  var chains = List<Chain>()
-  while pool.size >= fewest_charges {
-    candidates = Cadence.all.map(cadence => best_chain(cadence, pool))
-    chain =
-      candidates.filter(it => it.charges.size >= fewest_charges).max_by(it => it.score) else break
-    lines = lines_of(chain)
-    rest = pool.filter(purchase => not lines.has(purchase.line))
-    lookalikes =
-      rest.count(other => chain.charges.any(charge => are_close(charge.cents, other.cents)))
-    if not evidence.is_convincing(chain, lookalikes) { break }
-    chains.push(chain)
-    pool = rest
-  }
-
-  chains
-}
-
-// A membership can hide among the same shop's orders, where only its exact price gives it away.
-fn chains_at_one_price(pool: [Purchase]) -> List<Chain> {
-  var by_price = Map<Int, List<Purchase>>()
-  for purchase in pool { by_price.get_or_insert(purchase.cents, []).push(purchase) }
-
-  var chains = List<Chain>()
-  for _, edit same_price in by_price { chains.append(take_chains(edit same_price)) }
-  chains.filter(chain => chain.charges.size >= fewest_in_a_crowd or evidence.is_punctual(chain))
-}
-
-fn lines_of(chain: Chain) -> Set<Int> { Set.of(chain.charges.map(charge => charge.line)) }

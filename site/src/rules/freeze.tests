@@ -1,6 +1,7 @@
 import random
 import time { Date }
 import ./helpers { bought, bought_on, day, numbered }
+import ./cadence { Cadence }
 
 // Each stack, as in "Gym monthly 3", in alphabetical order.
 fn found(purchases: List<Purchase>) -> List<Text> {

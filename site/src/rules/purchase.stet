@@ -8,6 +8,7 @@ pub type Cents = Int where 1 <= it <= 1_000_000_000_000
 pub data Purchase { key line: Int, date: Date, shop: Shop, cents: Cents }
 
 pub fn total_of(purchases: [Purchase]) -> Int { purchases.sum(purchase => purchase.cents) }
+pub fn lines_of(purchases: [Purchase]) -> Set<Int> { Set.of(purchases.map(it => it.line)) }
 
 // A price change is small if the higher price is at most a quarter more than the lower.
 pub fn are_close(a: Cents, b: Cents) -> Bool { 4 * max(a, b) <= 5 * min(a, b) }
