@@ -53,8 +53,17 @@ To check it all, run `stet prove --thorough` and `stet test --thorough --scripts
 - The next charge is on time after 5 to 9 days if it's weekly, 23 to 36 if it's monthly, and 351 to
   380 if it's yearly. Two gaps in three have to be on time. A fortnightly or quarterly charge stays
   loose. One that comes twice a month or twice a year may show as two columns.
-- A price change is small if the higher price is at most a quarter more than the lower. After a
-  larger jump, the charge starts a new stack.
+- A price change is small if the higher price is at most a quarter more than the lower. A stack
+  begins with three appearances whose price changes are small.
+- After any charge of a stack, from its third on, the page looks at that shop's later purchases, up
+  to the last day on which the next charge would be on time. If there's exactly one, and it's on
+  time, it's the stack's next charge, whatever its price. So a lone purchase that happens to fall on
+  time passes for a new price. A jump among a shop's other orders, or after a missed charge, isn't
+  followed, and the new price has to begin a stack of its own.
+- That look disregards a second stack at the shop that's billed in the same weeks, months or years.
+  That means that one of its charges is less than 5, 23 or 351 days from one of this stack's. It
+  also disregards a stack of another rhythm, as after a move from a monthly plan to a yearly one,
+  unless this stack's rhythm goes on after one of that stack's charges.
 - A charge has stopped if the statement goes on without it for over 28, 70 or 400 days. Its column
   still melts and shows a year's cost, but adds nothing to the total saving.
 - Melting doesn't change what has been spent. Changing the purchases refreezes every column.

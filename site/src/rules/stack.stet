@@ -8,10 +8,15 @@ pub const fewest_charges = 3
 // The charges are in order, with the oldest first.
 pub type Stack { pub readonly cadence: Cadence, pub readonly charges: List<Purchase> }
   claim @charges.size >= 3
-  claim every i in 1..@charges.size { can_follow(@charges[i - 1], @charges[i]) }
+  claim every i in 1..@charges.size { can_follow(@cadence, @charges, i) }
   // Whatever can_follow comes to say, a double charge isn't two appearances, and shops don't mix.
   claim every i in 1..@charges.size {
     @charges[i - 1].date < @charges[i].date and @charges[i - 1].shop.key == @charges[i].shop.key
+  }
+  // Nor is anything called recurring before three appearances with only small price changes.
+  claim every i in 1..3 {
+    4 * @charges[i].cents <= 5 * @charges[i - 1].cents
+      and 4 * @charges[i - 1].cents <= 5 * @charges[i].cents
   }
   // A charge may be missed or paused now and then, but two gaps in three are the right length.
   claim 3 * count_on_time(@cadence, @charges) >= 2 * (@charges.size - 1)
@@ -24,17 +29,23 @@ pub fn Stack.of(cadence: Cadence, charges: [Purchase]) -> Stack? {
 
   if charges.size < fewest_charges { return none }
   for i in 1..charges.size {
-    if not can_follow(charges[i - 1], charges[i]) { return none }
+    if not can_follow(cadence, charges, i) { return none }
   }
 
   if 3 * count_on_time(cadence, charges) < 2 * (charges.size - 1) { return none }
   Stack { cadence, charges }
 }
 
-fn can_follow(earlier: Purchase, later: Purchase) -> Bool {
-  earlier.shop.key == later.shop.key
-    and earlier.date < later.date
-    and are_close(earlier.cents, later.cents)
+// After the first three, the price may jump if the charge is on time or is back at an old price.
+fn can_follow(cadence: Cadence, charges: [Purchase], i: Int) -> Bool {
+  require 1 <= i < charges.size
+
+  (earlier, later) = (charges[i - 1], charges[i])
+  if earlier.shop.key != later.shop.key or earlier.date >= later.date { return false }
+  if are_close(earlier.cents, later.cents) { return true }
+  if i < fewest_charges { return false }
+  cadence.is_on_time(earlier.date, later.date)
+    or charges[..i].any(it => are_close(it.cents, later.cents))
 }
 
 fn count_on_time(cadence: Cadence, charges: [Purchase]) -> Int {

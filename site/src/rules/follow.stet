@@ -1,0 +1,130 @@
+// Follows one shop's stacks through the large jumps in price at which the search stops.
+import time { Date }
+import ./cadence { Cadence }
+import ./purchase { Purchase }
+import ./search { find_stacks }
+import ./stack { Stack, fewest_charges }
+
+// The purchases have to be one shop's, and in order of date.
+pub fn follow_stacks(purchases: [Purchase]) -> List<Stack> {
+  var account = Account { purchases }
+  for stack in find_stacks(purchases) { account.begin(stack) }
+  account.carry_on()
+  account.runs.filter_map(run => Stack.of(run.cadence, run.charges))
+}
+
+// A run is a stack that may still gain or lose charges. One that has been broken up has none.
+data Run { cadence: Cadence, charges: List<Purchase> = [] }
+
+// `owners` gives the position in `runs` for the line of each purchase that isn't loose.
+data Account { purchases: [Purchase], runs: List<Run> = [], owners: Map<Int, Int> = Map() }
+
+fn Account.begin(edit self, stack: Stack) {
+  @runs.push(Run { cadence: stack.cadence })
+  @give(@runs.size - 1, stack.charges)
+}
+
+// A purchase that one run takes is out of another's way, so this goes round until none is taken.
+fn Account.carry_on(edit self) {
+  loop {
+    owned = @owners.size
+    for i in 0..@purchases.size { @carry_on_from(@purchases[i]) }
+    if @owners.size <= owned { return }
+  }
+}
+
+fn Account.carry_on_from(edit self, charge: Purchase) {
+  owner = @owners.get(charge.line) else return
+  run = @runs[owner]
+  count = count_through(run.charges, charge.date)
+  if count < fewest_charges { return }
+  if run.charges.get(count) is some(own) and run.cadence.is_on_time(charge.date, own.date) {
+    return
+  }
+
+  next = @lone_next(owner, charge, other => @is_second_stack(other, owner)) else return
+  @give(owner, [next])
+}
+
+// The shop's only purchase between this charge and the last day for the next one, if it's on time.
+fn Account.lone_next(
+  self,
+  owner: Int,
+  charge: Purchase,
+  is_disregarded: fn(Run) -> Bool,
+) -> Purchase? {
+  cadence = @runs[owner].cadence
+  var next: Purchase? = none
+  for purchase in @purchases[count_through(@purchases, charge.date)..] {
+    if time.days_between(charge.date, purchase.date) > cadence.longest + cadence.slack { break }
+    if @owners.get(purchase.line) is some(other)
+        and other != owner
+        and is_disregarded(@runs[other]) {
+      continue
+    }
+
+    if next is not none or not cadence.is_on_time(charge.date, purchase.date) { return none }
+    next = purchase
+  }
+
+  next
+}
+
+// Whether `other` is a charge of its own, and not just a piece of the owner's.
+fn Account.is_second_stack(self, other: Run, owner: Int) -> Bool {
+  run = @runs[owner]
+  if other.is_billed_beside(run) { return true }
+  if other.cadence == run.cadence { return false }
+
+  // Each April's power bill can pass for a yearly charge, but the monthly beat goes on after it. It
+  // doesn't after a move from a monthly plan to a yearly one.
+  other.charges.all(charge => @lone_next(owner, charge, it => it.is_billed_beside(run)) is none)
+}
+
+// Whether any of these charges is too near one of that run's for both to be on its beat.
+fn Run.is_billed_beside(self, run: Run) -> Bool {
+  soonest = run.cadence.shortest - run.cadence.slack
+  @charges.any(charge => {
+    at = run.charges.partition_point(it => time.days_between(it.date, charge.date) >= soonest)
+    run.charges.get(at) is some(near) and time.days_between(charge.date, near.date) < soonest
+  })
+}
+
+// Adds charges to a run. What came after them in other runs comes too, if it all makes a stack.
+fn Account.give(edit self, owner: Int, newcomers: [Purchase]) {
+  cadence = @runs[owner].cadence
+  var released = List<Purchase>()
+  for newcomer in newcomers {
+    other = @owners.get(newcomer.line) else continue
+    rest = @release_from(other, newcomer.date)
+    if @runs[other].cadence == cadence { released.append(rest) }
+  }
+
+  @insert(owner, newcomers)
+  followers = released.filter(it => it.date > newcomers[newcomers.size - 1].date)
+  if followers.is_empty() { return }
+  merged = (@runs[owner].charges + followers).sorted_by(it => it.date)
+  if Stack.of(cadence, merged) is not none { @insert(owner, followers) }
+}
+
+fn Account.insert(edit self, owner: Int, purchases: [Purchase]) {
+  for purchase in purchases {
+    @runs[owner].charges.insert(count_through(@runs[owner].charges, purchase.date), purchase)
+    @owners[purchase.line] = owner
+  }
+}
+
+// Lets loose a run's charges from this day on, and the earlier ones too unless they make a stack.
+fn Account.release_from(edit self, owner: Int, date: Date) -> List<Purchase> {
+  edit run = @runs[owner]
+  kept = Stack.of(run.cadence, run.charges.filter(it => it.date < date))?.charges.size else 0
+  released = run.charges[kept..].list()
+  run.charges.truncate(kept)
+  for charge in released { _ = @owners.swap_remove(charge.line) }
+  released
+}
+
+// How many of these purchases, which are in order of date, came on or before the day.
+fn count_through(purchases: [Purchase], date: Date) -> Int {
+  purchases.partition_point(it => it.date <= date)
+}

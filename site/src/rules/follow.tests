@@ -1,0 +1,114 @@
+import random
+import ./helpers { bought, bought_on, day, numbered }
+
+// Each stack's rhythm and its prices in dollars, as in "monthly 10 10 12", with the oldest first.
+fn followed(purchases: List<Purchase>) -> List<Text> {
+  follow_stacks(numbered(purchases).sorted_by(it => it.date))
+    .sorted_by(stack => stack.first().date)
+    .map(stack => "{stack.cadence.name} {stack.charges.map(it => "{it.cents / 100}").join(" ")}")
+}
+
+// A charge for each price in dollars, a week, a month or a year apart. A dash is a missed one.
+fn billed(cadence: Cadence, start: Str, prices: Str) -> List<Purchase> {
+  var charges = List<Purchase>()
+  for i, price in prices.words().list() {
+    dollars = price.to_int() else continue
+    date = match cadence {
+      :weekly => day(start).plus_days(7 * i)
+      :monthly => day(start).plus_months(i)
+      :yearly => day(start).plus_months(12 * i)
+    }
+
+    charges.append(bought_on("Club", 100 * dollars, [date else panic("that's in range")]))
+  }
+
+  charges
+}
+
+fn monthly(prices: Str) -> List<Purchase> { billed(:monthly, "2026-01-03", prices) }
+
+test "a jump is followed up or down, again and again, at each rhythm" {
+  cadence = each(Cadence.weekly, :monthly, :yearly)
+  prices = each("10 10 10 1", "10 10 10 90 2 500", "10 10 10 20 20 20 5 5 5 10 10 10")
+  expect followed(billed(cadence, "2026-01-31", prices)) == ["{cadence.name} {prices}"]
+}
+
+test "a jump is followed from the first day on which it's on time to the last" {
+  start = monthly("10 10 10")
+  expect followed(start + bought("Club", 2000, "2026-03-25")) == ["monthly 10 10 10"]
+  expect followed(start + bought("Club", 2000, "2026-03-26")) == ["monthly 10 10 10 20"]
+  expect followed(start + bought("Club", 2000, "2026-04-08")) == ["monthly 10 10 10 20"]
+  expect followed(start + bought("Club", 2000, "2026-04-09")) == ["monthly 10 10 10"]
+}
+
+test "another order is in a jump's way from the day after a charge to the last day for the next" {
+  charges = monthly("10 10 10 20")
+  for date in ["2026-03-04", "2026-04-03", "2026-04-08"] {
+    expect followed(charges + bought("Club", 7000, date)) == ["monthly 10 10 10"]
+  }
+
+  for date in ["2026-03-03", "2026-04-09"] {
+    expect followed(charges + bought("Club", 7000, date)) == ["monthly 10 10 10 20"]
+  }
+}
+
+test "a jump isn't followed before the third charge, or after a missed one" {
+  expect followed(monthly("10 10 50 50 50")) == ["monthly 50 50 50"]
+  expect followed(monthly("10 10 50 10 10")) == ["monthly 10 10 10 10"]
+  expect followed(monthly("10 10 10 - 50 50 50")) == ["monthly 10 10 10", "monthly 50 50 50"]
+}
+
+test "a stack that loses its later charges keeps the earlier ones only if they're a stack" {
+  expect followed(monthly("10 10 50 50 50 10 10")) == ["monthly 50 50 50 10 10"]
+  expect followed(monthly("10 10 10 - 50 50 50 10 10"))
+    == ["monthly 10 10 10", "monthly 50 50 50 10 10"]
+}
+
+test "a stack isn't lost by taking on charges that would break its rhythm" {
+  expect followed(monthly("9 9 9 9 9 9 9 - 50 50 50 9 - 9 - 9"))
+    == ["monthly 9 9 9 9 9 9 9", "monthly 50 50 50 9"]
+}
+
+test "a fee at the start of a pause doesn't cut off the charges after it" {
+  expect followed(monthly("40 40 40 5 - - 40 40")) == ["monthly 40 40 40 5 40 40"]
+}
+
+test "a second stack doesn't fill in a missed month" {
+  expect followed(monthly("3 3 3 - 3 3") + monthly("- - - 7 7 7"))
+    == ["monthly 3 3 3 3 3", "monthly 7 7 7"]
+}
+
+test "two subscriptions can jump in the same month" {
+  expect followed(monthly("3 3 3 5 5") + billed(:monthly, "2026-01-20", "7 7 7 10 10"))
+    == ["monthly 3 3 3 5 5", "monthly 7 7 7 10 10"]
+  expect followed(monthly("30 30 30 50") + billed(:weekly, "2026-02-10", "7 7 7 7 10 10"))
+    == ["monthly 30 30 30 50", "weekly 7 7 7 7 10 10"]
+}
+
+test "a stack of another rhythm isn't in a jump's way" {
+  expect followed(billed(:yearly, "2024-04-01", "99 99 99") + monthly("3 3 3 5"))
+    == ["yearly 99 99 99", "monthly 3 3 3 5"]
+  expect followed(billed(:yearly, "2023-04-01", "60 60 60 99") + monthly("3 3 3 3"))
+    == ["yearly 60 60 60 99", "monthly 3 3 3 3"]
+}
+
+test "a move to a plan of another rhythm leaves that plan its column" {
+  expect followed(monthly("10 10 10") + billed(:yearly, "2026-04-03", "99 99 99"))
+    == ["monthly 10 10 10", "yearly 99 99 99"]
+  expect followed(billed(:yearly, "2023-01-03", "99 99 99") + monthly("10 10 10"))
+    == ["yearly 99 99 99", "monthly 10 10 10"]
+}
+
+test "a bill that's high each April isn't also a yearly charge" {
+  prices = "10 10 10 90 10 10 10 10 10 10 10 10 ".repeat(3)
+  expect followed(monthly(prices)) == ["monthly {prices.trim()}"]
+}
+
+test "a second stack neither carries a stack on nor gets in its way" (seed: u32) {
+  var rng = random.new(seed)
+  jumps = List.filled_by(rng.below(4), i => " {20 << i}".repeat(1 + rng.below(4)))
+  prices = "10 10 10{jumps.join("")}"
+  others = "3 3 3{" 3".repeat(rng.below(15))}"
+  second = billed(:monthly, "2026-01-{(4 + rng.below(28)).zero_pad(2)}", others)
+  expect followed(monthly(prices) + second) == ["monthly {prices}", "monthly {others}"]
+}
