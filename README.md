@@ -59,7 +59,8 @@ To check it all, run `stet prove --thorough` and `stet test --thorough --scripts
   to the last day on which the next charge would be on time. If there's exactly one, and it's on
   time, it's the stack's next charge, whatever its price. So a lone purchase that happens to fall on
   time passes for a new price. A jump among a shop's other orders, or after a missed charge, isn't
-  followed, and the new price has to begin a stack of its own.
+  followed, and the new price has to begin a stack of its own. Once a jump has been followed, a
+  missed charge or another order doesn't end the stack at its new price.
 - That look disregards a second stack at the shop that's billed in the same weeks, months or years.
   That means that one of its charges is less than 5, 23 or 351 days from one of this stack's. It
   also disregards a stack of another rhythm, as after a move from a monthly plan to a yearly one,

@@ -14,7 +14,8 @@ pub fn follow_stacks(purchases: [Purchase]) -> List<Stack> {
 }
 
 // A run is a stack that may still gain or lose charges. One that has been broken up has none.
-data Run { cadence: Cadence, charges: List<Purchase> = [] }
+// `has_grown` says that it has gained some since the search last saw it.
+data Run { cadence: Cadence, charges: List<Purchase> = [], has_grown: Bool = false }
 
 // `owners` gives the position in `runs` for the line of each purchase that isn't loose.
 data Account { purchases: [Purchase], runs: List<Run> = [], owners: Map<Int, Int> = Map() }
@@ -42,8 +43,24 @@ fn Account.carry_on_from(edit self, charge: Purchase) {
     return
   }
 
-  next = @lone_next(owner, charge, other => @is_second_stack(other, owner)) else return
-  @give(owner, [next])
+  if @lone_next(owner, charge, other => @is_second_stack(other, owner)) is some(next) {
+    @give(owner, [next])
+    @runs[owner].has_grown = true
+  } else if run.has_grown and count == run.charges.size {
+    @give(owner, @found_after(run, charge))
+    @runs[owner].has_grown = false
+  }
+}
+
+// A missed charge or a stray order doesn't end a stack at its new price, any more than at its old
+// one. These are the loose purchases that the search would add if the price had never changed.
+fn Account.found_after(self, run: Run, latest: Purchase) -> List<Purchase> {
+  repriced = run.charges.map(charge => Purchase { ..charge, cents: latest.cents })
+  loose = @purchases.filter(it => it.date > latest.date and not @owners.has(it.line))
+  stack = find_stacks(repriced + loose)
+      .first_where(it => it.cadence == run.cadence and it.charges.has(latest))
+    else return []
+  stack.charges.filter(it => it.date > latest.date)
 }
 
 // The shop's only purchase between this charge and the last day for the next one, if it's on time.

@@ -69,6 +69,13 @@ test "a stack isn't lost by taking on charges that would break its rhythm" {
     == ["monthly 9 9 9 9 9 9 9", "monthly 50 50 50 9"]
 }
 
+test "at its new price, a stack outlasts a missed month, a pause or a stray order" {
+  expect followed(monthly("10 10 10 20 - 20")) == ["monthly 10 10 10 20 20"]
+  expect followed(monthly("10 10 10 20 - - - 21 21")) == ["monthly 10 10 10 20 21 21"]
+  expect followed(monthly("10 10 10 20 20 40") + bought("Club", 7000, "2026-04-15"))
+    == ["monthly 10 10 10 20 20 40"]
+}
+
 test "a fee at the start of a pause doesn't cut off the charges after it" {
   expect followed(monthly("40 40 40 5 - - 40 40")) == ["monthly 40 40 40 5 40 40"]
 }
