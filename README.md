@@ -24,8 +24,9 @@ These are proved, for any list of purchases. The code is in `site/src/rules/`.
 
 - **Each purchase is in one stack or is loose.** None is lost, made up or counted twice.
 - **Stacks plus loose bubbles equal the total, to the cent.**
-- **A charge is called recurring only after three appearances**, on three different days. A stack's
-  charges are all filed under one shop. Telling which names are one shop is only tested.
+- **A charge is called recurring only after three appearances**, on three different days and with
+  only small price changes between them. A stack's charges are all filed under one shop. Telling
+  which names are one shop is only tested.
 - **A short month never makes a month-end charge late.** January 31, February 28 and March 31 count
   as exactly on time, as does any other billing day, and a yearly charge from February 29. That the
   search then puts them in one stack is only tested.
@@ -41,6 +42,8 @@ The rest is only tested.
   a membership among a shop's other orders. It's a judgment, and can be wrong. In the tests, up to
   one in ten shops that are visited at random gets a stack. A few visits at one price within a
   month are the worst case, and pass for weekly about one time in four.
+- **Following a jump in price.** Tests add on-time charges at random prices to a statement, one by
+  one, and check that once there's a column, each new charge joins it and none leaves.
 - **Reading pasted text**, and that each line that isn't blank is a purchase or has a reason.
 - **What the page shows.** Page tests read back its figures, lists and the canvas's pixels, and
   compare them with answers that were worked out by hand. They also cover saving, two tabs, touch,
@@ -65,6 +68,10 @@ To check it all, run `stet prove --thorough` and `stet test --thorough --scripts
   That means that one of its charges is less than 5, 23 or 351 days from one of this stack's. It
   also disregards a stack of another rhythm, as after a move from a monthly plan to a yearly one,
   unless this stack's rhythm goes on after one of that stack's charges.
+- Where two gaps in three at a shop are on time, a stack also begins wherever the statement up to
+  some day would have shown one. So later prices can't take a column away, and a weekly grocery shop
+  that once cost much the same three times running can keep one. After 52 such purchases with no
+  column, a new one may show one charge late for each 52, which keeps a long statement quick.
 - A charge has stopped if the statement goes on without it for over 28, 70 or 400 days. Its column
   still melts and shows a year's cost, but adds nothing to the total saving.
 - Melting doesn't change what has been spent. Changing the purchases refreezes every column.

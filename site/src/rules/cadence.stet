@@ -26,6 +26,14 @@ pub fn Cadence.is_on_time(self, earlier: Date, later: Date) -> Bool {
   @days_off(time.days_between(earlier, later)) <= @slack
 }
 
+pub fn Cadence.is_too_soon(self, earlier: Date, later: Date) -> Bool {
+  time.days_between(earlier, later) < @shortest - @slack
+}
+
+pub fn Cadence.is_too_late(self, earlier: Date, later: Date) -> Bool {
+  time.days_between(earlier, later) > @longest + @slack
+}
+
 // A shop that bills on a day that the month doesn't have uses the month's last day.
 spec fn is_billed_on(date: Date, billing_day: Int) -> Bool {
   date.day == min(billing_day, time.days_in_month(date.year, date.month))

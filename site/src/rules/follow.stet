@@ -3,26 +3,70 @@ import time { Date }
 import ./cadence { Cadence }
 import ./purchase { Purchase }
 import ./search { find_stacks }
-import ./stack { Stack, fewest_charges }
+import ./stack { Stack, fewest_charges, keeps_the_beat }
+
+// Once a shop has had this many purchases with no stack, a beginning is sought only at every second
+// one, and after as many again at every third. That keeps years of weekly groceries quick.
+const patience = 52
 
 // The purchases have to be one shop's, and in order of date.
 pub fn follow_stacks(purchases: [Purchase]) -> List<Stack> {
   var account = Account { purchases }
-  for stack in find_stacks(purchases) { account.begin(stack) }
+  beat = Cadence.all.first_where(cadence => keeps_the_beat(cadence, purchases))
+  for stack in find_stacks(purchases) {
+    // A shop's only charge is left to find_beginnings, where no later price can change its start.
+    is_only_charge = stack.cadence == beat and are_spaced(stack.cadence, purchases)
+    if not is_only_charge { account.begin(stack) }
+  }
+
   account.carry_on()
+  if beat is some(cadence) { account.find_beginnings(cadence) }
   account.runs.filter_map(run => Stack.of(run.cadence, run.charges))
 }
 
+// Whether none of these purchases comes too soon after the one before it.
+fn are_spaced(cadence: Cadence, purchases: [Purchase]) -> Bool {
+  for i in 1..purchases.size {
+    if cadence.is_too_soon(purchases[i - 1].date, purchases[i].date) { return false }
+  }
+
+  true
+}
+
 // A run is a stack that may still gain or lose charges. One that has been broken up has none.
-// `has_grown` says that it has gained some since the search last saw it.
-data Run { cadence: Cadence, charges: List<Purchase> = [], has_grown: Bool = false }
+// `needs_search` says that the search hasn't yet looked beyond its latest charge.
+data Run { cadence: Cadence, charges: List<Purchase> = [], needs_search: Bool = false }
 
 // `owners` gives the position in `runs` for the line of each purchase that isn't loose.
 data Account { purchases: [Purchase], runs: List<Run> = [], owners: Map<Int, Int> = Map() }
 
-fn Account.begin(edit self, stack: Stack) {
-  @runs.push(Run { cadence: stack.cadence })
+fn Account.begin(edit self, stack: Stack, needs_search: Bool = false) {
+  @runs.push(Run { cadence: stack.cadence, needs_search })
   @give(@runs.size - 1, stack.charges)
+}
+
+// A price that jumps about can hide a stack's beginning from a search of the whole statement, since
+// the later charges look like chance visits. So this searches the statement as it once stood.
+fn Account.find_beginnings(edit self, cadence: Cadence) {
+  for end in 1..=@purchases.size {
+    start =
+      @purchases[..end].find_last_where(it => @has_begun_by(cadence, it)).map(i => i + 1) else 0
+    count = end - start
+    if count < fewest_charges or count % count.ceil_div(patience) != 0 { continue }
+
+    // Of two purchases that are close together, the second may be the real charge.
+    if not are_spaced(cadence, @purchases[end - 1..].first_items(2)) { continue }
+    stack =
+      find_stacks(@purchases[start..end]).first_where(it => it.cadence == cadence) else continue
+    @begin(stack, needs_search: true)
+    @carry_on()
+  }
+}
+
+// Whether this is the third charge, or a later one, of a run that has this cadence.
+fn Account.has_begun_by(self, cadence: Cadence, charge: Purchase) -> Bool {
+  run = @runs[@owners.get(charge.line) else return false]
+  run.cadence == cadence and count_through(run.charges, charge.date) >= fewest_charges
 }
 
 // A purchase that one run takes is out of another's way, so this goes round until none is taken.
@@ -45,22 +89,28 @@ fn Account.carry_on_from(edit self, charge: Purchase) {
 
   if @lone_next(owner, charge, other => @is_second_stack(other, owner)) is some(next) {
     @give(owner, [next])
-    @runs[owner].has_grown = true
-  } else if run.has_grown and count == run.charges.size {
+    @runs[owner].needs_search = true
+  } else if run.needs_search and count == run.charges.size {
     @give(owner, @found_after(run, charge))
-    @runs[owner].has_grown = false
+    @runs[owner].needs_search = false
   }
 }
 
-// A missed charge or a stray order doesn't end a stack at its new price, any more than at its old
-// one. These are the loose purchases that the search would add if the price had never changed.
+// A missed charge or a stray order doesn't end a stack. These are the loose purchases that the
+// search would add to it, at its latest price or else at an earlier one.
 fn Account.found_after(self, run: Run, latest: Purchase) -> List<Purchase> {
-  repriced = run.charges.map(charge => Purchase { ..charge, cents: latest.cents })
   loose = @purchases.filter(it => it.date > latest.date and not @owners.has(it.line))
-  stack = find_stacks(repriced + loose)
-      .first_where(it => it.cadence == run.cadence and it.charges.has(latest))
-    else return []
-  stack.charges.filter(it => it.date > latest.date)
+  if loose.is_empty() { return [] }
+  repriced = run.charges.map(charge => Purchase { ..charge, cents: latest.cents })
+  for charges in [repriced, run.charges] {
+    for stack in find_stacks(charges + copy loose) {
+      later = stack.charges.filter(it => it.date > latest.date)
+      goes_on = stack.cadence == run.cadence and 0 < later.size < stack.charges.size
+      if goes_on and Stack.of(run.cadence, (copy run.charges) + later) is not none { return later }
+    }
+  }
+
+  []
 }
 
 // The shop's only purchase between this charge and the last day for the next one, if it's on time.
@@ -73,7 +123,7 @@ fn Account.lone_next(
   cadence = @runs[owner].cadence
   var next: Purchase? = none
   for purchase in @purchases[count_through(@purchases, charge.date)..] {
-    if time.days_between(charge.date, purchase.date) > cadence.longest + cadence.slack { break }
+    if cadence.is_too_late(charge.date, purchase.date) { break }
     if @owners.get(purchase.line) is some(other)
         and other != owner
         and is_disregarded(@runs[other]) {
@@ -100,10 +150,9 @@ fn Account.is_second_stack(self, other: Run, owner: Int) -> Bool {
 
 // Whether any of these charges is too near one of that run's for both to be on its beat.
 fn Run.is_billed_beside(self, run: Run) -> Bool {
-  soonest = run.cadence.shortest - run.cadence.slack
   @charges.any(charge => {
-    at = run.charges.partition_point(it => time.days_between(it.date, charge.date) >= soonest)
-    run.charges.get(at) is some(near) and time.days_between(charge.date, near.date) < soonest
+    at = run.charges.partition_point(it => not run.cadence.is_too_soon(it.date, charge.date))
+    run.charges.get(at) is some(near) and run.cadence.is_too_soon(charge.date, near.date)
   })
 }
 

@@ -32,7 +32,7 @@ pub fn Stack.of(cadence: Cadence, charges: [Purchase]) -> Stack? {
     if not can_follow(cadence, charges, i) { return none }
   }
 
-  if 3 * count_on_time(cadence, charges) < 2 * (charges.size - 1) { return none }
+  if not keeps_the_beat(cadence, charges) { return none }
   Stack { cadence, charges }
 }
 
@@ -46,6 +46,10 @@ fn can_follow(cadence: Cadence, charges: [Purchase], i: Int) -> Bool {
   if i < fewest_charges { return false }
   cadence.is_on_time(earlier.date, later.date)
     or charges[..i].any(it => are_close(it.cents, later.cents))
+}
+
+pub fn keeps_the_beat(cadence: Cadence, charges: [Purchase]) -> Bool {
+  3 * count_on_time(cadence, charges) >= 2 * (charges.size - 1)
 }
 
 fn count_on_time(cadence: Cadence, charges: [Purchase]) -> Int {
