@@ -67,7 +67,8 @@ To check it all, run `stet prove --thorough` and `stet test --thorough --scripts
 - That look disregards a second stack at the shop that's billed in the same weeks, months or years.
   That means that one of its charges is less than 5, 23 or 351 days from one of this stack's. It
   also disregards a stack of another rhythm, as after a move from a monthly plan to a yearly one,
-  unless this stack's rhythm goes on after one of that stack's charges.
+  unless this stack's rhythm goes on after one of that stack's charges. If one purchase is next for
+  two stacks, it goes to the one for which it's more punctual, or else nearer in price.
 - Where two gaps in three at a shop are on time, a stack also begins wherever the statement up to
   some day would have shown one. So later prices can't take a column away, and a weekly grocery shop
   that once cost much the same three times running can keep one. After 52 such purchases with no

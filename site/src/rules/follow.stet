@@ -87,7 +87,7 @@ fn Account.carry_on_from(edit self, charge: Purchase) {
     return
   }
 
-  if @lone_next(owner, charge, other => @is_second_stack(other, owner)) is some(next) {
+  if @next_charge(charge) is some(next) and not @fits_another_better(run.cadence, charge, next) {
     @give(owner, [next])
     @runs[owner].needs_search = true
   } else if run.needs_search and count == run.charges.size {
@@ -111,6 +111,26 @@ fn Account.found_after(self, run: Run, latest: Purchase) -> List<Purchase> {
   }
 
   []
+}
+
+fn Account.next_charge(self, charge: Purchase) -> Purchase? {
+  owner = try @owners.get(charge.line)
+  @lone_next(owner, charge, other => @is_second_stack(other, owner))
+}
+
+// When one stack ends as another's price jumps, the same purchase can be next for both. It goes to
+// the one whose beat it keeps better, or else whose price is nearer.
+fn Account.fits_another_better(self, cadence: Cadence, charge: Purchase, next: Purchase) -> Bool {
+  from = @purchases.partition_point(it => cadence.is_too_late(it.date, next.date))
+  @purchases[from..count_through(@purchases, next.date)].any(
+    rival => @has_begun_by(cadence, rival)
+      and misfit(cadence, rival, next) < misfit(cadence, charge, next)
+      and @next_charge(rival) == next
+  )
+}
+
+fn misfit(cadence: Cadence, charge: Purchase, next: Purchase) -> (Int, Int) {
+  (cadence.days_off(time.days_between(charge.date, next.date)), (next.cents - charge.cents).abs())
 }
 
 // The shop's only purchase between this charge and the last day for the next one, if it's on time.

@@ -115,6 +115,11 @@ test "two subscriptions can jump in the same month" {
     == ["monthly 30 30 30 50", "weekly 7 7 7 7 10 10"]
 }
 
+test "a stack that has ended doesn't take the new price of one that fits it better" {
+  ended = billed(:monthly, each("2026-01-31", "2026-02-03"), "3 3 3")
+  expect followed(ended + monthly("10 10 10 10 20")) == ["monthly 10 10 10 10 20", "monthly 3 3 3"]
+}
+
 test "a stack of another rhythm isn't in a jump's way" {
   expect followed(billed(:yearly, "2024-04-01", "99 99 99") + monthly("3 3 3 5"))
     == ["yearly 99 99 99", "monthly 3 3 3 5"]
