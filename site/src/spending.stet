@@ -4,6 +4,7 @@ import locale
 import storage
 import ./reading/statement { Choices, Statement, read_statement }
 import ./rules/freeze { freeze }
+import ./rules/purchase { lines_of }
 import ./rules/savings { yearly_saving }
 import ./rules/stack { Stack }
 import ./sample { sample_statement }
@@ -29,8 +30,11 @@ pub live statement = @pasted?.statement() else read_statement(sample_statement()
 pub live lake = freeze(@statement.purchases)
 live last_day = @lake.last_day()
 
-pub live melted = @saved.value.melted
-pub live melted_stacks = @lake.stacks.filter(stack => @melted.has(stack.id()))
+// An id is a charge's line. One that was saved for a stack that's now part of another melts it all.
+pub live melted_stacks =
+  @lake.stacks.filter(stack => stack.charges.any(it => @saved.value.melted.has(it.line)))
+
+pub live melted = @melted_stacks.map(stack => stack.id())
 
 // The page tells of the stack that was melted last, until that's dismissed or refrozen.
 var last_melted: Int? = none
@@ -48,8 +52,9 @@ pub fn show(fresh: Pasted) {
 pub fn forget() { @saved.set(Saved {}) }
 
 pub fn melt_or_refreeze(id: Int) {
-  if @melted.has(id) {
-    @saved.change(it => it.melted.retain(other => other != id))
+  if @melted_stacks.first_where(stack => stack.id() == id) is some(stack) {
+    lines = lines_of(stack.charges)
+    @saved.change(it => it.melted.retain(line => not lines.has(line)))
   } else {
     @saved.change(it => it.melted.push(id))
     @last_melted = id

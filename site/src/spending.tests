@@ -1,5 +1,5 @@
 import test_tabs { css, wait }
-import ./helpers { freeze_in, hundred_days, open_still, open_with, spring }
+import ./helpers { box_after_its_offer, freeze_in, hundred_days, open_still, open_with, spring }
 
 with test_tabs
 
@@ -17,6 +17,17 @@ test "purchases, choices and melted columns outlast a reload" {
   wait(100ms)
   expect tab.texts(melted_columns) == ["Gym"]
   expect tab.texts(css(".total p")) == ["Melting 1 saves 504.00 a year"]
+}
+
+test "a column is melted if a later part of it was saved as melted, and can be refrozen" {
+  tab = open_still()
+  saved_earlier = Saved { pasted: Pasted { text: box_after_its_offer }, melted: [7] }
+  tab.store(:local, "spending", json.encode(saved_earlier))
+  wait(100ms)
+  expect tab.texts(css(".total p")) == ["Melting 1 saves $3,120.00 a year"]
+  expect tab.texts(melted_columns) == ["Box"]
+  tab.click("Melt Box, $60.00 a week")
+  expect tab.count(melted_columns) == 0
 }
 
 test "forgetting asks first, and then leaves no trace" {
