@@ -85,3 +85,20 @@ test "a large jump at the third appearance makes no column" {
   tab = open_with(monthly("Club", 1, "8.00 8.00 10.01"))
   expect tab.texts(css("aside h2")) == ["Nothing repeats yet"]
 }
+
+test "a month's name in the description doesn't hide a subscription" {
+  var text = monthly("Cape May Gym", 9, "20.00 20.00 20.00")
+  for i, (short, long, salon) in [
+    ("JAN", "January", "April"), ("FEB", "February", "May"), ("MAR", "March", "June"),
+  ] {
+    text.add(monthly("NETFLIX.COM ON 15 {short} BCC", 16, "10.99", first_month: i + 1))
+    text.add(monthly("Rent {long}", 1, "900.00", first_month: i + 1))
+    text.add(monthly("{salon} Salon", 12, "40.00", first_month: i + 1))
+  }
+
+  tab = open_with(text)
+  expect tab.texts(css(".column")) == ["Rent", "Cape May Gym", "Netflix On BCC"]
+  expect tab.texts(css("aside h2")) == ["3 running charges cost $11,171.88 a year"]
+  expect tab.texts(css("dt")) == ["9 in columns", "3 loose", "12 purchases"]
+  expect tab.texts(css("dd")) == ["$2,792.97", "+ $120.00", "= $2,912.97"]
+}
