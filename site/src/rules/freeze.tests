@@ -1,6 +1,7 @@
 import random
 import time { Date }
 import ./helpers { bought, bought_on, day, numbered }
+import ./shop { Shop }
 import ./cadence { Cadence }
 
 // Each stack, as in "Gym monthly 3", in alphabetical order.
@@ -174,4 +175,28 @@ test "a charge that keeps coming on time keeps its one column, whatever happens 
     if not column.is_empty() { expect columns == [column + [charges.size]] }
     column = columns.first() else []
   }
+}
+
+test "a charge that names its month is found, and named, as if it didn't" {
+  description = each(
+    "Rent@",
+    "Rent,@ 2026",
+    "NETFLIX.COM ON 15@ BCC",
+    "PAYPAL *Tunebird Inc@",
+    "Cape May Gym@",
+    "POS April Salon@",
+    "1-800-FLOWERS@",
+  )
+  with_day = each("@", "@.", "(@)", "1@", "15@", "31st@", "05-@", "@15", "@-5")
+  (letters, case) = (each(3, 9), each(0..3))
+  var charges = List<Purchase>()
+  for date in every_months(1, "2025-06-16", 12) {
+    name = time.month_names[date.month - 1].first_bytes(letters)
+    month = ["{name}", name.upper_ascii(), name.lower_ascii()][case]
+    charges.append(bought_on(description.replace("@", " {with_day.replace("@", month)}"), 999, [
+      date,
+    ]))
+  }
+
+  expect found(charges) == ["{Shop(description.replace("@", "")).name} monthly 12"]
 }
