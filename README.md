@@ -73,6 +73,11 @@ To check it all, run `stet prove --thorough` and `stet test --thorough --scripts
   some day would have shown one. So later prices can't take a column away, and a weekly grocery shop
   that once cost much the same three times running can keep one. After 52 such purchases with no
   column, a new one may show one charge late for each 52, which keeps a long statement quick.
+- In telling whether two purchases are from one shop, a word is disregarded if it's an English
+  month's name, whole or in three letters, in any case, with or without a day joined to it, as in
+  `15JAN`. The first word of the shop's name always counts, so `April Salon` and `May Salon` are two
+  shops. A column's name has only the months that all its charges share, as in `Cape May Gym`. A
+  single purchase keeps its month, in its tip and in the table.
 - A charge has stopped if the statement goes on without it for over 28, 70 or 400 days. Its column
   still melts and shows a year's cost, but adds nothing to the total saving.
 - Melting doesn't change what has been spent. Changing the purchases refreezes every column.

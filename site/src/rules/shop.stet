@@ -1,6 +1,8 @@
 // A bank writes one shop in many ways, such as "NETFLIX.COM 866-579" and "PAYPAL *Netflix". This
 // finds the name under that noise.
 import text_search
+import time
+import ./month_word { month_in }
 
 // Purchases are from the same shop if their keys are equal. The name is for people to read.
 pub data Shop { key: Text, name: Text }
@@ -17,19 +19,63 @@ const separators = ascii_set(" \t*/,")
 const punctuation = ascii_set_where(c => c is '!'..='/' | ':'..='@' | '['..='`' | '{'..='~')
 
 pub fn Shop.new(description: Str) -> Shop {
-  all_words = description.split_in(separators).filter(word => not word.is_empty())
+  all_words = words_of(description)
   var words = all_words.filter(word => not is_reference(word)).map(without_web_address)
   while words.size > 1 and leading_noise.has(key_of(words[0])) { _ = words.remove(0) }
-  while words.size > 1 and trailing_noise.has(key_of(words[words.size - 1])) { _ = words.pop() }
+  drop_trailing_noise(edit words)
 
-  // Some names look like nothing but noise, as "1-800-FLOWERS" does.
-  key = key_of(words.join(""))
-  if key.is_empty() {
-    return Shop { key: text_search.fold(description), name: description }
+  // Some names look like nothing but noise, as "1-800-FLOWERS" does, and a month may follow one.
+  key = key_of(without_months(words).join(""))
+  if key.is_empty() or (is_reference(all_words[0]) and words.all(it => month_in(it) is not none)) {
+    return Shop { key: text_search.fold(without_months(all_words).join(" ")), name: description }
   }
 
   Shop { key, name: words.map(without_shouting).join(" ") }
 }
+
+// This shop's name, less any month that the others don't all have in the same place.
+pub fn Shop.name_shared_with(self, others: [Shop]) -> Text {
+  words = words_of(@name)
+  mentions = months_among(words)
+  shared =
+    mentions.filter(mention => others.all(it => months_among(words_of(it.name)).has(mention)))
+  if shared == mentions { @name } else { without_months(words, kept: shared).join(" ") }
+}
+
+fn words_of(text: Str) -> List<Text> {
+  text.split_in(separators).filter(word => not word.is_empty()).map(word => copy word)
+}
+
+fn drop_trailing_noise(edit words: List<Text>) {
+  while words.size > 1 and trailing_noise.has(key_of(words[words.size - 1])) { _ = words.pop() }
+}
+
+data Mention { position: Int, month: time.Month }
+
+// A name's first word doesn't count, or April Salon and May Salon would be one shop.
+fn months_among(words: [Text]) -> List<Mention> {
+  var mentions = List<Mention>()
+  for position in 1..words.size {
+    month = month_in(words[position]) else continue
+    if not words[..position].all(is_punctuation) { mentions.push(Mention { position, month }) }
+  }
+
+  mentions
+}
+
+fn without_months(words: [Text], kept: [Mention] = []) -> List<Text> {
+  dropped = months_among(words).filter(mention => not kept.has(mention))
+  if dropped.is_empty() { return words }
+  var rest = words.list()
+  for mention in reverse dropped { _ = rest.remove(mention.position) }
+
+  // The month may have come after a dash or other noise, as in "Acme Ltd - March".
+  while rest.size > 1 and is_punctuation(rest[rest.size - 1]) { _ = rest.pop() }
+  drop_trailing_noise(edit rest)
+  rest
+}
+
+fn is_punctuation(word: Str) -> Bool { key_of(word) is "" | "–" | "—" }
 
 // An order number, a date or a branch's number differs from one charge to the next.
 fn is_reference(word: Str) -> Bool {

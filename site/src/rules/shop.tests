@@ -28,6 +28,25 @@ test "different shops stay apart" {
   expect Shop("すき家").key != Shop("松屋").key
 }
 
+test "a month that's the first word of a name tells shops apart" {
+  noise = each("", "SQ *", "Card payment to ", "POS - ", "0231 ")
+  expect Shop("{noise}April Salon").key != Shop("{noise}May Salon").key
+  expect Shop("PAYPAL *APRIL").key != Shop("PAYPAL *MAY").key
+  expect Shop("1-800-FLOWERS MAY").key != Shop("1-800-CONTACTS MAY").key
+}
+
+test "a name keeps only the months that every charge has" {
+  (latest, earlier, name) = each(
+    ("CAPE MAY GYM", "Cape May Gym", "Cape May Gym"),
+    ("Cape May Gym May", "Cape May Gym April", "Cape May Gym"),
+    ("Dues March", "DUES 2MAR", "Dues March"),
+    ("Rent March", "Rent", "Rent"),
+    ("Acme Ltd - March", "Acme Ltd - February", "Acme"),
+  )
+  expect Shop(latest).key == Shop(earlier).key
+  expect Shop(latest).name_shared_with([Shop(earlier)]) == name
+}
+
 test "a name is tidied for reading" {
   expect Shop("SQ *BLUE HERON CAFE 0231").name == "Blue Heron Cafe"
   expect Shop("CVS PHARMACY #88").name == "CVS Pharmacy"
@@ -35,6 +54,7 @@ test "a name is tidied for reading" {
   expect Shop("iCloud").name == "iCloud"
   expect Shop("7-Eleven").name == "7-Eleven"
   expect Shop("PayPal").name == "PayPal"
+  expect Shop("RENT JANUARY").name == "Rent January"
   expect Shop("76").name == "76"
   expect Shop("www.com").name == "www.com"
 }

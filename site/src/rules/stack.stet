@@ -61,7 +61,7 @@ fn count_on_time(cadence: Cadence, charges: [Purchase]) -> Int {
 pub fn Stack.first(self) -> read Purchase { @charges[0] }
 pub fn Stack.latest(self) -> read Purchase { @charges[@charges.size - 1] }
 pub fn Stack.id(self) -> Int { @first().line }
-pub fn Stack.name(self) -> Text { @latest().shop.name }
+pub fn Stack.name(self) -> Text { @latest().shop.name_shared_with(@charges.map(it => it.shop)) }
 pub fn Stack.total(self) -> Int { total_of(@charges) }
 
 // What a year without this charge would save, at its latest price.
