@@ -24,7 +24,7 @@ test month_in {
   "(May-2nd)" => 5
   "Market"    => none
   "Omar"      => none
-  "Maré" => none
+  "Maré"      => none
   "Sept"      => none
   "Mar45"     => none
   "15"        => none
