@@ -55,7 +55,15 @@ pub fn Lake.span(self) -> Span? {
   Span { first: try dates.min(), last: try dates.max() }
 }
 
-pub fn Lake.last_day(self) -> Date? { @span()?.last }
+// Whether a charge has stopped is judged by this day, however the purchases are ordered.
+pub fn Lake.last_day(self) -> Date? {
+  claim (result is none) == @purchases.is_empty()
+  claim if result is some(day) {
+    @purchases.all(it => it.date <= day) and @purchases.any(it => it.date == day)
+  }
+
+  @span()?.last
+}
 
 // The dearest in a year comes first, and those that have stopped come last.
 pub fn Lake.ranked_stacks(self) -> List<Stack> {

@@ -79,5 +79,18 @@ pub fn Stack.yearly_cost(self) -> Int {
 
 // Whether the statement, which ends on `last_day`, went on for a good while without this charge.
 pub fn Stack.has_stopped(self, last_day: Date) -> Bool {
+  spec latest = @charges[@charges.size - 1].date
+  claim result
+    == (time.days_between(latest, last_day) > match @cadence {
+      :weekly => 28
+      :monthly => 70
+      :yearly => 400
+    })
+
+  // Nobody is told that they're saving the money while the next charge could still come on time.
+  claim every next: Date {
+    if next >= last_day and @cadence.is_on_time(latest, next) { not result }
+  }
+
   time.days_between(@latest().date, last_day) > @cadence.silence
 }

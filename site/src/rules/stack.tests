@@ -34,3 +34,13 @@ test "a monthly charge hasn't stopped until it has missed two months" {
   expect not stack.has_stopped(day("2026-05-14"))
   expect stack.has_stopped(day("2026-05-15"))
 }
+
+test "a weekly charge has stopped after 28 days, and a yearly one after 400" {
+  (cadence, dates, last_running, first_stopped) = each(
+    (Cadence.weekly, "2026-02-15 2026-02-22 2026-03-01", "2026-03-29", "2026-03-30"),
+    (Cadence.yearly, "2024-01-01 2025-01-01 2026-01-01", "2027-02-05", "2027-02-06"),
+  )
+  stack = Stack.of(cadence, bought("Gym", 3000, dates)) else panic("that's a stack")
+  expect not stack.has_stopped(day(last_running))
+  expect stack.has_stopped(day(first_stopped))
+}
