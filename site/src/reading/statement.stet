@@ -1,6 +1,6 @@
 // Turns pasted text into purchases, and accounts for each line that isn't one.
 import json { Json }
-import ../rules/purchase { Purchase }
+import ../rules/purchase { Purchase, are_on_separate_lines }
 import ../rules/shop { Shop }
 import ./amounts { Sign }
 import ./columns { Columns, parse_headings }
@@ -15,15 +15,16 @@ pub Choices is Json
 
 pub data LeftOut { key line: Int, text: Text, reason: Reason }
 
-pub data Statement {
-  purchases: List<Purchase> = [],
-  left_out: List<LeftOut> = [],
-  currency: Text,
-  habits: Habits,
+pub type Statement {
+  pub readonly purchases: List<Purchase> = [],
+  pub readonly left_out: List<LeftOut> = [],
+  pub readonly currency: Text,
+  pub readonly habits: Habits,
   // These say whether there's any point in offering each choice.
-  has_unclear_dates: Bool,
-  has_mixed_signs: Bool,
+  pub readonly has_unclear_dates: Bool,
+  pub readonly has_mixed_signs: Bool,
 }
+  claim are_on_separate_lines(@purchases)
 
 type Content = entry(Entry) | other(Reason)
 data Line { number: Int, text: Text, content: Content }
@@ -34,11 +35,21 @@ pub fn read_statement(
   prefers_month_first: Bool = true,
   choices: Choices = Choices {},
 ) -> Statement {
+  // Each line that isn't blank is one purchase or has one reason. No other line has either.
+  claim every number: Int {
+    times_listed(result, number) == if is_written_on(text, number) { 1 } else { 0 }
+  }
+
   lines = parse_lines(text)
   entries =
     lines.filter_map(line => if line.content is :entry(entry) { some(copy entry) } else { none })
   var statement = survey(entries, prefers_month_first, choices)
-  for line in lines {
+  for at, line in lines {
+    invariant every number: Int {
+      times_listed(statement, number) == lines[..at].count(it => it.number == number)
+    }
+
+    prove times_listed(statement, line.number) == 0
     purchase = statement.purchase_on(line) catch reason {
       statement.left_out.push(LeftOut { line: line.number, text: line.text, reason })
       continue
@@ -50,10 +61,30 @@ pub fn read_statement(
   statement
 }
 
+spec fn times_listed(statement: Statement, number: Int) -> Int {
+  statement.purchases.count(it => it.line == number)
+    + statement.left_out.count(it => it.line == number)
+}
+
+// Whether the text has a line with this number that isn't blank. The first is number 1.
+spec fn is_written_on(text: Str, number: Int) -> Bool {
+  lines = text.trim_prefix("\u{feff}").lines()
+  1 <= number <= lines.size and not lines[number - 1].is_blank()
+}
+
 // Several exports may be pasted one after another, so any line may bring new headings.
 fn parse_lines(text: Str) -> List<Line> {
+  claim every number: Int {
+    result.count(it => it.number == number) == if is_written_on(text, number) { 1 } else { 0 }
+  }
+
   var lines = List<Line>(), columns: Columns? = none
   for i, line in text.trim_prefix("\u{feff}").lines() {
+    invariant every number: Int {
+      lines.count(it => it.number == number)
+        == if number <= i and is_written_on(text, number) { 1 } else { 0 }
+    }
+
     if line.is_blank() { continue }
     content = Content.entry(parse_line(line, edit columns)) catch reason { Content.other(reason) }
     lines.push(Line { number: i + 1, text: line.trim(), content })
@@ -107,6 +138,8 @@ fn commonest_currency(entries: [Entry]) -> Text {
 }
 
 fn Statement.purchase_on(self, line: Line) -> Purchase fails Reason {
+  claim if succeeds { result.line == line.number }
+
   entry = match line.content {
     :entry(found) => found
     :other(reason) => fail reason

@@ -7,6 +7,10 @@ pub type Cents = Int where 1 <= it <= 1_000_000_000_000
 // `line` is where it stands in the pasted text, which tells apart two purchases that look alike.
 pub data Purchase { key line: Int, date: Date, shop: Shop, cents: Cents }
 
+pub spec fn are_on_separate_lines(purchases: [Purchase]) -> Bool {
+  purchases.all_distinct(it => it.line)
+}
+
 pub fn total_of(purchases: [Purchase]) -> Int { purchases.sum(purchase => purchase.cents) }
 pub fn lines_of(purchases: [Purchase]) -> Set<Int> { Set.of(purchases.map(it => it.line)) }
 
