@@ -1,9 +1,10 @@
 // Sorts purchases into stacks of recurring charges, and leaves the rest loose.
 import ./follow { follow_stacks }
 import ./lake { Lake }
-import ./purchase { Purchase, lines_of }
+import ./purchase { Purchase, are_on_separate_lines, lines_of }
 
 pub fn freeze(purchases: [Purchase]) -> Lake {
+  proved require are_on_separate_lines(purchases)
   claim identical(result.purchases, purchases)
 
   var lake = Lake(purchases)

@@ -1,7 +1,7 @@
 // A lake holds every purchase exactly once, either in a stack or loose.
 import time { Date }
 import ./cadence { Cadence }
-import ./purchase { Purchase, total_of }
+import ./purchase { Purchase, are_on_separate_lines, total_of }
 import ./stack { Stack }
 
 pub type Lake {
@@ -15,11 +15,41 @@ pub type Lake {
       == @purchases.count_of(purchase)
   }
   claim @stacks.sum(stack => cents_in(stack.charges)) + cents_in(@loose) == cents_in(@purchases)
+  claim are_on_separate_lines(@purchases)
 
 spec fn cents_in(purchases: [Purchase]) -> Int { purchases.sum(purchase => purchase.cents) }
 
 // Every purchase starts out loose.
-pub fn Lake.new(purchases: [Purchase]) -> Lake { Lake { purchases, stacks: [], loose: purchases } }
+pub fn Lake.new(purchases: [Purchase]) -> Lake {
+  proved require are_on_separate_lines(purchases)
+
+  Lake { purchases, stacks: [], loose: purchases }
+}
+
+// A stack's id is the line of one of its own charges, and of nothing in another stack. So melting
+// one column can't melt another.
+pub proof fn an_id_picks_out_one_stack(lake: Lake, i: Int, j: Int) {
+  require 0 <= i < lake.stacks.size and 0 <= j < lake.stacks.size
+  claim lake.stacks[j].charges.any(it => it.line == lake.stacks[i].id()) == (i == j)
+
+  first = lake.stacks[i].charges[0]
+  if lake.stacks[j].charges.first_where(it => it.line == first.line) is some(charge) {
+    sum_without(lake.stacks, i, stack => stack.charges.count_of(first))
+    sum_without(lake.stacks, j, stack => stack.charges.count_of(charge))
+    prove lake.purchases.count_of(first) >= 1
+    prove lake.purchases.count_of(charge) >= 1
+    prove identical(charge, first)
+    prove lake.purchases.count_of(first) == 1
+    prove lake.stacks.without(i).sum(stack => stack.charges.count_of(first)) == 0
+    if i != j {
+      sum_without(
+        lake.stacks.without(i),
+        if j < i { j } else { j - 1 },
+        stack => stack.charges.count_of(first),
+      )
+    }
+  }
+}
 
 // Moves the loose purchases that are on these lines into a new stack, if they make one.
 pub fn Lake.gather(edit self, cadence: Cadence, lines: Set<Int>) -> Bool {
