@@ -30,17 +30,20 @@ pub fn is_punctual(chain: Chain) -> Bool {
 
 // How many of the charges fall on the chain's usual day of the week or the month.
 fn count_on_the_dot(chain: Chain) -> Int {
-  var counts = Map<Int, Int>()
+  var counts = [0; 32]
   for charge in chain.charges {
-    counts.get_or_insert(billing_day(chain.cadence, charge.date), 0) += 1
+    (first, last) = billing_days(chain.cadence, charge.date)
+    for day in first..last + 1 { counts[day] += 1 }
   }
 
-  counts.values().max() else 0
+  counts.max() else 0
 }
 
-fn billing_day(cadence: Cadence, date: Date) -> Int {
-  if cadence == :weekly { return date.weekday() }
-  if date.day == time.days_in_month(date.year, date.month) { 31 } else { date.day }
+// The first and the last billing day that would give this date. February 28 may be the 28th to the
+// 31st.
+fn billing_days(cadence: Cadence, date: Date) -> (Int, Int) {
+  if cadence == :weekly { return (date.weekday(), date.weekday()) }
+  (date.day, if date.day == time.days_in_month(date.year, date.month) { 31 } else { date.day })
 }
 
 // A subscription's price may jump now and then, but it doesn't jump most of the time.

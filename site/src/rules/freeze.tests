@@ -45,6 +45,31 @@ test "month-end charges stay together through every short month" {
   }
 }
 
+test "a short month doesn't hide a charge whose price is rising, or that has a twin" {
+  months = every_months(1, each("2026-01-01", "2026-02-01", "2028-01-01"), 3)
+  billing_day = each(28..=31)
+  steady = bought_on("Gym", 1000, months.map(date => date.with_day(billing_day)))
+  rising = steady.map(it => Purchase { ..it, cents: 850 + 150 * it.line })
+  expect found(rising) == ["Gym monthly 3"]
+  expect found(steady + steady) == ["Gym monthly 3", "Gym monthly 3"]
+}
+
+test "charges at the end of the month stack just as they would on the 15th" (seed: u32) {
+  var rng = random.new(seed), midmonth = List<Purchase>()
+  prices = List.filled_by(1 + rng.below(4), _ => 1000 + rng.below(600))
+  for date in every_months(1, "{2026 + rng.below(2)}-12-15", 3 + rng.below(8)) {
+    for _ in 0..[0, 1, 1, 1, 1, 2][rng.below(6)] {
+      midmonth.append(bought_on("Gym", prices[rng.below(prices.size)], [date]))
+    }
+  }
+
+  expected = freeze(numbered(midmonth)).stacks.map(it => lines_of(it.charges))
+  for billing_day in 28..=31 {
+    moved = midmonth.map(it => Purchase { ..it, date: it.date.with_day(billing_day) })
+    expect freeze(numbered(moved)).stacks.map(it => lines_of(it.charges)) == expected
+  }
+}
+
 test "a weekly charge isn't also monthly, nor a monthly one yearly" {
   expect found(bought_on("Box", 1800, every_days(7, "2023-01-02", 170))) == ["Box weekly 170"]
   expect found(bought_on("Gym", 4200, every_months(1, "2023-01-09", 40))) == ["Gym monthly 40"]
