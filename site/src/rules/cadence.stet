@@ -34,6 +34,16 @@ pub fn Cadence.is_too_late(self, earlier: Date, later: Date) -> Bool {
   time.days_between(earlier, later) > @longest + @slack
 }
 
+// Whether these are on much the same day of the week, month or year, however far apart they are.
+pub fn Cadence.is_in_step(self, earlier: Date, later: Date) -> Bool {
+  shift = match self {
+    :monthly => (later.day - earlier.day).abs()
+    :weekly | :yearly => time.days_between(earlier, later).floor_mod(@shortest)
+  }
+
+  min(shift, @longest - shift) <= @slack or @is_on_time(earlier, later)
+}
+
 // A shop that bills on a day that the month doesn't have uses the month's last day.
 spec fn is_billed_on(date: Date, billing_day: Int) -> Bool {
   date.day == min(billing_day, time.days_in_month(date.year, date.month))

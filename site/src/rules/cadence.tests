@@ -34,3 +34,14 @@ test "a shift of two days across the end of February doesn't break the beat" {
 test "the next day is too soon, even at the end of the calendar" (cadence: Cadence) {
   expect not follows(cadence, "9999-12-30", "9999-12-31")
 }
+
+test "a charge is in step if it's within the slack of its billing day, after any pause" {
+  (cadence, start, in_step, out_of_step) = each(
+    (Cadence.weekly, "2026-03-02", "2026-03-21 2026-03-25", "2026-03-20 2026-03-26"),
+    (Cadence.monthly, "2026-01-03", "2026-07-29 2026-08-08", "2026-07-28 2026-08-09"),
+    (Cadence.monthly, "2026-02-28", "2026-03-23 2026-04-05", "2026-03-22 2026-04-06"),
+    (Cadence.yearly, "2024-06-15", "2026-06-02 2026-06-29", "2026-06-01 2026-06-30"),
+  )
+  for date in in_step.words() { expect cadence.is_in_step(day(start), day(date)) }
+  for date in out_of_step.words() { expect not cadence.is_in_step(day(start), day(date)) }
+}

@@ -3,7 +3,7 @@ import time { Date }
 import ./cadence { Cadence }
 import ./purchase { Purchase }
 import ./search { find_stacks }
-import ./stack { Stack, fewest_charges, keeps_the_beat }
+import ./stack { Stack, count_on_time, fewest_charges, keeps_the_beat }
 
 // Once a shop has had this many purchases with no stack, a beginning is sought only at every second
 // one, and after as many again at every third. That keeps years of weekly groceries quick.
@@ -72,10 +72,15 @@ fn Account.has_begun_by(self, cadence: Cadence, charge: Purchase) -> Bool {
 // A purchase that one run takes is out of another's way, so this goes round until none is taken.
 fn Account.carry_on(edit self) {
   loop {
-    owned = @owners.size
+    before = @progress()
     for i in 0..@purchases.size { @carry_on_from(@purchases[i]) }
-    if @owners.size <= owned { return }
+    if @progress() <= before { return }
   }
+}
+
+// This grows as a run takes a loose purchase, or one that was off the beat in another run.
+fn Account.progress(self) -> Int {
+  @owners.size + @runs.sum(run => count_on_time(run.cadence, run.charges))
 }
 
 fn Account.carry_on_from(edit self, charge: Purchase) {
@@ -115,7 +120,17 @@ fn Account.found_after(self, run: Run, latest: Purchase) -> List<Purchase> {
 
 fn Account.next_charge(self, charge: Purchase) -> Purchase? {
   owner = try @owners.get(charge.line)
-  @lone_next(owner, charge, other => @is_second_stack(other, owner))
+  cadence = @runs[owner].cadence
+  @lone_next(owner, charge, (other, purchase) => {
+    fits_this_run = other.cadence == cadence and cadence.is_on_time(charge.date, purchase.date)
+    not (fits_this_run and other.changes_day_at(purchase)) and @is_second_stack(other, owner)
+  })
+}
+
+// The search goes by price, so it can take one subscription's new price for another's new day.
+fn Run.changes_day_at(self, charge: Purchase) -> Bool {
+  previous = @charges.get(count_through(@charges, charge.date) - 2) else return false
+  not @cadence.is_in_step(previous.date, charge.date)
 }
 
 // When one stack ends as another's price jumps, the same purchase can be next for both. It goes to
@@ -138,7 +153,7 @@ fn Account.lone_next(
   self,
   owner: Int,
   charge: Purchase,
-  is_disregarded: fn(Run) -> Bool,
+  is_disregarded: fn(Run, Purchase) -> Bool,
 ) -> Purchase? {
   cadence = @runs[owner].cadence
   var next: Purchase? = none
@@ -146,7 +161,7 @@ fn Account.lone_next(
     if cadence.is_too_late(charge.date, purchase.date) { break }
     if @owners.get(purchase.line) is some(other)
         and other != owner
-        and is_disregarded(@runs[other]) {
+        and is_disregarded(@runs[other], purchase) {
       continue
     }
 
@@ -165,7 +180,9 @@ fn Account.is_second_stack(self, other: Run, owner: Int) -> Bool {
 
   // Each April's power bill can pass for a yearly charge, but the monthly beat goes on after it. It
   // doesn't after a move from a monthly plan to a yearly one.
-  other.charges.all(charge => @lone_next(owner, charge, it => it.is_billed_beside(run)) is none)
+  other.charges.all(
+    charge => @lone_next(owner, charge, (it, _) => it.is_billed_beside(run)) is none
+  )
 }
 
 // Whether any of these charges is too near one of that run's for both to be on its beat.

@@ -115,6 +115,21 @@ test "two subscriptions can jump in the same month" {
     == ["monthly 30 30 30 50", "weekly 7 7 7 7 10 10"]
 }
 
+test "a subscription keeps its new price, though another at the shop once cost the same" {
+  (first, second) = each(
+    ("10 10 10 20 20 20", "20 20 20 10 10 10"),
+    ("10 10 10 10 13 13", "7 7 7 7 10 10"),
+    ("10 10 10", "7 7 7 7 7 10 10"),
+  )
+  expect followed(monthly(first) + billed(:monthly, "2026-01-20", second))
+    == ["monthly {first}", "monthly {second}"]
+}
+
+test "a stack that has ended doesn't take a charge that keeps to another's day" {
+  expect followed(monthly("7 7 7 7") + billed(:monthly, "2026-01-04", "3 3 3 - 3 3"))
+    == ["monthly 7 7 7 7", "monthly 3 3 3 3 3"]
+}
+
 test "a stack that has ended doesn't take the new price of one that fits it better" {
   ended = billed(:monthly, each("2026-01-31", "2026-02-03"), "3 3 3")
   expect followed(ended + monthly("10 10 10 10 20")) == ["monthly 10 10 10 10 20", "monthly 3 3 3"]
@@ -146,4 +161,28 @@ test "a second stack neither carries a stack on nor gets in its way" (seed: u32)
   others = "3 3 3{" 3".repeat(rng.below(15))}"
   second = billed(:monthly, "2026-01-{(4 + rng.below(28)).zero_pad(2)}", others)
   expect followed(monthly(prices) + second) == ["monthly {prices}", "monthly {others}"]
+}
+
+// Three or more prices, with up to two jumps. There are so few that two such lists often share one.
+fn stepping_prices(edit rng: random.Rng, count: Int) -> Text {
+  var levels = [3, 5, 10, 20], level = 0, prices = List<Text>()
+  rng.shuffle(edit levels)
+  for i in 0..count {
+    if i >= 3 and level < 2 and rng.below(4) == 0 { level += 1 }
+    prices.push("{levels[level]}")
+  }
+
+  prices.join(" ")
+}
+
+test "at most one in 200 pairs of subscriptions that share prices is mixed up" {
+  var rng = random.new(1), mistakes = 0
+  for _ in 0..2000 {
+    count = 3 + rng.below(12)
+    (first, second) = (stepping_prices(edit rng, count), stepping_prices(edit rng, count))
+    charges = monthly(first) + billed(:monthly, "2026-01-{13 + rng.below(10)}", second)
+    if followed(charges) != ["monthly {first}", "monthly {second}"] { mistakes += 1 }
+  }
+
+  expect mistakes <= 10
 }

@@ -52,7 +52,7 @@ pub fn keeps_the_beat(cadence: Cadence, charges: [Purchase]) -> Bool {
   3 * count_on_time(cadence, charges) >= 2 * (charges.size - 1)
 }
 
-fn count_on_time(cadence: Cadence, charges: [Purchase]) -> Int {
+pub fn count_on_time(cadence: Cadence, charges: [Purchase]) -> Int {
   List
     .filled_by(charges.size, i => i)
     .count(i => i > 0 and cadence.is_on_time(charges[i - 1].date, charges[i].date))
