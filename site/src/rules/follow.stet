@@ -71,16 +71,16 @@ fn Account.has_begun_by(self, cadence: Cadence, charge: Purchase) -> Bool {
 
 // A purchase that one run takes is out of another's way, so this goes round until none is taken.
 fn Account.carry_on(edit self) {
-  loop {
+  for _ in 0..@purchases.size {
     before = @progress()
     for i in 0..@purchases.size { @carry_on_from(@purchases[i]) }
-    if @progress() <= before { return }
+    if @progress() == before { return }
   }
 }
 
-// This grows as a run takes a loose purchase, or one that was off the beat in another run.
-fn Account.progress(self) -> Int {
-  @owners.size + @runs.sum(run => count_on_time(run.cadence, run.charges))
+// This changes as a run takes a loose purchase, or one that was off the beat in another run.
+fn Account.progress(self) -> (Int, Int) {
+  (@owners.size, @runs.sum(run => count_on_time(run.cadence, run.charges)))
 }
 
 fn Account.carry_on_from(edit self, charge: Purchase) {
@@ -121,16 +121,19 @@ fn Account.found_after(self, run: Run, latest: Purchase) -> List<Purchase> {
 fn Account.next_charge(self, charge: Purchase) -> Purchase? {
   owner = try @owners.get(charge.line)
   cadence = @runs[owner].cadence
-  @lone_next(owner, charge, (other, purchase) => {
-    fits_this_run = other.cadence == cadence and cadence.is_on_time(charge.date, purchase.date)
-    not (fits_this_run and other.changes_day_at(purchase)) and @is_second_stack(other, owner)
-  })
+  @lone_next(owner, charge, (other, _) => @is_second_stack(other, owner))
+    else @lone_next(owner, charge, (other, purchase) => {
+      fits_this_run = other.cadence == cadence and cadence.is_on_time(charge.date, purchase.date)
+      not (fits_this_run and other.can_spare(purchase)) and @is_second_stack(other, owner)
+    })
 }
 
-// The search goes by price, so it can take one subscription's new price for another's new day.
-fn Run.changes_day_at(self, charge: Purchase) -> Bool {
-  previous = @charges.get(count_through(@charges, charge.date) - 2) else return false
-  not @cadence.is_in_step(previous.date, charge.date)
+// The search goes by price, so it can take one subscription's new price for another's new billing
+// day. A run can give up such a charge, if it was a stack before that came.
+fn Run.can_spare(self, charge: Purchase) -> Bool {
+  earlier = @charges[..@charges.partition_point(it => it.date < charge.date)]
+  previous = earlier.last() else return false
+  not @cadence.is_in_step(previous.date, charge.date) and Stack.of(@cadence, earlier) is not none
 }
 
 // When one stack ends as another's price jumps, the same purchase can be next for both. It goes to

@@ -186,3 +186,103 @@ test "at most one in 200 pairs of subscriptions that share prices is mixed up" {
 
   expect mistakes <= 10
 }
+
+// One or two subscriptions that may share prices or miss a charge, and up to two other orders.
+fn busy_shop(cadence: Cadence, seed: u32) -> List<Purchase> {
+  var rng = random.new(seed), purchases = List<Purchase>()
+  for _ in 0..1 + rng.below(2) {
+    start = day("2026-01-01").plus_days(rng.below(3 * cadence.longest)) else continue
+    charges = billed(cadence, "{start}", stepping_prices(edit rng, 3 + rng.below(8)))
+    for charge in charges {
+      if rng.below(15) > 0 { purchases.push(charge) }
+    }
+  }
+
+  for _ in 0..rng.below(3) {
+    date = day("2026-01-01").plus_days(rng.below(12 * cadence.longest)) else continue
+    purchases.append(bought_on("Club", 100 * (3 + rng.below(40)), [date]))
+  }
+
+  numbered(purchases).sorted_by(it => it.date)
+}
+
+// What follows is README.md's rule for a jump, written without the code's own helpers.
+table days_for_next(cadence: Cadence) -> (Int, Int) {
+  :weekly  => (5, 9)
+  :monthly => (23, 36)
+  :yearly  => (351, 380)
+}
+
+fn only_one_on_time(cadence: Cadence, charge: Purchase, among: [Purchase]) -> Purchase? {
+  (soonest, latest) = days_for_next(cadence)
+  [only] =
+    among.filter(it => 0 < time.days_between(charge.date, it.date) <= latest) else return none
+  if time.days_between(charge.date, only.date) >= soonest { only } else { none }
+}
+
+fn is_earlier_or_later(other: Stack, stack: Stack) -> Bool {
+  (soonest, _) = days_for_next(stack.cadence)
+  other.cadence == stack.cadence
+    and other.charges.all(
+      a => stack.charges.all(b => time.days_between(a.date, b.date).abs() >= soonest)
+    )
+}
+
+fn outside(stacks: [Stack], purchases: [Purchase]) -> List<Purchase> {
+  purchases.filter(purchase => not stacks.any(stack => stack.charges.has(purchase)))
+}
+
+test "at a busy shop, a purchase that's alone and on time is always the next charge" (
+  cadence: Cadence,
+  seed: u32,
+) {
+  purchases = busy_shop(cadence, seed)
+  stacks = follow_stacks(purchases)
+  for stack in stacks {
+    second_stacks = stacks.filter(it => it != stack and not is_earlier_or_later(it, stack))
+    for i in 2..stack.charges.size {
+      next = only_one_on_time(stack.cadence, stack.charges[i], outside(second_stacks, purchases))
+        else continue
+      expect stack.charges.get(i + 1) == next
+    }
+  }
+}
+
+test "at a busy shop, a stack jumps to a new price only by a purchase that's alone and on time" (
+  cadence: Cadence,
+  seed: u32,
+) {
+  purchases = busy_shop(cadence, seed)
+  stacks = follow_stacks(purchases)
+
+  // A second stack that the search found is disregarded, even if it's later broken up.
+  orders = outside(find_stacks(purchases) + stacks, purchases)
+  for stack in stacks {
+    for i in 1..stack.charges.size {
+      (charge, next) = (stack.charges[i - 1], stack.charges[i])
+      if stack.charges[..i].all(
+        it => 4 * max(it.cents, next.cents) > 5 * min(it.cents, next.cents)
+      ) {
+        expect only_one_on_time(stack.cadence, charge, orders + stack.charges) == next
+      }
+    }
+  }
+}
+
+test "a second stack that changes its day isn't in a jump's way" {
+  moved = billed(:monthly, "2025-12-24", "20 20 20") + monthly("- - - 20 20 20")
+  expect followed(moved + monthly("5 5 5") + bought("Club", 900, "2026-04-06"))
+    == ["monthly 20 20 20 20 20 20", "monthly 5 5 5 9"]
+}
+
+test "a second stack isn't broken up for the sake of a charge that has changed its day" {
+  moved = billed(:monthly, "2026-01-20", "5 5") + monthly("- - - - 5 5")
+  expect followed(monthly("20 20 20 20") + moved) == ["monthly 20 20 20 20", "monthly 5 5 5 5"]
+}
+
+test "a jump is followed once a stack that was in its way has been broken up" {
+  first = billed(:weekly, "2026-01-05", "10 10 10 10 10 - 3 3 3 20")
+  second = billed(:weekly, "2026-01-11", "5 5 5 10 20")
+  expect followed(first + second + bought("Club", 1600, "2026-01-12"))
+    == ["weekly 10 10 10 10 10", "weekly 5 5 5 10 20 3 3 3 20"]
+}
