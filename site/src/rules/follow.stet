@@ -1,7 +1,8 @@
 // Follows one shop's stacks through the large jumps in price at which the search stops.
 import time { Date }
 import ./cadence { Cadence }
-import ./purchase { Purchase }
+import ./next_charge { count_through, is_in_sight, lone_next }
+import ./purchase { Purchase, are_in_order }
 import ./search { find_stacks }
 import ./stack { Stack, count_on_time, fewest_charges, keeps_the_beat }
 
@@ -92,7 +93,8 @@ fn Account.carry_on_from(edit self, charge: Purchase) {
     return
   }
 
-  if @next_charge(charge) is some(next) and not @fits_another_better(run.cadence, charge, next) {
+  if @next_charge(run.cadence, charge) is some(next)
+      and not @fits_another_better(run.cadence, charge, next) {
     @give(owner, [next])
     @runs[owner].needs_search = true
   } else if run.needs_search and count == run.charges.size {
@@ -118,22 +120,38 @@ fn Account.found_after(self, run: Run, latest: Purchase) -> List<Purchase> {
   []
 }
 
-fn Account.next_charge(self, charge: Purchase) -> Purchase? {
-  owner = try @owners.get(charge.line)
-  cadence = @runs[owner].cadence
-  @lone_next(owner, charge, (other, _) => @is_second_stack(other, owner))
-    else @lone_next(owner, charge, (other, purchase) => {
-      fits_this_run = other.cadence == cadence and cadence.is_on_time(charge.date, purchase.date)
-      not (fits_this_run and other.can_spare(purchase)) and @is_second_stack(other, owner)
-    })
+fn Account.next_charge(self, cadence: Cadence, charge: Purchase) -> Purchase? {
+  // A purchase isn't taken for a new price if it's early or late, or if there's another loose one.
+  claim if are_in_order(@purchases) and result is some(next) {
+    cadence.is_on_time(charge.date, next.date) and every other in @purchases {
+      other == next or @owners.has(other.line) or not is_in_sight(cadence, charge.date, other.date)
+    }
+  }
+
+  // A loose purchase that's alone and on time is taken, whatever its price.
+  claim if are_in_order(@purchases)
+      and @purchases.filter(it => is_in_sight(cadence, charge.date, it.date)) is [only] {
+    @owners.has(only.line) or not cadence.is_on_time(charge.date, only.date) or result == only
+  }
+
+  owner = @owners[charge.line]
+  lone_next(@purchases, cadence, charge.date, it => not @is_in_second_stack(it, owner))
+    else lone_next(
+      @purchases,
+      cadence,
+      charge.date,
+      it => not @is_in_second_stack(it, owner) or @can_take(cadence, charge, it),
+    )
 }
 
 // The search goes by price, so it can take one subscription's new price for another's new billing
-// day. A run can give up such a charge, if it was a stack before that came.
-fn Run.can_spare(self, charge: Purchase) -> Bool {
-  earlier = @charges[..@charges.partition_point(it => it.date < charge.date)]
+// day. A run for which that purchase is on time can take it, if the other was a stack without it.
+fn Account.can_take(self, cadence: Cadence, charge: Purchase, next: Purchase) -> Bool {
+  other = @runs[@owners.get(next.line) else return false]
+  if other.cadence != cadence or not cadence.is_on_time(charge.date, next.date) { return false }
+  earlier = other.charges[..other.charges.partition_point(it => it.date < next.date)]
   previous = earlier.last() else return false
-  not @cadence.is_in_step(previous.date, charge.date) and Stack.of(@cadence, earlier) is not none
+  not cadence.is_in_step(previous.date, next.date) and Stack.of(cadence, earlier) is not none
 }
 
 // When one stack ends as another's price jumps, the same purchase can be next for both. It goes to
@@ -143,7 +161,7 @@ fn Account.fits_another_better(self, cadence: Cadence, charge: Purchase, next: P
   @purchases[from..count_through(@purchases, next.date)].any(
     rival => @has_begun_by(cadence, rival)
       and misfit(cadence, rival, next) < misfit(cadence, charge, next)
-      and @next_charge(rival) == next
+      and @next_charge(cadence, rival) == next
   )
 }
 
@@ -151,41 +169,25 @@ fn misfit(cadence: Cadence, charge: Purchase, next: Purchase) -> (Int, Int) {
   (cadence.days_off(time.days_between(charge.date, next.date)), (next.cents - charge.cents).abs())
 }
 
-// The shop's only purchase between this charge and the last day for the next one, if it's on time.
-fn Account.lone_next(
-  self,
-  owner: Int,
-  charge: Purchase,
-  is_disregarded: fn(Run, Purchase) -> Bool,
-) -> Purchase? {
+// Whether this purchase belongs to a charge of its own, and not just to a piece of the owner's.
+fn Account.is_in_second_stack(self, purchase: Purchase, owner: Int) -> Bool {
+  if @is_billed_beside(purchase, owner) { return true }
+  other = @runs[@owners.get(purchase.line) else return false]
   cadence = @runs[owner].cadence
-  var next: Purchase? = none
-  for purchase in @purchases[count_through(@purchases, charge.date)..] {
-    if cadence.is_too_late(charge.date, purchase.date) { break }
-    if @owners.get(purchase.line) is some(other)
-        and other != owner
-        and is_disregarded(@runs[other], purchase) {
-      continue
-    }
-
-    if next is not none or not cadence.is_on_time(charge.date, purchase.date) { return none }
-    next = purchase
-  }
-
-  next
-}
-
-// Whether `other` is a charge of its own, and not just a piece of the owner's.
-fn Account.is_second_stack(self, other: Run, owner: Int) -> Bool {
-  run = @runs[owner]
-  if other.is_billed_beside(run) { return true }
-  if other.cadence == run.cadence { return false }
+  if other.cadence == cadence { return false }
 
   // Each April's power bill can pass for a yearly charge, but the monthly beat goes on after it. It
   // doesn't after a move from a monthly plan to a yearly one.
   other.charges.all(
-    charge => @lone_next(owner, charge, (it, _) => it.is_billed_beside(run)) is none
+    charge => lone_next(@purchases, cadence, charge.date, it => not @is_billed_beside(it, owner))
+      is none
   )
+}
+
+// Whether this purchase is in another run, which is billed beside the owner's.
+fn Account.is_billed_beside(self, purchase: Purchase, owner: Int) -> Bool {
+  other = @owners.get(purchase.line) else return false
+  other != owner and @runs[other].is_billed_beside(@runs[owner])
 }
 
 // Whether any of these charges is too near one of that run's for both to be on its beat.
@@ -228,9 +230,4 @@ fn Account.release_from(edit self, owner: Int, date: Date) -> List<Purchase> {
   run.charges.truncate(kept)
   for charge in released { _ = @owners.swap_remove(charge.line) }
   released
-}
-
-// How many of these purchases, which are in order of date, came on or before the day.
-fn count_through(purchases: [Purchase], date: Date) -> Int {
-  purchases.partition_point(it => it.date <= date)
 }

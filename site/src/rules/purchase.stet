@@ -11,6 +11,12 @@ pub spec fn are_on_separate_lines(purchases: [Purchase]) -> Bool {
   purchases.all_distinct(it => it.line)
 }
 
+pub spec fn are_in_order(purchases: [Purchase]) -> Bool {
+  every j in 0..purchases.size {
+    every i in 0..j { purchases[i].date <= purchases[j].date }
+  }
+}
+
 pub fn total_of(purchases: [Purchase]) -> Int { purchases.sum(purchase => purchase.cents) }
 pub fn lines_of(purchases: [Purchase]) -> Set<Int> { Set.of(purchases.map(it => it.line)) }
 
