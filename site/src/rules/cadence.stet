@@ -45,7 +45,7 @@ pub fn Cadence.is_in_step(self, earlier: Date, later: Date) -> Bool {
 }
 
 // A shop that bills on a day that the month doesn't have uses the month's last day.
-spec fn is_billed_on(date: Date, billing_day: Int) -> Bool {
+pub spec fn is_billed_on(date: Date, billing_day: Int) -> Bool {
   date.day == min(billing_day, time.days_in_month(date.year, date.month))
 }
 

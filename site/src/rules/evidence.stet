@@ -3,9 +3,12 @@
 import time { Date }
 import ./cadence { Cadence }
 import ./chain { Chain }
+import ./regular { falls_on, is_clear_beginning, is_slight_change }
 
 // `lookalikes` is how many of the shop's purchases at such a price aren't in the chain.
 pub fn is_convincing(chain: Chain, lookalikes: Int) -> Bool {
+  claim if is_clear_beginning(chain.cadence, chain.charges) and lookalikes == 0 { result }
+
   size = chain.charges.size
   strays = size / 3
   if not is_punctual(chain) { return has_steady_price(chain) and lookalikes <= strays }
@@ -30,10 +33,26 @@ pub fn is_punctual(chain: Chain) -> Bool {
 
 // How many of the charges fall on the chain's usual day of the week or the month.
 fn count_on_the_dot(chain: Chain) -> Int {
+  // A short month takes no charge off its billing day.
+  claim every day: time.Day {
+    result >= chain.charges.count(it => falls_on(chain.cadence, it.date, day))
+  }
+
   var counts = [0; 32]
-  for charge in chain.charges {
+  for at, charge in chain.charges {
+    invariant every day in 1..32 {
+      counts[day] == chain.charges[..at].count(it => falls_on(chain.cadence, it.date, day))
+    }
+
+    spec before = counts
     (first, last) = billing_days(chain.cadence, charge.date)
-    for day in first..last + 1 { counts[day] += 1 }
+    for day in first..last + 1 {
+      invariant every other in 1..32 {
+        counts[other] == before[other] + if first <= other < day { 1 } else { 0 }
+      }
+
+      counts[day] += 1
+    }
   }
 
   counts.max() else 0
@@ -48,8 +67,15 @@ fn billing_days(cadence: Cadence, date: Date) -> (Int, Int) {
 
 // A subscription's price may jump now and then, but it doesn't jump most of the time.
 fn has_steady_price(chain: Chain) -> Bool {
+  claim if chain.charges is [a, b, c] {
+    result == (is_slight_change(a, b) or is_slight_change(b, c))
+  }
+
   var jumps = 0
   for i in 1..chain.charges.size {
+    invariant jumps
+      == range_list(1, i).count(j => not is_slight_change(chain.charges[j - 1], chain.charges[j]))
+
     (before, after) = (chain.charges[i - 1].cents, chain.charges[i].cents)
     if 10 * (after - before).abs() > before { jumps += 1 }
   }

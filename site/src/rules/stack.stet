@@ -2,6 +2,7 @@
 import time { Date }
 import ./cadence { Cadence }
 import ./purchase { Purchase, are_close, total_of }
+import ./regular { are_on_time, is_small_change }
 
 pub const fewest_charges = 3
 
@@ -25,6 +26,13 @@ pub type Stack { pub readonly cadence: Cadence, pub readonly charges: List<Purch
 pub fn Stack.of(cadence: Cadence, charges: [Purchase]) -> Stack? {
   claim if result is some(stack) {
     stack.cadence == cadence and identical(stack.charges, charges)
+  }
+
+  claim if charges is [a, b, c, ..]
+      and is_small_change(a, b)
+      and is_small_change(b, c)
+      and are_on_time(cadence, charges) {
+    result is not none
   }
 
   if charges.size < fewest_charges { return none }
@@ -53,6 +61,12 @@ pub fn keeps_the_beat(cadence: Cadence, charges: [Purchase]) -> Bool {
 }
 
 pub fn count_on_time(cadence: Cadence, charges: [Purchase]) -> Int {
+  claim every rhythm: Cadence {
+    if are_on_time(rhythm, charges) {
+      result == if rhythm == cadence { max(0, charges.size - 1) } else { 0 }
+    }
+  }
+
   List
     .filled_by(charges.size, i => i)
     .count(i => i > 0 and cadence.is_on_time(charges[i - 1].date, charges[i].date))
