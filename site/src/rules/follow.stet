@@ -2,7 +2,8 @@
 import time { Date }
 import ./cadence { Cadence }
 import ./next_charge { count_through, is_in_sight, lone_next }
-import ./purchase { Purchase, are_in_order }
+import ./purchase { Purchase, are_in_order, are_on_separate_lines }
+import ./regular { is_regular, only_the_next_is_in_sight }
 import ./search { find_stacks }
 import ./stack { Stack, count_on_time, fewest_charges, keeps_the_beat }
 
@@ -12,12 +13,25 @@ const patience = 52
 
 // The purchases have to be one shop's, and in order of date.
 pub fn follow_stacks(purchases: [Purchase]) -> List<Stack> {
+  spec is_tidy = are_in_order(purchases) and are_on_separate_lines(purchases)
+  claim every cadence: Cadence {
+    if is_tidy and is_regular(cadence, purchases) {
+      result is [stack] and stack.cadence == cadence and identical(stack.charges, purchases)
+    }
+  }
+
   var account = Account { purchases }
   beat = Cadence.all.first_where(cadence => keeps_the_beat(cadence, purchases))
-  for stack in find_stacks(purchases) {
-    // A shop's only charge is left to find_beginnings, where no later price can change its start.
-    is_only_charge = stack.cadence == beat and are_spaced(stack.cadence, purchases)
-    if not is_only_charge { account.begin(stack) }
+  prove every cadence: Cadence {
+    if is_regular(cadence, purchases) { beat == cadence }
+  }
+
+  if not (beat is some(cadence) and is_unbroken(cadence, purchases)) {
+    for stack in find_stacks(purchases) {
+      // A shop's only charge is left to find_beginnings, where no later price can change its start.
+      is_only_charge = stack.cadence == beat and are_spaced(stack.cadence, purchases)
+      if not is_only_charge { account.begin(stack) }
+    }
   }
 
   account.carry_on()
@@ -25,8 +39,20 @@ pub fn follow_stacks(purchases: [Purchase]) -> List<Stack> {
   account.runs.filter_map(run => Stack.of(run.cadence, run.charges))
 }
 
+// Whether the first three make a stack and the rest come on time, which leaves none for another.
+fn is_unbroken(cadence: Cadence, purchases: [Purchase]) -> Bool {
+  claim if is_regular(cadence, purchases) { result }
+
+  count_on_time(cadence, purchases) == purchases.size - 1
+    and not find_stacks(purchases.first_items(fewest_charges)).is_empty()
+}
+
 // Whether none of these purchases comes too soon after the one before it.
 fn are_spaced(cadence: Cadence, purchases: [Purchase]) -> Bool {
+  claim result == every i in 1..purchases.size {
+    not cadence.is_too_soon(purchases[i - 1].date, purchases[i].date)
+  }
+
   for i in 1..purchases.size {
     if cadence.is_too_soon(purchases[i - 1].date, purchases[i].date) { return false }
   }
@@ -41,7 +67,33 @@ data Run { cadence: Cadence, charges: List<Purchase> = [], needs_search: Bool = 
 // `owners` gives the position in `runs` for the line of each purchase that isn't loose.
 data Account { purchases: [Purchase], runs: List<Run> = [], owners: Map<Int, Int> = Map() }
 
+// The claims below follow a shop that has one regular charge and nothing else.
+spec fn Account.is_regular(self, cadence: Cadence) -> Bool {
+  is_regular(cadence, @purchases) and are_in_order(@purchases) and are_on_separate_lines(@purchases)
+}
+
+// Whether such a shop has just one run, which holds its first `count` purchases.
+spec fn Account.has_reached(self, cadence: Cadence, count: Int) -> Bool {
+  @is_regular(cadence)
+    and 0 <= count <= @purchases.size
+    and @runs.size == 1
+    and @runs[0].cadence == cadence
+    and identical(@runs[0].charges, @purchases[..count])
+    and every i, purchase in @purchases {
+      @owners.get(purchase.line) == if i < count { some(0) } else { none }
+    }
+}
+
+spec fn Account.is_untouched(self) -> Bool { @runs.is_empty() and @owners.is_empty() }
+
 fn Account.begin(edit self, stack: Stack, needs_search: Bool = false) {
+  claim identical(@purchases, old @purchases)
+  claim if (old self).is_untouched()
+      and @is_regular(stack.cadence)
+      and identical(stack.charges, @purchases[..3]) {
+    @has_reached(stack.cadence, 3)
+  }
+
   @runs.push(Run { cadence: stack.cadence, needs_search })
   @give(@runs.size - 1, stack.charges)
 }
@@ -49,9 +101,23 @@ fn Account.begin(edit self, stack: Stack, needs_search: Bool = false) {
 // A price that jumps about can hide a stack's beginning from a search of the whole statement, since
 // the later charges look like chance visits. So this searches the statement as it once stood.
 fn Account.find_beginnings(edit self, cadence: Cadence) {
-  for end in 1..=@purchases.size {
+  spec is_plain = (old self).is_untouched() and (old self).is_regular(cadence)
+  claim identical(@purchases, old @purchases)
+  claim if is_plain { @has_reached(cadence, @purchases.size) }
+
+  for end in 1..@purchases.size + 1 {
+    invariant identical(@purchases, old @purchases)
+    invariant if is_plain {
+      if end <= 3 { @is_untouched() } else { @has_reached(cadence, @purchases.size) }
+    }
+
+    prove if is_plain and end > 3 { @has_begun_by(cadence, @purchases[end - 1]) }
     start =
       @purchases[..end].find_last_where(it => @has_begun_by(cadence, it)).map(i => i + 1) else 0
+    prove if is_plain {
+      start == if end <= 3 { 0 } else { end }
+    }
+
     count = end - start
     if count < fewest_charges or count % count.ceil_div(patience) != 0 { continue }
 
@@ -59,6 +125,7 @@ fn Account.find_beginnings(edit self, cadence: Cadence) {
     if not are_spaced(cadence, @purchases[end - 1..].first_items(2)) { continue }
     stack =
       find_stacks(@purchases[start..end]).first_where(it => it.cadence == cadence) else continue
+    prove if is_plain { end == 3 and identical(stack.charges, @purchases[..3]) }
     @begin(stack, needs_search: true)
     @carry_on()
   }
@@ -72,9 +139,34 @@ fn Account.has_begun_by(self, cadence: Cadence, charge: Purchase) -> Bool {
 
 // A purchase that one run takes is out of another's way, so this goes round until none is taken.
 fn Account.carry_on(edit self) {
-  for _ in 0..@purchases.size {
+  spec cadence = (old @runs).first()?.cadence else Cadence.weekly
+  spec count = (old @runs).first()?.charges.size else 0
+  spec is_plain = count >= 3 and (old self).has_reached(cadence, count)
+  claim identical(@purchases, old @purchases)
+  claim if (old self).is_untouched() { @is_untouched() }
+  claim if is_plain { @has_reached(cadence, @purchases.size) }
+
+  for round in 0..@purchases.size {
+    invariant identical(@purchases, old @purchases)
+    invariant if (old self).is_untouched() { @is_untouched() }
+    invariant if is_plain {
+      @has_reached(cadence, if round == 0 { count } else { @purchases.size })
+    }
+
     before = @progress()
-    for i in 0..@purchases.size { @carry_on_from(@purchases[i]) }
+    for i in 0..@purchases.size {
+      invariant identical(@purchases, old @purchases)
+      invariant if (old self).is_untouched() { @is_untouched() }
+      invariant if is_plain {
+        @has_reached(
+          cadence,
+          if round == 0 { max(count, min(i + 1, @purchases.size)) } else { @purchases.size },
+        )
+      }
+
+      @carry_on_from(i)
+    }
+
     if @progress() == before { return }
   }
 }
@@ -84,7 +176,19 @@ fn Account.progress(self) -> (Int, Int) {
   (@owners.size, @runs.sum(run => count_on_time(run.cadence, run.charges)))
 }
 
-fn Account.carry_on_from(edit self, charge: Purchase) {
+fn Account.carry_on_from(edit self, at: Int) {
+  spec cadence = (old @runs).first()?.cadence else Cadence.weekly
+  spec reached = (old @runs).first()?.charges.size else 0
+  claim identical(@purchases, old @purchases)
+  claim if (old self).is_untouched() { @is_untouched() }
+  claim if reached >= 3 and (old self).has_reached(cadence, reached) {
+    @has_reached(
+      cadence,
+      if at + 1 == reached and reached < @purchases.size { reached + 1 } else { reached },
+    )
+  }
+
+  charge = @purchases[at]
   owner = @owners.get(charge.line) else return
   run = @runs[owner]
   count = count_through(run.charges, charge.date)
@@ -93,8 +197,14 @@ fn Account.carry_on_from(edit self, charge: Purchase) {
     return
   }
 
-  if @next_charge(run.cadence, charge) is some(next)
-      and not @fits_another_better(run.cadence, charge, next) {
+  lone = @next_charge(run.cadence, charge)
+  proof if reached >= 3 and @has_reached(cadence, reached) {
+    prove count == at + 1 and count == reached
+    only_the_next_is_in_sight(cadence, @purchases, at)
+    prove lone == @purchases.get(at + 1)
+  }
+
+  if lone is some(next) and not @fits_another_better(run.cadence, charge, next) {
     @give(owner, [next])
     @runs[owner].needs_search = true
   } else if run.needs_search and count == run.charges.size {
@@ -106,6 +216,8 @@ fn Account.carry_on_from(edit self, charge: Purchase) {
 // A missed charge or a stray order doesn't end a stack. These are the loose purchases that the
 // search would add to it, at its latest price or else at an earlier one.
 fn Account.found_after(self, run: Run, latest: Purchase) -> List<Purchase> {
+  claim if @purchases.all(it => @owners.has(it.line)) { result.is_empty() }
+
   loose = @purchases.filter(it => it.date > latest.date and not @owners.has(it.line))
   if loose.is_empty() { return [] }
   repriced = run.charges.map(charge => Purchase { ..charge, cents: latest.cents })
@@ -123,9 +235,13 @@ fn Account.found_after(self, run: Run, latest: Purchase) -> List<Purchase> {
 fn Account.next_charge(self, cadence: Cadence, charge: Purchase) -> Purchase? {
   // A purchase isn't taken for a new price if it's early or late, or if there's another loose one.
   claim if are_in_order(@purchases) and result is some(next) {
-    cadence.is_on_time(charge.date, next.date) and every other in @purchases {
-      other == next or @owners.has(other.line) or not is_in_sight(cadence, charge.date, other.date)
-    }
+    @purchases.has(next)
+      and cadence.is_on_time(charge.date, next.date)
+      and every other in @purchases {
+        other == next
+          or @owners.has(other.line)
+          or not is_in_sight(cadence, charge.date, other.date)
+      }
   }
 
   // A loose purchase that's alone and on time is taken, whatever its price.
@@ -157,6 +273,12 @@ fn Account.can_take(self, cadence: Cadence, charge: Purchase, next: Purchase) ->
 // When one stack ends as another's price jumps, the same purchase can be next for both. It goes to
 // the one whose beat it keeps better, or else whose price is nearer.
 fn Account.fits_another_better(self, cadence: Cadence, charge: Purchase, next: Purchase) -> Bool {
+  claim if result and are_in_order(@purchases) {
+    any rival in @purchases {
+      rival != charge and cadence.is_on_time(rival.date, next.date)
+    }
+  }
+
   from = @purchases.partition_point(it => cadence.is_too_late(it.date, next.date))
   @purchases[from..count_through(@purchases, next.date)].any(
     rival => @has_begun_by(cadence, rival)
@@ -200,9 +322,22 @@ fn Run.is_billed_beside(self, run: Run) -> Bool {
 
 // Adds charges to a run. What came after them in other runs comes too, if it all makes a stack.
 fn Account.give(edit self, owner: Int, newcomers: [Purchase]) {
+  spec run = (old @runs).first() else Run { cadence: :weekly }
+  claim identical(@purchases, old @purchases)
+  claim if owner == 0
+      and (old self).has_reached(run.cadence, run.charges.size)
+      and newcomers.is_prefix_of(@purchases[run.charges.size..]) {
+    @has_reached(run.cadence, run.charges.size + newcomers.size)
+  }
+
   cadence = @runs[owner].cadence
   var released = List<Purchase>()
   for newcomer in newcomers {
+    invariant identical(@purchases, old @purchases)
+    invariant if newcomers.all(it => not (old @owners).has(it.line)) {
+      identical(self, old self) and released.is_empty()
+    }
+
     other = @owners.get(newcomer.line) else continue
     rest = @release_from(other, newcomer.date)
     if @runs[other].cadence == cadence { released.append(rest) }
@@ -216,7 +351,22 @@ fn Account.give(edit self, owner: Int, newcomers: [Purchase]) {
 }
 
 fn Account.insert(edit self, owner: Int, purchases: [Purchase]) {
-  for purchase in purchases {
+  spec run = (old @runs).first() else Run { cadence: :weekly }
+  claim identical(@purchases, old @purchases)
+  claim if owner == 0
+      and (old self).has_reached(run.cadence, run.charges.size)
+      and purchases.is_prefix_of(@purchases[run.charges.size..]) {
+    @has_reached(run.cadence, run.charges.size + purchases.size)
+  }
+
+  for at, purchase in purchases {
+    invariant identical(@purchases, old @purchases)
+    invariant if owner == 0
+        and (old self).has_reached(run.cadence, run.charges.size)
+        and purchases.is_prefix_of(@purchases[run.charges.size..]) {
+      @has_reached(run.cadence, run.charges.size + at)
+    }
+
     @runs[owner].charges.insert(count_through(@runs[owner].charges, purchase.date), purchase)
     @owners[purchase.line] = owner
   }

@@ -1,7 +1,13 @@
 // Describes the charges that the search is proved to find. It finds many others too.
 import time
 import ./cadence { Cadence, is_billed_on }
+import ./next_charge { is_in_sight }
 import ./purchase { Purchase }
+
+// After a clear beginning, each charge is on time, at any price.
+pub spec fn is_regular(cadence: Cadence, charges: [Purchase]) -> Bool {
+  charges.size >= 3 and is_clear_beginning(cadence, charges[..3]) and are_on_time(cadence, charges)
+}
 
 // Whether these are one shop's, and each is on time after the one before it.
 pub spec fn are_on_time(cadence: Cadence, charges: [Purchase]) -> Bool {
@@ -37,4 +43,41 @@ pub spec fn is_small_change(before: Purchase, after: Purchase) -> Bool {
 
 pub spec fn is_slight_change(before: Purchase, after: Purchase) -> Bool {
   9 * before.cents <= 10 * after.cents <= 11 * before.cents
+}
+
+pub proof fn on_time_charges_are_in_order(cadence: Cadence, charges: [Purchase]) {
+  require are_on_time(cadence, charges)
+  claim every j in 0..charges.size {
+    every i in 0..j { charges[i].date < charges[j].date }
+  }
+
+  if charges.size > 0 {
+    on_time_charges_are_in_order(cadence, charges[..charges.size - 1])
+  }
+}
+
+// Only the very next charge is in sight, since two gaps are longer than any one.
+pub proof fn only_the_next_is_in_sight(cadence: Cadence, charges: [Purchase], at: Int) {
+  require are_on_time(cadence, charges) and 0 <= at < charges.size
+
+  spec seen = charges.filter(it => is_in_sight(cadence, charges[at].date, it.date))
+  claim every i, charge in charges {
+    every j, other in charges {
+      is_in_sight(cadence, charge.date, other.date) == (j == i + 1)
+    }
+  }
+
+  claim if at + 1 < charges.size { seen == [charges[at + 1]] } else { seen.size == 0 }
+
+  on_time_charges_are_in_order(cadence, charges)
+  prove every i in 0..charges.size - 2 {
+    not is_in_sight(cadence, charges[i].date, charges[i + 2].date)
+      and is_in_sight(cadence, charges[i].date, charges[i + 1].date)
+  }
+
+  prove every i, charge in charges {
+    every j, other in charges {
+      is_in_sight(cadence, charge.date, other.date) == (j == i + 1)
+    }
+  }
 }
