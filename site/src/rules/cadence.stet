@@ -49,10 +49,14 @@ pub spec fn is_billed_on(date: Date, billing_day: Int) -> Bool {
   date.day == min(billing_day, time.days_in_month(date.year, date.month))
 }
 
+pub spec fn is_next_month(earlier: Date, later: Date) -> Bool {
+  later.year * 12 + later.month == earlier.year * 12 + earlier.month + 1
+}
+
 // Whatever the billing day, a short month uses up none of a monthly charge's slack.
 pub proof fn short_months_keep_the_beat(earlier: Date, later: Date, billing_day: time.Day) {
   require is_billed_on(earlier, billing_day) and is_billed_on(later, billing_day)
-  require later.year * 12 + later.month == earlier.year * 12 + earlier.month + 1
+  require is_next_month(earlier, later)
   claim Cadence.monthly.days_off(time.days_between(earlier, later)) == 0
   claim Cadence.monthly.is_on_time(earlier, later)
 }

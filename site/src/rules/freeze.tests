@@ -225,3 +225,27 @@ test "a charge that names its month is found, and named, as if it didn't" {
 
   expect found(charges) == ["{Shop(description.replace("@", "")).name} monthly 12"]
 }
+
+// The claims say nothing about a call that panics, so this tries crowds, ties and extreme values.
+test "any statement freezes, and a shop's stacks don't depend on the other shops" (seed: u32) {
+  var rng = random.new(seed), purchases = List<Purchase>()
+  start = day(["1970-01-01", "2026-01-31", "2084-12-31"][rng.below(3)])
+  for _ in 0..rng.below(8) {
+    (shop, dates) = (
+      ["Club", "Gym"][rng.below(2)],
+      every_days([0, 1, 7, 30, 365][rng.below(5)], "{later(start, rng.below(60))}", rng.below(15)),
+    )
+    var cents = 1000
+    for date in dates {
+      if rng.below(4) == 0 {
+        cents = [1, 1000, 1200, 3000, 1_000_000_000_000][rng.below(5)]
+      }
+
+      purchases.append(bought_on(shop, cents, [date]))
+    }
+  }
+
+  rng.shuffle(edit purchases)
+  expect found(purchases)
+    == ["club", "gym"].flat_map(key => found(purchases.filter(it => it.shop.key == key)))
+}

@@ -1,7 +1,8 @@
 // A lake holds every purchase exactly once, either in a stack or loose.
 import time { Date }
 import ./cadence { Cadence }
-import ./purchase { Purchase, are_on_separate_lines, total_of }
+import ./purchase { Purchase, are_on_separate_lines, bought_at, by_date, total_of }
+import ./regular { is_regular }
 import ./stack { Stack }
 
 pub type Lake {
@@ -51,16 +52,54 @@ pub proof fn an_id_picks_out_one_stack(lake: Lake, i: Int, j: Int) {
   }
 }
 
-// Moves the loose purchases that are on these lines into a new stack, if they make one.
-pub fn Lake.gather(edit self, cadence: Cadence, lines: Set<Int>) -> Bool {
+pub spec fn Lake.has_stack(self, cadence: Cadence, charges: [Purchase]) -> Bool {
+  any stack in @stacks {
+    stack.cadence == cadence and identical(stack.charges, charges)
+  }
+}
+
+// Moves the shop's loose purchases that are on these lines into a new stack, if they make one.
+pub fn Lake.gather(edit self, shop: Str, cadence: Cadence, lines: Set<Int>) -> Bool {
   claim identical(@purchases, old @purchases)
   claim if result { @stacks.size == old @stacks.size + 1 } else { identical(self, old self) }
+  claim (old @stacks).is_prefix_of(@stacks)
+  claim every other: Text {
+    other == shop or identical(bought_at(other, @loose), bought_at(other, old @loose))
+  }
 
-  charges = @loose.filter(purchase => lines.has(purchase.line)).sorted_by(charge => charge.date)
+  spec bills = by_date(bought_at(shop, old @loose))
+  claim if is_regular(cadence, bills) and bills.all(it => lines.has(it.line)) {
+    @has_stack(cadence, bills)
+  }
+
+  chosen = @loose.filter(it => it.shop.key == shop and lines.has(it.line))
+  prove if bills.all(it => lines.has(it.line)) {
+    bought_at(shop, @loose).all(it => lines.has(it.line))
+      and identical(chosen, bought_at(shop, @loose))
+  }
+
+  proof filter_sum(@loose, it => it.shop.key == shop and lines.has(it.line), it => it.cents)
+  charges = by_date(chosen)
+  prove cents_in(charges) == cents_in(chosen)
   stack = Stack.of(cadence, charges) else return false
   @stacks.push(stack)
-  @loose = @loose.filter(purchase => not lines.has(purchase.line))
+  @loose = @loose.filter(it => not (it.shop.key == shop and lines.has(it.line)))
+  prove every other: Text {
+    other == shop or identical(bought_at(other, @loose), bought_at(other, old @loose))
+  } by {
+    other_shops_stay(old @loose, shop, lines, other)
+  }
+
   true
+}
+
+proof fn other_shops_stay(loose: [Purchase], shop: Str, lines: Set<Int>, other: Str) {
+  spec rest = loose.filter(it => not (it.shop.key == shop and lines.has(it.line)))
+  claim other == shop or identical(bought_at(other, rest), bought_at(other, loose))
+
+  if loose.size > 0 {
+    other_shops_stay(loose[..loose.size - 1], shop, lines, other)
+  }
 }
 
 pub data Totals { stacked: Int, loose: Int, all: Int }

@@ -17,6 +17,16 @@ pub spec fn are_in_order(purchases: [Purchase]) -> Bool {
   }
 }
 
+pub spec fn bought_at(shop: Str, purchases: [Purchase]) -> [Purchase] {
+  purchases.filter(it => it.shop.key == shop)
+}
+
+pub fn by_date(purchases: [Purchase]) -> List<Purchase> {
+  claim are_in_order(result) and is_permutation(result, purchases)
+
+  purchases.sorted_by(purchase => purchase.date)
+}
+
 pub fn total_of(purchases: [Purchase]) -> Int { purchases.sum(purchase => purchase.cents) }
 pub fn lines_of(purchases: [Purchase]) -> Set<Int> { Set.of(purchases.map(it => it.line)) }
 
