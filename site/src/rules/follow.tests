@@ -103,6 +103,17 @@ test "a fee at the start of a pause doesn't cut off the charges after it" {
   expect followed(monthly("9 9 9 40 40 40 5 - 40")) == ["monthly 9 9 9 40 40 40 5 40"]
 }
 
+test "after a missed charge, a jump back to an old price is followed, but not one to a new price" {
+  expect followed(monthly("10 10 10 20 - 10")) == ["monthly 10 10 10 20 10"]
+  expect followed(monthly("10 10 10 20 20 20 - 11 11")) == ["monthly 10 10 10 20 20 20 11 11"]
+  expect followed(monthly("10 10 10 20 20 20 - 14 14")) == ["monthly 10 10 10 20 20 20"]
+}
+
+test "a price that's back after a long while stays loose until it has come again on time" {
+  expect followed(monthly("10 10 10 20 20 20 - 11")) == ["monthly 10 10 10 20 20 20"]
+  expect followed(monthly("10 10 10 - - - 10")) == ["monthly 10 10 10"]
+}
+
 test "a second stack doesn't fill in a missed month" {
   expect followed(monthly("3 3 3 - 3 3") + monthly("- - - 7 7 7"))
     == ["monthly 3 3 3 3 3", "monthly 7 7 7"]

@@ -19,6 +19,11 @@ pub type Stack { pub readonly cadence: Cadence, pub readonly charges: List<Purch
     4 * @charges[i].cents <= 5 * @charges[i - 1].cents
       and 4 * @charges[i - 1].cents <= 5 * @charges[i].cents
   }
+  // A charge that isn't on time is near a price that the stack has already had.
+  claim every i in 1..@charges.size {
+    @cadence.is_on_time(@charges[i - 1].date, @charges[i].date)
+      or any earlier in @charges[..i] { is_small_change(earlier, @charges[i]) }
+  }
   // A charge may be missed or paused now and then, but two gaps in three are the right length.
   claim 3 * count_on_time(@cadence, @charges) >= 2 * (@charges.size - 1)
 

@@ -22,6 +22,13 @@ test "a stack's price can jump to a new one only on time, and after its third ch
   expect Stack.of(:monthly, start[1..].list() + bought("Gym", 5001, "2026-04-05")) is none
 }
 
+test "after a pause, a stack's price can go back to one that it had, or near it" {
+  start = bought("Gym", 4000, "2026-01-05 2026-02-05 2026-03-05") + bought("Gym", 500, "2026-04-05")
+  for (cents, is_near) in [(3199, false), (3200, true), (5000, true), (5001, false)] {
+    expect (Stack.of(:monthly, start + bought("Gym", cents, "2026-09-18")) is not none) == is_near
+  }
+}
+
 test "a year's cost goes by the latest price" {
   charges = bought("Gym", 3000, "2026-01-05 2026-02-05") + bought("Gym", 3250, "2026-03-05")
   stack = Stack.of(:monthly, charges) else panic("that's a stack")
