@@ -36,12 +36,6 @@ pub fn best_chain(cadence: Cadence, purchases: [Purchase]) -> Chain {
   var scores = List.filled(purchases.size, 0)
   var next: List<Int?> = List.filled(purchases.size, none)
   for i, earlier in reverse purchases {
-    invariant scores.size == purchases.size and next.size == purchases.size
-    invariant every k in 0..i { scores[k] == 0 and next[k] is none }
-    invariant if is_other {
-      every k in 0..3 { scores[k] <= 10 * (2 - k) }
-    }
-
     invariant if is_clear {
       scores[2] == 0
         and next[2] is none
@@ -49,8 +43,6 @@ pub fn best_chain(cadence: Cadence, purchases: [Purchase]) -> Chain {
     }
 
     for j in i + 1..min(i + 1 + reach, purchases.size) {
-      invariant scores.size == purchases.size and next.size == purchases.size
-      invariant every k in 0..i { scores[k] == 0 and next[k] is none }
       invariant if j == i + 1 { scores[i] == 0 }
       invariant if is_other {
         every k in 0..3 { scores[k] <= 10 * (2 - k) }

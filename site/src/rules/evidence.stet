@@ -73,9 +73,6 @@ fn has_steady_price(chain: Chain) -> Bool {
 
   var jumps = 0
   for i in 1..chain.charges.size {
-    invariant jumps
-      == range_list(1, i).count(j => not is_slight_change(chain.charges[j - 1], chain.charges[j]))
-
     (before, after) = (chain.charges[i - 1].cents, chain.charges[i].cents)
     if 10 * (after - before).abs() > before { jumps += 1 }
   }

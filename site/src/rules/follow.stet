@@ -147,16 +147,12 @@ fn Account.carry_on(edit self) {
   claim if is_plain { @has_reached(cadence, @purchases.size) }
 
   for round in 0..@purchases.size {
-    invariant identical(@purchases, old @purchases)
-    invariant if (old self).is_untouched() { @is_untouched() }
     invariant if is_plain {
       @has_reached(cadence, if round == 0 { count } else { @purchases.size })
     }
 
     before = @progress()
     for i in 0..@purchases.size {
-      invariant identical(@purchases, old @purchases)
-      invariant if (old self).is_untouched() { @is_untouched() }
       invariant if is_plain {
         @has_reached(
           cadence,
@@ -360,7 +356,6 @@ fn Account.insert(edit self, owner: Int, purchases: [Purchase]) {
   }
 
   for at, purchase in purchases {
-    invariant identical(@purchases, old @purchases)
     invariant if owner == 0
         and (old self).has_reached(run.cadence, run.charges.size)
         and purchases.is_prefix_of(@purchases[run.charges.size..]) {

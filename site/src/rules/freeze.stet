@@ -89,6 +89,5 @@ pub proof fn month_end_charges_stay_together(
   }
 
   prove every bill in bills { bill.shop.key == shop }
-  prove bills[..3].all(it => falls_on(:monthly, it.date, billing_day))
   prove is_regular(:monthly, bills)
 }

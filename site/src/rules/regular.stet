@@ -70,14 +70,4 @@ pub proof fn only_the_next_is_in_sight(cadence: Cadence, charges: [Purchase], at
   claim if at + 1 < charges.size { seen == [charges[at + 1]] } else { seen.size == 0 }
 
   on_time_charges_are_in_order(cadence, charges)
-  prove every i in 0..charges.size - 2 {
-    not is_in_sight(cadence, charges[i].date, charges[i + 2].date)
-      and is_in_sight(cadence, charges[i].date, charges[i + 1].date)
-  }
-
-  prove every i, charge in charges {
-    every j, other in charges {
-      is_in_sight(cadence, charge.date, other.date) == (j == i + 1)
-    }
-  }
 }

@@ -53,9 +53,6 @@ fn price_bands(purchases: [Purchase]) -> List<List<Purchase>> {
 
   var bands = List<List<Purchase>>()
   ordered = purchases.sorted_by(purchase => purchase.cents)
-  prove if is_one_band {
-    are_close(ordered[0].cents, ordered[1].cents) and are_close(ordered[1].cents, ordered[2].cents)
-  }
 
   for i, purchase in ordered {
     invariant if is_one_band {
@@ -97,8 +94,6 @@ fn take_chains(edit pool: List<Purchase>) -> List<Chain> {
           and identical(own.charges, pool)
           and every it in candidates { identical(it, own) or it.score < own.score }
       }
-    } by {
-      cases cadence
     }
 
     chain =
