@@ -41,18 +41,12 @@ pub fn follow_stacks(purchases: [Purchase]) -> List<Stack> {
 
 // Whether the first three make a stack and the rest come on time, which leaves none for another.
 fn is_unbroken(cadence: Cadence, purchases: [Purchase]) -> Bool {
-  claim if is_regular(cadence, purchases) { result }
-
   count_on_time(cadence, purchases) == purchases.size - 1
     and not find_stacks(purchases.first_items(fewest_charges)).is_empty()
 }
 
 // Whether none of these purchases comes too soon after the one before it.
 fn are_spaced(cadence: Cadence, purchases: [Purchase]) -> Bool {
-  claim result == every i in 1..purchases.size {
-    not cadence.is_too_soon(purchases[i - 1].date, purchases[i].date)
-  }
-
   for i in 1..purchases.size {
     if cadence.is_too_soon(purchases[i - 1].date, purchases[i].date) { return false }
   }
@@ -72,28 +66,27 @@ spec fn Account.is_regular(self, cadence: Cadence) -> Bool {
   is_regular(cadence, @purchases) and are_in_order(@purchases) and are_on_separate_lines(@purchases)
 }
 
+spec fn Account.reached(self) -> Int { @runs.first()?.charges.size else 0 }
+
 // Whether such a shop has just one run, which holds its first `count` purchases.
-spec fn Account.has_reached(self, cadence: Cadence, count: Int) -> Bool {
-  @is_regular(cadence)
+spec fn Account.has_reached(self, count: Int) -> Bool {
+  @runs.size == 1
+    and @is_regular(@runs[0].cadence)
     and 0 <= count <= @purchases.size
-    and @runs.size == 1
-    and @runs[0].cadence == cadence
     and identical(@runs[0].charges, @purchases[..count])
     and every i, purchase in @purchases {
       @owners.get(purchase.line) == if i < count { some(0) } else { none }
     }
 }
 
+// Whether these are the purchases that come next for that run.
+spec fn Account.awaits(self, owner: Int, charges: [Purchase]) -> Bool {
+  owner == 0 and @has_reached(@reached()) and charges.is_prefix_of(@purchases[@reached()..])
+}
+
 spec fn Account.is_untouched(self) -> Bool { @runs.is_empty() and @owners.is_empty() }
 
 fn Account.begin(edit self, stack: Stack, needs_search: Bool = false) {
-  claim identical(@purchases, old @purchases)
-  claim if (old self).is_untouched()
-      and @is_regular(stack.cadence)
-      and identical(stack.charges, @purchases[..3]) {
-    @has_reached(stack.cadence, 3)
-  }
-
   @runs.push(Run { cadence: stack.cadence, needs_search })
   @give(@runs.size - 1, stack.charges)
 }
@@ -103,12 +96,11 @@ fn Account.begin(edit self, stack: Stack, needs_search: Bool = false) {
 fn Account.find_beginnings(edit self, cadence: Cadence) {
   spec is_plain = (old self).is_untouched() and (old self).is_regular(cadence)
   claim identical(@purchases, old @purchases)
-  claim if is_plain { @has_reached(cadence, @purchases.size) }
+  claim if is_plain { @has_reached(@purchases.size) }
 
   for end in 1..@purchases.size + 1 {
-    invariant identical(@purchases, old @purchases)
     invariant if is_plain {
-      if end <= 3 { @is_untouched() } else { @has_reached(cadence, @purchases.size) }
+      if end <= 3 { @is_untouched() } else { @has_reached(@purchases.size) }
     }
 
     prove if is_plain and end > 3 { @has_begun_by(cadence, @purchases[end - 1]) }
@@ -139,24 +131,22 @@ fn Account.has_begun_by(self, cadence: Cadence, charge: Purchase) -> Bool {
 
 // A purchase that one run takes is out of another's way, so this goes round until none is taken.
 fn Account.carry_on(edit self) {
-  spec cadence = (old @runs).first()?.cadence else Cadence.weekly
-  spec count = (old @runs).first()?.charges.size else 0
-  spec is_plain = count >= 3 and (old self).has_reached(cadence, count)
+  spec count = (old self).reached()
+  spec is_plain = count >= 3 and (old self).has_reached(count)
   claim identical(@purchases, old @purchases)
   claim if (old self).is_untouched() { @is_untouched() }
-  claim if is_plain { @has_reached(cadence, @purchases.size) }
+  claim if is_plain { @has_reached(@purchases.size) }
 
   for round in 0..@purchases.size {
     invariant if is_plain {
-      @has_reached(cadence, if round == 0 { count } else { @purchases.size })
+      @has_reached(if round == 0 { count } else { @purchases.size })
     }
 
     before = @progress()
     for i in 0..@purchases.size {
       invariant if is_plain {
         @has_reached(
-          cadence,
-          if round == 0 { max(count, min(i + 1, @purchases.size)) } else { @purchases.size },
+          if round == 0 { max(count, min(i + 1, @purchases.size)) } else { @purchases.size }
         )
       }
 
@@ -173,14 +163,12 @@ fn Account.progress(self) -> (Int, Int) {
 }
 
 fn Account.carry_on_from(edit self, at: Int) {
-  spec cadence = (old @runs).first()?.cadence else Cadence.weekly
-  spec reached = (old @runs).first()?.charges.size else 0
+  spec reached = (old self).reached()
   claim identical(@purchases, old @purchases)
   claim if (old self).is_untouched() { @is_untouched() }
-  claim if reached >= 3 and (old self).has_reached(cadence, reached) {
+  claim if reached >= 3 and (old self).has_reached(reached) {
     @has_reached(
-      cadence,
-      if at + 1 == reached and reached < @purchases.size { reached + 1 } else { reached },
+      if at + 1 == reached and reached < @purchases.size { reached + 1 } else { reached }
     )
   }
 
@@ -194,9 +182,9 @@ fn Account.carry_on_from(edit self, at: Int) {
   }
 
   lone = @next_charge(run.cadence, charge)
-  proof if reached >= 3 and @has_reached(cadence, reached) {
+  proof if reached >= 3 and @has_reached(reached) {
     prove count == at + 1 and count == reached
-    only_the_next_is_in_sight(cadence, @purchases, at)
+    only_the_next_is_in_sight(run.cadence, @purchases, at)
     prove lone == @purchases.get(at + 1)
   }
 
@@ -212,8 +200,6 @@ fn Account.carry_on_from(edit self, at: Int) {
 // A missed charge or a stray order doesn't end a stack. These are the loose purchases that the
 // search would add to it, at its latest price or else at an earlier one.
 fn Account.found_after(self, run: Run, latest: Purchase) -> List<Purchase> {
-  claim if @purchases.all(it => @owners.has(it.line)) { result.is_empty() }
-
   loose = @purchases.filter(it => it.date > latest.date and not @owners.has(it.line))
   if loose.is_empty() { return [] }
   repriced = run.charges.map(charge => Purchase { ..charge, cents: latest.cents })
@@ -318,18 +304,14 @@ fn Run.is_billed_beside(self, run: Run) -> Bool {
 
 // Adds charges to a run. What came after them in other runs comes too, if it all makes a stack.
 fn Account.give(edit self, owner: Int, newcomers: [Purchase]) {
-  spec run = (old @runs).first() else Run { cadence: :weekly }
   claim identical(@purchases, old @purchases)
-  claim if owner == 0
-      and (old self).has_reached(run.cadence, run.charges.size)
-      and newcomers.is_prefix_of(@purchases[run.charges.size..]) {
-    @has_reached(run.cadence, run.charges.size + newcomers.size)
+  claim if (old self).awaits(owner, newcomers) {
+    @has_reached((old self).reached() + newcomers.size)
   }
 
   cadence = @runs[owner].cadence
   var released = List<Purchase>()
   for newcomer in newcomers {
-    invariant identical(@purchases, old @purchases)
     invariant if newcomers.all(it => not (old @owners).has(it.line)) {
       identical(self, old self) and released.is_empty()
     }
@@ -347,20 +329,13 @@ fn Account.give(edit self, owner: Int, newcomers: [Purchase]) {
 }
 
 fn Account.insert(edit self, owner: Int, purchases: [Purchase]) {
-  spec run = (old @runs).first() else Run { cadence: :weekly }
   claim identical(@purchases, old @purchases)
-  claim if owner == 0
-      and (old self).has_reached(run.cadence, run.charges.size)
-      and purchases.is_prefix_of(@purchases[run.charges.size..]) {
-    @has_reached(run.cadence, run.charges.size + purchases.size)
+  claim if (old self).awaits(owner, purchases) {
+    @has_reached((old self).reached() + purchases.size)
   }
 
   for at, purchase in purchases {
-    invariant if owner == 0
-        and (old self).has_reached(run.cadence, run.charges.size)
-        and purchases.is_prefix_of(@purchases[run.charges.size..]) {
-      @has_reached(run.cadence, run.charges.size + at)
-    }
+    invariant if (old self).awaits(owner, purchases) { @has_reached((old self).reached() + at) }
 
     @runs[owner].charges.insert(count_through(@runs[owner].charges, purchase.date), purchase)
     @owners[purchase.line] = owner

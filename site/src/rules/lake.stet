@@ -35,21 +35,18 @@ pub proof fn an_id_picks_out_one_stack(lake: Lake, i: Int, j: Int) {
 
   first = lake.stacks[i].charges[0]
   if lake.stacks[j].charges.first_where(it => it.line == first.line) is some(charge) {
-    sum_without(lake.stacks, i, stack => stack.charges.count_of(first))
-    sum_without(lake.stacks, j, stack => stack.charges.count_of(charge))
-    prove lake.purchases.count_of(first) >= 1
-    prove lake.purchases.count_of(charge) >= 1
+    a_charge_is_a_purchase(lake, i, first)
+    a_charge_is_a_purchase(lake, j, charge)
     prove identical(charge, first)
     prove lake.purchases.count_of(first) == 1
-    prove lake.stacks.without(i).sum(stack => stack.charges.count_of(first)) == 0
-    if i != j {
-      sum_without(
-        lake.stacks.without(i),
-        if j < i { j } else { j - 1 },
-        stack => stack.charges.count_of(first),
-      )
-    }
   }
+}
+
+proof fn a_charge_is_a_purchase(lake: Lake, at: Int, charge: Purchase) {
+  require 0 <= at < lake.stacks.size and lake.stacks[at].charges.count_of(charge) >= 1
+
+  spec elsewhere = lake.stacks.without(at).sum(stack => stack.charges.count_of(charge))
+  claim lake.purchases.count_of(charge) > elsewhere >= 0
 }
 
 pub spec fn Lake.has_stack(self, cadence: Cadence, charges: [Purchase]) -> Bool {
