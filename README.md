@@ -18,33 +18,63 @@ Run `stet run`, and open the address that it prints. The page starts with a made
 
 What you paste is kept in your browser until you choose Forget them. The page sends it nowhere.
 
+## An open question
+
+One of a shop's two subscriptions was last billed on the 3rd, and a charge near its price comes on
+the 20th, just when the other is due. Has the first changed its day, or the second its price? A
+statement can't tell. The page takes it for the second's new price, by the rule that's given below.
+
 ## The rules, and how they're checked
 
-These are proved, for any list of purchases. The code is in `site/src/rules/`.
+These are proved, for any pasted text or list of purchases. The code is in `site/src/rules/` and
+`site/src/reading/statement.stet`. No proof covers a call that panics or never ends.
 
-- **Each purchase is in one stack or is loose.** None is lost, made up or counted twice.
+- **Each pasted line that isn't blank is one purchase, or is left out with one reason.** Which of
+  the two it should be, and what it says, are only tested.
+- **Each purchase is in one stack or is loose.** None is lost, made up or counted twice. No two have
+  the same line, and the line that identifies a stack is in no other stack.
 - **Stacks plus loose bubbles equal the total, to the cent.**
 - **A charge is called recurring only after three appearances**, on three different days and with
   only small price changes between them. A stack's charges are all filed under one shop. Telling
   which names are one shop is only tested.
-- **A short month never makes a month-end charge late.** January 31, February 28 and March 31 count
-  as exactly on time, as does any other billing day, and a yearly charge from February 29. That the
-  search then puts them in one stack is only tested.
+- **A charge that always comes on time, from a shop where you buy nothing else, is one whole
+  stack**, whatever its price does after the third time. Its first two price changes have to be
+  small. If the first three don't keep one billing day, one of those changes has to be a tenth at
+  most. The order of the lines and the other shops make no difference.
+- **Month-end charges stay together through short months.** January 30, February 28 and March 30 are
+  on time and keep one billing day, so the rule above makes them one stack. That holds for every
+  billing day and any number of months. A yearly charge from February 29 is on time too. With a
+  missed month, or other purchases at that shop, staying together is only tested.
+- **After a missed or mistimed charge, a stack goes on only near a price that it has already had.**
+  So a jump to a wholly new price is always on time.
+- **The look for a stack's next charge picks a purchase just when it's alone and on time**, among
+  those that aren't disregarded, and it never disregards a loose one. Which stacks it disregards,
+  and what then becomes of its pick at a shop with other purchases, are only tested.
+- **A charge has stopped just when the statement goes on without it for over 28, 70 or 400 days**,
+  for weekly, monthly and yearly. So none has stopped while its next could still be on time. The
+  statement ends at its newest purchase.
 - **A year without a charge saves its latest price times 52, 12 or 1.** The total saving is the sum
-  of those, less the charges that have stopped. Telling that one has stopped is only tested.
+  of those, less the charges that have stopped.
 
-It's also proved that Forget them acts only after you've confirmed it.
+It's also proved that Forget them acts only after you've confirmed it. The compiler refuses any Stet
+code that makes an HTTP request, loads an address or has a link, by a limit in `package.stet`.
+
+The search only proposes stacks. The rules on what a stack may hold are checked on every call of
+`Stack.of`, and a proposal that fails stays loose. What's proved is that no stack gets round that.
 
 The rest is only tested.
 
-- **Finding the stacks.** The proofs would still hold if the search found none. Tests give it
-  shifted dates, price changes, missed months, every short month, two subscriptions at one shop, and
-  a membership among a shop's other orders. It's a judgment, and can be wrong. In the tests, up to
+- **Finding the other stacks.** Tests give the search missed months, two subscriptions at one shop,
+  and a membership among a shop's other orders. They move drawn statements from the 15th to the end
+  of the month, and expect the same stacks. It's a judgment, and can be wrong. In the tests, up to
   one in ten shops that are visited at random gets a stack. A few visits at one price within a
-  month are the worst case, and pass for weekly about one time in four.
-- **Following a jump in price.** Tests add on-time charges at random prices to a statement, one by
-  one, and check that once there's a column, each new charge joins it and none leaves.
-- **Reading pasted text**, and that each line that isn't blank is a purchase or has a reason.
+  month are the worst case, and pass for weekly about one time in four. Up to one in 200 pairs of
+  subscriptions that run side by side and jump to each other's prices is mixed up.
+- **Following a jump in price, in the finished stacks.** Tests draw shops with missed charges, other
+  orders and two subscriptions that share prices. They check that a lone on-time purchase is always
+  followed, and that no other jump to a new price is. Others add on-time charges one by one, and
+  check that once there's a column, each new charge joins it and none leaves.
+- **Reading a line's date, shop and amount.**
 - **What the page shows.** Page tests read back its figures, lists and the canvas's pixels, and
   compare them with answers that were worked out by hand. They also cover saving, two tabs, touch,
   a phone's screen and 10,000 purchases.
@@ -62,13 +92,21 @@ To check it all, run `stet prove --thorough` and `stet test --thorough --scripts
   to the last day on which the next charge would be on time. If there's exactly one, and it's on
   time, it's the stack's next charge, whatever its price. So a lone purchase that happens to fall on
   time passes for a new price. A jump among a shop's other orders, or after a missed charge, isn't
-  followed, and the new price has to begin a stack of its own. Once a jump has been followed, a
+  followed to a new price, which has to begin a stack of its own. Once a jump has been followed, a
   missed charge or another order doesn't end the stack at its new price.
+- A stack can go back to a price that it has had, or to within a small change of one, at any time,
+  even after a pause or among other orders. So $40, $40, $40, a $5 fee, two months off and $40 twice
+  are one stack. The first charge after a gap may stay loose until another follows it on time.
 - That look disregards a second stack at the shop that's billed in the same weeks, months or years.
   That means that one of its charges is less than 5, 23 or 351 days from one of this stack's. It
   also disregards a stack of another rhythm, as after a move from a monthly plan to a yearly one,
   unless this stack's rhythm goes on after one of that stack's charges. If one purchase is next for
   two stacks, it goes to the one for which it's more punctual, or else nearer in price.
+- If that look finds nothing, it's made once more. It then counts a charge that's on time for this
+  stack, and with which a second stack of the same rhythm would change its billing day. That stack's
+  earlier charges have to be a stack by themselves. A jump stays followed even if a stack that was
+  disregarded is later broken up. A subscription that begins at another's old price, around the time
+  that the other jumps, can still be taken for it.
 - Where two gaps in three at a shop are on time, a stack also begins wherever the statement up to
   some day would have shown one. So later prices can't take a column away, and a weekly grocery shop
   that once cost much the same three times running can keep one. After 52 such purchases with no
@@ -78,8 +116,8 @@ To check it all, run `stet prove --thorough` and `stet test --thorough --scripts
   `15JAN`. The first word of the shop's name always counts, so `April Salon` and `May Salon` are two
   shops. A column's name has only the months that all its charges share, as in `Cape May Gym`. A
   single purchase keeps its month, in its tip and in the table.
-- A charge has stopped if the statement goes on without it for over 28, 70 or 400 days. Its column
-  still melts and shows a year's cost, but adds nothing to the total saving.
+- The column of a charge that has stopped still melts and shows a year's cost, but adds nothing to
+  the total saving.
 - Melting doesn't change what has been spent. Changing the purchases refreezes every column.
 - The commoner sign is taken for spending, and one date such as 31/01 settles the order of days and
   months. If there's doubt about either, the preview lets you choose.
