@@ -112,6 +112,12 @@ test "one shop can have two subscriptions, even at one price on one day" {
   expect lake.stacks.map(stack => stack.total()).sorted() == [3 * cents, 2997].sorted()
 }
 
+test "two monthly subscriptions at one price are found though they're billed a week apart" {
+  first = bought("Gym", 4200, "2026-01-03 2026-02-03 2026-03-03")
+  second = bought("Gym", 4200, "2026-01-10 2026-02-10 2026-03-10")
+  expect found(first + second) == ["Gym monthly 3", "Gym monthly 3"]
+}
+
 // Purchases on random days from the start of 2026, at random prices.
 fn visits(
   edit rng: random.Rng,
