@@ -118,6 +118,18 @@ test "two monthly subscriptions at one price are found though they're billed a w
   expect found(first + second) == ["Gym monthly 3", "Gym monthly 3"]
 }
 
+test "two steady subscriptions at one shop are each found whole, whichever days they're on" {
+  (count, cents) = (each(3..=8), each(1000, 1010, 1200))
+  months = every_months(1, each("2026-01-01", "2026-06-01"), count)
+  first = bought_on("Gym", 1000, months.map(it => it.with_day(3)))
+
+  // From 23 days apart, a charge of the second would be on time as the next of the first.
+  for billing_day in 3..26 {
+    second = bought_on("Gym", cents, months.map(it => it.with_day(billing_day)))
+    expect found(first + second) == ["Gym monthly {count}", "Gym monthly {count}"]
+  }
+}
+
 // Purchases on random days from the start of 2026, at random prices.
 fn visits(
   edit rng: random.Rng,
