@@ -96,8 +96,9 @@ fn take_chains(edit pool: List<Purchase>) -> List<Chain> {
       }
     }
 
-    chain =
-      candidates.filter(it => it.charges.size >= fewest_charges).max_by(it => it.score) else break
+    // A chain that could never be a stack mustn't take the purchases of one that could.
+    possible = candidates.filter(it => Stack.of(it.cadence, it.charges) is not none)
+    chain = possible.max_by(it => it.score) else break
     prove every cadence: Cadence {
       if is_clear_beginning(cadence, pool) {
         chain.cadence == cadence and identical(chain.charges, pool)
