@@ -55,3 +55,10 @@ test "dismissing the card leaves the column melted, and new purchases start froz
   freeze_in(tab, spring.replace("Box", "Milk"))
   expect tab.count(melted) == 0
 }
+
+test "a yearly charge that was renewed three weeks late hasn't stopped" {
+  renewals = ["2023-01-05", "2024-01-05", "2025-01-05", "2026-01-26"].map(it => "{it} Club $60\n")
+  tab = open_with("{renewals.join("")}2026-06-01 Cafe $4")
+  tab.click("Melt Club, $60.00 a year")
+  expect tab.texts(total) == ["Melting 1 saves $60.00 a year"]
+}
