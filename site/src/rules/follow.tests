@@ -114,6 +114,19 @@ test "a price that's back after a long while stays loose until it has come again
   expect followed(monthly("10 10 10 - - - 10")) == ["monthly 10 10 10"]
 }
 
+test "a shop's only charge hasn't stopped on a day when it's paid, however late that is" (
+  cadence: Cadence,
+  seed: u32,
+) {
+  var rng = random.new(seed)
+  charges = billed(cadence, "2026-01-03", stepping_prices(edit rng, 3 + rng.below(10)))
+  days = cadence.longest / 2 + 1 + rng.below(6 * cadence.longest)
+  paid_on = charges[charges.size - 1].date.plus_days(days) else panic("that's in range")
+  cents = charges[rng.below(charges.size)].cents * (80 + rng.below(46)) / 100
+  stacks = follow_stacks(numbered(charges + bought_on("Club", cents, [paid_on])))
+  expect stacks.map(it => (it.latest().date, it.has_stopped(paid_on))) == [(paid_on, false)]
+}
+
 test "a second stack doesn't fill in a missed month" {
   expect followed(monthly("3 3 3 - 3 3") + monthly("- - - 7 7 7"))
     == ["monthly 3 3 3 3 3", "monthly 7 7 7"]
