@@ -96,7 +96,10 @@ To check it all, run `stet prove --thorough` and `stet test --thorough --scripts
   missed charge or another order doesn't end the stack at its new price.
 - A stack can go back to a price that it has had, or to within a small change of one, at any time,
   even after a pause or among other orders. So $40, $40, $40, a $5 fee, two months off and $40 twice
-  are one stack. The first charge after a gap may stay loose until another follows it on time.
+  are one stack. A late or early charge joins its stack at once if the shop has had no other kind
+  of purchase since, it's over half a week, month or year after the last, and two gaps in three are
+  still on time. Otherwise it may stay loose, and its stack be called stopped, until another follows
+  it on time.
 - That look disregards a second stack at the shop that's billed in the same weeks, months or years.
   That means that one of its charges is less than 5, 23 or 351 days from one of this stack's. It
   also disregards a stack of another rhythm, as after a move from a monthly plan to a yearly one,

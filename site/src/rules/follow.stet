@@ -2,7 +2,7 @@
 import time { Date }
 import ./cadence { Cadence }
 import ./next_charge { count_through, is_in_sight, lone_next }
-import ./purchase { Purchase, are_in_order, are_on_separate_lines }
+import ./purchase { Purchase, are_close, are_in_order, are_on_separate_lines }
 import ./regular { is_regular, only_the_next_is_in_sight }
 import ./search { find_stacks }
 import ./stack { Stack, count_on_time, fewest_charges, keeps_the_beat }
@@ -36,6 +36,7 @@ pub fn follow_stacks(purchases: [Purchase]) -> List<Stack> {
 
   account.carry_on()
   if beat is some(cadence) { account.find_beginnings(cadence) }
+  account.take_mistimed_charges()
   account.runs.filter_map(run => Stack.of(run.cadence, run.charges))
 }
 
@@ -121,6 +122,39 @@ fn Account.find_beginnings(edit self, cadence: Cadence) {
     @begin(stack, needs_search: true)
     @carry_on()
   }
+}
+
+// The search wants a mistimed charge to be followed by one that's on time. Until then its stack
+// would be called stopped, so the stack takes it if nothing else has been bought there since.
+fn Account.take_mistimed_charges(edit self) {
+  spec is_plain = (old self).has_reached((old @purchases).size)
+  claim if is_plain { identical(self, old self) }
+
+  for owner in 0..@runs.size {
+    invariant if is_plain { identical(self, old self) }
+
+    for charge in @mistimed_after(@runs[owner]) {
+      if @runs[owner].can_end_with(charge) { @insert(owner, [charge]) }
+    }
+  }
+}
+
+// The purchases since a run's latest, if each is loose and near a price that the run has had.
+fn Account.mistimed_after(self, run: Run) -> List<Purchase> {
+  claim if are_in_order(@purchases) and identical(run.charges, @purchases) { result.is_empty() }
+
+  latest = run.charges.last() else return []
+  later = @purchases[count_through(@purchases, latest.date)..]
+  are_its_own = later.all(
+    it => not @owners.has(it.line) and run.charges.any(own => are_close(own.cents, it.cents))
+  )
+  if are_its_own { later.list() } else { [] }
+}
+
+// A charge that comes within half a beat of the latest is a double, and not the next.
+fn Run.can_end_with(self, charge: Purchase) -> Bool {
+  2 * time.days_between(@charges[@charges.size - 1].date, charge.date) > @cadence.longest
+    and Stack.of(@cadence, @charges + [charge]) is not none
 }
 
 // Whether this is the third charge, or a later one, of a run that has this cadence.

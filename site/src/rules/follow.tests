@@ -66,7 +66,7 @@ test "a stack that loses its later charges keeps the earlier ones only if they'r
 
 test "a stack isn't lost by taking on charges that would break its rhythm" {
   expect followed(monthly("9 9 9 9 9 9 9 - 50 50 50 9 - 9 - 9"))
-    == ["monthly 9 9 9 9 9 9 9", "monthly 50 50 50 9"]
+    == ["monthly 9 9 9 9 9 9 9", "monthly 50 50 50 9 9"]
 }
 
 test "at its new price, a stack outlasts a missed month, a pause or a stray order" {
@@ -109,9 +109,16 @@ test "after a missed charge, a jump back to an old price is followed, but not on
   expect followed(monthly("10 10 10 20 20 20 - 14 14")) == ["monthly 10 10 10 20 20 20"]
 }
 
-test "a price that's back after a long while stays loose until it has come again on time" {
-  expect followed(monthly("10 10 10 20 20 20 - 11")) == ["monthly 10 10 10 20 20 20"]
-  expect followed(monthly("10 10 10 - - - 10")) == ["monthly 10 10 10"]
+test "a price that's back after a long while stays loose only among other orders" {
+  (prices, back) = each(("10 10 10 20 20 20", "- 11"), ("10 10 10", "- - - 10"))
+  charges = monthly("{prices} {back}")
+  expect followed(charges) == ["monthly {prices} {back.last_bytes(2)}"]
+  expect followed(charges + bought("Club", 7000, "2026-07-20")) == ["monthly {prices}"]
+}
+
+test "a double of the latest charge stays loose" {
+  double = bought("Club", 1000, each("2026-03-03", "2026-03-04", "2026-03-18"))
+  expect followed(monthly("10 10 10") + double) == ["monthly 10 10 10"]
 }
 
 test "a shop's only charge hasn't stopped on a day when it's paid, however late that is" (
