@@ -62,3 +62,10 @@ test "a yearly charge that was renewed three weeks late hasn't stopped" {
   tab.click("Melt Club, $60.00 a year")
   expect tab.texts(total) == ["Melting 1 saves $60.00 a year"]
 }
+
+test "one mistyped year doesn't stop every charge" {
+  tab = open_with("{spring}\n2062-04-20 Cafe $4.00")
+  tab.click("Melt Gym, $42.00 a month")
+  expect tab.texts(total) == ["Melting 1 saves $504.00 a year"]
+  expect tab.texts(css(".stopped .name")) == ["Paper"]
+}
