@@ -2,6 +2,7 @@
 import json { Json }
 import locale
 import storage
+import time { Date }
 import ./reading/statement { Choices, Statement, read_statement }
 import ./rules/freeze { freeze }
 import ./rules/purchase { lines_of }
@@ -28,7 +29,18 @@ live saved = storage.slot("spending", Saved {})
 pub live pasted = @saved.value.pasted
 pub live statement = @pasted?.statement() else read_statement(sample_statement())
 pub live lake = freeze(@statement.purchases)
-live last_day = @lake.last_day()
+
+pub var today = date_now()
+live last_day = @lake.last_day(@today)
+
+// A tab may have been open for weeks when new purchases arrive.
+task check_the_date {
+  restart on @pasted
+
+  @today = date_now()
+}
+
+fn date_now() -> Date { locale.local_date(Clock.now()) else time.date(Clock.now()) }
 
 // An id is a charge's line. One that was saved for a stack that's now part of another melts it all.
 pub live melted_stacks =

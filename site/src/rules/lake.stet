@@ -122,7 +122,9 @@ pub fn Lake.span(self) -> Span? {
 }
 
 // Whether a charge has stopped is judged by this day, however the purchases are ordered.
-pub fn Lake.last_day(self) -> Date? {
+pub fn Lake.last_day(self, today: Date) -> Date? {
+  // No charge is called stopped for missing days that haven't yet come.
+  claim if result is some(day) { day <= today }
   claim (result is none) == @purchases.is_empty()
   claim if result is some(day) {
     @purchases.all(it => it.date <= day) and @purchases.any(it => it.date == day)
@@ -132,7 +134,7 @@ pub fn Lake.last_day(self) -> Date? {
 }
 
 // The dearest in a year comes first, and those that have stopped come last.
-pub fn Lake.ranked_stacks(self) -> List<Stack> {
-  last_day = @last_day() else return []
+pub fn Lake.ranked_stacks(self, today: Date) -> List<Stack> {
+  last_day = @last_day(today) else return []
   @stacks.sorted_by(stack => (stack.has_stopped(last_day), -stack.yearly_cost()))
 }

@@ -2,6 +2,7 @@
 // and the loose bubbles have the rest.
 import math { pi }
 import random
+import time { Date }
 import ../rules/lake { Lake }
 import ../rules/purchase { Purchase, total_of }
 import ../rules/stack { Stack }
@@ -26,7 +27,7 @@ pub data Column { stack: Stack, x: F64, width: F64, bubbles: List<Bubble> }
 pub data Layout { width: F64, depths: Depths, columns: List<Column>, loose: List<Bubble> }
 
 // The lake is wider than the room it's given if its columns need that. An empty lake has no layout.
-pub fn lay_out(lake: Lake, room: F64) -> Layout? {
+pub fn lay_out(lake: Lake, today: Date, room: F64) -> Layout? {
   depths = Depths(try lake.span())
   least_for_columns = F64(lake.stacks.size) * narrowest_column + least_spare_width
   width = max(room, gutter + least_for_columns + least_loose_width)
@@ -34,7 +35,7 @@ pub fn lay_out(lake: Lake, room: F64) -> Layout? {
   ruler = Ruler { width, depths, scale: choose_scale(lake, width, for_columns, depths) }
 
   var rng = random.new(1)
-  columns = line_up(lake.ranked_stacks(), ruler, for_columns, edit rng)
+  columns = line_up(lake.ranked_stacks(today), ruler, for_columns, edit rng)
   left = gutter + columns.sum(column => column.width)
   Layout { width, depths, columns, loose: scatter(lake.loose, ruler, left, edit rng) }
 }

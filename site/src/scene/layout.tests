@@ -2,8 +2,10 @@ import random
 import ../rules/freeze { freeze }
 import ../rules/helpers { bought, bought_on, day, numbered }
 
+const today = day("2027-03-01")
+
 fn layout_of(purchases: List<Purchase>, room: F64) -> Layout {
-  lay_out(freeze(numbered(purchases)), room) else panic("the lake isn't empty")
+  lay_out(freeze(numbered(purchases)), today, room) else panic("the lake isn't empty")
 }
 
 fn all_bubbles(layout: Layout) -> List<Bubble> {
@@ -59,7 +61,7 @@ test "the columns start with the dearest in a year, and end with those that have
   expect layout_of(purchases, 900.0).columns.map(it => it.stack.name()) == ["Box", "Gym", "Old"]
 }
 
-test "an empty lake has no layout" { expect lay_out(Lake([]), 900.0) is none }
+test "an empty lake has no layout" { expect lay_out(Lake([]), today, 900.0) is none }
 
 test "each bubble can be pointed at, even under another" (seed: u32) {
   layout = layout_of(some_purchases(seed), 390.0)

@@ -7,7 +7,7 @@ import ./bubble_tip { BubbleTip }
 import ./canvases { Bubbles, Glitter }
 
 var room = 0.0
-live layout = lay_out(spending.lake, @room)
+live layout = lay_out(spending.lake, spending.today, @room)
 
 pub view LakeView() {
   <section

@@ -7,7 +7,7 @@ import ./savings { SavingTotal }
 import ./totals { Totals }
 
 pub view Ledger() {
-  live stacks = spending.lake.ranked_stacks()
+  live stacks = spending.lake.ranked_stacks(spending.today)
 
   <aside aria-label="Ledger">
     <header>
