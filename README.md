@@ -52,7 +52,8 @@ These are proved, for any pasted text or list of purchases. The code is in `site
   and what then becomes of its pick at a shop with other purchases, are only tested.
 - **A charge has stopped just when the statement goes on without it for over 28, 70 or 400 days**,
   for weekly, monthly and yearly. So none has stopped while its next could still be on time. The
-  statement ends at its newest purchase.
+  statement ends at its newest purchase that isn't dated after today. The days are counted from the
+  latest charge in the stack, so this doesn't cover a later one that the search has left loose.
 - **A year without a charge saves its latest price times 52, 12 or 1.** The total saving is the sum
   of those, less the charges that have stopped.
 

@@ -53,9 +53,8 @@ var last_melted: Int? = none
 pub live featured = @melted_stacks.first_where(stack => stack.id() == @last_melted)
 
 pub fn money(cents: Int) -> Text { money_in(@statement.currency, cents) }
-pub fn has_stopped(stack: Stack) -> Bool { @last_day is some(day) and stack.has_stopped(day) }
-
-pub fn a_year_of(stacks: [Stack]) -> Int { @last_day.map(day => yearly_saving(stacks, day)) else 0 }
+pub fn has_stopped(stack: Stack) -> Bool { stack.has_stopped(@last_day) }
+pub fn a_year_of(stacks: [Stack]) -> Int { yearly_saving(stacks, @last_day) }
 
 pub fn show(fresh: Pasted) {
   if @pasted != fresh { @saved.set(Saved { pasted: fresh }) }

@@ -121,20 +121,22 @@ pub fn Lake.span(self) -> Span? {
   Span { first: try dates.min(), last: try dates.max() }
 }
 
-// Whether a charge has stopped is judged by this day, however the purchases are ordered.
-pub fn Lake.last_day(self, today: Date) -> Date? {
-  // No charge is called stopped for missing days that haven't yet come.
-  claim if result is some(day) { day <= today }
-  claim (result is none) == @purchases.is_empty()
-  claim if result is some(day) {
-    @purchases.all(it => it.date <= day) and @purchases.any(it => it.date == day)
-  }
+// Whether a charge has stopped is judged by this day. It's that of the newest purchase that isn't
+// dated in the future, or today if there's none.
+pub fn Lake.last_day(self, today: Date) -> Date {
+  claim @purchases.all(it => it.date <= result or it.date > today)
+  claim @purchases.any(it => it.date == result) or @purchases.all(it => it.date > today)
 
-  @span()?.last
+  // No charge is called stopped for missing days that haven't yet come.
+  claim result <= today
+
+  @purchases.filter(it => it.date <= today).max_by(it => it.date)?.date else today
 }
 
 // The dearest in a year comes first, and those that have stopped come last.
 pub fn Lake.ranked_stacks(self, today: Date) -> List<Stack> {
-  last_day = @last_day(today) else return []
+  claim is_permutation(result, @stacks)
+
+  last_day = @last_day(today)
   @stacks.sorted_by(stack => (stack.has_stopped(last_day), -stack.yearly_cost()))
 }
