@@ -44,6 +44,15 @@ test "forgetting asks first, and then leaves no trace" {
   expect tab.value(css("textarea")) == ""
 }
 
+test "forgetting also erases purchases that were saved but couldn't be read back" {
+  tab = open_still()
+  tab.store(:local, "spending", `{"pasted":{"text":"2026-01-03 Clinic 90"},"melted":7}`)
+  freeze_in(tab, spring)
+  tab.click("Forget them")
+  tab.click("Forget")
+  expect tab.stored(:local, "spending.unread") == none
+}
+
 test "two tabs share one lake" {
   first = open_with(spring)
   second = open_still()
