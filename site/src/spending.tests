@@ -44,13 +44,18 @@ test "forgetting asks first, and then leaves no trace" {
   expect tab.value(css("textarea")) == ""
 }
 
-test "forgetting also erases purchases that were saved but couldn't be read back" {
+test "forgetting erases every copy, whatever was saved before, and even if storage is full" {
+  rest = each(`"melted":[]`, `"melted":7`, `"melted":[],"from_a_later_version":1`)
   tab = open_still()
-  tab.store(:local, "spending", `{"pasted":{"text":"2026-01-03 Clinic 90"},"melted":7}`)
+  tab.store(:local, "spending", `{"pasted":{"text":"2026-01-03 Gym 90"},` + rest + "}")
   freeze_in(tab, spring)
+  tab.set_storage_full(each(false, true))
   tab.click("Forget them")
   tab.click("Forget")
-  expect tab.stored(:local, "spending.unread") == none
+  expect tab.count(columns) == 9
+  for key in ["spending", "spending.unread", "spending.replaced"] {
+    expect tab.stored(:local, key)?.contains("Gym") != true
+  }
 }
 
 test "two tabs share one lake" {
