@@ -60,7 +60,13 @@ pub fn show(fresh: Pasted) {
   if @pasted != fresh { @saved.set(Saved { pasted: fresh }) }
 }
 
-pub fn forget() { @saved.set(Saved {}) }
+// The slot keeps a spare copy of any save that it couldn't wholly read, under a longer key.
+pub fn forget() {
+  @saved.set(Saved {})
+  for key in Storage.keys(:local) {
+    if key.cut('.').0 == "spending" { _ = Storage.set(:local, key, none) }
+  }
+}
 
 pub fn melt_or_refreeze(id: Int) {
   if @melted_stacks.first_where(stack => stack.id() == id) is some(stack) {

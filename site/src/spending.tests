@@ -37,7 +37,7 @@ test "forgetting asks first, and then leaves no trace" {
   expect tab.stored(:local, "spending")?.contains("Gym") == true
   tab.click("Forget them")
   tab.click("Forget")
-  expect tab.stored(:local, "spending")?.contains("Gym") == false
+  expect tab.stored(:local, "spending") is none
   expect tab.stored(:local, "spending.replaced") is none
   expect tab.count(columns) == 9
   tab.click("Paste your purchases")
