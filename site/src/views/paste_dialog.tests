@@ -1,5 +1,5 @@
 import test_tabs { BrowserTab, css, role }
-import ../helpers { open_still, open_with, paste_over, spring }
+import ../helpers { freeze_in, open_still, open_with, paste_over, spring }
 
 with test_tabs
 
@@ -43,6 +43,12 @@ test "closing the dialog keeps what was typed, and leaves the lake alone" {
   if each(true, false) { tab.press("escape") } else { tab.click("Close") }
   expect tab.count(css(".column")) == 9
   tab.click("Paste your purchases")
+  expect tab.value(field) == "2026-01-03 Gym 4"
+}
+
+test "what's typed isn't lost when another tab freezes its purchases" {
+  tab = start_pasting("2026-01-03 Gym 4")
+  freeze_in(open_still(), spring)
   expect tab.value(field) == "2026-01-03 Gym 4"
 }
 
