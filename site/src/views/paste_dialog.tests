@@ -1,5 +1,5 @@
 import test_tabs { BrowserTab, css, role }
-import ../helpers { freeze_in, open_still, open_with, paste_over, spring }
+import ../helpers { freeze_in, hundred_days, open_still, open_with, paste_over, spring }
 
 with test_tabs
 
@@ -50,6 +50,26 @@ test "what's typed isn't lost when another tab freezes its purchases" {
   tab = start_pasting("2026-01-03 Gym 4")
   freeze_in(open_still(), spring)
   expect tab.value(field) == "2026-01-03 Gym 4"
+}
+
+test "a draft follows another tab just when it hasn't been edited, or all is to be forgotten" {
+  set_time_limit(120s)
+  (is_edited, is_open, forgets) = (each(true, false), each(true, false), each(false, true))
+  (tab, other) = (open_with(spring), open_still())
+  typed = "{spring}\n2026-05-01 Cafe 4"
+  tab.click("Edit your purchases")
+  if is_edited { paste_over(tab, typed) }
+  if not is_open { tab.click("Close") }
+
+  other.click("Melt Gym, $42.00 a month")
+  freeze_in(other, hundred_days)
+  if forgets {
+    other.click("Forget them")
+    other.click("Forget")
+  }
+
+  if not is_open { tab.click(css(".shore .primary")) }
+  expect tab.value(field) == if forgets { "" } else if is_edited { typed } else { hundred_days }
 }
 
 test "a person can overrule the guesses, but only while there's doubt" {
