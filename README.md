@@ -16,7 +16,8 @@ Run `stet run`, and open the address that it prints. The page starts with a made
   refreeze it. The keyboard and the list beside the lake do the same.
 - **Point at a bubble** to see which purchase it is, or open the table of them all.
 
-What you paste is kept in your browser until you choose Forget them. The page sends it nowhere.
+What you freeze is kept in your browser until you choose Forget them. The page sends it nowhere.
+Edits that you haven't frozen last until you reload, even if another tab changes the purchases.
 
 ## An open question
 

@@ -12,11 +12,19 @@ pub view PasteButton() {
 
   // This outlasts the dialog, so that a stray click or Escape loses nothing.
   var draft = Pasted {}
+  var unedited = Pasted {}
+  live frozen = spending.pasted else Pasted {}
+
+  fn start_over() {
+    @draft = @frozen
+    @unedited = @frozen
+  }
 
   task follow_lake {
     restart on spending.pasted
 
-    @draft = spending.pasted else Pasted {}
+    // Another tab mustn't erase what was typed here, except by forgetting everything.
+    if @draft == @unedited or @draft == @frozen or spending.pasted is none { start_over() }
   }
 
   fn freeze() {
@@ -30,12 +38,19 @@ pub view PasteButton() {
   </button>
   if @is_open {
     <dialog.Dialog class="paste" aria-label="Your purchases" on.close={@is_open = false}>
-      <PasteForm draft={edit @draft} on.freeze={freeze()} on.close={@is_open = false}/>
+      <PasteForm draft={edit @draft} on.freeze={freeze()} on.close={@is_open = false}>
+        if @unedited != @frozen {
+          <p class="alert warning" role="alert">
+            "Another tab has changed your purchases. Freeze would replace them with these. "
+            <button type="button" class="small" on.click={start_over()}>"Discard my edits"</button>
+          </p>
+        }
+      </PasteForm>
     </dialog.Dialog>
   }
 }
 
-view PasteForm(edit draft: Pasted, on.freeze, on.close) {
+view PasteForm(edit draft: Pasted, children: view(), on.freeze, on.close) {
   var file_problem = ""
   live statement = @draft.statement()
 
@@ -69,6 +84,7 @@ view PasteForm(edit draft: Pasted, on.freeze, on.close) {
         "They're kept in this browser, and sent nowhere."
       </p>
     </hgroup>
+    children()
     <uploads.DropZone on.files={add_files(value)}>
       <label>
         "A date, a shop and an amount on each line"

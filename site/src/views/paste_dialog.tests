@@ -48,8 +48,21 @@ test "closing the dialog keeps what was typed, and leaves the lake alone" {
 
 test "what's typed isn't lost when another tab freezes its purchases" {
   tab = start_pasting("2026-01-03 Gym 4")
+  expect tab.count(css("form .alert")) == 0
   freeze_in(open_still(), spring)
   expect tab.value(field) == "2026-01-03 Gym 4"
+  expect tab.has_text(css("form .alert"), "Another tab has changed your purchases.")
+
+  if each(true, false) {
+    tab.click("Discard my edits")
+    expect tab.value(field) == spring
+  } else {
+    tab.click("Freeze")
+    tab.click("Edit your purchases")
+    expect tab.value(field) == "2026-01-03 Gym 4"
+  }
+
+  expect tab.count(css("form .alert")) == 0
 }
 
 test "a draft follows another tab just when it hasn't been edited, or all is to be forgotten" {
