@@ -107,6 +107,20 @@ test "files are added to what's there, but not twice" {
   expect tab.is_visible("a.csv has nothing that isn't here already.")
 }
 
+test "a file isn't taken for one that's there because its price begins another" {
+  tab = start_pasting("2026-01-03,Gym,42")
+  tab.add_file("a.csv", "text/csv", "2026-01-03,Gym,4".bytes)
+  tab.drop_files(field, ["a.csv"])
+  expect tab.value(field) == "2026-01-03,Gym,42\n2026-01-03,Gym,4"
+}
+
+test "a file whose lines end in a bare CR has more than one line" {
+  tab = start_pasting("")
+  tab.add_file("a.csv", "text/csv", "2026-01-03,Gym,42.00\r2026-01-04,Cafe,4.00".bytes)
+  tab.drop_files(field, ["a.csv"])
+  expect tab.texts(summary) == ["2 purchases for 46.00, from Jan 3, 2026 to Jan 4, 2026"]
+}
+
 test "a file that isn't text is refused, with advice" {
   tab = start_pasting("")
   tab.add_file("bank.pdf", "application/pdf", [0xff, 0xfe, 0x80])
