@@ -107,18 +107,18 @@ test "files are added to what's there, but not twice" {
   expect tab.is_visible("a.csv has nothing that isn't here already.")
 }
 
-test "a file isn't taken for one that's there because its price begins another" {
-  tab = start_pasting("2026-01-03,Gym,42")
-  tab.add_file("a.csv", "text/csv", "2026-01-03,Gym,4".bytes)
-  tab.drop_files(field, ["a.csv"])
-  expect tab.value(field) == "2026-01-03,Gym,42\n2026-01-03,Gym,4"
-}
-
-test "a file whose lines end in a bare CR has more than one line" {
-  tab = start_pasting("")
-  tab.add_file("a.csv", "text/csv", "2026-01-03,Gym,42.00\r2026-01-04,Cafe,4.00".bytes)
-  tab.drop_files(field, ["a.csv"])
-  expect tab.texts(summary) == ["2 purchases for 46.00, from Jan 3, 2026 to Jan 4, 2026"]
+test "each of a file's purchases is added once, however its lines end and whatever they resemble" {
+  set_time_limit(120s)
+  ending = each("\n", "\r\n", "\r")
+  (there, total) = each(
+    ("1/3/2026,Tv,10\n1/4/2026,Bus,2", "58.00"),
+    ("1/3/2026,Gym,42\n1/4/2026,Cafe,45", "133.00"),
+    ("11/3/2026,Gym,42\n1/4/2026,Cafe,4", "92.00"),
+  )
+  tab = start_pasting(there)
+  tab.add_file("a.csv", "text/csv", "1/3/2026,Gym,42{ending}1/4/2026,Cafe,4{ending}".bytes)
+  tab.drop_files(field, ["a.csv", "a.csv"])
+  expect tab.texts(summary).map(it => "{it.cut(',').0}") == ["4 purchases for {total}"]
 }
 
 test "a file that isn't text is refused, with advice" {
