@@ -69,9 +69,13 @@ view PasteForm(edit draft: Pasted, children: view(), on.freeze, on.close) {
     text = await Files.read_text(file)
       else return "isn't plain UTF-8 text. Try opening it, and pasting its lines here."
 
+    lines = text.replace("\r\n", "\n").replace("\r", "\n").lines().join("\n")
+
     // A file that's added twice would double every charge.
-    lines = text.lines().join("\n")
-    if @draft.text.contains(lines) { return "has nothing that isn't here already." }
+    if lines.is_blank() or "\n{@draft.text}\n".contains("\n{lines}\n") {
+      return "has nothing that isn't here already."
+    }
+
     @draft.text = if @draft.text.is_blank() { lines } else { "{@draft.text}\n{lines}" }
     none
   }
