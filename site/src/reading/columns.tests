@@ -41,3 +41,8 @@ test "a purchase isn't taken for headings" {
   expect parse_headings(each("2026-01-03,Date Night,Shop,Costco,12.00", "Updated prices", ""))
     is none
 }
+
+test "a card's number isn't the amount" {
+  expect reading("Date,Description,Debit Card,Amount", "2026-01-03,Gym,4417,42.00")
+    == "2026-01-03 | Gym | 4200 plain"
+}
