@@ -1,3 +1,6 @@
+import random
+import time { Date }
+
 fn purchases(statement: Statement) -> List<Text> {
   statement.purchases.map(it => "{it.line}: {it.date} {it.shop.name} {it.cents}")
 }
@@ -79,4 +82,48 @@ test "every line that isn't blank is a purchase or is listed, and never both" (
     List.filled_by(lines.size, i => i + 1).filter(number => not lines[number - 1].is_blank())
   expect (statement.purchases.map(it => it.line) + statement.left_out.map(it => it.line)).sorted()
     == expected
+}
+
+// How a bank writes an export. The rows have blanks such as <date>, which `row` fills in.
+data Format { headings: Text = "", purchase: Text, other: Text = "" }
+
+const shop_names: List<Text> = ["Gym", "Blue Cup", "Corner Market"]
+
+fn row(pattern: Str, date: Date, shop: Str, cents: Int) -> Text {
+  pattern
+    .replace("<date>", "{date}")
+    .replace("<shop>", shop)
+    .replace("<price>", "{cents / 100}.{(cents % 100).zero_pad(2)}")
+}
+
+// Writes drawn purchases in each format, with a few rows that aren't, and expects just those back.
+fn expect_read_back(formats: [Format], seed: u32) {
+  var rng = random.new(seed), lines = List<Text>(), expected = List<Text>()
+  for format in formats {
+    lines.push(format.headings)
+    for i in 0..4 + rng.below(12) {
+      // The first row's day can't be taken for a month.
+      day = if i == 0 { 13 + rng.below(16) } else { 1 + rng.below(28) }
+      date = Date.of(2026, 1 + rng.below(12), day) else panic("every month has that day")
+      shop = shop_names[rng.below(shop_names.size)]
+      cents = (1 + rng.below([30, 999][rng.below(2)])) * [1, 10, 100][rng.below(3)]
+      is_purchase = i % 4 != 3
+      lines.push(row(if is_purchase { format.purchase } else { format.other }, date, shop, cents))
+      if is_purchase { expected.push("{lines.size}: {date} {shop} {cents}") }
+    }
+  }
+
+  expect purchases(read_statement(lines.join("\n"))) == expected
+}
+
+test "a column of something else makes no difference, though its heading is similar" (seed: u32) {
+  for heading in [
+    "Debit Card", "Credit Card No.", "Store Number", "Store #", "Payee ID", "Vendor Code",
+    "Amount Type", "Withdrawal Date", "Last Updated",
+  ] {
+    for cell in ["4417", "2020-01-01"] {
+      headings = "{heading},Date,Description,Amount"
+      expect_read_back([Format { headings, purchase: "{cell},<date>,<shop>,<price>" }], seed)
+    }
+  }
 }
