@@ -45,6 +45,11 @@ const out_headings: List<Text> = ["debit", "withdrawal", "paid out", "money out"
 const in_headings: List<Text> = ["credit", "deposit", "paid in", "money in", "inflow"]
 const direction_headings: List<Text> = ["transaction type", "credit debit", "debit/credit"]
 
+// If one of these comes next, as in "Debit Card" or "Store Number", the column is about that.
+const other_subjects: List<Text> = [
+  "#", "card", "category", "code", "currency", "date", "id", "no", "number", "type",
+]
+
 // This is none unless the line is a row of headings.
 pub fn parse_headings(line: Str) -> Columns? {
   folded = text_search.fold(line)
@@ -62,21 +67,32 @@ fn columns_named(names: [Text], separator: csv.Separator) -> Columns? {
   columns = Columns {
     separator,
     count: names.size,
-    date: try names.find_where(name => name.contains("date") or name.contains("datum")),
+    date: try date_position(names),
     shops: positions(names, shop_headings),
     amount: positions(names, amount_headings).first(),
     money_out: positions(names, out_headings).first(),
     money_in: positions(names, in_headings).first(),
-    direction: positions(names, direction_headings).first(),
-    currency: positions(names, ["currency"]).first(),
+    direction: positions(names, direction_headings, unless: []).first(),
+    currency: positions(names, ["currency"], unless: []).first(),
   }
 
   has_money = columns.amount is not none or columns.money_out is not none
   if has_money and not columns.shops.is_empty() { columns } else { none }
 }
 
-fn positions(names: [Text], headings: [Text]) -> List<Int> {
-  headings.filter_map(heading => names.find_where(name => name.starts_with(heading)))
+fn positions(names: [Text], headings: [Text], unless: [Text] = other_subjects) -> List<Int> {
+  headings.filter_map(heading => names.find_where(name => is_headed(name, heading, unless)))
+}
+
+fn is_headed(name: Str, heading: Str, unless: [Text]) -> Bool {
+  rest = name.strip_prefix(heading) else return false
+  not unless.has(rest.trim().cut_in(ascii_set(" .")).0)
+}
+
+// When a row was last updated is its date only if it has no other.
+fn date_position(names: [Text]) -> Int? {
+  names.find_where(name => name.replace("update", "").contains("date") or name.contains("datum"))
+    else names.find_where(name => name.contains("update"))
 }
 
 pub fn Columns.parse_row(self, line: Str) -> Entry fails Reason {

@@ -119,11 +119,16 @@ fn expect_read_back(formats: [Format], seed: u32) {
 test "a column of something else makes no difference, though its heading is similar" (seed: u32) {
   for heading in [
     "Debit Card", "Credit Card No.", "Store Number", "Store #", "Payee ID", "Vendor Code",
-    "Amount Type", "Withdrawal Date", "Last Updated",
+    "Amount Type", "Amount Currency", "Last Updated",
   ] {
     for cell in ["4417", "2020-01-01"] {
       headings = "{heading},Date,Description,Amount"
       expect_read_back([Format { headings, purchase: "{cell},<date>,<shop>,<price>" }], seed)
     }
   }
+}
+
+test "a currency's code is the currency" {
+  text = "Date,Shop,Amount,Currency Code\n2026-01-03,Gym,42,EUR"
+  expect read_statement(text).currency == "€"
 }
