@@ -132,3 +132,8 @@ test "a currency's code is the currency" {
   text = "Date,Shop,Amount,Currency Code\n2026-01-03,Gym,42,EUR"
   expect read_statement(text).currency == "€"
 }
+
+test "pay that's marked CR isn't a purchase" {
+  text = "Date,Description,Amount,Debit/Credit\n2026-01-03,Gym,42,DR\n2026-01-04,Pay,2000,CR"
+  expect purchases(read_statement(text)) == ["2: 2026-01-03 Gym 4200"]
+}
