@@ -137,3 +137,30 @@ test "pay that's marked CR isn't a purchase" {
   text = "Date,Description,Amount,Debit/Credit\n2026-01-03,Gym,42,DR\n2026-01-04,Pay,2000,CR"
   expect purchases(read_statement(text)) == ["2: 2026-01-03 Gym 4200"]
 }
+
+test "money in is never a purchase, however the export says which way it went" (seed: u32) {
+  for (headings, spent, received) in [
+    ("Amount", "-<price>", "<price>"),
+    ("Amount", "<price>", "<price> CR"),
+    ("Amount,Type", "<price>,Debit", "<price>,Credit"),
+    ("Amount,Type", "-<price>,Sale", "<price>,Return"),
+    ("Amount,Debit/Credit", "<price>,DR", "<price>,CR"),
+    ("Amount,Credit/Debit Code", "<price>,D", "<price>,C"),
+    ("Dr/Cr,Amount", "Dr,<price>", "Cr,<price>"),
+    ("Amount,Transaction Type,Credit Debit Indicator", "<price>,POS,Debit", "<price>,ACH,Credit"),
+    ("Debit/Credit", "-<price>", "<price>"),
+    ("Credit/Debit", "-<price>", "+<price>"),
+    ("Debit,Credit", "<price>,", ",-<price>"),
+    ("Debit,Credit", "-<price>,", ",<price>"),
+    ("Debit,Credit", "<price>,", "-<price>,"),
+    ("Debit,Credit", "<price>,", "<price> CR,"),
+  ] {
+    format = Format {
+      headings: "Date,Description,{headings}",
+      purchase: "<date>,<shop>,{spent}",
+      other: "<date>,Pay,{received}",
+    }
+
+    expect_read_back([format], seed)
+  }
+}
