@@ -127,7 +127,9 @@ To check it all, run `stet prove --thorough` and `stet test --thorough --scripts
 - The commoner sign is taken for spending, and one date such as 31/01 settles the order of days and
   months. If there's doubt about either, the preview lets you choose.
 - Money in, and amounts in a second currency, are left out and listed. A refund doesn't cancel its
-  purchase. An export with separate debit and credit columns needs its row of headings.
+  purchase. An export with separate debit and credit columns needs its row of headings. A row is
+  money in if it has Credit, CR or C under a heading such as Type or Debit/Credit. So is a debit with
+  a minus, unless most debits have one.
 - Two lines that are alike are two purchases, so exports that overlap will count some twice.
 - No bubble is drawn less than 3 pixels wide, however little it cost.
 

@@ -1,8 +1,8 @@
 // Reads a sum of money straight into whole cents, so that nothing is ever rounded.
 
 // Some banks write spending with a minus and some without, so those two don't say by themselves
-// which way the money went.
-pub type Sign = plain | minus | money_out | money_in
+// which way the money went. Nor does a minus in a column of debits, which may be a reversal.
+pub type Sign = plain | minus | money_out | minus_debit | money_in
 
 // `currency` is empty if none was written. `has_cents` tells 12.00 from the 12 in a shop's name.
 pub data Amount { cents: Int, sign: Sign, currency: Text, has_cents: Bool }

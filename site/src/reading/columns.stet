@@ -1,7 +1,7 @@
 // A bank's export begins with headings, which say what each cell of the later lines is.
 import csv
 import text_search
-import ./amounts { Amount, currency_symbol, parse_amount }
+import ./amounts { Amount, Sign, currency_symbol, parse_amount }
 import ./dates { parse_date }
 import ./entry { Entry, Reason, parse_entry, split_cells }
 
@@ -14,7 +14,7 @@ pub type Columns {
   amount: Int?,
   money_out: Int?,
   money_in: Int?,
-  direction: Int?,
+  directions: List<Int>,
   currency: Int?,
 }
 
@@ -43,7 +43,12 @@ const amount_headings: List<Text> = [
 
 const out_headings: List<Text> = ["debit", "withdrawal", "paid out", "money out", "outflow"]
 const in_headings: List<Text> = ["credit", "deposit", "paid in", "money in", "inflow"]
-const direction_headings: List<Text> = ["transaction type", "credit debit", "debit/credit"]
+const type_headings: List<Text> = ["transaction type", "type"]
+
+// Such a column says which way the money went, or has signed amounts if no other column has any.
+const two_way_headings: List<Text> = [
+  "debit/credit", "credit/debit", "debit credit", "credit debit", "dr/cr", "cr/dr",
+]
 
 // If one of these comes next, as in "Debit Card" or "Store Number", the column is about that.
 const other_subjects: List<Text> = [
@@ -64,15 +69,16 @@ pub fn parse_headings(line: Str) -> Columns? {
 
 fn columns_named(names: [Text], separator: csv.Separator) -> Columns? {
   if names.any(name => parse_date(name) is not none) { return none }
+  two_way = positions(names, two_way_headings, unless: [])
   columns = Columns {
     separator,
     count: names.size,
     date: try date_position(names),
     shops: positions(names, shop_headings),
-    amount: positions(names, amount_headings).first(),
-    money_out: positions(names, out_headings).first(),
-    money_in: positions(names, in_headings).first(),
-    direction: positions(names, direction_headings, unless: []).first(),
+    amount: positions(names, amount_headings).first() else two_way.first(),
+    money_out: positions(names, out_headings).first_where(it => not two_way.has(it)),
+    money_in: positions(names, in_headings).first_where(it => not two_way.has(it)),
+    directions: positions(names, type_headings, unless: []) + two_way,
     currency: positions(names, ["currency"], unless: []).first(),
   }
 
@@ -105,14 +111,15 @@ pub fn Columns.parse_row(self, line: Str) -> Entry fails Reason {
 
   var amount = @amount_in(cells) else fail Reason.no_amount
   if amount.currency.is_empty() { amount.currency = currency_symbol(cell(cells, @currency)) }
-  if cell(cells, @direction).equals_no_case_ascii("credit") { amount.sign = :money_in }
+  is_credit = @directions.any(it => cell(cells, it).lower_ascii() is "credit" | "cr" | "c")
+  if is_credit { amount.sign = :money_in }
   shop = @shops.first_where(it => not cell(cells, it).is_empty()) else fail Reason.no_shop
   Entry { date, description: cell(cells, shop), amount }
 }
 
 fn Columns.amount_in(self, cells: [Text]) -> Amount? {
   if parse_amount(cell(cells, @money_out)) is some(spent) and spent.cents > 0 {
-    return Amount { ..spent, sign: :money_out }
+    return Amount { ..spent, sign: as_debit(spent.sign) }
   }
 
   if parse_amount(cell(cells, @money_in)) is some(received) and received.cents > 0 {
@@ -120,6 +127,12 @@ fn Columns.amount_in(self, cells: [Text]) -> Amount? {
   }
 
   parse_amount(cell(cells, @amount))
+}
+
+table as_debit(sign: Sign) -> Sign {
+  :money_in => :money_in
+  :minus    => :minus_debit
+  _         => :money_out
 }
 
 fn cell(cells: [Text], position: Int?) -> Text { cells.get(position else -1)?.trim() else "" }

@@ -6,10 +6,10 @@ import ./amounts { Sign }
 import ./columns { Columns, parse_headings }
 import ./entry { Entry, Reason, parse_entry }
 
-// These are the two things that a single line can't say about itself.
-pub data Habits { is_month_first: Bool, is_minus_spent: Bool }
+// These are the things that a single line can't say about itself.
+pub data Habits { is_month_first: Bool, is_minus_spent: Bool, is_minus_debit_spent: Bool }
 
-// The person may overrule either guess.
+// The person may overrule two of those guesses.
 pub data Choices { is_month_first: Bool? = none, is_minus_spent: Bool? = none }
 pub Choices is Json
 
@@ -114,12 +114,15 @@ fn survey(entries: [Entry], prefers_month_first: Bool, choices: Choices) -> Stat
   minuses = entries.count(entry => entry.amount.sign == :minus)
   plains = entries.count(entry => entry.amount.sign == :plain)
   has_mixed_signs = minuses > 0 and plains > 0
+  minus_debits = entries.count(entry => entry.amount.sign == :minus_debit)
+  plain_debits = entries.count(entry => entry.amount.sign == :money_out)
 
   Statement {
     currency: commonest_currency(entries),
     habits: Habits {
       is_month_first: decide(seems_month_first, has_unclear_dates, choices.is_month_first),
       is_minus_spent: decide(minuses > plains, has_mixed_signs, choices.is_minus_spent),
+      is_minus_debit_spent: minus_debits > plain_debits,
     },
     has_unclear_dates,
     has_mixed_signs,
@@ -158,6 +161,7 @@ fn Habits.is_spent(self, sign: Sign) -> Bool {
     :plain => not @is_minus_spent
     :minus => @is_minus_spent
     :money_out => true
+    :minus_debit => @is_minus_debit_spent
     :money_in => false
   }
 }
