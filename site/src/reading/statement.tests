@@ -164,3 +164,9 @@ test "money in is never a purchase, however the export says which way it went" (
     expect_read_back([format], seed)
   }
 }
+
+test "a bank's export and a card's may write spending with opposite signs" {
+  bank = "Date,Payee,Amount\n2026-01-03,Gym,-42\n2026-01-04,Tv,-9\n2026-01-05,Pay,2000\n"
+  card = "Date,Description,Amount\n" + "2026-01-06,Cafe,4\n".repeat(3)
+  expect read_statement(bank + card).purchases.map(it => it.cents) == [4200, 900, 400, 400, 400]
+}
