@@ -92,6 +92,8 @@ const shop_names: List<Text> = ["Gym", "Blue Cup", "Corner Market"]
 fn row(pattern: Str, date: Date, shop: Str, cents: Int) -> Text {
   pattern
     .replace("<date>", "{date}")
+    .replace("<day>", "{date.day}")
+    .replace("<month>", "{date.month}")
     .replace("<shop>", shop)
     .replace("<price>", "{cents / 100}.{(cents % 100).zero_pad(2)}")
 }
@@ -169,4 +171,18 @@ test "a bank's export and a card's may write spending with opposite signs" {
   bank = "Date,Payee,Amount\n2026-01-03,Gym,-42\n2026-01-04,Tv,-9\n2026-01-05,Pay,2000\n"
   card = "Date,Description,Amount\n" + "2026-01-06,Cafe,4\n".repeat(3)
   expect read_statement(bank + card).purchases.map(it => it.cents) == [4200, 900, 400, 400, 400]
+}
+
+table Bank | headings: Str             | purchase: Str                      | other: Str {
+  card     | "Date,Description,Amount" | "<month>/<day>/26,<shop>,<price>"  | "<date>,Thanks,-<price>"
+  checking | "Date,Payee,Amount"       | "<month>/<day>/26,<shop>,-<price>" | "<date>,Pay,<price>"
+  french   | "Date;Libellé;Montant"    | "<day>/<month>/26;<shop>;-<price>" | "<date>;Paie;<price>"
+  british  | "Date,Name,Paid out"      | "<day>/<month>/26,<shop>,<price>"  | "<date>,Back,-<price>"
+  union    | "Date,Memo,Debit,Credit"  | "<date>,<shop>,-<price>,"          | "<date>,Pay,,<price>"
+}
+
+test "an export is read rightly beside any others" (banks: List<Bank>, seed: u32) {
+  formats =
+    banks.map(it => Format { headings: it.headings, purchase: it.purchase, other: it.other })
+  expect_read_back(formats, seed)
 }
