@@ -125,7 +125,8 @@ To check it all, run `stet prove --thorough` and `stet test --thorough --scripts
   the total saving.
 - Melting doesn't change what has been spent. Changing the purchases refreezes every column.
 - The commoner sign is taken for spending, and one date such as 31/01 settles the order of days and
-  months. If there's doubt about either, the preview lets you choose.
+  months. If there's doubt about either, the preview lets you choose. Exports with different rows of
+  headings are judged separately, and those with the same row are taken to be one bank's.
 - Money in, and amounts in a second currency, are left out and listed. A refund doesn't cancel its
   purchase. An export with separate debit and credit columns needs its row of headings. A row is
   money in if it has Credit, CR or C under a heading such as Type or Debit/Credit. So is a debit with

@@ -9,8 +9,18 @@ import ./entry { Entry, Reason, parse_entry }
 // These are the things that a single line can't say about itself.
 pub data Habits { is_month_first: Bool, is_minus_spent: Bool, is_minus_debit_spent: Bool }
 
-// The person may overrule two of those guesses.
-pub data Choices { is_month_first: Bool? = none, is_minus_spent: Bool? = none }
+// The lines under one row of headings come from one bank, and share its habits. `headings` is empty
+// for the lines before any.
+pub data Source { key headings: Text, habits: Habits }
+
+// The person may overrule two of those guesses. `is_minus_spent` is about the first source, and
+// `is_minus_spent_under` about the others, by their headings.
+pub data Choices {
+  is_month_first: Bool? = none,
+  is_minus_spent: Bool? = none,
+  is_minus_spent_under: Map<Text, Bool> = Map(),
+}
+
 pub Choices is Json
 
 pub data LeftOut { key line: Int, text: Text, reason: Reason }
@@ -19,7 +29,9 @@ pub type Statement {
   pub readonly purchases: List<Purchase> = [],
   pub readonly left_out: List<LeftOut> = [],
   pub readonly currency: Text,
-  pub readonly habits: Habits,
+  pub readonly sources: List<Source>,
+  // This is for the sources whose own dates give no clue.
+  pub readonly is_month_first: Bool,
   // These say whether there's any point in offering each choice.
   pub readonly has_unclear_dates: Bool,
   pub readonly has_mixed_signs: Bool,
@@ -27,7 +39,7 @@ pub type Statement {
   claim are_on_separate_lines(@purchases)
 
 type Content = entry(Entry) | other(Reason)
-data Line { number: Int, text: Text, content: Content }
+data Line { number: Int, text: Text, headings: Text, content: Content }
 
 // `prefers_month_first` is the reader's own custom, which settles dates that give no clue.
 pub fn read_statement(
@@ -41,9 +53,7 @@ pub fn read_statement(
   }
 
   lines = parse_lines(text)
-  entries =
-    lines.filter_map(line => if line.content is :entry(entry) { some(copy entry) } else { none })
-  var statement = survey(entries, prefers_month_first, choices)
+  var statement = survey(lines, prefers_month_first, choices)
   for at, line in lines {
     invariant every number: Int {
       times_listed(statement, number) == lines[..at].count(it => it.number == number)
@@ -78,7 +88,7 @@ fn parse_lines(text: Str) -> List<Line> {
     result.count(it => it.number == number) == if is_written_on(text, number) { 1 } else { 0 }
   }
 
-  var lines = List<Line>(), columns: Columns? = none
+  var lines = List<Line>(), columns: Columns? = none, headings = ""
   for i, line in text.trim_prefix("\u{feff}").lines() {
     invariant every number: Int {
       lines.count(it => it.number == number)
@@ -87,7 +97,8 @@ fn parse_lines(text: Str) -> List<Line> {
 
     if line.is_blank() { continue }
     content = Content.entry(parse_line(line, edit columns)) catch reason { Content.other(reason) }
-    lines.push(Line { number: i + 1, text: line.trim(), content })
+    if content is :other(:heading) { headings = line.trim() }
+    lines.push(Line { number: i + 1, text: line.trim(), headings, content })
   }
 
   lines
@@ -102,31 +113,70 @@ fn parse_line(line: Str, edit columns: Columns?) -> Entry fails Reason {
   if columns is some(known) { known.parse_row(line) } else { parse_entry(line) }
 }
 
-// Works out a statement's habits from all of its lines. It has no purchases yet.
-fn survey(entries: [Entry], prefers_month_first: Bool, choices: Choices) -> Statement {
-  only_month_first = entries.count(entry => entry.date.day_first is none)
-  only_day_first = entries.count(entry => entry.date.month_first is none)
-  is_tied = only_month_first == only_day_first
-  seems_month_first = if is_tied { prefers_month_first } else { only_month_first > only_day_first }
-  has_unclear_dates = is_tied and entries.any(it => it.date.month_first != it.date.day_first)
+// Works out each source's habits from its own lines, or else from all. It has no purchases yet.
+fn survey(lines: [Line], prefers_month_first: Bool, choices: Choices) -> Statement {
+  claim result.purchases.is_empty() and result.left_out.is_empty()
 
-  // People pay more often than they're paid, so the commoner sign is the one for spending.
-  minuses = entries.count(entry => entry.amount.sign == :minus)
-  plains = entries.count(entry => entry.amount.sign == :plain)
-  has_mixed_signs = minuses > 0 and plains > 0
-  minus_debits = entries.count(entry => entry.amount.sign == :minus_debit)
-  plain_debits = entries.count(entry => entry.amount.sign == :money_out)
-
-  Statement {
-    currency: commonest_currency(entries),
-    habits: Habits {
-      is_month_first: decide(seems_month_first, has_unclear_dates, choices.is_month_first),
-      is_minus_spent: decide(minuses > plains, has_mixed_signs, choices.is_minus_spent),
-      is_minus_debit_spent: minus_debits > plain_debits,
-    },
-    has_unclear_dates,
-    has_mixed_signs,
+  var by_headings = Map<Text, List<Entry>>()
+  for line in lines {
+    if line.content is :entry(entry) { by_headings.get_or_insert(line.headings, []).push(entry) }
   }
+
+  all = by_headings.values().flat_map(entries => copy entries)
+  has_unclear_dates = by_headings.any((_, entries) => are_dates_unclear(entries))
+  usual_order = seems_month_first(all) else prefers_month_first
+  is_month_first = decide(usual_order, has_unclear_dates, choices.is_month_first)
+  has_mixed_signs = count_of_sign(all, :minus) > 0 and count_of_sign(all, :plain) > 0
+  usual_sign = seems_minus_spent(all) else false
+
+  var sources = List<Source>()
+  for headings, entries in by_headings {
+    chosen_sign = if sources.is_empty() {
+      choices.is_minus_spent
+    } else {
+      choices.is_minus_spent_under.get(headings)
+    }
+
+    habits = Habits {
+      is_month_first: seems_month_first(entries) else is_month_first,
+      is_minus_spent: decide(
+        seems_minus_spent(entries) else usual_sign,
+        has_mixed_signs,
+        chosen_sign,
+      ),
+      is_minus_debit_spent: count_of_sign(entries, :minus_debit)
+        > count_of_sign(entries, :money_out),
+    }
+
+    sources.push(Source { headings, habits })
+  }
+
+  currency = commonest_currency(all)
+  Statement { currency, sources, is_month_first, has_unclear_dates, has_mixed_signs }
+}
+
+fn seems_month_first(entries: [Entry]) -> Bool? {
+  vote(
+    entries.count(it => it.date.day_first is none),
+    entries.count(it => it.date.month_first is none),
+  )
+}
+
+fn are_dates_unclear(entries: [Entry]) -> Bool {
+  seems_month_first(entries) is none and entries.any(it => it.date.month_first != it.date.day_first)
+}
+
+// People pay more often than they're paid, so the commoner sign is the one for spending.
+fn seems_minus_spent(entries: [Entry]) -> Bool? {
+  vote(count_of_sign(entries, :minus), count_of_sign(entries, :plain))
+}
+
+fn count_of_sign(entries: [Entry], sign: Sign) -> Int {
+  entries.count(it => it.amount.sign == sign)
+}
+
+fn vote(ayes: Int, noes: Int) -> Bool? {
+  if ayes == noes { none } else { ayes > noes }
 }
 
 // A choice counts only while there's doubt, since it may have been made about other text.
@@ -148,10 +198,12 @@ fn Statement.purchase_on(self, line: Line) -> Purchase fails Reason {
     :other(reason) => fail reason
   }
 
-  date = entry.date.read_as(@habits.is_month_first) else fail Reason.no_date
+  source =
+    @sources.first_where(it => it.headings == line.headings) else panic("every entry was surveyed")
+  date = entry.date.read_as(source.habits.is_month_first) else fail Reason.no_date
   amount = entry.amount
   if amount.cents == 0 { fail Reason.no_amount }
-  if not @habits.is_spent(amount.sign) { fail Reason.money_in }
+  if not source.habits.is_spent(amount.sign) { fail Reason.money_in }
   if not amount.currency.is_empty() and amount.currency != @currency { fail Reason.other_currency }
   Purchase { line: line.number, date, shop: Shop(entry.description), cents: amount.cents }
 }

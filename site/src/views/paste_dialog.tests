@@ -97,6 +97,23 @@ test "a person can overrule the guesses, but only while there's doubt" {
   expect tab.texts(summary) == ["2 purchases for 46.00, from Mar 4, 2026 to Mar 31, 2026"]
 }
 
+test "the guess at each bank's sign can be overruled by itself, and the choice is kept" {
+  tab = start_pasting("""
+    2026-01-03 Gym -42
+    Date,Payee,Amount
+    2026-01-04,Interest,1
+    2026-02-04,Interest,2
+    2026-02-05,Fee,-7
+    """)
+  expect tab.texts(summary) == ["3 purchases for 45.00, from Jan 3, 2026 to Feb 4, 2026"]
+  expect tab.is_checked("Purchases are the amounts with a minus, before any headings")
+  tab.click("Purchases are the amounts with a minus, under “Date, Payee, Amount”")
+  tab.click("Freeze")
+  tab.reload()
+  tab.click("Edit your purchases")
+  expect tab.texts(summary) == ["2 purchases for 49.00, from Jan 3, 2026 to Feb 5, 2026"]
+}
+
 test "files are added to what's there, but not twice" {
   tab = start_pasting("2026-01-03 Gym 42")
   tab.add_file("a.csv", "text/csv", "2026-01-04,Cafe,4\r\n".bytes)

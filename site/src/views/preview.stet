@@ -1,6 +1,6 @@
 // Shows how pasted text is being read, so that a person can catch a mistake before they freeze it.
 import locale
-import ../reading/statement { Choices, LeftOut, Statement }
+import ../reading/statement { Choices, LeftOut, Source, Statement }
 import ../rules/lake { Lake }
 import ../wording { money_in }
 
@@ -12,7 +12,7 @@ pub view Preview(statement: Statement, edit choices: Choices) {
     <label>
       <input
         type="checkbox"
-        checked={not statement.habits.is_month_first}
+        checked={not statement.is_month_first}
         on.change={@choices.is_month_first = not checked}
       />
       "The day comes first, so 03/04 is 3 April"
@@ -20,17 +20,31 @@ pub view Preview(statement: Statement, edit choices: Choices) {
   }
 
   if statement.has_mixed_signs {
-    <label>
-      <input
-        type="checkbox"
-        checked={statement.habits.is_minus_spent}
-        on.change={@choices.is_minus_spent = checked}
-      />
-      "Purchases are the amounts with a minus"
-    </label>
+    for i, source in statement.sources {
+      <label>
+        <input
+          type="checkbox"
+          checked={source.habits.is_minus_spent}
+          on.change={
+            if i == 0 {
+              @choices.is_minus_spent = checked
+            } else {
+              @choices.is_minus_spent_under[source.headings] = checked
+            }
+          }
+        />
+        "Purchases are the amounts with a minus"
+        if statement.sources.size > 1 { ", {place_of(source)}" }
+      </label>
+    }
   }
 
   <LeftOutLines lines={statement.left_out.filter(it => it.reason != :heading)}/>
+}
+
+fn place_of(source: Source) -> Text {
+  if source.headings.is_empty() { return "before any headings" }
+  "under “{source.headings.split_in(ascii_set("\t;|,")).map(it => "{it.trim()}").join(", ")}”"
 }
 
 fn summary(statement: Statement) -> Text {
