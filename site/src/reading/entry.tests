@@ -28,6 +28,10 @@ test "a second date, a category and a balance are passed over" {
   expect reading(line) == "2026-01-03 | Gym | 4200 minus"
 }
 
+test "a price that a spreadsheet has shortened isn't passed over for the balance" {
+  expect reading("2026-01-03\tGym\t-42\t1958.51") == "2026-01-03 | Gym | 4200 minus"
+}
+
 test "a number in a shop's name isn't its price" {
   expect reading(
     each("2026-01-03 Motel 6 120", "2026-01-03 Motel 6 120.00", "$120 Motel 6 2026-01-03")
