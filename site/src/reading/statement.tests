@@ -90,12 +90,14 @@ data Format { headings: Text = "", purchase: Text, other: Text = "" }
 const shop_names: List<Text> = ["Gym", "Blue Cup", "Corner Market"]
 
 fn row(pattern: Str, date: Date, shop: Str, cents: Int) -> Text {
+  price = "{cents / 100}.{(cents % 100).zero_pad(2)}"
   pattern
     .replace("<date>", "{date}")
     .replace("<day>", "{date.day}")
     .replace("<month>", "{date.month}")
     .replace("<shop>", shop)
-    .replace("<price>", "{cents / 100}.{(cents % 100).zero_pad(2)}")
+    .replace("<short>", price.without_trailing_zeros())
+    .replace("<price>", price)
 }
 
 // Writes drawn purchases in each format, with a few rows that aren't, and expects just those back.
@@ -185,4 +187,18 @@ test "an export is read rightly beside any others" (banks: List<Bank>, seed: u32
   formats =
     banks.map(it => Format { headings: it.headings, purchase: it.purchase, other: it.other })
   expect_read_back(formats, seed)
+}
+
+test "a cell that's plainly money is the price, whatever numbers are beside it" (seed: u32) {
+  for pattern in [
+    "<date>\t<shop>\t-<short>\t#",
+    "<date>\t<shop>\t$<short>\t$#",
+    "<date>\t<shop>\t- $<price>\t$#",
+    "<date>;4417;<shop>;12;<price>;#",
+    `"<date>","<shop>","-<short>","#"`,
+  ] {
+    for balance in ["958", "958.5", "958.51", "-958.51"] {
+      expect_read_back([Format { purchase: pattern.replace("#", balance) }], seed)
+    }
+  }
 }
