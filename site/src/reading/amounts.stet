@@ -38,6 +38,13 @@ pub fn parse_amount(text: Str) -> Amount? {
   }
 }
 
+// A cell may have a space after its sign. Among words, that would be a dash, or the + of Disney +.
+pub fn parse_amount_cell(text: Str) -> Amount? {
+  (first, rest) = text.trim().cut(' ')
+  if first is "-" | "−" | "+" and rest is some(number) { return parse_amount("{first}{number}") }
+  parse_amount(text)
+}
+
 fn split_sign(text: Str) -> (Sign, Text) {
   if (text.strip_prefix("-") else text.strip_suffix("-")) is some(rest) { return (:minus, rest) }
   if text.strip_prefix("(")?.strip_suffix(")") is some(rest) { return (:minus, rest) }

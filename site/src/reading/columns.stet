@@ -1,7 +1,7 @@
 // A bank's export begins with headings, which say what each cell of the later lines is.
 import csv
 import text_search
-import ./amounts { Amount, Sign, currency_symbol, parse_amount }
+import ./amounts { Amount, Sign, currency_symbol, parse_amount_cell }
 import ./dates { parse_date }
 import ./entry { Entry, Reason, parse_entry, split_cells }
 
@@ -118,15 +118,15 @@ pub fn Columns.parse_row(self, line: Str) -> Entry fails Reason {
 }
 
 fn Columns.amount_in(self, cells: [Text]) -> Amount? {
-  if parse_amount(cell(cells, @money_out)) is some(spent) and spent.cents > 0 {
+  if parse_amount_cell(cell(cells, @money_out)) is some(spent) and spent.cents > 0 {
     return Amount { ..spent, sign: as_debit(spent.sign) }
   }
 
-  if parse_amount(cell(cells, @money_in)) is some(received) and received.cents > 0 {
+  if parse_amount_cell(cell(cells, @money_in)) is some(received) and received.cents > 0 {
     return Amount { ..received, sign: :money_in }
   }
 
-  parse_amount(cell(cells, @amount))
+  parse_amount_cell(cell(cells, @amount))
 }
 
 table as_debit(sign: Sign) -> Sign {

@@ -1,6 +1,6 @@
 // Finds the date, the shop and the amount in one line, with no headings to go by.
 import csv
-import ./amounts { Amount, parse_amount }
+import ./amounts { Amount, parse_amount, parse_amount_cell }
 import ./dates { WrittenDate, parse_date }
 
 pub data Entry { date: WrittenDate, description: Text, amount: Amount }
@@ -18,7 +18,8 @@ pub table Reason | label: Str {
 pub fn parse_entry(line: Str) -> Entry fails Reason {
   for separator in "\t;|,".bytes {
     cells = split_cells(line, separator)
-    pieces = if separator == ',' { rejoin(cells, ",") } else { cells }
+    may_be_cut_up = separator == ',' and not line.contains(`","`)
+    pieces = if may_be_cut_up { rejoin(cells, ",") } else { cells }
     if pieces.size >= 3 and pieces.any(is_date) { return entry_of(pieces, are_words: false) }
   }
 
@@ -52,13 +53,23 @@ fn rejoin(parts: [Text], separator: Str) -> List<Text> {
 fn entry_of(pieces: [Text], are_words: Bool) -> Entry fails Reason {
   date = pieces.filter_map(parse_date).first() else fail Reason.no_date
   var rest = pieces.filter(piece => not is_date(piece))
-  position = find_price(rest.map(parse_amount)) else fail Reason.no_amount
-  amount = parse_amount(rest.remove(position)) else fail Reason.no_amount
+  money_cell = if are_words { none } else { rest.find_where(is_plainly_money) }
+  position = money_cell else find_price(rest.map(parse_amount)) else fail Reason.no_amount
+  amount = parse_amount_cell(rest.remove(position)) else panic("it was found by being an amount")
   names = rest.filter(is_name)
   first = names.first_where(name => parse_amount(name) is none)
     else names.first()
     else fail Reason.no_shop
   Entry { date, description: if are_words { names.join(" ") } else { first.trim() }, amount }
+}
+
+// A spreadsheet drops the zeros of 42.00 and 4.50, and a bare 42 could be a branch or a quantity.
+fn is_plainly_money(cell: Str) -> Bool {
+  amount = parse_amount_cell(cell) else return false
+  amount.has_cents
+    or amount.cents % 100 != 0
+    or amount.sign != :plain
+    or not amount.currency.is_empty()
 }
 
 // A balance comes after the price, and a branch's number before it.
