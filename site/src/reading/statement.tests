@@ -202,3 +202,8 @@ test "a cell that's plainly money is the price, whatever numbers are beside it" 
     }
   }
 }
+
+test "pesos aren't added to dollars" {
+  statement = read_statement("2026-01-03 Gym $42\n2026-01-04 Tv $9\n2026-01-05 Tacos 450.00 MXN")
+  expect left_out(statement) == ["3: Another currency"]
+}
