@@ -207,3 +207,23 @@ test "pesos aren't added to dollars" {
   statement = read_statement("2026-01-03 Gym $42\n2026-01-04 Tv $9\n2026-01-05 Tacos 450.00 MXN")
   expect left_out(statement) == ["3: Another currency"]
 }
+
+test "a second currency is left out, wherever its code is written" {
+  code = each("EUR", "JPY", "CAD", "MXN", "SEK", "PLN", "CNY", "THB")
+  abroad = each(
+    "2026-01-05 Taxi 450.00 #",
+    "2026-01-05 Taxi # 450",
+    "2026-01-05,Taxi,450.00,#",
+    "2026-01-05;#;450,00;Taxi",
+    "Date,Shop,Amount (#)\n2026-01-05,Taxi,450",
+    "Date,Shop,Debit #,Credit #\n2026-01-05,Taxi,450,",
+    "Date,Shop,Amount,Currency\n2026-01-05,Taxi,450,#",
+  )
+  home = "2026-01-03 Gym $42\n2026-01-04 Tv $9\n"
+  statement = read_statement(home + abroad.replace("#", code))
+  expect statement.purchases.map(it => it.cents) == [4200, 900]
+  expect statement.left_out.last()?.reason == :other_currency
+
+  alone = read_statement(abroad.replace("#", code))
+  expect alone.purchases.map(it => "{it.shop.name} {it.cents}") == ["Taxi 45000"]
+}
