@@ -131,6 +131,8 @@ To check it all, run `stet prove --thorough` and `stet test --thorough --scripts
   purchase. An export with separate debit and credit columns needs its row of headings. A row is
   money in if it has Credit, CR or C under a heading such as Type or Debit/Credit. So is a debit with
   a minus, unless most debits have one.
+- The statement's currency is the one that's written most, and an amount with none is taken to be in
+  it. About 30 currencies are known by their codes. Any other counts only under a Currency heading.
 - With no headings, a row's price is its first cell that has cents, a sign or a currency. So a bare
   `42` before a balance of `958.51` needs headings, and an unquoted `42,958.51` is one number.
 - Two lines that are alike are two purchases, so exports that overlap will count some twice.

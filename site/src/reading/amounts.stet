@@ -8,15 +8,19 @@ pub type Sign = plain | minus | money_out | minus_debit | money_in
 pub data Amount { cents: Int, sign: Sign, currency: Text, has_cents: Bool }
 
 // Each way of writing a currency, with the symbol that's shown for it. Longer spellings go first.
+// A code that could end a shop's name, such as CUP or PEN, is left out.
 const currencies: List<(Text, Text)> = [
   ("US$", "$"), ("USD", "$"), ("CA$", "CA$"), ("CAD", "CA$"), ("A$", "A$"), ("AUD", "A$"),
   ("NZ$", "NZ$"), ("NZD", "NZ$"), ("R$", "R$"), ("$", "$"), ("EUR", "€"), ("€", "€"), ("GBP", "£"),
   ("£", "£"), ("JPY", "¥"), ("¥", "¥"), ("INR", "₹"), ("₹", "₹"), ("CHF", "CHF"), ("kr", "kr"),
-  ("zł", "zł"),
+  ("zł", "zł"), ("PLN", "zł"), ("BRL", "R$"), ("AED", "AED"), ("CNY", "CNY"), ("CZK", "CZK"),
+  ("DKK", "DKK"), ("HKD", "HKD"), ("IDR", "IDR"), ("ILS", "ILS"), ("ISK", "ISK"), ("KRW", "KRW"),
+  ("MXN", "MXN"), ("MYR", "MYR"), ("NOK", "NOK"), ("SEK", "SEK"), ("SGD", "SGD"), ("THB", "THB"),
+  ("TWD", "TWD"), ("VND", "VND"), ("ZAR", "ZAR"),
 ]
 
-pub fn currency_symbol(spelling: Str) -> Text {
-  known = currencies.first_where(it => it.0 == spelling) else return spelling
+pub fn currency_symbol(spelling: Str) -> Text? {
+  known = try currencies.first_where(it => it.0.equals_no_case_ascii(spelling.trim()))
   known.1
 }
 

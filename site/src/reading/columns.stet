@@ -16,6 +16,8 @@ pub type Columns {
   money_in: Int?,
   directions: List<Int>,
   currency: Int?,
+  // This is what a heading such as "Amount (EUR)" names, or else empty.
+  usual_currency: Text = "",
 }
 
 // These are how the headings start, with the best first.
@@ -70,7 +72,7 @@ pub fn parse_headings(line: Str) -> Columns? {
 fn columns_named(names: [Text], separator: csv.Separator) -> Columns? {
   if names.any(name => parse_date(name) is not none) { return none }
   two_way = positions(names, two_way_headings, unless: [])
-  columns = Columns {
+  var columns = Columns {
     separator,
     count: names.size,
     date: try date_position(names),
@@ -82,8 +84,10 @@ fn columns_named(names: [Text], separator: csv.Separator) -> Columns? {
     currency: positions(names, ["currency"], unless: []).first(),
   }
 
-  has_money = columns.amount is not none or columns.money_out is not none
-  if has_money and not columns.shops.is_empty() { columns } else { none }
+  money_heading = names[try (columns.money_out else columns.amount)]
+  columns.usual_currency =
+    money_heading.split_in(ascii_set(" ()")).filter_map(it => currency_symbol(it)).first() else ""
+  if columns.shops.is_empty() { none } else { columns }
 }
 
 fn positions(names: [Text], headings: [Text], unless: [Text] = other_subjects) -> List<Int> {
@@ -110,11 +114,16 @@ pub fn Columns.parse_row(self, line: Str) -> Entry fails Reason {
   date = parse_date(cell(cells, @date)) else return parse_entry(line)
 
   var amount = @amount_in(cells) else fail Reason.no_amount
-  if amount.currency.is_empty() { amount.currency = currency_symbol(cell(cells, @currency)) }
+  if amount.currency.is_empty() { amount.currency = @currency_in(cells) }
   is_credit = @directions.any(it => cell(cells, it).lower_ascii() is "credit" | "cr" | "c")
   if is_credit { amount.sign = :money_in }
   shop = @shops.first_where(it => not cell(cells, it).is_empty()) else fail Reason.no_shop
   Entry { date, description: cell(cells, shop), amount }
+}
+
+fn Columns.currency_in(self, cells: [Text]) -> Text {
+  written = cell(cells, @currency)
+  if written.is_empty() { @usual_currency } else { currency_symbol(written) else written }
 }
 
 fn Columns.amount_in(self, cells: [Text]) -> Amount? {

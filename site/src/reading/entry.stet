@@ -1,6 +1,6 @@
 // Finds the date, the shop and the amount in one line, with no headings to go by.
 import csv
-import ./amounts { Amount, parse_amount, parse_amount_cell }
+import ./amounts { Amount, currency_symbol, parse_amount, parse_amount_cell }
 import ./dates { WrittenDate, parse_date }
 
 pub data Entry { date: WrittenDate, description: Text, amount: Amount }
@@ -55,12 +55,27 @@ fn entry_of(pieces: [Text], are_words: Bool) -> Entry fails Reason {
   var rest = pieces.filter(piece => not is_date(piece))
   money_cell = if are_words { none } else { rest.find_where(is_plainly_money) }
   position = money_cell else find_price(rest.map(parse_amount)) else fail Reason.no_amount
-  amount = parse_amount_cell(rest.remove(position)) else panic("it was found by being an amount")
+  var amount = parse_amount_cell(rest.remove(position)) else panic("it was found as an amount")
+  if not are_words and amount.currency.is_empty() {
+    amount.currency = take_currency(edit rest, position) else ""
+  }
+
   names = rest.filter(is_name)
   first = names.first_where(name => parse_amount(name) is none)
     else names.first()
     else fail Reason.no_shop
   Entry { date, description: if are_words { names.join(" ") } else { first.trim() }, amount }
+}
+
+// Removes a cell that holds just a currency, from either side of where the price was.
+fn take_currency(edit cells: List<Text>, price_at: Int) -> Text? {
+  for at in [price_at, price_at - 1] {
+    symbol = currency_symbol(cells.get(at) else continue) else continue
+    _ = cells.remove(at)
+    return symbol
+  }
+
+  none
 }
 
 // A spreadsheet drops the zeros of 42.00 and 4.50, and a bare 42 could be a branch or a quantity.
