@@ -39,6 +39,10 @@ test "a number in a shop's name isn't its price" {
   expect reading("2026-01-03,76,40.00") == "2026-01-03 | 76 | 4000 plain"
 }
 
+test "a price before a month isn't the day" {
+  expect reading("Netflix 15 Jan 20, 2026") == "2026-01-20 | Netflix | 1500 plain"
+}
+
 test "a line that lacks something says what" {
   expect reading(each("Netflix 15.49", "Jan 3 Netflix 15.49", "2026-02-30,Netflix,15.49"))
     == "No full date"
