@@ -51,3 +51,20 @@ test "a line that lacks something says what" {
 }
 
 test "no line makes it panic" (line: Text) { _ = reading(line) }
+
+test "a date, a shop and a price are told apart in any order" {
+  (day, dollars) = (each(3, 20), each("7", "15", "15.00", "2000"))
+  shop = if dollars == "15.00" { each("Netflix", "Motel 6", "Forever 21") } else { "Netflix" }
+  date = each("Jan #, 2026", "January # 2026", "# Jan 2026", "# Jan 26", "1/#/26", "2026-01-#")
+  order = each("D S P", "D P S", "S D P", "S P D", "P S D", "P D S")
+  parts = order.words().list().map(it => if it == "D" {
+    date.replace("#", "{day}")
+  } else if it == "S" {
+    "{shop}"
+  } else {
+    "{dollars}"
+  })
+
+  expect reading(parts.join(" "))
+    == "2026-01-{day.zero_pad(2)} | {shop} | {dollars.trim_suffix(".00")}00 plain"
+}
