@@ -39,13 +39,28 @@ fn rejoin(parts: [Text], separator: Str) -> List<Text> {
   var pieces = List<Text>(), start = 0
   while start < parts.size {
     end = [start + 3, start + 2].first_where(
-      it => it <= parts.size and is_date_or_amount(parts[start..it].join(separator))
+      it => it <= parts.size
+        and is_date_or_amount(parts[start..it].join(separator))
+        and not cuts_into_full_date(parts, start, it, separator)
     ) else (start + 1)
     pieces.push(parts[start..end].join(separator))
     start = end
   }
 
   pieces
+}
+
+// "Motel 6 Jan 15 2026" isn't dated 6 Jan 15. But "Rent 15 Jan 26 2000" is dated 15 Jan 26, since a
+// number that's far from our time is likelier to be a price than a year.
+fn cuts_into_full_date(parts: [Text], start: Int, end: Int, separator: Str) -> Bool {
+  // A line's first number can't end a name, so it's the day unless it's needed as the price.
+  if start == 0 and parts.any(it => parse_amount(it)?.has_cents == true) { return false }
+  for year_at in max(end, start + 3)..min(end + 2, parts.size) {
+    is_year = parts[year_at].trim().to_int() is some(2001..=2049)
+    if is_year and is_date(parts[year_at - 2..year_at + 1].join(separator)) { return true }
+  }
+
+  false
 }
 
 // Among words, all that's left names the shop. Among cells, the later ones are categories and

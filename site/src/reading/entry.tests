@@ -43,6 +43,10 @@ test "a price before a month isn't the day" {
   expect reading("Netflix 15 Jan 20, 2026") == "2026-01-20 | Netflix | 1500 plain"
 }
 
+test "a card's number after a short date isn't the year" {
+  expect reading("15 Jan 26 2024 Tesco 4.00") == "2026-01-15 | 2024 Tesco | 400 plain"
+}
+
 test "a line that lacks something says what" {
   expect reading(each("Netflix 15.49", "Jan 3 Netflix 15.49", "2026-02-30,Netflix,15.49"))
     == "No full date"
