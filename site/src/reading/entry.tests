@@ -47,6 +47,10 @@ test "a card's number after a short date isn't the year" {
   expect reading("15 Jan 26 2024 Tesco 4.00") == "2026-01-15 | 2024 Tesco | 400 plain"
 }
 
+test "a weekday isn't the shop" {
+  expect reading("Mon, Jan 5, 2026, Gym, 42.00") == "2026-01-05 | Gym | 4200 plain"
+}
+
 test "a line that lacks something says what" {
   expect reading(each("Netflix 15.49", "Jan 3 Netflix 15.49", "2026-02-30,Netflix,15.49"))
     == "No full date"
