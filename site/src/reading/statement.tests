@@ -91,10 +91,14 @@ const shop_names: List<Text> = ["Gym", "Blue Cup", "Corner Market"]
 
 fn row(pattern: Str, date: Date, shop: Str, cents: Int) -> Text {
   price = "{cents / 100}.{(cents % 100).zero_pad(2)}"
+  weekday =
+    "Monday Tuesday Wednesday Thursday Friday Saturday Sunday".words().list()[date.weekday() - 1]
   pattern
     .replace("<date>", "{date}")
     .replace("<day>", "{date.day}")
     .replace("<month>", "{date.month}")
+    .replace("<weekday>", weekday)
+    .replace("<wkd>", weekday.first_bytes(3))
     .replace("<shop>", shop)
     .replace("<short>", price.without_trailing_zeros())
     .replace("<price>", price)
@@ -226,4 +230,21 @@ test "a second currency is left out, wherever its code is written" {
 
   alone = read_statement(abroad.replace("#", code))
   expect alone.purchases.map(it => "{it.shop.name} {it.cents}") == ["Taxi 45000"]
+}
+
+test "the shop is found behind whatever else a row begins with" (seed: u32) {
+  for purchase in [
+    "<weekday> <date> <shop> <price>",
+    "<wkd>, <date>, <shop>, <price>",
+    "<wkd>. <date>\t<shop>\tHealth\t<price>",
+    "<date>\t<weekday>\t<shop>\t<price>",
+    "<date>,DEBIT,<shop>,<price>",
+    "<date>;POS;<price>;<shop>",
+    "<date>\tDirect Debit\t<shop>\t<price>",
+  ] {
+    expect_read_back([Format { purchase }], seed)
+  }
+
+  headings = "Date;Category;Shop;Amount"
+  expect_read_back([Format { headings, purchase: "<wkd>, <date>;Health;<shop>;<price>" }], seed)
 }
