@@ -2,7 +2,7 @@
 import csv
 import text_search
 import ./amounts { Amount, Sign, currency_symbol, parse_amount_cell }
-import ./dates { parse_date }
+import ./dates { parse_date_cell }
 import ./entry { Entry, Reason, parse_entry, split_cells }
 
 // Each Int is a cell's position. There's always an `amount` or a `money_out`.
@@ -70,7 +70,7 @@ pub fn parse_headings(line: Str) -> Columns? {
 }
 
 fn columns_named(names: [Text], separator: csv.Separator) -> Columns? {
-  if names.any(name => parse_date(name) is not none) { return none }
+  if names.any(name => parse_date_cell(name) is not none) { return none }
   two_way = positions(names, two_way_headings, unless: [])
   var columns = Columns {
     separator,
@@ -111,7 +111,7 @@ pub fn Columns.parse_row(self, line: Str) -> Entry fails Reason {
   // A line that doesn't fit was added by hand, or has a stray separator that shifts its cells.
   fits = cells.size >= 3 and (cells.find_last_where(it => not it.is_blank()) else 0) < @count
   if not fits { return parse_entry(line) }
-  date = parse_date(cell(cells, @date)) else return parse_entry(line)
+  date = parse_date_cell(cell(cells, @date)) else return parse_entry(line)
 
   var amount = @amount_in(cells) else fail Reason.no_amount
   if amount.currency.is_empty() { amount.currency = @currency_in(cells) }

@@ -19,6 +19,21 @@ pub fn parse_date(text: Str) -> WrittenDate? {
   written
 }
 
+// A cell may begin with the weekday. Among words, that could be the end of Ruby Tuesday.
+pub fn parse_date_cell(text: Str) -> WrittenDate? {
+  (first, rest) = text.trim().cut(' ')
+  if rest is some(date) and is_weekday(first) { parse_date(date) } else { parse_date(text) }
+}
+
+const weekdays: List<Text> = [
+  "monday", "tuesday", "wednesday", "thursday", "friday", "saturday", "sunday",
+]
+
+pub fn is_weekday(word: Str) -> Bool {
+  bare = word.trim_chars(separators).lower_ascii()
+  bare.size >= 3 and weekdays.any(name => name.starts_with(bare))
+}
+
 fn without_time(text: Str) -> Text {
   (before, after) = text.cut(':')
   has_time = after is some(rest) and rest.trim_chars(ascii_set("0123456789:.+- ampzutc")).is_empty()

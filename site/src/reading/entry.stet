@@ -1,7 +1,7 @@
 // Finds the date, the shop and the amount in one line, with no headings to go by.
 import csv
 import ./amounts { Amount, currency_symbol, parse_amount, parse_amount_cell }
-import ./dates { WrittenDate, parse_date }
+import ./dates { WrittenDate, is_weekday, parse_date, parse_date_cell }
 
 pub data Entry { date: WrittenDate, description: Text, amount: Amount }
 
@@ -20,11 +20,13 @@ pub fn parse_entry(line: Str) -> Entry fails Reason {
     cells = split_cells(line, separator)
     may_be_cut_up = separator == ',' and not line.contains(`","`)
     pieces = if may_be_cut_up { rejoin(cells, ",") } else { cells }
-    if pieces.size >= 3 and pieces.any(is_date) { return entry_of(pieces, are_words: false) }
+    if pieces.size >= 3 and pieces.any(is_date_cell) { return entry_of(pieces, are_words: false) }
   }
 
   words = line.words().list().map(word => "{word.trim_chars(ascii_set(",;|\""))}")
-  entry_of(rejoin(words, " "), are_words: true)
+  pieces = rejoin(words, " ")
+  has_weekday = pieces is [first, second, _, _, ..] and is_weekday(first) and is_date(second)
+  entry_of(if has_weekday { pieces[1..] } else { pieces[..] }, are_words: true)
 }
 
 pub fn split_cells(line: Str, separator: csv.Separator) -> List<Text> {
@@ -66,8 +68,8 @@ fn cuts_into_full_date(parts: [Text], start: Int, end: Int, separator: Str) -> B
 // Among words, all that's left names the shop. Among cells, the later ones are categories and
 // notes.
 fn entry_of(pieces: [Text], are_words: Bool) -> Entry fails Reason {
-  date = pieces.filter_map(parse_date).first() else fail Reason.no_date
-  var rest = pieces.filter(piece => not is_date(piece))
+  date = pieces.filter_map(parse_date_cell).first() else fail Reason.no_date
+  var rest = pieces.filter(piece => not is_date_cell(piece))
   money_cell = if are_words { none } else { rest.find_where(is_plainly_money) }
   position = money_cell else find_price(rest.map(parse_amount)) else fail Reason.no_amount
   var amount = parse_amount_cell(rest.remove(position)) else panic("it was found as an amount")
@@ -76,7 +78,8 @@ fn entry_of(pieces: [Text], are_words: Bool) -> Entry fails Reason {
   }
 
   names = rest.filter(is_name)
-  first = names.first_where(name => parse_amount(name) is none)
+  first = names.first_where(name => parse_amount(name) is none and not is_label(name))
+    else names.first_where(name => parse_amount(name) is none)
     else names.first()
     else fail Reason.no_shop
   Entry { date, description: if are_words { names.join(" ") } else { first.trim() }, amount }
@@ -110,7 +113,18 @@ fn find_price(amounts: [Amount?]) -> Int? {
 }
 
 fn is_date(text: Str) -> Bool { parse_date(text) is not none }
+fn is_date_cell(text: Str) -> Bool { parse_date_cell(text) is not none }
 fn is_date_or_amount(text: Str) -> Bool { is_date(text) or parse_amount(text) is not none }
+
+const payment_kinds: List<Text> = [
+  "ach", "card payment", "credit", "dd", "deb", "debit", "debit card", "direct debit", "pos",
+  "purchase", "sale",
+]
+
+// Such a cell names the shop only if no other does.
+fn is_label(cell: Str) -> Bool {
+  is_weekday(cell) or payment_kinds.has(cell.trim().lower_ascii())
+}
 
 fn is_name(text: Str) -> Bool {
   is_balance = parse_amount(text) is some(amount) and amount.has_cents

@@ -47,7 +47,9 @@ test "a card's number after a short date isn't the year" {
   expect reading("15 Jan 26 2024 Tesco 4.00") == "2026-01-15 | 2024 Tesco | 400 plain"
 }
 
-test "a weekday isn't the shop" {
+test "a weekday isn't the shop, but may be its name" {
+  expect reading("Ruby Tuesday 2026-01-06 20") == "2026-01-06 | Ruby Tuesday | 2000 plain"
+  expect reading(each("Sun 2026-01-04 2", "Sun,2026-01-04,2")) == "2026-01-04 | Sun | 200 plain"
   expect reading("Mon, Jan 5, 2026, Gym, 42.00") == "2026-01-05 | Gym | 4200 plain"
 }
 
