@@ -49,6 +49,10 @@ test "the commoner sign is spending, unless the person says otherwise" {
     == ["3: 2026-01-05 Shoes 8000"]
 }
 
+test "a date from a web page may have no-break spaces" {
+  expect purchases(read_statement("Jan\u{a0}3,\u{a0}2026\tGym\t42")) == ["1: 2026-01-03 Gym 4200"]
+}
+
 test "a second export brings its own headings" {
   statement = read_statement(
     "Date,Shop,Amount\n2026-01-03,Gym,42\nBalance;Date;Debit;Payee\n958;2026-01-04;4;Cafe"
