@@ -252,3 +252,21 @@ test "the shop is found behind whatever else a row begins with" (seed: u32) {
   headings = "Date;Category;Shop;Amount"
   expect_read_back([Format { headings, purchase: "<wkd>, <date>;Health;<shop>;<price>" }], seed)
 }
+
+test "a line reads the same whichever of its spaces are no-break ones" (seed: u32) {
+  text = """
+    Mon Jan 5, 2026 PAYPAL *Blue Cup 88172 $ 4.50
+    2026-01-06 120.00 Motel 6
+    7 Jan 2026 9:15 PM\t \tDirect Debit\tOak Rentals Inc\t1 200,50
+    Date\tMerchant name\tPaid out
+    Jan 8, 2026 \tCorner Market #12\t23.80
+    """
+  var rng = random.new(seed), pasted = ""
+  for i, word in text.split_text(" ") {
+    if i > 0 { pasted.add([" ", "\u{a0}", "\u{202f}"][rng.below(3)]) }
+    pasted.add(word)
+  }
+
+  expect read_statement(text).purchases.size == 4
+  expect purchases(read_statement(pasted)) == purchases(read_statement(text))
+}
