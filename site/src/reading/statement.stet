@@ -5,6 +5,7 @@ import ../rules/shop { Shop }
 import ./amounts { Sign }
 import ./columns { Columns, parse_headings }
 import ./entry { Entry, Reason, parse_entry }
+import ./spaces { with_plain_spaces }
 
 // These are the things that a single line can't say about itself.
 pub data Habits { is_month_first: Bool, is_minus_spent: Bool, is_minus_debit_spent: Bool }
@@ -104,7 +105,8 @@ fn parse_lines(text: Str) -> List<Line> {
   lines
 }
 
-fn parse_line(line: Str, edit columns: Columns?) -> Entry fails Reason {
+fn parse_line(written: Str, edit columns: Columns?) -> Entry fails Reason {
+  line = with_plain_spaces(written)
   if parse_headings(line) is some(headings) {
     columns = headings
     fail Reason.heading
