@@ -28,6 +28,10 @@ test "different shops stay apart" {
   expect Shop("すき家").key != Shop("松屋").key
 }
 
+test "a name with a number in it isn't an order number" {
+  expect Shop("PAYPAL *LIFE360").name == "LIFE360"
+}
+
 test "a month that's the first word of a name tells shops apart" {
   noise = each("", "SQ *", "Card payment to ", "POS - ", "0231 ")
   expect Shop("{noise}April Salon").key != Shop("{noise}May Salon").key
