@@ -32,6 +32,31 @@ test "a name with a number in it isn't an order number" {
   expect Shop("PAYPAL *LIFE360").name == "LIFE360"
 }
 
+test "any name is the same shop under any of a bank's noise" {
+  name = each(
+    "Netflix",
+    "7-Eleven",
+    "23andMe",
+    "LIFE360",
+    "Office365",
+    "500px",
+    "123-REG",
+    "1-800-FLOWERS",
+  )
+  before = each(
+    "",
+    "PAYPAL *",
+    "Card payment to ",
+    "CHECKCARD 0314 ",
+    "REF123 ",
+    "ORDER123 ",
+    "XXXX417 ",
+    "15JAN26 ",
+  )
+  after = each("", ".COM", " 883726", "*P1A2B3C4", " Inc. #12", " MEMBER123", " March")
+  expect Shop("{before}{name}{after}").key == Shop(name).key
+}
+
 test "a month that's the first word of a name tells shops apart" {
   noise = each("", "SQ *", "Card payment to ", "POS - ", "0231 ")
   expect Shop("{noise}April Salon").key != Shop("{noise}May Salon").key
