@@ -14,17 +14,18 @@ const leading_noise: List<Text> = [
 ]
 
 const trailing_noise: List<Text> = ["bill", "gmbh", "id", "inc", "llc", "ltd", "ppd", "web"]
+const number_labels: List<Text> = ["acct", "auth", "card", "check", "invoice", "order", "xxxx"]
 const web_endings: List<Text> = [".com", ".co.uk", ".net", ".org"]
 const separators = ascii_set(" \t*/,")
 const punctuation = ascii_set_where(c => c is '!'..='/' | ':'..='@' | '['..='`' | '{'..='~')
 
 pub fn Shop.new(description: Str) -> Shop {
   all_words = words_of(description)
-  var words = all_words.filter(word => not is_reference(word)).map(without_web_address)
+  var words = without_references(all_words)
   while words.size > 1 and leading_noise.has(key_of(words[0])) { _ = words.remove(0) }
   drop_trailing_noise(edit words)
 
-  // Some names look like nothing but noise, as "1-800-FLOWERS" does, and a month may follow one.
+  // Some names look like nothing but noise, as "76" does, and a month may follow one.
   key = key_of(without_months(words).join(""))
   if key.is_empty() or (is_reference(all_words[0]) and words.all(it => month_in(it) is not none)) {
     return Shop { key: text_search.fold(without_months(all_words).join(" ")), name: description }
@@ -44,6 +45,18 @@ pub fn Shop.name_shared_with(self, others: [Shop]) -> Text {
 
 fn words_of(text: Str) -> List<Text> {
   text.split_in(separators).filter(word => not word.is_empty()).map(word => copy word)
+}
+
+fn without_references(words: [Text]) -> List<Text> {
+  var kept = List<Text>()
+  for word in words {
+    bare = without_web_address(word)
+    is_name = not is_reference(word)
+      or (is_numbered_name(bare) and kept.all(it => leading_noise.has(key_of(it))))
+    if is_name { kept.push(bare) }
+  }
+
+  kept
 }
 
 fn drop_trailing_noise(edit words: List<Text>) {
@@ -85,6 +98,16 @@ fn is_reference(word: Str) -> Bool {
   word.starts_with("#") or digits >= 3 or digits == word.size or is_code
 }
 
+// A name can begin with a word such as Life360, 500px or 1-800-FLOWERS.
+fn is_numbered_name(word: Str) -> Bool {
+  key = key_of(word)
+  letters = key.trim_chars(ascii_set("0123456789"))
+  if letters.bytes.any(byte => byte.is_digit()) or number_labels.has(letters) { return false }
+  if key.strip_prefix(letters) is some(number) { return letters.size >= 4 and number.size == 3 }
+  number = key.strip_suffix(letters) else return false
+  letters.size >= 2 and (number.size == 3 or number == "1800") and not word.starts_with("#")
+}
+
 fn without_web_address(word: Str) -> Text {
   lower = word.lower_ascii()
   ending = web_endings.first_where(it => lower.ends_with(it)) else return word
@@ -96,9 +119,13 @@ fn key_of(name: Str) -> Text {
   text_search.fold(name).split_in(punctuation).join("").replace("’", "")
 }
 
-// A word with no vowel is probably initials, such as "CVS", and keeps its capitals.
+// A word with no vowel is probably initials, such as "CVS", and keeps its capitals. So does
+// LIFE360.
 fn without_shouting(word: Str) -> Text {
   is_shouted = word.bytes.all(byte => byte < 128) and word == word.upper_ascii()
-  if not is_shouted or not word.bytes.any(byte => "AEIOUY".has(byte)) { return word }
+  if not is_shouted or is_reference(word) or not word.bytes.any(byte => "AEIOUY".has(byte)) {
+    return word
+  }
+
   "{word.first_bytes(1)}{word.last_bytes(word.size - 1).lower_ascii()}"
 }
