@@ -270,3 +270,9 @@ test "a line reads the same whichever of its spaces are no-break ones" (seed: u3
   expect read_statement(text).purchases.size == 4
   expect purchases(read_statement(pasted)) == purchases(read_statement(text))
 }
+
+test "a spare cell beside the price changes neither the price nor the currency" {
+  spare = each("-41007", "4417", "-", "KR", "US", "Sek", "")
+  statement = read_statement(each("2026-01-03;Gym;{spare};42.00", "2026-01-03;Gym;42.00;{spare}"))
+  expect (purchases(statement), statement.currency) == (["1: 2026-01-03 Gym 4200"], "")
+}
