@@ -133,8 +133,9 @@ To check it all, run `stet prove --thorough` and `stet test --thorough --scripts
   a minus, unless most debits have one.
 - The statement's currency is the one that's written most, and an amount with none is taken to be in
   it. About 30 currencies are known by their codes. Any other counts only under a Currency heading.
-- With no headings, a row's price is its first cell that has cents, a sign or a currency. So a bare
-  `42` before a balance of `958.51` needs headings, and an unquoted `42,958.51` is one number.
+- With no headings, a row's price is its first cell that has cents, a currency, or a sign and at
+  most four digits. So a bare `42` before a balance of `958.51` needs headings, and an unquoted
+  `42,958.51` is one number.
 - Two lines that are alike are two purchases, so exports that overlap will count some twice.
 - No bubble is drawn less than 3 pixels wide, however little it cost.
 

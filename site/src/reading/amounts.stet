@@ -20,7 +20,7 @@ const currencies: List<(Text, Text)> = [
 ]
 
 pub fn currency_symbol(spelling: Str) -> Text? {
-  known = try currencies.first_where(it => it.0.equals_no_case_ascii(spelling.trim()))
+  known = try currencies.first_where(it => it.0 == spelling.trim())
   known.1
 }
 

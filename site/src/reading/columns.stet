@@ -84,7 +84,7 @@ fn columns_named(names: [Text], separator: csv.Separator) -> Columns? {
     currency: positions(names, ["currency"], unless: []).first(),
   }
 
-  money_heading = names[try (columns.money_out else columns.amount)]
+  money_heading = names[try (columns.money_out else columns.amount)].upper_ascii()
   columns.usual_currency =
     money_heading.split_in(ascii_set(" ()")).filter_map(it => currency_symbol(it)).first() else ""
   if columns.shops.is_empty() { none } else { columns }
@@ -123,7 +123,11 @@ pub fn Columns.parse_row(self, line: Str) -> Entry fails Reason {
 
 fn Columns.currency_in(self, cells: [Text]) -> Text {
   written = cell(cells, @currency)
-  if written.is_empty() { @usual_currency } else { currency_symbol(written) else written }
+  if written.is_empty() {
+    @usual_currency
+  } else {
+    currency_symbol(written.upper_ascii()) else written
+  }
 }
 
 fn Columns.amount_in(self, cells: [Text]) -> Amount? {

@@ -97,11 +97,12 @@ fn take_currency(edit cells: List<Text>, price_at: Int) -> Text? {
 }
 
 // A spreadsheet drops the zeros of 42.00 and 4.50, and a bare 42 could be a branch or a quantity.
+// An account's last five digits may be written as -41007.
 fn is_plainly_money(cell: Str) -> Bool {
   amount = parse_amount_cell(cell) else return false
   amount.has_cents
     or amount.cents % 100 != 0
-    or amount.sign != :plain
+    or (amount.sign != :plain and amount.cents < 10_000_00)
     or not amount.currency.is_empty()
 }
 
