@@ -19,11 +19,26 @@ Run `stet run`, and open the address that it prints. The page starts with a made
 What you freeze is kept in your browser until you choose Forget them. The page sends it nowhere.
 Edits that you haven't frozen last until you reload, even if another tab changes the purchases.
 
-## An open question
+## Open questions
 
-One of a shop's two subscriptions was last billed on the 3rd, and a charge near its price comes on
-the 20th, just when the other is due. Has the first changed its day, or the second its price? A
-statement can't tell. The page takes it for the second's new price, by the rule that's given below.
+Each of these can give a wrong yearly figure, and no claim rules it out.
+
+1. **Should a steady price need a second charge to change?** At a shop with other orders, an on-time
+   order near a membership's price is taken for its next charge. A $14.99 membership then shows as,
+   say, $13.92 a month. In drawn shops with 12 to 150 orders a year, that befell 2% to 5% of running
+   memberships, and 1% to 8% of canceled ones were called running. Waiting for a second charge would
+   show a real rise a month late.
+2. **Should each export have its own last day?** If a card's export ends in June and the bank's in
+   December, every charge on the card is called stopped. Judging each export alone would call them
+   running even if the card was closed.
+3. **Is a charge every four weeks 13 payments a year?** It's taken for monthly, so its saving is 12
+   payments.
+4. **Should a billing day count for more than a price?** Take $10 on the 3rd of January to April and
+   $20 in May and June, with a second $10 on the 20th from April. The page sees one $10 charge that
+   changed its day, and says $120 a year. It says $360 once the $20 has come three times.
+5. **Is it a new day or a new price?** One of a shop's two subscriptions was last billed on the 3rd,
+   and a charge near its price comes on the 20th, just when the other is due. The page takes it for
+   the second's new price, by the rule that's given below.
 
 ## The rules, and how they're checked
 
@@ -66,17 +81,20 @@ The search only proposes stacks. The rules on what a stack may hold are checked 
 
 The rest is only tested.
 
-- **Finding the other stacks.** Tests give the search missed months, two subscriptions at one shop,
-  and a membership among a shop's other orders. They move drawn statements from the 15th to the end
-  of the month, and expect the same stacks. It's a judgment, and can be wrong. In the tests, up to
-  one in ten shops that are visited at random gets a stack. A few visits at one price within a
-  month are the worst case, and pass for weekly about one time in four. Up to one in 200 pairs of
-  subscriptions that run side by side and jump to each other's prices is mixed up.
+- **Finding the other stacks, and refusing chance ones.** Tests give the search missed months, two
+  subscriptions at one shop, and a membership among a shop's other orders. They move drawn
+  statements from the 15th to the end of the month, and expect the same stacks. It's a judgment, and
+  can be wrong. Up to about one in ten shops that are visited at random gets a stack. A few visits
+  at one price within a month are the worst case, and pass for weekly about one time in four. Two
+  monthly subscriptions that jump to each other's prices are mixed up at most once in 200, if they
+  begin together and are billed 10 to 19 days apart. Otherwise up to one such pair in five gets a
+  wrong yearly cost.
 - **Following a jump in price, in the finished stacks.** Tests draw shops with missed charges, other
   orders and two subscriptions that share prices. They check that a lone on-time purchase is always
   followed, and that no other jump to a new price is. Others add on-time charges one by one, and
   check that once there's a column, each new charge joins it and none leaves.
-- **Reading a line's date, shop and amount.**
+- **Reading a line's date, shop and amount.** Tests write drawn purchases in many banks' formats,
+  among money in and spare columns, and expect just those purchases back.
 - **What the page shows.** Page tests read back its figures, lists and the canvas's pixels, and
   compare them with answers that were worked out by hand. They also cover saving, two tabs, touch,
   a phone's screen and 10,000 purchases.
@@ -121,6 +139,8 @@ To check it all, run `stet prove --thorough` and `stet test --thorough --scripts
   `15JAN`. The first word of the shop's name always counts, so `April Salon` and `May Salon` are two
   shops. A column's name has only the months that all its charges share, as in `Cape May Gym`. A
   single purchase keeps its month, in its tip and in the table.
+- A word with three or more digits is taken for an order number, unless it begins the name and has
+  the form of `Life360`, `500px` or `1-800-FLOWERS`. A town's name is part of the shop's.
 - The column of a charge that has stopped still melts and shows a year's cost, but adds nothing to
   the total saving.
 - Melting doesn't change what has been spent. Changing the purchases refreezes every column.
@@ -129,8 +149,8 @@ To check it all, run `stet prove --thorough` and `stet test --thorough --scripts
   headings are judged separately, and those with the same row are taken to be one bank's.
 - Money in, and amounts in a second currency, are left out and listed. A refund doesn't cancel its
   purchase. An export with separate debit and credit columns needs its row of headings. A row is
-  money in if it has Credit, CR or C under a heading such as Type or Debit/Credit. So is a debit with
-  a minus, unless most debits have one.
+  money in if it has Credit, CR or C under a heading such as Type or Debit/Credit. So is a debit
+  with a minus, unless most debits have one.
 - The statement's currency is the one that's written most, and an amount with none is taken to be in
   it. About 30 currencies are known by their codes. Any other counts only under a Currency heading.
 - With no headings, a row's price is its first cell that has cents, a currency, or a sign and at
