@@ -10,3 +10,5 @@ textarea {
   font: 13px / 1.5 ui-monospace, Menlo, Consolas, monospace;
   field-sizing: fixed;
 }
+
+.alert { align-items: center; }
