@@ -276,3 +276,10 @@ test "a spare cell beside the price changes neither the price nor the currency" 
   statement = read_statement(each("2026-01-03;Gym;{spare};42.00", "2026-01-03;Gym;42.00;{spare}"))
   expect (purchases(statement), statement.currency) == (["1: 2026-01-03 Gym 4200"], "")
 }
+
+test "a balance's CR, or Credit in a shop's name, doesn't make a purchase money in" {
+  statement = read_statement("2026-01-03,Gym,$42.00,$958.51,CR\n2026-01-04,Credit Karma,$5.00")
+  expect purchases(statement) == ["1: 2026-01-03 Gym 4200", "2: 2026-01-04 Credit Karma 500"]
+  expect purchases(read_statement("2026-01-04 Credit Karma $5.00"))
+    == ["1: 2026-01-04 Credit Karma 500"]
+}

@@ -102,3 +102,16 @@ test "a month's name in the description doesn't hide a subscription" {
   expect tab.texts(css("dt")) == ["9 in columns", "3 loose", "12 purchases"]
   expect tab.texts(css("dd")) == ["$2,792.97", "+ $120.00", "= $2,912.97"]
 }
+
+test "with no headings, pay that's marked CR or Credit is listed as money in" {
+  rows = each(
+    "2026-0#-03,Gym,$42.00,DR\n2026-0#-25,Payroll,$3000.00,CR\n",
+    "2026-0#-03,DEBIT,Gym,$42.00\n2026-0#-25,CREDIT,Payroll,$3000.00\n",
+  )
+  tab = open_with(["1", "2", "3", "4"].map(month => rows.replace("#", month)).join(""))
+  expect tab.texts(css(".charge")) == ["Gym $504.00 $42.00 a month"]
+  expect tab.texts(css("dd")) == ["$168.00", "+ $0.00", "= $168.00"]
+  tab.click("Edit your purchases")
+  tab.click("4 lines are left out")
+  expect tab.texts(css("details li span")) == [2, 4, 6, 8].map(line => "Line {line}: Money in")
+}
