@@ -283,3 +283,40 @@ test "a balance's CR, or Credit in a shop's name, doesn't make a purchase money 
   expect purchases(read_statement("2026-01-04 Credit Karma $5.00"))
     == ["1: 2026-01-04 Credit Karma 500"]
 }
+
+test "with no headings, a row is money in if it's marked before its price or next after it" {
+  (separator, mark) = (each(",", ";", "\t", " | ", `","`), each("CR", "cr", "Credit", " CREDIT "))
+
+  // Each order of these cells is tried. The shop comes before the balance, and so does the price.
+  var cells: List<Text> =
+    each(["Acme", "$42.00", "$958.51"], ["$42.00", "Acme", "$958.51"]).map(it => "{it}")
+  for cell in ["2026-01-25", "", mark] { cells.insert(each(0..=cells.size), cell) }
+
+  line = if separator == `","` { `"` + cells.join(separator) + `"` } else { cells.join(separator) }
+  filled = cells.filter(it => not it.is_empty())
+  price_at = filled.find("$42.00") else panic("it's there")
+  statement = read_statement(line)
+  if filled.first_items(price_at + 2).has(mark) {
+    expect left_out(statement) == ["1: Money in"]
+  } else {
+    expect purchases(statement) == ["1: 2026-01-25 Acme 4200"]
+  }
+}
+
+test "with no headings, an export that marks each row gives just its purchases" (seed: u32) {
+  for (spent, received) in [("DR", "CR"), ("Debit", "credit"), ("", "Cr")] {
+    for pattern in [
+      "#,<date>,<shop>,<price>",
+      "<date>,#,<shop>,-<price>",
+      "<date>,<shop>,<short>,#",
+      "<date>;<shop>;EUR;<price>;;#;958.51;CR",
+    ] {
+      format = Format {
+        purchase: pattern.replace("#", spent),
+        other: pattern.replace("#", received),
+      }
+
+      expect_read_back([format], seed)
+    }
+  }
+}
