@@ -151,6 +151,12 @@ To check it all, run `stet prove --thorough` and `stet test --thorough --scripts
   purchase. An export with separate debit and credit columns needs its row of headings. A row is
   money in if it has Credit, CR or C under a heading such as Type or Debit/Credit. So is a debit
   with a minus, unless most debits have one.
+- With no headings, a cell that holds only CR or Credit, in any case, makes its row money in if it's
+  anywhere before the price, or is the first cell after it that isn't empty. Further along, as after
+  a balance or a currency's own cell, it means nothing. A row that doesn't fit its headings is read
+  in the same way. **This also catches a sheet where Credit means a credit card**, whose purchases
+  are then left out. Write Credit card there, or give the sheet headings and call that column Paid
+  with.
 - The statement's currency is the one that's written most, and an amount with none is taken to be in
   it. About 30 currencies are known by their codes. Any other counts only under a Currency heading.
 - With no headings, a row's price is its first cell that has cents, a currency, or a sign and at

@@ -69,7 +69,8 @@ fn cuts_into_full_date(parts: [Text], start: Int, end: Int, separator: Str) -> B
 // notes.
 fn entry_of(pieces: [Text], are_words: Bool) -> Entry fails Reason {
   date = pieces.filter_map(parse_date_cell).first() else fail Reason.no_date
-  var rest = pieces.filter(piece => not is_date_cell(piece))
+  places = List.filled_by(pieces.size, i => i).filter(i => not is_date_cell(pieces[i]))
+  var rest = places.map(i => copy pieces[i])
   money_cell = if are_words { none } else { rest.find_where(is_plainly_money) }
   position = money_cell else find_price(rest.map(parse_amount)) else fail Reason.no_amount
   var amount = parse_amount_cell(rest.remove(position)) else panic("it was found as an amount")
@@ -77,6 +78,7 @@ fn entry_of(pieces: [Text], are_words: Bool) -> Entry fails Reason {
     amount.currency = take_currency(edit rest, position) else ""
   }
 
+  if not are_words and is_marked_as_credit(pieces, places[position]) { amount.sign = :money_in }
   names = rest.filter(is_name)
   first = names.first_where(name => parse_amount(name) is none and not is_label(name))
     else names.first_where(name => parse_amount(name) is none)
@@ -84,6 +86,15 @@ fn entry_of(pieces: [Text], are_words: Bool) -> Entry fails Reason {
     else fail Reason.no_shop
   Entry { date, description: if are_words { names.join(" ") } else { first.trim() }, amount }
 }
+
+// A mark that's further along than the price's next cell may be the balance's.
+fn is_marked_as_credit(cells: [Text], price_at: Int) -> Bool {
+  cells[..price_at].any(is_credit_mark)
+    or (cells[price_at + 1..].first_where(it => not it.is_blank()) is some(next)
+      and is_credit_mark(next))
+}
+
+fn is_credit_mark(cell: Str) -> Bool { cell.trim().lower_ascii() is "cr" | "credit" }
 
 // Removes a cell that holds just a currency, from either side of where the price was.
 fn take_currency(edit cells: List<Text>, price_at: Int) -> Text? {
@@ -118,8 +129,8 @@ fn is_date_cell(text: Str) -> Bool { parse_date_cell(text) is not none }
 fn is_date_or_amount(text: Str) -> Bool { is_date(text) or parse_amount(text) is not none }
 
 const payment_kinds: List<Text> = [
-  "ach", "card payment", "credit", "dd", "deb", "debit", "debit card", "direct debit", "pos",
-  "purchase", "sale",
+  "ach", "card payment", "cr", "credit", "dd", "deb", "debit", "debit card", "direct debit", "dr",
+  "pos", "purchase", "sale",
 ]
 
 // Such a cell names the shop only if no other does.
