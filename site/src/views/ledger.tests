@@ -115,3 +115,38 @@ test "with no headings, pay that's marked CR or Credit is listed as money in" {
   tab.click("4 lines are left out")
   expect tab.texts(css("details li span")) == [2, 4, 6, 8].map(line => "Line {line}: Money in")
 }
+
+// The card's export ends on June 9, and the bank's on December 1.
+fn card_and_bank() -> Text {
+  var text = "Transaction Date,Description,Amount\n"
+  for month in 1..=6 { text.add("2026-0{month}-09,Netflix,$15.49\n") }
+  for month in 1..=3 { text.add("2026-0{month}-05,Hulu,$17.99\n") }
+  text.add("Date,Payee,Debit,Credit\n")
+  for month in 1..=12 { text.add("2026-{month.zero_pad(2)}-01,Rent,$900.00,\n") }
+  text
+}
+
+test "a charge that lasts to the end of its own export is running, and says when it was last seen" {
+  tab = open_with(card_and_bank())
+  expect tab.texts(css(".charge")) == [
+    "Rent $10,800.00 $900.00 a month",
+    "Netflix $185.88 $15.49 a month, last seen Jun 9, 2026",
+    "Hulu Stopped $17.99 a month, until Mar 5, 2026",
+  ]
+  expect tab.texts(css(".column")) == ["Rent", "Netflix", "Hulu"]
+  expect tab.texts(css("aside h2")) == ["2 running charges cost $10,985.88 a year"]
+  tab.click("Melt Netflix, $15.49 a month")
+  expect tab.texts(css(".total p")) == ["Melting 1 saves $185.88 a year"]
+  expect tab.count(css(".saving .note")) == 0
+}
+
+test "a column that spans two exports is judged by the one that has its latest charge" {
+  tab = open_with("{card_and_bank()}2026-07-09,Netflix,$15.49,\n2026-08-09,Netflix,$15.49,")
+  expect tab.texts(css(".charge")) == [
+    "Rent $10,800.00 $900.00 a month",
+    "Hulu Stopped $17.99 a month, until Mar 5, 2026",
+    "Netflix Stopped $15.49 a month, until Aug 9, 2026",
+  ]
+  expect tab.texts(css("dt")) == ["23 in columns", "0 loose", "23 purchases"]
+  expect tab.texts(css("aside h2")) == ["1 running charge costs $10,800.00 a year"]
+}
