@@ -200,14 +200,15 @@ fn Statement.purchase_on(self, line: Line) -> Purchase fails Reason {
     :other(reason) => fail reason
   }
 
-  source =
-    @sources.first_where(it => it.headings == line.headings) else panic("every entry was surveyed")
-  date = entry.date.read_as(source.habits.is_month_first) else fail Reason.no_date
+  export =
+    @sources.find_where(it => it.headings == line.headings) else panic("every entry was surveyed")
+  habits = @sources[export].habits
+  date = entry.date.read_as(habits.is_month_first) else fail Reason.no_date
   amount = entry.amount
   if amount.cents == 0 { fail Reason.no_amount }
-  if not source.habits.is_spent(amount.sign) { fail Reason.money_in }
+  if not habits.is_spent(amount.sign) { fail Reason.money_in }
   if not amount.currency.is_empty() and amount.currency != @currency { fail Reason.other_currency }
-  Purchase { line: line.number, date, shop: Shop(entry.description), cents: amount.cents }
+  Purchase { line: line.number, export, date, shop: Shop(entry.description), cents: amount.cents }
 }
 
 fn Habits.is_spent(self, sign: Sign) -> Bool {

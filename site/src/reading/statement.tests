@@ -320,3 +320,17 @@ test "with no headings, an export that marks each row gives just its purchases" 
     }
   }
 }
+
+test "purchases are from one export just when they're under the same row of headings" (
+  banks: List<Bank>,
+) {
+  date = Date { year: 2026, month: 1, day: 31 }
+  exports = banks.map(it => "{it.headings}\n{row(it.purchase, date, "Gym", 4200)}")
+  statement = read_statement("2026-01-03 Cafe 4\n{exports.join("\n")}")
+  expect statement.purchases.size == banks.size + 1
+  for i, bank in banks {
+    export = statement.purchases[i + 1].export
+    expect statement.purchases.map(it => it.export == export)
+      == [false] + banks.map(it => it == bank)
+  }
+}

@@ -10,7 +10,7 @@ pub fn bought(shop: Str, cents: Cents, dates: Str) -> List<Purchase> {
 }
 
 pub fn bought_on(shop: Str, cents: Cents, dates: [Date]) -> List<Purchase> {
-  numbered(dates.map(date => Purchase { line: 0, date, shop: Shop(shop), cents }))
+  numbered(dates.map(date => Purchase { line: 0, export: 0, date, shop: Shop(shop), cents }))
 }
 
 pub fn numbered(take purchases: List<Purchase>) -> List<Purchase> {

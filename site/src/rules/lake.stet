@@ -133,6 +133,20 @@ pub fn Lake.last_day(self, today: Date) -> Date {
   @purchases.filter(it => it.date <= today).max_by(it => it.date)?.date else today
 }
 
+// A charge is never called stopped for days that its latest charge's export doesn't cover.
+pub proof fn a_stop_is_seen_in_its_own_export(lake: Lake, stack: Stack, today: Date) {
+  spec latest = stack.charges[stack.charges.size - 1]
+
+  require lake.purchases.has(latest)
+  claim if stack.has_stopped(lake.last_day(today)) {
+    any it in lake.purchases {
+      it.export == latest.export
+        and it.date <= today
+        and stack.cadence.is_too_late(latest.date, it.date)
+    }
+  }
+}
+
 // The dearest in a year comes first, and those that have stopped come last.
 pub fn Lake.ranked_stacks(self, today: Date) -> List<Stack> {
   claim is_permutation(result, @stacks)

@@ -5,7 +5,8 @@ import ./shop { Shop }
 pub type Cents = Int where 1 <= it <= 1_000_000_000_000
 
 // `line` is where it stands in the pasted text, which tells apart two purchases that look alike.
-pub data Purchase { key line: Int, date: Date, shop: Shop, cents: Cents }
+// `export` numbers the bank's or card's export that it's from.
+pub data Purchase { key line: Int, export: Int, date: Date, shop: Shop, cents: Cents }
 
 pub spec fn are_on_separate_lines(purchases: [Purchase]) -> Bool {
   purchases.all_distinct(it => it.line)
