@@ -28,15 +28,12 @@ Each of these can give a wrong yearly figure, and no claim rules it out.
    say, $13.92 a month. In drawn shops with 12 to 150 orders a year, that befell 2% to 5% of running
    memberships, and 1% to 8% of canceled ones were called running. Waiting for a second charge would
    show a real rise a month late.
-2. **Should each export have its own last day?** If a card's export ends in June and the bank's in
-   December, every charge on the card is called stopped. Judging each export alone would call them
-   running even if the card was closed.
-3. **Is a charge every four weeks 13 payments a year?** It's taken for monthly, so its saving is 12
+2. **Is a charge every four weeks 13 payments a year?** It's taken for monthly, so its saving is 12
    payments.
-4. **Should a billing day count for more than a price?** Take $10 on the 3rd of January to April and
+3. **Should a billing day count for more than a price?** Take $10 on the 3rd of January to April and
    $20 in May and June, with a second $10 on the 20th from April. The page sees one $10 charge that
    changed its day, and says $120 a year. It says $360 once the $20 has come three times.
-5. **Is it a new day or a new price?** One of a shop's two subscriptions was last billed on the 3rd,
+4. **Is it a new day or a new price?** One of a shop's two subscriptions was last billed on the 3rd,
    and a charge near its price comes on the 20th, just when the other is due. The page takes it for
    the second's new price, by the rule that's given below.
 
@@ -66,10 +63,13 @@ These are proved, for any pasted text or list of purchases. The code is in `site
 - **The look for a stack's next charge picks a purchase just when it's alone and on time**, among
   those that aren't disregarded, and it never disregards a loose one. Which stacks it disregards,
   and what then becomes of its pick at a shop with other purchases, are only tested.
-- **A charge has stopped just when the statement goes on without it for over 28, 70 or 400 days**,
-  for weekly, monthly and yearly. So none has stopped while its next could still be on time. The
-  statement ends at its newest purchase that isn't dated after today. The days are counted from the
-  latest charge in the stack, so this doesn't cover a later one that the search has left loose.
+- **A charge has stopped just when its export goes on without it for over 28, 70 or 400 days**, for
+  weekly, monthly and yearly. That's the export that holds the stack's latest charge, and it ends at
+  its newest purchase that isn't dated after today. So none is called stopped for days that its
+  export doesn't cover, or while its next could still be on time. This doesn't cover a later charge
+  that the search has left loose. Telling which export a line is in is only tested.
+- **A running charge is in doubt just when another export goes on for that long.** Its card may have
+  been closed. That the list then says "last seen", with its latest date, is only tested.
 - **A year without a charge saves its latest price times 52, 12 or 1.** The total saving is the sum
   of those, less the charges that have stopped.
 
@@ -142,7 +142,10 @@ To check it all, run `stet prove --thorough` and `stet test --thorough --scripts
 - A word with three or more digits is taken for an order number, unless it begins the name and has
   the form of `Life360`, `500px` or `1-800-FLOWERS`. A town's name is part of the shop's.
 - The column of a charge that has stopped still melts and shows a year's cost, but adds nothing to
-  the total saving.
+  the total saving. One that says "last seen" counts there, and in the headline.
+- Exports are told apart by their rows of headings, and a column can span several. Two cards whose
+  exports have the same row share one last day. Lines with no headings of their own belong to the
+  export above them, if there is one.
 - Melting doesn't change what has been spent. Changing the purchases refreezes every column.
 - The commoner sign is taken for spending, and one date such as 31/01 settles the order of days and
   months. If there's doubt about either, the preview lets you choose. Exports with different rows of

@@ -5,6 +5,7 @@ import storage
 import time { Date }
 import ./reading/statement { Choices, Statement, read_statement }
 import ./rules/freeze { freeze }
+import ./rules/last_days { LastDays }
 import ./rules/purchase { lines_of }
 import ./rules/savings { yearly_saving }
 import ./rules/stack { Stack }
@@ -31,7 +32,7 @@ pub live statement = @pasted?.statement() else read_statement(sample_statement()
 pub live lake = freeze(@statement.purchases)
 
 pub var today = date_now()
-live last_day = @lake.last_day(@today)
+live last_days = LastDays(@lake.purchases, @today)
 
 // A tab may have been open for weeks when new purchases arrive.
 task check_the_date {
@@ -53,8 +54,9 @@ var last_melted: Int? = none
 pub live featured = @melted_stacks.first_where(stack => stack.id() == @last_melted)
 
 pub fn money(cents: Int) -> Text { money_in(@statement.currency, cents) }
-pub fn has_stopped(stack: Stack) -> Bool { stack.has_stopped(@last_day) }
-pub fn a_year_of(stacks: [Stack]) -> Int { yearly_saving(stacks, @last_day) }
+pub fn has_stopped(stack: Stack) -> Bool { @last_days.has_stopped(stack) }
+pub fn is_in_doubt(stack: Stack) -> Bool { @last_days.is_in_doubt(stack) }
+pub fn a_year_of(stacks: [Stack]) -> Int { yearly_saving(stacks, @last_days) }
 
 pub fn show(fresh: Pasted) {
   if @pasted != fresh { @saved.set(Saved { pasted: fresh }) }

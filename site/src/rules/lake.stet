@@ -1,6 +1,7 @@
 // A lake holds every purchase exactly once, either in a stack or loose.
 import time { Date }
 import ./cadence { Cadence }
+import ./last_days { LastDays }
 import ./purchase { Purchase, are_on_separate_lines, bought_at, by_date, total_of }
 import ./regular { is_regular }
 import ./stack { Stack }
@@ -121,36 +122,10 @@ pub fn Lake.span(self) -> Span? {
   Span { first: try dates.min(), last: try dates.max() }
 }
 
-// Whether a charge has stopped is judged by this day. It's that of the newest purchase that isn't
-// dated in the future, or today if there's none.
-pub fn Lake.last_day(self, today: Date) -> Date {
-  claim @purchases.all(it => it.date <= result or it.date > today)
-  claim @purchases.any(it => it.date == result) or @purchases.all(it => it.date > today)
-
-  // No charge is called stopped for missing days that haven't yet come.
-  claim result <= today
-
-  @purchases.filter(it => it.date <= today).max_by(it => it.date)?.date else today
-}
-
-// A charge is never called stopped for days that its latest charge's export doesn't cover.
-pub proof fn a_stop_is_seen_in_its_own_export(lake: Lake, stack: Stack, today: Date) {
-  spec latest = stack.charges[stack.charges.size - 1]
-
-  require lake.purchases.has(latest)
-  claim if stack.has_stopped(lake.last_day(today)) {
-    any it in lake.purchases {
-      it.export == latest.export
-        and it.date <= today
-        and stack.cadence.is_too_late(latest.date, it.date)
-    }
-  }
-}
-
 // The dearest in a year comes first, and those that have stopped come last.
 pub fn Lake.ranked_stacks(self, today: Date) -> List<Stack> {
   claim is_permutation(result, @stacks)
 
-  last_day = @last_day(today)
-  @stacks.sorted_by(stack => (stack.has_stopped(last_day), -stack.yearly_cost()))
+  last_days = LastDays(@purchases, today)
+  @stacks.sorted_by(stack => (last_days.has_stopped(stack), -stack.yearly_cost()))
 }

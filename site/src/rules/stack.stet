@@ -96,7 +96,7 @@ pub fn Stack.yearly_cost(self) -> Int {
   @latest().cents * @cadence.per_year
 }
 
-// Whether the statement, which ends on `last_day`, went on for a good while without this charge.
+// Whether an export that ends on `last_day` went on for a good while without this charge.
 pub fn Stack.has_stopped(self, last_day: Date) -> Bool {
   spec latest = @charges[@charges.size - 1].date
   claim result

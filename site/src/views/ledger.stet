@@ -1,7 +1,7 @@
 // The lake in words and figures.
 import locale
 import ../rules/stack { Stack }
-import ../spending { a_year_of, has_stopped, money }
+import ../spending { a_year_of, has_stopped, is_in_doubt, money }
 import ./purchase_table { PurchasesButton }
 import ./savings { SavingTotal }
 import ./totals { Totals }
@@ -71,6 +71,7 @@ view Charge(stack: Stack) {
       } else if latest.cents > first.cents {
         ", " <span class="rise">"up from {money(first.cents)}"</span>
       }
+      if is_in_doubt(stack) { ", last seen {locale.date(latest.date)}" }
     </small>
   </button>
 }

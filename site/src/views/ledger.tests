@@ -150,3 +150,9 @@ test "a column that spans two exports is judged by the one that has its latest c
   expect tab.texts(css("dt")) == ["23 in columns", "0 loose", "23 purchases"]
   expect tab.texts(css("aside h2")) == ["1 running charge costs $10,800.00 a year"]
 }
+
+test "a charge that says when it was last seen still shows its rise" {
+  tab = open_with(card_and_bank().replace("01-09,Netflix,$15.49", "01-09,Netflix,$14.49"))
+  expect tab.texts(css("li:nth-child(2) small"))
+    == ["$15.49 a month, up from $14.49, last seen Jun 9, 2026"]
+}
