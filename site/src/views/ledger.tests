@@ -156,3 +156,27 @@ test "a charge that says when it was last seen still shows its rise" {
   expect tab.texts(css("li:nth-child(2) small"))
     == ["$15.49 a month, up from $14.49, last seen Jun 9, 2026"]
 }
+
+fn bazaar_renewed_at(price: Str) -> Text {
+  """
+    2023-03-01 Bazaar $139.00
+    2024-03-01 Bazaar $139.00
+    2025-03-01 Bazaar $139.00
+    2025-08-02 Bazaar $61.20
+    2026-03-22 Bazaar {price}
+    2026-05-02 Bazaar $33.00
+    """
+}
+
+test "a late renewal among a shop's other orders keeps its column running" {
+  tab = open_with(bazaar_renewed_at("$139.00"))
+  expect tab.texts(css("aside h2")) == ["1 running charge costs $139.00 a year"]
+  expect tab.texts(css("dt")) == ["4 in columns", "2 loose", "6 purchases"]
+  expect tab.texts(css("dd")) == ["$556.00", "+ $94.20", "= $650.20"]
+}
+
+test "among a shop's other orders, a late purchase at any other price stays loose" {
+  tab = open_with(bazaar_renewed_at("$140.00"))
+  expect tab.texts(css(".charge")) == ["Bazaar Stopped $139.00 a year, until Mar 1, 2025"]
+  expect tab.texts(css("dd")) == ["$417.00", "+ $234.20", "= $651.20"]
+}
