@@ -267,7 +267,7 @@ test "at a busy shop, a purchase that's alone and on time is always the next cha
   cadence: Cadence,
   seed: u32,
 ) {
-  purchases = busy_shop(cadence, seed)
+  purchases = each(busy_shop(cadence, seed), shop_with_renewals(cadence, seed))
   stacks = follow_stacks(purchases)
   for stack in stacks {
     second_stacks = stacks.filter(it => it != stack and not is_earlier_or_later(it, stack))
@@ -316,4 +316,33 @@ test "a jump is followed once a stack that was in its way has been broken up" {
   second = billed(:weekly, "2026-01-11", "5 5 5 10 20")
   expect followed(first + second + bought("Club", 1600, "2026-01-12"))
     == ["weekly 10 10 10 10 10", "weekly 5 5 5 10 20 3 3 3 20"]
+}
+
+// Whether README.md's rule for a late purchase at exactly the latest price lets this one join.
+fn is_late_renewal(purchase: Purchase, stack: Stack) -> Bool {
+  (soonest, latest) = days_for_next(stack.cadence)
+  dates = stack.charges.map(it => it.date) + [purchase.date]
+  gaps = List.filled_by(stack.charges.size, i => time.days_between(dates[i], dates[i + 1]))
+  purchase.cents == stack.latest().cents
+    and gaps[gaps.size - 1] > latest
+    and 3 * gaps.count(gap => soonest <= gap <= latest) >= 2 * gaps.size
+}
+
+// A busy shop that goes on with other orders, and with purchases at its stacks' latest prices.
+fn shop_with_renewals(cadence: Cadence, seed: u32) -> List<Purchase> {
+  var rng = random.new(seed), purchases = busy_shop(cadence, seed)
+  prices = follow_stacks(purchases).map(stack => stack.latest().cents) + [1100, 7000]
+  for _ in 0..2 + rng.below(8) {
+    date = purchases.last()?.date.plus_days(rng.below(2 * cadence.longest)) else continue
+    purchases.append(bought_on("Club", prices[rng.below(prices.size)], [date]))
+  }
+
+  numbered(purchases)
+}
+
+test "at a busy shop, no late renewal stays loose" (cadence: Cadence, seed: u32) {
+  purchases = shop_with_renewals(cadence, seed)
+  stacks = follow_stacks(purchases)
+  missed = outside(stacks, purchases).filter(it => stacks.any(stack => is_late_renewal(it, stack)))
+  expect missed.map(it => "{it.date} {it.cents}") == []
 }
