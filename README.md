@@ -118,8 +118,15 @@ To check it all, run `stet prove --thorough` and `stet test --thorough --scripts
   even after a pause or among other orders. So $40, $40, $40, a $5 fee, two months off and $40 twice
   are one stack. A late or early charge joins its stack at once if the shop has had no other kind
   of purchase since, it's over half a week, month or year after the last, and two gaps in three are
-  still on time. Otherwise it may stay loose, and its stack be called stopped, until another follows
-  it on time.
+  still on time.
+- A loose purchase at exactly a stack's latest price joins it whatever else was bought there, if
+  it's on time or late after the stack's latest charge, and two gaps in three are still on time. So
+  one order at just that price revives a canceled membership. Among other orders, a charge that's
+  early, or late at another price, may stay loose, and its stack be called stopped, until another
+  follows it on time.
+- If a purchase could join several stacks by those two rules, one whose latest price is exactly its
+  own comes first, and then the one that was charged most recently. Neither rule puts a purchase
+  between two charges that a stack already has.
 - That look disregards a second stack at the shop that's billed in the same weeks, months or years.
   That means that one of its charges is less than 5, 23 or 351 days from one of this stack's. It
   also disregards a stack of another rhythm, as after a move from a monthly plan to a yearly one,

@@ -125,30 +125,48 @@ fn Account.find_beginnings(edit self, cadence: Cadence) {
 }
 
 // The search wants a mistimed charge to be followed by one that's on time. Until then its stack
-// would be called stopped, so the stack takes it if nothing else has been bought there since.
+// would be called stopped, so the stacks take such charges here, and go on from each.
 fn Account.take_mistimed_charges(edit self) {
   spec is_plain = (old self).has_reached((old @purchases).size)
   claim if is_plain { identical(self, old self) }
 
-  for owner in 0..@runs.size {
+  for _ in 0..@purchases.size {
     invariant if is_plain { identical(self, old self) }
 
-    for charge in @mistimed_after(@runs[owner]) {
-      if @runs[owner].can_end_with(charge) { @insert(owner, [charge]) }
-    }
+    bids = List.filled_by(@runs.size, i => i).filter_map(owner => @bid_of(owner))
+    bid = bids.min_by(it => (it.charge.date, it.is_new_price, it.days_waited)) else return
+    @insert(bid.owner, [bid.charge])
+    @carry_on()
   }
 }
 
-// The purchases since a run's latest, if each is loose and near a price that the run has had.
-fn Account.mistimed_after(self, run: Run) -> List<Purchase> {
-  claim if are_in_order(@purchases) and identical(run.charges, @purchases) { result.is_empty() }
+// A run's offer to take a loose purchase, and how that compares with the run's latest charge.
+data Bid { owner: Int, charge: Purchase, is_new_price: Bool, days_waited: Int }
 
-  latest = run.charges.last() else return []
+// A run bids for a purchase at exactly its latest price, however late. If nothing else has been
+// bought since its latest charge, that may be early too, or just near a price that the run has had.
+fn Account.bid_of(self, owner: Int) -> Bid? {
+  claim if @has_reached(@purchases.size) { result is none }
+
+  run = @runs[owner]
+  latest = try run.charges.last()
   later = @purchases[count_through(@purchases, latest.date)..]
   are_its_own = later.all(
     it => not @owners.has(it.line) and run.charges.any(own => are_close(own.cents, it.cents))
   )
-  if are_its_own { later.list() } else { [] }
+
+  for charge in later {
+    is_new_price = charge.cents != latest.cents
+    is_renewal = not is_new_price
+      and not run.cadence.is_too_soon(latest.date, charge.date)
+      and not @owners.has(charge.line)
+    if (are_its_own or is_renewal) and run.can_end_with(charge) {
+      days_waited = time.days_between(latest.date, charge.date)
+      return Bid { owner, charge, is_new_price, days_waited }
+    }
+  }
+
+  none
 }
 
 // A charge that comes within half a beat of the latest is a double, and not the next.
