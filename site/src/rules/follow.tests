@@ -405,3 +405,11 @@ test "a renewal that would join if it were late also joins if it's on time" {
   renewal = bought("Club", 2000, each("2026-05-07", "2026-05-27"))
   expect followed(charges + lookalikes + renewal) == ["monthly 10 10 10 20 20"]
 }
+
+test "a stack that takes back its own charges doesn't take another subscription's with them" {
+  first = billed(:monthly, "2026-01-09", "5 5 5 5 5 3 10 10")
+  second = billed(:monthly, "2026-01-15", "10 10 10 20 20 5 5 5 5")
+  stacks = follow_stacks(numbered(first + second).sorted_by(it => it.date))
+  in_august = stacks.map(stack => stack.charges.count(it => it.date.month == 8))
+  expect in_august == [1, 1]
+}
