@@ -377,7 +377,17 @@ fn Account.give(edit self, owner: Int, newcomers: [Purchase]) {
   followers = released.filter(it => it.date > newcomers[newcomers.size - 1].date)
   if followers.is_empty() { return }
   merged = (@runs[owner].charges + followers).sorted_by(it => it.date)
-  if Stack.of(cadence, merged) is not none { @insert(owner, followers) }
+  if Stack.of(cadence, merged) is not none and not has_crowded_jump(cadence, merged) { @insert(owner, followers) }
+}
+
+// Whether one of these charges jumps to a wholly new price, though another is in sight.
+fn has_crowded_jump(cadence: Cadence, charges: [Purchase]) -> Bool {
+  for i in 1..charges.size {
+    if lone_next(charges, cadence, charges[i - 1].date, _ => true) is not none { continue }
+    if not charges[..i].any(it => are_close(it.cents, charges[i].cents)) { return true }
+  }
+
+  false
 }
 
 fn Account.insert(edit self, owner: Int, purchases: [Purchase]) {
