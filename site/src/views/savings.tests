@@ -69,3 +69,27 @@ test "one mistyped year doesn't stop every charge" {
   expect tab.texts(total) == ["Melting 1 saves $504.00 a year"]
   expect tab.texts(css(".stopped .name")) == ["Paper"]
 }
+
+fn times_on(days: Str) -> Text {
+  days.words().list().map(it => "2026-{it} Times $25.00").join("\n")
+}
+
+test "a charge every four weeks is 13 payments a year, and is called that everywhere" {
+  tab = open_with(times_on("01-02 01-30 02-27 03-27 04-24"))
+  expect tab.texts(css("aside h2")) == ["1 running charge costs $325.00 a year"]
+  expect tab.texts(css(".charge")) == ["Times $325.00 $25.00 every 4 weeks"]
+  tab.click("Melt Times, $25.00 every 4 weeks")
+  expect tab.texts(card) == ["A year without Times would save $325.00"]
+  expect tab.has_text(css(".saving p"), "That's 13 payments of $25.00.")
+  expect tab.texts(total) == ["Melting 1 saves $325.00 a year"]
+  tab.click("See every purchase")
+  expect tab.texts(css("tbody tr:first-child")) == ["Times 2026-04-24 every 4 weeks $25.00"]
+}
+
+test "a charge is monthly unless each of its last four gaps is about four weeks" {
+  days = each("01-02 01-30 02-27 03-27", "01-02 01-30 02-27 03-27 04-24 05-24")
+  gym = ["02-02", "03-02", "03-31", "04-30", "06-01"].map(it => "2026-{it} Gym $44.00\n")
+  tab = open_with("{gym.join("")}{times_on(days)}")
+  expect tab.texts(css(".charge")) == ["Gym $528.00 $44.00 a month", "Times $300.00 $25.00 a month"]
+  expect tab.is_visible("0 loose")
+}
