@@ -377,7 +377,9 @@ fn Account.give(edit self, owner: Int, newcomers: [Purchase]) {
   followers = released.filter(it => it.date > newcomers[newcomers.size - 1].date)
   if followers.is_empty() { return }
   merged = (@runs[owner].charges + followers).sorted_by(it => it.date)
-  if Stack.of(cadence, merged) is not none and not has_crowded_jump(cadence, merged) { @insert(owner, followers) }
+  if Stack.of(cadence, merged) is not none and not has_crowded_jump(cadence, merged) {
+    @insert(owner, followers)
+  }
 }
 
 // Whether one of these charges jumps to a wholly new price, though another is in sight.
