@@ -28,12 +28,10 @@ Each of these can give a wrong yearly figure, and no claim rules it out.
    say, $13.92 a month. In drawn shops with 12 to 150 orders a year, that befell 2% to 5% of running
    memberships, and 1% to 8% of canceled ones were called running. Waiting for a second charge would
    show a real rise a month late.
-2. **Is a charge every four weeks 13 payments a year?** It's taken for monthly, so its saving is 12
-   payments.
-3. **Should a billing day count for more than a price?** Take $10 on the 3rd of January to April and
+2. **Should a billing day count for more than a price?** Take $10 on the 3rd of January to April and
    $20 in May and June, with a second $10 on the 20th from April. The page sees one $10 charge that
    changed its day, and says $120 a year. It says $360 once the $20 has come three times.
-4. **Is it a new day or a new price?** One of a shop's two subscriptions was last billed on the 3rd,
+3. **Is it a new day or a new price?** One of a shop's two subscriptions was last billed on the 3rd,
    and a charge near its price comes on the 20th, just when the other is due. The page takes it for
    the second's new price, by the rule that's given below.
 
@@ -70,8 +68,10 @@ These are proved, for any pasted text or list of purchases. The code is in `site
   that the search has left loose. Telling which export a line is in is only tested.
 - **A running charge is in doubt just when another export goes on for that long.** Its card may have
   been closed. That the list then says "last seen", with its latest date, is only tested.
-- **A year without a charge saves its latest price times 52, 12 or 1.** The total saving is the sum
-  of those, less the charges that have stopped.
+- **A year without a charge saves its latest price times 52, 12 or 1**, or times 13 if it's
+  monthly and its last four gaps are each 27 to 29 days. It's never 13 if the last three charges
+  keep one billing day, month after month. The total saving is the sum of those, less the charges
+  that have stopped.
 
 It's also proved that Forget them acts only after you've confirmed it. The compiler refuses any Stet
 code that makes an HTTP request, loads an address or has a link, by a limit in `package.stet`.
@@ -106,6 +106,9 @@ To check it all, run `stet prove --thorough` and `stet test --thorough --scripts
 - The next charge is on time after 5 to 9 days if it's weekly, 23 to 36 if it's monthly, and 351 to
   380 if it's yearly. Two gaps in three have to be on time. A fortnightly or quarterly charge stays
   loose. One that comes twice a month or twice a year may show as two columns.
+- A column of 13 payments a year says "every 4 weeks". It takes five charges to tell, so until then
+  it's monthly, as it is again while any of its last four gaps is longer or shorter. It's stacked,
+  and called stopped, as a monthly one is.
 - A price change is small if the higher price is at most a quarter more than the lower. A stack
   begins with three appearances whose price changes are small.
 - After any charge of a stack, from its third on, the page looks at that shop's later purchases, up

@@ -3,11 +3,10 @@ import time { Date }
 
 // A beat lasts from `shortest` to `longest` days. A charge is on time within `slack` days of that,
 // since weekends and holidays shift it. After `silence` days without one, it seems to have stopped.
-pub table Cadence | unit: Str | per_year: Int | shortest: Int | longest: Int | slack: Int
-    | silence: Int {
-  weekly  | "week"  | 52 | 7   | 7   | 2  | 28
-  monthly | "month" | 12 | 28  | 31  | 5  | 70
-  yearly  | "year"  | 1  | 365 | 366 | 14 | 400
+pub table Cadence | shortest: Int | longest: Int | slack: Int | silence: Int {
+  weekly          | 7             | 7            | 2          | 28
+  monthly         | 28            | 31           | 5          | 70
+  yearly          | 365           | 366          | 14         | 400
 }
 
 // How many days too short or too long a gap of `days` is for this many weeks, months or years.

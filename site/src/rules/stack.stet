@@ -1,8 +1,9 @@
 // A stack is one recurring charge, with each of its appearances.
 import time { Date }
-import ./cadence { Cadence }
+import ./cadence { Cadence, is_billed_on, is_next_month }
 import ./purchase { Purchase, are_close, total_of }
 import ./regular { are_on_time, is_small_change }
+import ./rhythm { Rhythm }
 
 pub const fewest_charges = 3
 
@@ -83,17 +84,50 @@ pub fn Stack.id(self) -> Int { @first().line }
 pub fn Stack.name(self) -> Text { @latest().shop.name_shared_with(@charges.map(it => it.shop)) }
 pub fn Stack.total(self) -> Int { total_of(@charges) }
 
+pub fn Stack.rhythm(self) -> Rhythm {
+  match @cadence {
+    :weekly => :weekly
+    :monthly if @comes_every_four_weeks() => :four_weekly
+    :monthly => :monthly
+    :yearly => :yearly
+  }
+}
+
+// February and a weekend or two can shorten a few months, so it takes four gaps to tell.
+fn Stack.comes_every_four_weeks(self) -> Bool {
+  if @charges.size < 5 { return false }
+  for i in @charges.size - 4..@charges.size {
+    if time.days_between(@charges[i - 1].date, @charges[i].date) is not 27..=29 { return false }
+  }
+
+  true
+}
+
 // What a year without this charge would save, at its latest price.
 pub fn Stack.yearly_cost(self) -> Int {
   spec price = @charges[@charges.size - 1].cents
+  spec is_four_weekly = @charges.size >= 5 and every i in @charges.size - 4..@charges.size {
+    27 <= time.days_between(@charges[i - 1].date, @charges[i].date) <= 29
+  }
+
   claim result
     == price * match @cadence {
       :weekly => 52
-      :monthly => 12
+      :monthly => if is_four_weekly { 13 } else { 12 }
       :yearly => 1
     }
 
-  @latest().cents * @cadence.per_year
+  @latest().cents * @rhythm().per_year
+}
+
+// No short month makes a charge that keeps its billing day count as 13 payments.
+pub proof fn a_billing_day_is_twelve_payments(stack: Stack, billing_day: time.Day) {
+  spec last = stack.charges[stack.charges.size - 3..]
+
+  require stack.cadence == :monthly and last.all(it => is_billed_on(it.date, billing_day))
+  require is_next_month(last[0].date, last[1].date) and is_next_month(last[1].date, last[2].date)
+
+  claim stack.yearly_cost() == 12 * last[2].cents
 }
 
 // Whether an export that ends on `last_day` went on for a good while without this charge.

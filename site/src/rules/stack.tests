@@ -72,3 +72,30 @@ test "from its fifth charge on, a year without a steady charge saves what its ne
     expect stack.yearly_cost() == 2500 * payments
   }
 }
+
+fn payments_a_year(gaps: Str) -> Int {
+  var dates: List<Date> = [day("2026-01-02")]
+  for gap in gaps.words() {
+    dates.push(days_after(dates[dates.size - 1], gap.to_int() else panic("that's a number")))
+  }
+
+  stack = Stack.of(:monthly, bought_on("Times", 1, dates)) else panic("that's a stack")
+  stack.yearly_cost()
+}
+
+test payments_a_year {
+  "28 28 28"       => 12
+  "27 29 29 27"    => 13
+  "61 28 28 28 28" => 13
+  "30 28 28 28"    => 12
+  "28 26 28 28"    => 12
+  "28 28 28 28 30" => 12
+  "28 28 28 28 56" => 12
+}
+
+test "a charge every four weeks stops when a monthly one would" {
+  dates = "2026-01-02 2026-01-30 2026-02-27 2026-03-27 2026-04-24"
+  stack = Stack.of(:monthly, bought("Times", 2500, dates)) else panic("that's a stack")
+  expect not stack.has_stopped(day("2026-07-03"))
+  expect stack.has_stopped(day("2026-07-04"))
+}

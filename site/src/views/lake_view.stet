@@ -57,12 +57,13 @@ view Scene(layout: Layout) {
 // A real button lies over each column, so a keyboard or a screen reader can melt it too.
 view ColumnButton(column: Column) {
   stack = column.stack
+  price = spending.money(stack.latest().cents)
 
   <button
     class="plain column"
     style.left="{column.x - column.width / 2.0}px"
     style.width="{column.width}px"
-    aria-label="Melt {stack.name()}, {spending.money(stack.latest().cents)} a {stack.cadence.unit}"
+    aria-label="Melt {stack.name()}, {price} {stack.rhythm().after_price}"
     aria-pressed={spending.melted.has(stack.id())}
     on.click={spending.melt_or_refreeze(stack.id())}
   >

@@ -65,7 +65,7 @@ view Charge(stack: Stack) {
     </span>
     " "
     <small>
-      "{money(latest.cents)} a {stack.cadence.unit}"
+      "{money(latest.cents)} {stack.rhythm().after_price}"
       if has_stopped(stack) {
         ", until {locale.date(latest.date)}"
       } else if latest.cents > first.cents {

@@ -14,7 +14,7 @@ pub data Row { line: Int, date: time.Date, shop: Text, repeats: Text, amount: Mo
 pub Row is fields.Fields
 
 fn rows_of(lake: Lake) -> List<Row> {
-  stacked = lake.stacks.flat_map(stack => stack.charges.map(it => row_of(it, stack.cadence.name)))
+  stacked = lake.stacks.flat_map(stack => stack.charges.map(it => row_of(it, stack.rhythm().label)))
   stacked + lake.loose.map(purchase => row_of(purchase, "no"))
 }
 

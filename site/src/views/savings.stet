@@ -22,7 +22,7 @@ pub view SavingCard() {
 }
 
 view Saving(stack: Stack) {
-  payments = stack.cadence.per_year.with_noun("payment", "payments")
+  payments = stack.rhythm().per_year.with_noun("payment", "payments")
 
   <h2>"A year without {stack.name()} would save " <strong>{money(stack.yearly_cost())}</strong></h2>
   <p>

@@ -1,0 +1,10 @@
+// How often a stack is paid. Its cadence can't tell a month from four weeks, so that only decides
+// which purchases are stacked, and when they've stopped.
+
+// `label` stands alone, and `after_price` is as in "$25.00 a month".
+pub table Rhythm | per_year: Int | label: Str      | after_price: Str {
+  weekly         | 52            | "weekly"        | "a week"
+  four_weekly    | 13            | "every 4 weeks" | "every 4 weeks"
+  monthly        | 12            | "monthly"       | "a month"
+  yearly         | 1             | "yearly"        | "a year"
+}
