@@ -180,3 +180,16 @@ test "among a shop's other orders, a late purchase at any other price stays loos
   expect tab.texts(css(".charge")) == ["Bazaar Stopped $139.00 a year, until Mar 1, 2025"]
   expect tab.texts(css("dd")) == ["$417.00", "+ $234.20", "= $651.20"]
 }
+
+test "neither Sept nor a day and month before the name splits a shop" {
+  var text = ""
+  for i, (rent, netflix) in [("Aug", "15AUG"), ("Sept", "15SEP"), ("Oct", "15OCT")] {
+    text.add(monthly("Rent {rent}", 1, "900.00", first_month: 8 + i))
+    text.add(monthly("{netflix} NETFLIX", 16, "10.99", first_month: 8 + i))
+  }
+
+  tab = open_with(text)
+  expect tab.texts(css(".charge"))
+    == ["Rent $10,800.00 $900.00 a month", "Netflix $131.88 $10.99 a month"]
+  expect tab.texts(css("dt")) == ["6 in columns", "0 loose", "6 purchases"]
+}
