@@ -52,16 +52,23 @@ test "any name is the same shop under any of a bank's noise" {
     "ORDER123 ",
     "XXXX417 ",
     "15JAN26 ",
+    "15JAN ",
   )
   after = each("", ".COM", " 883726", "*P1A2B3C4", " Inc. #12", " MEMBER123", " March")
   expect Shop("{before}{name}{after}").key == Shop(name).key
 }
 
 test "a month that's the first word of a name tells shops apart" {
-  noise = each("", "SQ *", "Card payment to ", "POS - ", "0231 ")
+  noise = each("", "SQ *", "Card payment to ", "POS - ", "0231 ", "15JAN ")
   expect Shop("{noise}April Salon").key != Shop("{noise}May Salon").key
+  expect Shop("{noise}January Rent").key != Shop("{noise}Sept Rent").key
   expect Shop("PAYPAL *APRIL").key != Shop("PAYPAL *MAY").key
   expect Shop("1-800-FLOWERS MAY").key != Shop("1-800-CONTACTS MAY").key
+}
+
+test "a day and month that no name follows is the name" {
+  noise = each("", " 883726", " #12", " Inc", " -", " 16MAY")
+  expect Shop("15MAY{noise}").key == "15may"
 }
 
 test "a name keeps only the months that every charge has" {
@@ -84,6 +91,7 @@ test "a name is tidied for reading" {
   expect Shop("7-Eleven").name == "7-Eleven"
   expect Shop("PayPal").name == "PayPal"
   expect Shop("RENT JANUARY").name == "Rent January"
+  expect Shop("JAN15 NETFLIX").name == "Jan15 Netflix"
   expect Shop("76").name == "76"
   expect Shop("www.com").name == "www.com"
 }
