@@ -145,10 +145,12 @@ To check it all, run `stet prove --thorough` and `stet test --thorough --scripts
   that once cost much the same three times running can keep one. After 52 such purchases with no
   column, a new one may show one charge late for each 52, which keeps a long statement quick.
 - In telling whether two purchases are from one shop, a word is disregarded if it's an English
-  month's name, whole or in three letters, in any case, with or without a day joined to it, as in
-  `15JAN`. The first word of the shop's name always counts, so `April Salon` and `May Salon` are two
-  shops. A column's name has only the months that all its charges share, as in `Cape May Gym`. A
-  single purchase keeps its month, in its tip and in the table.
+  month's name, whole, in three letters or as `Sept`, in any case, with or without a day joined to
+  it. A first word that's only a month counts, so `April Salon` and `May Salon` are two shops, as
+  are `January Rent` and `February Rent`. One with a day is disregarded if a name follows, as in
+  `15JAN NETFLIX`, but not if only a number or a word such as Inc does. A column's name has only the
+  months that all its charges share, as in `Cape May Gym`. A single purchase keeps its month, in its
+  tip and in the table.
 - A word with three or more digits is taken for an order number, unless it begins the name and has
   the form of `Life360`, `500px` or `1-800-FLOWERS`. A town's name is part of the shop's.
 - The column of a charge that has stopped still melts and shows a year's cost, but adds nothing to

@@ -2,7 +2,7 @@
 // finds the name under that noise.
 import text_search
 import time
-import ./month_word { month_in }
+import ./month_word { is_day_and_month, month_in }
 
 // Purchases are from the same shop if their keys are equal. The name is for people to read.
 pub data Shop { key: Text, name: Text }
@@ -22,7 +22,7 @@ const punctuation = ascii_set_where(c => c is '!'..='/' | ':'..='@' | '['..='`' 
 pub fn Shop.new(description: Str) -> Shop {
   all_words = words_of(description)
   var words = without_references(all_words)
-  while words.size > 1 and leading_noise.has(key_of(words[0])) { _ = words.remove(0) }
+  while words.size > 1 and is_leading_noise(words[0]) { _ = words.remove(0) }
   drop_trailing_noise(edit words)
 
   // Some names look like nothing but noise, as "76" does, and a month may follow one.
@@ -51,12 +51,27 @@ fn without_references(words: [Text]) -> List<Text> {
   var kept = List<Text>()
   for word in words {
     bare = without_web_address(word)
-    is_name = not is_reference(word)
-      or (is_numbered_name(bare) and kept.all(it => leading_noise.has(key_of(it))))
+    is_name = not is_reference(word) or (is_numbered_name(bare) and begins_name(bare, kept))
     if is_name { kept.push(bare) }
   }
 
   kept
+}
+
+fn begins_name(word: Text, earlier: [Text]) -> Bool {
+  earlier.all(is_leading_noise) or dated_prefix_size(earlier + [word]) == earlier.size
+}
+
+// How many words come before the name, if a day and month is among them, as in "15JAN POS NETFLIX".
+// This is 0 if no name follows. A word such as PayPal is the name if no other is.
+fn dated_prefix_size(words: [Text]) -> Int {
+  date_at = words.find_where(is_day_and_month) else return 0
+  name_at = words.find_where(is_plainly_a_name) else words.find_last_where(is_leading_noise) else 0
+  if date_at < name_at { name_at } else { 0 }
+}
+
+fn is_plainly_a_name(word: Str) -> Bool {
+  not (is_day_and_month(word) or is_leading_noise(word) or is_punctuation(word))
 }
 
 fn drop_trailing_noise(edit words: List<Text>) {
@@ -68,9 +83,13 @@ data Mention { position: Int, month: time.Month }
 // A name's first word doesn't count, or April Salon and May Salon would be one shop.
 fn months_among(words: [Text]) -> List<Mention> {
   var mentions = List<Mention>()
-  for position in 1..words.size {
-    month = month_in(words[position]) else continue
-    if not words[..position].all(is_punctuation) { mentions.push(Mention { position, month }) }
+  prefix = dated_prefix_size(words)
+  for position, word in words {
+    if position == prefix { continue }
+    month = month_in(word) else continue
+    if position < prefix or not words[..position].all(is_punctuation) {
+      mentions.push(Mention { position, month })
+    }
   }
 
   mentions
@@ -80,7 +99,13 @@ fn without_months(words: [Text], kept: [Mention] = []) -> List<Text> {
   dropped = months_among(words).filter(mention => not kept.has(mention))
   if dropped.is_empty() { return words }
   var rest = words.list()
-  for mention in reverse dropped { _ = rest.remove(mention.position) }
+  prefix = dated_prefix_size(words)
+  for mention in reverse dropped {
+    if mention.position > prefix { _ = rest.remove(mention.position) }
+  }
+
+  // A day and month before the name takes the noise around it along.
+  if dropped[0].position < prefix { rest.remove_range(0, prefix) }
 
   // The month may have come after a dash or other noise, as in "Acme Ltd - March".
   while rest.size > 1 and is_punctuation(rest[rest.size - 1]) { _ = rest.pop() }
@@ -88,6 +113,7 @@ fn without_months(words: [Text], kept: [Mention] = []) -> List<Text> {
   rest
 }
 
+fn is_leading_noise(word: Str) -> Bool { leading_noise.has(key_of(word)) }
 fn is_punctuation(word: Str) -> Bool { key_of(word) is "" | "–" | "—" }
 
 // An order number, a date or a branch's number differs from one charge to the next.
