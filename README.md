@@ -19,22 +19,6 @@ Run `stet run`, and open the address that it prints. The page starts with a made
 What you freeze is kept in your browser until you choose Forget them. The page sends it nowhere.
 Edits that you haven't frozen last until you reload, even if another tab changes the purchases.
 
-## Open questions
-
-Each of these can give a wrong yearly figure, and no claim rules it out.
-
-1. **Should a steady price need a second charge to change?** At a shop with other orders, an on-time
-   order near a membership's price is taken for its next charge. A $14.99 membership then shows as,
-   say, $13.92 a month. In drawn shops with 12 to 150 orders a year, that befell 2% to 5% of running
-   memberships, and 1% to 8% of canceled ones were called running. Waiting for a second charge would
-   show a real rise a month late.
-2. **Should a billing day count for more than a price?** Take $10 on the 3rd of January to April and
-   $20 in May and June, with a second $10 on the 20th from April. The page sees one $10 charge that
-   changed its day, and says $120 a year. It says $360 once the $20 has come three times.
-3. **Is it a new day or a new price?** One of a shop's two subscriptions was last billed on the 3rd,
-   and a charge near its price comes on the 20th, just when the other is due. The page takes it for
-   the second's new price, by the rule that's given below.
-
 ## The rules, and how they're checked
 
 These are proved, for any pasted text or list of purchases. The code is in `site/src/rules/` and
@@ -91,8 +75,11 @@ The rest is only tested.
   wrong yearly cost.
 - **Following a jump in price, in the finished stacks.** Tests draw shops with missed charges, other
   orders and two subscriptions that share prices. They check that a lone on-time purchase is always
-  followed, and that no other jump to a new price is. Others add on-time charges one by one, and
-  check that once there's a column, each new charge joins it and none leaves.
+  followed, and that no other jump to a new price is. In a far longer run, about one such shop in
+  100,000 broke one of those rules. Other tests add on-time charges one by one, and check that once
+  there's a column, each new charge joins it and none leaves.
+- **Taking a late renewal.** Tests draw such shops with late purchases too, and check that none
+  stays loose if it's at exactly a stack's latest price and would leave two gaps in three on time.
 - **Reading a line's date, shop and amount.** Tests write drawn purchases in many banks' formats,
   among money in and spare columns, and expect just those purchases back.
 - **What the page shows.** Page tests read back its figures, lists and the canvas's pixels, and
@@ -140,6 +127,8 @@ To check it all, run `stet prove --thorough` and `stet test --thorough --scripts
   earlier charges have to be a stack by themselves. A jump stays followed even if a stack that was
   disregarded is later broken up. A subscription that begins at another's old price, around the time
   that the other jumps, can still be taken for it.
+- So a charge that could be one subscription's new day or another's new price is the new price, if
+  it's on time there.
 - Where two gaps in three at a shop are on time, a stack also begins wherever the statement up to
   some day would have shown one. So later prices can't take a column away, and a weekly grocery shop
   that once cost much the same three times running can keep one. After 52 such purchases with no
@@ -170,8 +159,7 @@ To check it all, run `stet prove --thorough` and `stet test --thorough --scripts
   anywhere before the price, or is the first cell after it that isn't empty. Further along, as after
   a balance or a currency's own cell, it means nothing. A row that doesn't fit its headings is read
   in the same way. **This also catches a sheet where Credit means a credit card**, whose purchases
-  are then left out. Write Credit card there, or give the sheet headings and call that column Paid
-  with.
+  are then left out. To keep them, give the sheet headings, and call that column `Paid with`.
 - The statement's currency is the one that's written most, and an amount with none is taken to be in
   it. About 30 currencies are known by their codes. Any other counts only under a Currency heading.
 - With no headings, a row's price is its first cell that has cents, a currency, or a sign and at
@@ -179,6 +167,20 @@ To check it all, run `stet prove --thorough` and `stet test --thorough --scripts
   `42,958.51` is one number.
 - Two lines that are alike are two purchases, so exports that overlap will count some twice.
 - No bubble is drawn less than 3 pixels wide, however little it cost.
+
+## Limits
+
+Each of these can give a wrong yearly figure, and no claim rules it out.
+
+- **A new price shows at once, without a second charge.** So at a shop with other orders, an on-time
+  order near a membership's price is taken for its next charge. A $14.99 membership then shows as,
+  say, $13.92 a month. In drawn shops with 12 to 150 orders a year, that befell 2% to 5% of running
+  memberships, and 1% to 9% of canceled ones were called running.
+- **A billing day doesn't count for more than a price.** Take $10 on the 3rd of January to April and
+  $20 in May and June, with a second $10 on the 20th from April. The page sees one $10 charge that
+  changed its day, and says $120 a year. It says $360 once the $20 has come three times.
+- **Two subscriptions that jump within days of each other may be missed.** At one shop, each new
+  price is then in the other's way.
 
 ## The code
 

@@ -413,3 +413,20 @@ test "a stack that takes back its own charges doesn't take another subscription'
   in_august = stacks.map(stack => stack.charges.count(it => it.date.month == 8))
   expect in_august == [1, 1]
 }
+
+test "among other orders, one on-time purchase near the price is the new price at once" {
+  expect followed(monthly("15 15 15 15 14") + bought("Club", 7000, "2026-04-20"))
+    == ["monthly 15 15 15 15 14"]
+}
+
+test "a second charge at the old price is taken for the first, until the new price has come thrice" {
+  second = billed(:monthly, "2026-04-20", "10 10 10")
+  expect followed(monthly("10 10 10 10 20 20") + second) == ["monthly 10 10 10 10 10 10"]
+  expect followed(monthly("10 10 10 10 20 20 20") + second).map(it => "{it.last_bytes(2)}").sorted()
+    == ["10", "20"]
+}
+
+test "what could be one subscription's new day is another's new price, if it's on time there" {
+  expect followed(monthly("10 10 10 10") + billed(:monthly, "2026-01-20", "5 5 5 5 10"))
+    == ["monthly 10 10 10 10", "monthly 5 5 5 5 10"]
+}
