@@ -15,9 +15,66 @@ Run `stet run`, and open the address that it prints. The page starts with a made
 - **Tap a column** to melt it, and see what a year without that charge would save. Tap it again to
   refreeze it. The keyboard and the list beside the lake do the same.
 - **Point at a bubble** to see which purchase it is, or open the table of them all.
+- **Correct a wrong guess**, as the next section says.
+
+A column that has stopped is dull, and doesn't glitter.
 
 What you freeze is kept in your browser until you choose Forget them. The page sends it nowhere.
 Edits that you haven't frozen last until you reload, even if another tab changes the purchases.
+
+## Correcting the page
+
+Correct a column from the list or its saving card, and a purchase from the table. A loose purchase
+can be corrected from its bubble too. The keyboard reaches every correction by the list and the table.
+
+- **Not recurring** is for a column that the page guessed. Its charges go loose, and no other column
+  changes. Any later guess that holds one of those charges stays loose too.
+- **One-off** is for any purchase. It stays loose, and columns are found as though it weren't there.
+  It still counts in the total, and for its export's last day.
+- **This repeats** is for any purchase that isn't a one-off or in a column of yours. Choose weekly,
+  monthly, yearly or one of these, which the page never guesses.
+
+| Rhythm | Days between, if on time | Payments a year | Stopped after over |
+|-|-|-|-|
+| every 2 weeks | 11 to 17 | 26 | 42 days |
+| every 3 months | 82 to 99 | 4 | 130 days |
+| every 6 months | 171 to 194 | 2 | 220 days |
+
+Your column grows from that purchase through its shop's others, forward and likewise backward.
+
+- The next charge is the on-time purchase that's nearest in price to the current one. The change has
+  to be small, unless it's the shop's only purchase from the following day to the last on-time day.
+- Failing that, it's the first late one at exactly the current price. Failing that, the column ends.
+- Ties go to the nearer date, and then the earlier line.
+
+It needs three charges, and two gaps in three on time, or else it's refused. The list marks it as
+Mine, and offers Undo. It melts, stops and counts like any other.
+
+One-offs are set aside first. Then your columns are made, oldest correction first, each from what's
+left. The page guesses from the rest, and Not recurring comes last.
+
+Corrections are listed, each with Undo. They outlast a reload and any edit of your purchases, and
+reach your other tabs. A purchase is known by its date, shop and amount, and by its turn among those
+that are alike. A correction that can't apply now is listed as idle, and works again when it can.
+Forget them erases corrections too, and freezing your own purchases drops any made on the sample.
+
+These always hold.
+
+- No correction changes the total, or puts a purchase in two stacks.
+- A one-off is never in a column, and every column has at least three charges, on different days,
+  from one shop.
+- With every correction undone, the columns are those that the page would show had you made none.
+
+Where the ticket left room, this was decided.
+
+- Only the on-time purchase that's nearest in price is tried. After $100, with $79 and $124 both on
+  time, the nearest is too large a change, and the $124 isn't taken in its place.
+- "The nearer date" is the one that's nearer to the current charge.
+- A column that lacks both three charges and its gaps on time is refused for too few charges.
+- A monthly column of yours is 13 payments a year if it comes every four weeks, as a guess is.
+- Not recurring is idle while the page guesses no column that holds one of its charges.
+- A column that a correction changes is melted if it holds the first charge of one that you melted.
+- The table says "one-off" for a one-off, where another loose purchase says "no".
 
 ## The rules, and how they're checked
 
