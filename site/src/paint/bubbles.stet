@@ -10,6 +10,7 @@ const smallest_radius = 1.5
 
 pub table Tint | light: Str  | body: Str   | edge: Str   | rim: Str {
   stacked      | "#ffffff"   | "#d2f4ffe6" | "#6cc9f0d0" | "#ffffffd0"
+  stopped      | "#8794a0e6" | "#66747fe6" | "#4d5a66e6" | "#8d9aa6b0"
   melting      | "#fff8e6"   | "#ffd68ae6" | "#f59a3cd0" | "#ffe9c2d0"
   melted       | "#ffc46b00" | "#ffc46b08" | "#ffc46b20" | "#ffc46b90"
   loose        | "#cfeaffa0" | "#8fc4e858" | "#6aa6d648" | "#bfe2fa78"

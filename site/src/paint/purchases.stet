@@ -3,7 +3,7 @@ import browser
 import math { tau }
 import ../scene/layout { Column, Layout }
 import ../scene/motion { Motion, Pose, rising_pose }
-import ./bubbles { Brush }
+import ./bubbles { Brush, Tint }
 import ./pen { Pen, with_stops }
 
 pub fn paint_loose(pen: Pen, layout: Layout, motion: Motion) {
@@ -16,19 +16,22 @@ pub fn paint_columns(pen: Pen, layout: Layout, motion: Motion) {
   height = layout.depths.height()
   for column in layout.columns {
     thaw = motion.thaw(column.stack.id())
-    paint_glow(pen, column, "#7fe6ff", motion.gathered() * (1.0 - thaw))
+    glow = if column.has_stopped { "#66747f" } else { "#7fe6ff" }
+    paint_glow(pen, column, glow, motion.gathered() * (1.0 - thaw))
     if thaw > 0.0 {
       paint_melting(pen, column, thaw, height)
     } else {
-      stacked = Brush(pen, :stacked)
-      for bubble in column.bubbles { stacked.paint(motion.pose(bubble, height)) }
+      frozen = Brush(pen, frozen_tint(column))
+      for bubble in column.bubbles { frozen.paint(motion.pose(bubble, height)) }
     }
   }
 }
 
+fn frozen_tint(column: Column) -> Tint { if column.has_stopped { :stopped } else { :stacked } }
+
 // The bubbles warm up and leave. Their outlines stay, since that money is still spent.
 fn paint_melting(pen: Pen, column: Column, thaw: F64, lake_height: F64) {
-  (frozen, warm, outline) = (Brush(pen, :stacked), Brush(pen, :melting), Brush(pen, :melted))
+  (frozen, warm, outline) = (Brush(pen, frozen_tint(column)), Brush(pen, :melting), Brush(pen, :melted))
   warmth = min(1.0, 6.0 * thaw)
   paint_glow(pen, column, "#ffab4a", warmth)
   for bubble in column.bubbles {

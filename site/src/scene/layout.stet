@@ -4,6 +4,7 @@ import math { pi }
 import random
 import time { Date }
 import ../rules/lake { Lake }
+import ../rules/last_days { LastDays }
 import ../rules/purchase { Purchase, total_of }
 import ../rules/stack { Stack }
 import ./depths { Depths }
@@ -23,7 +24,7 @@ const fingertip = 16.0
 
 // A bubble freezes at `start_x`, and then slides to `x`. Its radius is half its width.
 pub data Bubble { purchase: Purchase, start_x: F64, x: F64, y: F64, radius: F64 }
-pub data Column { stack: Stack, x: F64, width: F64, bubbles: List<Bubble> }
+pub data Column { stack: Stack, has_stopped: Bool, x: F64, width: F64, bubbles: List<Bubble> }
 pub data Layout { width: F64, depths: Depths, columns: List<Column>, loose: List<Bubble> }
 
 // The lake is wider than the room it's given if its columns need that. An empty lake has no layout.
@@ -35,7 +36,8 @@ pub fn lay_out(lake: Lake, today: Date, room: F64) -> Layout? {
   ruler = Ruler { width, depths, scale: choose_scale(lake, width, for_columns, depths) }
 
   var rng = random.new(1)
-  columns = line_up(lake.ranked_stacks(today), ruler, for_columns, edit rng)
+  last_days = LastDays(lake.purchases, today)
+  columns = line_up(lake.ranked_stacks(today), last_days, ruler, for_columns, edit rng)
   left = gutter + columns.sum(column => column.width)
   Layout { width, depths, columns, loose: scatter(lake.loose, ruler, left, edit rng) }
 }
@@ -73,14 +75,20 @@ fn columns_width(stacks: [Stack], scale: F64, most: F64) -> F64 {
   min(most, stacks.sum(stack => max(roomy_column, snug_width(stack, scale) + 3.0 * column_gap)))
 }
 
-fn line_up(stacks: [Stack], ruler: Ruler, room: F64, edit rng: random.Rng) -> List<Column> {
+fn line_up(
+  stacks: [Stack],
+  last_days: LastDays,
+  ruler: Ruler,
+  room: F64,
+  edit rng: random.Rng,
+) -> List<Column> {
   spare = columns_width(stacks, ruler.scale, room) - stacks.sum(it => snug_width(it, ruler.scale))
   var columns = List<Column>(), left = gutter
   for stack in stacks {
     width = snug_width(stack, ruler.scale) + spare / F64(stacks.size)
     x = left + width / 2.0
     bubbles = stack.charges.map(charge => Bubble { ..ruler.freeze(charge, edit rng), x })
-    columns.push(Column { stack, x, width, bubbles })
+    columns.push(Column { stack, has_stopped: last_days.has_stopped(stack), x, width, bubbles })
     left += width
   }
 

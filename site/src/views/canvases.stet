@@ -73,12 +73,13 @@ pub view Glitter(layout: Layout) {
     await next_draw()
     height = layout.depths.height()
     pen = fresh_pen(document.element("canvas#glitter"), layout.width, height) else return
-    frozen = layout.columns.filter(column => not spending.melted.has(column.stack.id()))
+    bright =
+      layout.columns.filter(it => not it.has_stopped and not spending.melted.has(it.stack.id()))
     var now = 0.0
     loop {
       pen.clear_rect(0, 0, layout.width, height)
-      paint_glitter(pen, frozen, now / 1000.0)
-      if prefers_stillness() or frozen.is_empty() { return }
+      paint_glitter(pen, bright, now / 1000.0)
+      if prefers_stillness() or bright.is_empty() { return }
       now = await Window.next_frame()
     }
   }

@@ -79,10 +79,9 @@ test "only the column that's tapped melts" {
   expect has_frozen_bubble(tab, 76.0, 336.0) and not has_frozen_bubble(tab, 148.0, 336.0)
 }
 
-// Glints lie along the upper rims of the gym's bubbles.
-fn has_glint(tab: BrowserTab) -> Bool {
-  x = only_column_x(tab)
-  for y in [212.0, 336.0, 448.0] {
+// Glints lie along the upper rims of a column's bubbles, which have to be of $16.
+fn has_glint(tab: BrowserTab, x: F64, depths: [F64]) -> Bool {
+  for y in depths {
     for step in 0..32 {
       angle = 0.1 * F64(step)
       if tab.color_at(css("#glitter"), x + 32.0 * angle.cos(), y - 12.8 * angle.sin()).a > 0 {
@@ -96,7 +95,21 @@ fn has_glint(tab: BrowserTab) -> Bool {
 
 test "a column glitters until it's melted" {
   tab = open_with(hundred_days)
-  expect has_glint(tab)
+  expect has_glint(tab, only_column_x(tab), [212.0, 336.0, 448.0])
   tab.click(css(".column"))
-  expect not has_glint(tab)
+  expect not has_glint(tab, only_column_x(tab), [212.0, 336.0, 448.0])
+}
+
+// The columns are 82 pixels wide, so the gym's middle is at 81 and the pool's at 163.
+test "a column that has stopped is dull, and only the running one glitters" {
+  set_time_limit(120s)
+  pool = ["02-14", "02-21", "02-28"].map(it => "2026-{it} Pool $16.00").join("\n")
+  tab = open_with("{hundred_days}\n{pool}")
+  expect tab.texts(css(".stopped .name")) == ["Pool"]
+  (gym, stopped) =
+    (tab.color_at(css("#columns"), 77.0, 336.0), tab.color_at(css("#columns"), 159.0, 336.0))
+  expect gym.a > 200 and gym.b > 240
+  expect stopped.a > 200 and stopped.r < 150 and stopped.g < 150 and stopped.b < 150
+  expect has_glint(tab, 81.0, [212.0, 336.0, 448.0])
+  expect not has_glint(tab, 163.0, [336.0, 364.0, 392.0])
 }
