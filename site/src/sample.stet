@@ -44,9 +44,8 @@ fn charges(subscription: Subscription, edit rng: random.Rng) -> List<Text> {
   var rows = List<Text>()
   for i in 0..subscription.count {
     due = match subscription.cadence {
-      :weekly => start.plus_days(7 * i)
-      :monthly => start.plus_months(i)
-      :yearly => start.plus_months(12 * i)
+      :weekly | :fortnightly => start.plus_days(subscription.cadence.shortest * i)
+      else => start.plus_months(12 / subscription.cadence.rhythm().per_year * i)
     }
 
     date = due?.plus_days(rng.below(subscription.shift + 1)) else continue

@@ -27,11 +27,14 @@ pub fn paint_columns(pen: Pen, layout: Layout, motion: Motion) {
   }
 }
 
-fn frozen_tint(column: Column) -> Tint { if column.has_stopped { :stopped } else { :stacked } }
+fn frozen_tint(column: Column) -> Tint {
+  if column.has_stopped { :stopped } else { :stacked }
+}
 
 // The bubbles warm up and leave. Their outlines stay, since that money is still spent.
 fn paint_melting(pen: Pen, column: Column, thaw: F64, lake_height: F64) {
-  (frozen, warm, outline) = (Brush(pen, frozen_tint(column)), Brush(pen, :melting), Brush(pen, :melted))
+  (frozen, warm, outline) =
+    (Brush(pen, frozen_tint(column)), Brush(pen, :melting), Brush(pen, :melted))
   warmth = min(1.0, 6.0 * thaw)
   paint_glow(pen, column, "#ffab4a", warmth)
   for bubble in column.bubbles {

@@ -1,15 +1,33 @@
 // How often a charge repeats, and whether its next one came on time.
 import time { Date }
+import ./rhythm { Rhythm }
 
 // A beat lasts from `shortest` to `longest` days. A charge is on time within `slack` days of that,
 // since weekends and holidays shift it. After `silence` days without one, it seems to have stopped.
 pub table Cadence | shortest: Int | longest: Int | slack: Int | silence: Int {
   weekly          | 7             | 7            | 2          | 28
+  fortnightly     | 14            | 14           | 3          | 42
   monthly         | 28            | 31           | 5          | 70
+  quarterly       | 89            | 92           | 7          | 130
+  half_yearly     | 181           | 184          | 10         | 220
   yearly          | 365           | 366          | 14         | 400
 }
 
-// How many days too short or too long a gap of `days` is for this many weeks, months or years.
+// The page guesses only these. The others are for a person to choose.
+pub const guessed_cadences = [Cadence.weekly, :monthly, :yearly]
+
+pub fn Cadence.rhythm(self) -> Rhythm {
+  match self {
+    :weekly => :weekly
+    :fortnightly => :fortnightly
+    :monthly => :monthly
+    :quarterly => :quarterly
+    :half_yearly => :half_yearly
+    :yearly => :yearly
+  }
+}
+
+// How many days too short or too long a gap of `days` is for this many beats.
 pub fn Cadence.days_off(self, days: Int, beats: Int = 1) -> Int {
   max(0, max(beats * @shortest - days, days - beats * @longest))
 }
@@ -18,7 +36,10 @@ pub fn Cadence.is_on_time(self, earlier: Date, later: Date) -> Bool {
   spec days = time.days_between(earlier, later)
   claim result == match self {
     :weekly => 5 <= days <= 9
+    :fortnightly => 11 <= days <= 17
     :monthly => 23 <= days <= 36
+    :quarterly => 82 <= days <= 99
+    :half_yearly => 171 <= days <= 194
     :yearly => 351 <= days <= 380
   }
 
@@ -37,7 +58,7 @@ pub fn Cadence.is_too_late(self, earlier: Date, later: Date) -> Bool {
 pub fn Cadence.is_in_step(self, earlier: Date, later: Date) -> Bool {
   shift = match self {
     :monthly => (later.day - earlier.day).abs()
-    :weekly | :yearly => time.days_between(earlier, later).floor_mod(@shortest)
+    else => time.days_between(earlier, later).floor_mod(@shortest)
   }
 
   min(shift, @longest - shift) <= @slack or @is_on_time(earlier, later)

@@ -1,6 +1,6 @@
 // Follows one shop's stacks through the large jumps in price at which the search stops.
 import time { Date }
-import ./cadence { Cadence }
+import ./cadence { Cadence, guessed_cadences }
 import ./next_charge { count_through, is_in_sight, lone_next }
 import ./purchase { Purchase, are_close, are_in_order, are_on_separate_lines }
 import ./regular { is_regular, only_the_next_is_in_sight }
@@ -21,7 +21,7 @@ pub fn follow_stacks(purchases: [Purchase]) -> List<Stack> {
   }
 
   var account = Account { purchases }
-  beat = Cadence.all.first_where(cadence => keeps_the_beat(cadence, purchases))
+  beat = guessed_cadences.first_where(cadence => keeps_the_beat(cadence, purchases))
   prove every cadence: Cadence {
     if is_regular(cadence, purchases) { beat == cadence }
   }

@@ -1,5 +1,5 @@
 import random
-import ./helpers { bought, bought_on, day, numbered }
+import ./helpers { GuessedCadence, bought, bought_on, day, numbered }
 
 // Each stack's rhythm and its prices in dollars, as in "monthly 10 10 12", with the oldest first.
 fn followed(purchases: List<Purchase>) -> List<Text> {
@@ -17,6 +17,7 @@ fn billed(cadence: Cadence, start: Str, prices: Str) -> List<Purchase> {
       :weekly => day(start).plus_days(7 * i)
       :monthly => day(start).plus_months(i)
       :yearly => day(start).plus_months(12 * i)
+      else => panic("the page never guesses that")
     }
 
     charges.append(bought_on("Club", 100 * dollars, [date else panic("that's in range")]))
@@ -129,7 +130,7 @@ test "a double of the latest charge stays loose" {
 }
 
 test "a shop's only charge hasn't stopped on a day when it's paid, however late that is" (
-  cadence: Cadence,
+  cadence: GuessedCadence,
   seed: u32,
 ) {
   var rng = random.new(seed)
@@ -249,6 +250,7 @@ table days_for_next(cadence: Cadence) -> (Int, Int) {
   :weekly  => (5, 9)
   :monthly => (23, 36)
   :yearly  => (351, 380)
+  else     => panic("the page never guesses that")
 }
 
 fn only_one_on_time(cadence: Cadence, charge: Purchase, among: [Purchase]) -> Purchase? {
@@ -271,7 +273,7 @@ fn outside(stacks: [Stack], purchases: [Purchase]) -> List<Purchase> {
 }
 
 test "at a busy shop, a purchase that's alone and on time is always the next charge" (
-  cadence: Cadence,
+  cadence: GuessedCadence,
   seed: u32,
 ) {
   purchases = each(busy_shop(cadence, seed), shop_with_renewals(cadence, seed))
@@ -287,7 +289,7 @@ test "at a busy shop, a purchase that's alone and on time is always the next cha
 }
 
 test "at a busy shop, a stack jumps to a new price only by a purchase that's alone and on time" (
-  cadence: Cadence,
+  cadence: GuessedCadence,
   seed: u32,
 ) {
   purchases = busy_shop(cadence, seed)
@@ -347,7 +349,7 @@ fn shop_with_renewals(cadence: Cadence, seed: u32) -> List<Purchase> {
   numbered(purchases)
 }
 
-test "at a busy shop, no late renewal stays loose" (cadence: Cadence, seed: u32) {
+test "at a busy shop, no late renewal stays loose" (cadence: GuessedCadence, seed: u32) {
   purchases = shop_with_renewals(cadence, seed)
   stacks = follow_stacks(purchases)
   missed = outside(stacks, purchases).filter(it => stacks.any(stack => is_late_renewal(it, stack)))

@@ -1,6 +1,6 @@
 import random
 import time { Date }
-import ./helpers { bought, bought_on, day, numbered }
+import ./helpers { GuessedCadence, bought, bought_on, day, numbered }
 import ./shop { Shop }
 import ./cadence { Cadence }
 
@@ -29,6 +29,11 @@ test "each rhythm is found at its third appearance, though its dates shift" {
   charges = bought("Club", 999, dates)
   expect found(charges) == ["Club {name} 3"]
   expect found(charges[..2]) == []
+}
+
+test "the page never guesses every 2 weeks, every 3 months or every 6 months" {
+  dates = each(every_days(14, "2026-01-02", 4), every_months(each(3, 6), "2026-01-02", 4))
+  expect found(bought_on("Club", 999, dates)) == []
 }
 
 test "three charges on one day aren't three appearances" {
@@ -177,13 +182,14 @@ fn wobbling_dates(edit rng: random.Rng, cadence: Cadence, count: Size) -> List<D
     :weekly => (every_days(7, start, count), 1)
     :monthly => (every_months(1, start, count), 2)
     :yearly => (every_months(12, start, count), 6)
+    else => panic("the page never guesses that")
   }
 
   dates.map(date => later(date, rng.below(2 * wobble + 1) - wobble))
 }
 
 test "a subscription is found whole, however its dates wobble and its lines are ordered" (
-  cadence: Cadence,
+  cadence: GuessedCadence,
   seed: u32,
 ) {
   var rng = random.new(seed)
@@ -199,7 +205,7 @@ test "a subscription is found whole, however its dates wobble and its lines are 
 }
 
 test "a charge that keeps coming on time keeps its one column, whatever happens to its price" (
-  cadence: Cadence,
+  cadence: GuessedCadence,
   seed: u32,
 ) {
   var rng = random.new(seed)

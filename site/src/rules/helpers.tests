@@ -1,6 +1,9 @@
 import time { Date }
+import ./cadence { Cadence }
 import ./purchase { Cents, Purchase }
 import ./shop { Shop }
+
+pub type GuessedCadence = Cadence where it is :weekly | :monthly | :yearly
 
 pub fn day(text: Str) -> Date { Date.parse(text) else panic("that isn't a date") }
 

@@ -7,7 +7,10 @@ import ./purchase { Purchase, are_in_order }
 pub spec fn is_in_sight(cadence: Cadence, charged_on: Date, date: Date) -> Bool {
   0 < time.days_between(charged_on, date) <= match cadence {
     :weekly => 9
+    :fortnightly => 17
     :monthly => 36
+    :quarterly => 99
+    :half_yearly => 194
     :yearly => 380
   }
 }

@@ -1,6 +1,6 @@
 // Describes the charges that the search is proved to find. It finds many others too.
 import time
-import ./cadence { Cadence, is_billed_on }
+import ./cadence { Cadence, guessed_cadences, is_billed_on }
 import ./next_charge { is_in_sight }
 import ./purchase { Purchase }
 
@@ -25,10 +25,11 @@ pub spec fn falls_on(cadence: Cadence, date: time.Date, day: Int) -> Bool {
   if cadence == :weekly { date.weekday() == day } else { is_billed_on(date, day) }
 }
 
-// Three charges that are on time, with small price changes. If their day shifts, one of the two
-// changes has to be a tenth at most.
+// Three weekly, monthly or yearly charges that are on time, with small price changes. If their day
+// shifts, one of the two changes has to be a tenth at most.
 pub spec fn is_clear_beginning(cadence: Cadence, charges: [Purchase]) -> Bool {
   charges.size == 3
+    and guessed_cadences.has(cadence)
     and are_on_time(cadence, charges)
     and is_small_change(charges[0], charges[1])
     and is_small_change(charges[1], charges[2])

@@ -2,9 +2,12 @@
 // which purchases are stacked, and when they've stopped.
 
 // `label` stands alone, and `after_price` is as in "$25.00 a month".
-pub table Rhythm | per_year: Int | label: Str      | after_price: Str {
-  weekly         | 52            | "weekly"        | "a week"
-  four_weekly    | 13            | "every 4 weeks" | "every 4 weeks"
-  monthly        | 12            | "monthly"       | "a month"
-  yearly         | 1             | "yearly"        | "a year"
+pub table Rhythm | per_year: Int | label: Str       | after_price: Str {
+  weekly         | 52            | "weekly"         | "a week"
+  fortnightly    | 26            | "every 2 weeks"  | "every 2 weeks"
+  four_weekly    | 13            | "every 4 weeks"  | "every 4 weeks"
+  monthly        | 12            | "monthly"        | "a month"
+  quarterly      | 4             | "every 3 months" | "every 3 months"
+  half_yearly    | 2             | "every 6 months" | "every 6 months"
+  yearly         | 1             | "yearly"         | "a year"
 }

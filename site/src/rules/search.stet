@@ -1,5 +1,5 @@
 // Finds the stacks whose price changes are small, among one shop's purchases.
-import ./cadence { Cadence }
+import ./cadence { Cadence, guessed_cadences }
 import ./chain { Chain, best_chain }
 import ./evidence
 import ./purchase { Purchase, are_close, lines_of }
@@ -86,10 +86,10 @@ fn take_chains(edit pool: List<Purchase>) -> List<Chain> {
       }
     }
 
-    candidates = Cadence.all.map(cadence => best_chain(cadence, pool))
+    candidates = guessed_cadences.map(cadence => best_chain(cadence, pool))
     prove every cadence: Cadence {
       if is_clear_beginning(cadence, pool) {
-        own = candidates[Int(cadence)]
+        own = candidates[guessed_cadences.find(cadence) else 0]
         own.cadence == cadence
           and identical(own.charges, pool)
           and every it in candidates { identical(it, own) or it.score < own.score }

@@ -1,22 +1,28 @@
 // A stack is one recurring charge, with each of its appearances.
 import time { Date }
-import ./cadence { Cadence, is_billed_on, is_next_month }
+import ./cadence { Cadence, guessed_cadences, is_billed_on, is_next_month }
 import ./purchase { Purchase, are_close, total_of }
 import ./regular { are_on_time, is_small_change }
 import ./rhythm { Rhythm }
 
 pub const fewest_charges = 3
 
-// The charges are in order, with the oldest first.
-pub type Stack { pub readonly cadence: Cadence, pub readonly charges: List<Purchase> }
+// The charges are in order, with the oldest first. `is_mine` says that the person made it by a
+// correction, and otherwise it's the page's guess.
+pub type Stack {
+  pub readonly cadence: Cadence,
+  pub readonly charges: List<Purchase>,
+  pub readonly is_mine: Bool,
+}
   claim @charges.size >= 3
-  claim every i in 1..@charges.size { can_follow(@cadence, @charges, i) }
+  claim every i in 1..@charges.size { can_follow(@cadence, @charges, i, @is_mine) }
   // Whatever can_follow comes to say, a double charge isn't two appearances, and shops don't mix.
   claim every i in 1..@charges.size {
     @charges[i - 1].date < @charges[i].date and @charges[i - 1].shop.key == @charges[i].shop.key
   }
-  // Nor is anything called recurring before three appearances with only small price changes.
-  claim every i in 1..3 {
+  // The page guesses only three rhythms, and only after three appearances with small price changes.
+  claim @is_mine or @cadence is :weekly | :monthly | :yearly
+  claim @is_mine or every i in 1..3 {
     4 * @charges[i].cents <= 5 * @charges[i - 1].cents
       and 4 * @charges[i - 1].cents <= 5 * @charges[i].cents
   }
@@ -29,35 +35,37 @@ pub type Stack { pub readonly cadence: Cadence, pub readonly charges: List<Purch
   claim 3 * count_on_time(@cadence, @charges) >= 2 * (@charges.size - 1)
 
 // This is the only way to make a stack, so no search can call anything else recurring.
-pub fn Stack.of(cadence: Cadence, charges: [Purchase]) -> Stack? {
+pub fn Stack.of(cadence: Cadence, charges: [Purchase], is_mine: Bool = false) -> Stack? {
   claim if result is some(stack) {
-    stack.cadence == cadence and identical(stack.charges, charges)
+    stack.cadence == cadence and identical(stack.charges, charges) and stack.is_mine == is_mine
   }
 
   claim if charges is [a, b, c, ..]
+      and guessed_cadences.has(cadence)
       and is_small_change(a, b)
       and is_small_change(b, c)
       and are_on_time(cadence, charges) {
     result is not none
   }
 
-  if charges.size < fewest_charges { return none }
+  if charges.size < fewest_charges or not (is_mine or guessed_cadences.has(cadence)) { return none }
   for i in 1..charges.size {
-    if not can_follow(cadence, charges, i) { return none }
+    if not can_follow(cadence, charges, i, is_mine) { return none }
   }
 
   if not keeps_the_beat(cadence, charges) { return none }
-  Stack { cadence, charges }
+  Stack { cadence, charges, is_mine }
 }
 
-// After the first three, the price may jump if the charge is on time or is back at an old price.
-fn can_follow(cadence: Cadence, charges: [Purchase], i: Int) -> Bool {
+// The price may jump if the charge is on time or is back at an old price, though not among the
+// first three of a guess.
+fn can_follow(cadence: Cadence, charges: [Purchase], i: Int, is_mine: Bool) -> Bool {
   require 1 <= i < charges.size
 
   (earlier, later) = (charges[i - 1], charges[i])
   if earlier.shop.key != later.shop.key or earlier.date >= later.date { return false }
   if are_close(earlier.cents, later.cents) { return true }
-  if i < fewest_charges { return false }
+  if i < fewest_charges and not is_mine { return false }
   cadence.is_on_time(earlier.date, later.date)
     or charges[..i].any(it => are_close(it.cents, later.cents))
 }
@@ -85,12 +93,7 @@ pub fn Stack.name(self) -> Text { @latest().shop.name_shared_with(@charges.map(i
 pub fn Stack.total(self) -> Int { total_of(@charges) }
 
 pub fn Stack.rhythm(self) -> Rhythm {
-  match @cadence {
-    :weekly => :weekly
-    :monthly if @comes_every_four_weeks() => :four_weekly
-    :monthly => :monthly
-    :yearly => :yearly
-  }
+  if @cadence == :monthly and @comes_every_four_weeks() { :four_weekly } else { @cadence.rhythm() }
 }
 
 // February and a weekend or two can shorten a few months, so it takes four gaps to tell.
@@ -113,7 +116,10 @@ pub fn Stack.yearly_cost(self) -> Int {
   claim result
     == price * match @cadence {
       :weekly => 52
+      :fortnightly => 26
       :monthly => if is_four_weekly { 13 } else { 12 }
+      :quarterly => 4
+      :half_yearly => 2
       :yearly => 1
     }
 
@@ -136,7 +142,10 @@ pub fn Stack.has_stopped(self, last_day: Date) -> Bool {
   claim result
     == (time.days_between(latest, last_day) > match @cadence {
       :weekly => 28
+      :fortnightly => 42
       :monthly => 70
+      :quarterly => 130
+      :half_yearly => 220
       :yearly => 400
     })
 

@@ -99,3 +99,30 @@ test "a charge every four weeks stops when a monthly one would" {
   expect not stack.has_stopped(day("2026-07-03"))
   expect stack.has_stopped(day("2026-07-04"))
 }
+
+test "a rhythm that only a person can choose has its own days, payments and silence" {
+  (cadence, soonest, latest, payments, silence) = each(
+    (Cadence.fortnightly, 11, 17, 26, 42),
+    (Cadence.quarterly, 82, 99, 4, 130),
+    (Cadence.half_yearly, 171, 194, 2, 220),
+  )
+  start = day("2026-01-02")
+  on_time =
+    List.filled_by(400, i => i).filter(it => cadence.is_on_time(start, days_after(start, it)))
+  expect on_time.first() == soonest and on_time.last() == latest
+
+  end = days_after(start, soonest + latest)
+  charges = bought_on("Water", 8000, [start, days_after(start, soonest), end])
+  expect Stack.of(cadence, charges) is none
+  stack = Stack.of(cadence, charges, is_mine: true) else panic("that's a stack")
+  expect stack.yearly_cost() == 8000 * payments
+  expect not stack.has_stopped(days_after(end, silence))
+  expect stack.has_stopped(days_after(end, silence + 1))
+}
+
+test "only a guess needs its first two price changes to be small" {
+  charges = bought("Gym", 4000, "2026-01-05 2026-02-05") + bought("Gym", 9000, "2026-03-05")
+  expect Stack.of(:monthly, charges) is none
+  expect Stack.of(:monthly, charges, is_mine: true) is not none
+  expect Stack.of(:monthly, charges[1..], is_mine: true) is none
+}
