@@ -20,3 +20,11 @@ pub fn numbered(take purchases: List<Purchase>) -> List<Purchase> {
   for i, edit purchase in purchases { purchase.line = i + 1 }
   purchases
 }
+
+// One shop's purchases in 2026, as in "01-17 1499, 02-12 1550", where the prices are in cents.
+pub fn priced(shop: Str, purchases: Str) -> List<Purchase> {
+  numbered(purchases.split(',').list().flat_map(purchase => {
+    [date, cents] = purchase.words().list() else panic("that's a date and a price")
+    bought(shop, cents.to_int() else panic("that's a number"), "2026-{date}")
+  }))
+}
