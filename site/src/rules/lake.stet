@@ -57,7 +57,13 @@ pub spec fn Lake.has_stack(self, cadence: Cadence, charges: [Purchase]) -> Bool 
 }
 
 // Moves the shop's loose purchases that are on these lines into a new stack, if they make one.
-pub fn Lake.gather(edit self, shop: Str, cadence: Cadence, lines: Set<Int>) -> Bool {
+pub fn Lake.gather(
+  edit self,
+  shop: Str,
+  cadence: Cadence,
+  lines: Set<Int>,
+  is_mine: Bool = false,
+) -> Bool {
   claim identical(@purchases, old @purchases)
   claim if result { @stacks.size == old @stacks.size + 1 } else { identical(self, old self) }
   claim (old @stacks).is_prefix_of(@stacks)
@@ -79,7 +85,7 @@ pub fn Lake.gather(edit self, shop: Str, cadence: Cadence, lines: Set<Int>) -> B
   proof filter_sum(@loose, it => it.shop.key == shop and lines.has(it.line), it => it.cents)
   charges = by_date(chosen)
   prove cents_in(charges) == cents_in(chosen)
-  stack = Stack.of(cadence, charges) else return false
+  stack = Stack.of(cadence, charges, is_mine) else return false
   @stacks.push(stack)
   @loose = @loose.filter(it => not (it.shop.key == shop and lines.has(it.line)))
   prove every other: Text {
@@ -98,6 +104,25 @@ proof fn other_shops_stay(loose: [Purchase], shop: Str, lines: Set<Int>, other: 
   if loose.size > 0 {
     other_shops_stay(loose[..loose.size - 1], shop, lines, other)
   }
+}
+
+// Lets loose each stack that has a charge on one of these lines.
+pub fn Lake.loosen(edit self, lines: Set<Int>) {
+  freed = @stacks.filter(stack => stack.has_any(lines)).flat_map(stack => copy stack.charges)
+  @stacks.retain(stack => not stack.has_any(lines))
+  @loose.append(freed)
+}
+
+pub fn Lake.loose_except(self, set_aside: Set<Int>) -> List<Purchase> {
+  @loose.filter(it => not set_aside.has(it.line))
+}
+
+// Adds the stacks of a lake that was made from this one's loose purchases, less those set aside.
+pub fn Lake.take_in(edit self, take rest: Lake, set_aside: Set<Int>) {
+  proved require identical(rest.purchases, @loose_except(set_aside))
+
+  @loose = rest.loose + @loose.filter(it => set_aside.has(it.line))
+  @stacks.append(rest.stacks)
 }
 
 pub data Totals { stacked: Int, loose: Int, all: Int }

@@ -92,6 +92,8 @@ pub fn Stack.id(self) -> Int { @first().line }
 pub fn Stack.name(self) -> Text { @latest().shop.name_shared_with(@charges.map(it => it.shop)) }
 pub fn Stack.total(self) -> Int { total_of(@charges) }
 
+pub fn Stack.has_any(self, lines: Set<Int>) -> Bool { @charges.any(it => lines.has(it.line)) }
+
 pub fn Stack.rhythm(self) -> Rhythm {
   if @cadence == :monthly and @comes_every_four_weeks() { :four_weekly } else { @cadence.rhythm() }
 }
