@@ -93,3 +93,17 @@ pub const box_after_its_offer = """
   2026-02-19 Box $60.00
   2026-02-26 Box $60.00
   """
+
+pub const grocer_and_netflix = """
+  2026-03-07 Grocer $100.00
+  2026-03-14 Grocer $104.00
+  2026-03-21 Grocer $98.00
+  2026-03-28 Grocer $150.00
+  2026-01-09 Netflix $15.49
+  2026-02-09 Netflix $15.49
+  2026-03-09 Netflix $15.49
+  """
+
+pub fn headline(tab: BrowserTab) -> Text { tab.texts(css("aside h2")).join("") }
+pub fn totals(tab: BrowserTab) -> Text { tab.texts(css("dd")).join(" ") }
+pub fn listed(tab: BrowserTab) -> List<Text> { tab.texts(css(".corrections li p")) }

@@ -1,10 +1,11 @@
-// The purchases that the page is showing, and which of their columns are melted.
+// The purchases that the page is showing, the person's corrections, and which columns are melted.
 import json { Json }
 import locale
 import storage
 import time { Date }
 import ./reading/statement { Choices, Statement, read_statement }
-import ./rules/freeze { freeze }
+import ./rules/corrected { correct }
+import ./rules/correction { Correction }
 import ./rules/last_days { LastDays }
 import ./rules/purchase { lines_of }
 import ./rules/savings { yearly_saving }
@@ -21,7 +22,7 @@ pub fn Pasted.statement(self) -> Statement {
 }
 
 // `melted` has stacks' ids, which mean something only for this text. So the two are saved as one.
-data Saved { pasted: Pasted? = none, melted: List<Int> = [] }
+data Saved { pasted: Pasted? = none, melted: List<Int> = [], corrections: List<Correction> = [] }
 Saved is Json
 
 live saved = storage.slot("spending", Saved {})
@@ -29,7 +30,9 @@ live saved = storage.slot("spending", Saved {})
 // The sample shows until something is pasted.
 pub live pasted = @saved.value.pasted
 pub live statement = @pasted?.statement() else read_statement(sample_statement())
-pub live lake = freeze(@statement.purchases)
+pub live corrections = @saved.value.corrections
+pub live corrected = correct(@statement.purchases, @corrections)
+pub live lake = @corrected.lake
 
 pub var today = date_now()
 live last_days = LastDays(@lake.purchases, @today)
@@ -58,8 +61,26 @@ pub fn has_stopped(stack: Stack) -> Bool { @last_days.has_stopped(stack) }
 pub fn is_in_doubt(stack: Stack) -> Bool { @last_days.is_in_doubt(stack) }
 pub fn a_year_of(stacks: [Stack]) -> Int { yearly_saving(stacks, @last_days) }
 
+// Corrections outlast an edit, unless they were made on the sample.
 pub fn show(fresh: Pasted) {
-  if @pasted != fresh { @saved.set(Saved { pasted: fresh }) }
+  if @pasted == fresh { return }
+  @saved.change(it => {
+    if it.pasted is none { it.corrections.clear() }
+    it.pasted = fresh
+    it.melted.clear()
+  })
+}
+
+// An idle correction that's made again is listed once, as the newest.
+pub fn make(correction: Correction) {
+  @saved.change(it => {
+    it.corrections.retain(other => other != correction)
+    it.corrections.push(copy correction)
+  })
+}
+
+pub fn undo(correction: Correction) {
+  @saved.change(it => it.corrections.retain(other => other != correction))
 }
 
 // The slot keeps a spare copy of any save that it couldn't wholly read, under a longer key.

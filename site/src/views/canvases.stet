@@ -15,8 +15,9 @@ var motion = Motion()
 live age = @motion.age
 pub live has_columns = @motion.gathered() > 0.9
 
+// A correction changes the lake too, but freezing it afresh would bring back the melted columns.
 task start_over {
-  restart on spending.lake
+  restart on spending.lake.purchases
 
   @motion = Motion()
 }

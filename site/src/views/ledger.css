@@ -11,6 +11,7 @@ aside {
   background: #081c34;
   box-shadow: 0 12px 40px #02081566;
   font-variant-numeric: tabular-nums;
+  outline: none;
 }
 
 @media (min-width: 900px) {
@@ -40,7 +41,24 @@ ul {
   list-style: none;
 }
 
-li { margin: 0; }
+li {
+  position: relative;
+  margin: 0;
+}
+
+/* It lies in the corner that a charge's small print leaves clear. */
+.correct {
+  position: absolute;
+  right: 2px;
+  bottom: 6px;
+  height: 24px;
+  min-height: 0;
+  padding: 0 8px;
+  color: var(--primary-text);
+  font-size: 12px;
+  text-decoration: underline;
+  text-underline-offset: 3px;
+}
 
 .charge {
   display: grid;
@@ -66,6 +84,9 @@ li { margin: 0; }
 
 .charge small {
   grid-column: 1 / -1;
+  align-content: center;
+  min-height: 26px;
+  padding-right: 86px;
   color: var(--mist);
   font-size: 12px;
 }

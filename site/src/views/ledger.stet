@@ -2,6 +2,7 @@
 import locale
 import ../rules/stack { Stack }
 import ../spending { a_year_of, has_stopped, is_in_doubt, money }
+import ./corrections { CorrectColumn, CorrectionList }
 import ./purchase_table { PurchasesButton }
 import ./savings { SavingTotal }
 import ./totals { Totals }
@@ -9,7 +10,7 @@ import ./totals { Totals }
 pub view Ledger() {
   live stacks = spending.lake.ranked_stacks(spending.today)
 
-  <aside aria-label="Ledger">
+  <aside aria-label="Ledger" tabindex="-1">
     <header>
       if spending.lake.span() is some(span) {
         <p class="period">
@@ -22,11 +23,14 @@ pub view Ledger() {
     if not @stacks.is_empty() {
       <SavingTotal/>
       <ul>
-        for stack in @stacks key stack.id() { <li><Charge stack={stack}/></li> }
+        for stack in @stacks key stack.id() {
+          <li><Charge stack={stack}/><CorrectColumn stack={stack} class="small ghost correct"/></li>
+        }
       </ul>
     }
     <Totals/>
     <PurchasesButton/>
+    <CorrectionList/>
   </aside>
 }
 
@@ -58,7 +62,10 @@ view Charge(stack: Stack) {
     aria-pressed={spending.melted.has(stack.id())}
     on.click={spending.melt_or_refreeze(stack.id())}
   >
-    <span class="name">{stack.name()}</span>
+    <span>
+      <span class="name">{stack.name()}</span>
+      if stack.is_mine { " " <span class="badge primary">"Mine"</span> }
+    </span>
     " "
     <span class="yearly">
       if has_stopped(stack) { "Stopped" } else { {money(stack.yearly_cost())} }

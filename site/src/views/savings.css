@@ -2,6 +2,7 @@
   position: fixed;
   inset: auto 12px 12px;
   z-index: 2;
+  outline: none;
 }
 
 /* On a wide screen, the card lies over the loose bubbles and leaves the columns clear. */
@@ -55,7 +56,12 @@
 
 .saving .note { color: var(--ember); }
 
-.saving button {
+.correct {
+  justify-self: start;
+  margin-top: 4px;
+}
+
+.dismiss {
   position: absolute;
   top: 8px;
   right: 8px;

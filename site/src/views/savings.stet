@@ -3,14 +3,16 @@ import icons { Icon }
 import locale
 import ../rules/stack { Stack }
 import ../spending { a_year_of, has_stopped, money }
+import ./corrections { CorrectColumn }
 
 pub view SavingCard() {
-  <div class="dock" role="status">
+  <div class="dock" role="status" tabindex="-1">
     if spending.featured is some(stack) {
       <article class="saving" key={stack.id()}>
         <Saving stack={stack}/>
+        <CorrectColumn stack={stack} class="small correct"/>
         <button
-          class="ghost icon small"
+          class="ghost icon small dismiss"
           aria-label="Dismiss"
           on.click={spending.dismiss_featured()}
         >
