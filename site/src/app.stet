@@ -5,6 +5,7 @@ import ./views/backdrop { Backdrop }
 import ./views/lake_view { LakeView }
 import ./views/ledger { Ledger }
 import ./views/paste_dialog { PasteButton }
+import ./views/purchase_dialog { PurchaseDialog }
 import ./views/savings { SavingCard }
 
 // Nearly everything is on a canvas, so there's no use in sending the first screen as HTML.
@@ -50,6 +51,7 @@ view Page() {
       <Ledger/>
     </main>
     <SavingCard/>
+    <PurchaseDialog/>
     <dialog.ConfirmDialog/>
   </div>
 }

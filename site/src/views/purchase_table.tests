@@ -14,7 +14,7 @@ test "each purchase is listed once, and can be sorted by cost and searched for" 
     "Gym 2026-01-31 monthly $16.00",
   ]
 
-  amounts = css("tbody td:last-child")
+  amounts = css("tbody td:nth-child(4)")
   tab.click(css("th button", text: "Amount"))
   expect tab.texts(amounts) == ["$4.00", "$16.00", "$16.00", "$16.00", "$64.00"]
   tab.type(css("input[type=search]"), "cafe")

@@ -1,0 +1,174 @@
+import test_tabs { BrowserTab, css, role, wait }
+import ../helpers {
+  freeze_in, headline, listed, monthly, only_column_x, open_still, open_with, totals,
+}
+
+with test_tabs
+
+const charges = css(".charge")
+const dialog_box = css("dialog.purchase")
+
+// A purchase is given as in "Gym, $16.00 on 2026-01-31".
+fn open_dialog(tab: BrowserTab, purchase: Str) {
+  tab.click("See every purchase")
+  tab.click("Correct {purchase}")
+}
+
+fn choose(tab: BrowserTab, choice: Str) {
+  tab.click(css("dialog.purchase button", text: choice))
+  tab.click("Close")
+}
+
+fn correct(tab: BrowserTab, purchase: Str, choice: Str) {
+  open_dialog(tab, purchase)
+  choose(tab, choice)
+}
+
+test "a one-off isn't a new price, but counts in the total and for its export's last day" {
+  set_time_limit(120s)
+  bazaar = monthly("Bazaar", 17, "14.99 ".repeat(4)) + "2026-05-15 Bazaar $249.00"
+  tab = open_with(bazaar)
+  expect headline(tab) == "1 running charge costs $2,988.00 a year"
+  correct(tab, "Bazaar, $249.00 on 2026-05-15", "One-off")
+  expect headline(tab) == "1 running charge costs $179.88 a year"
+  expect totals(tab) == "$59.96 + $249.00 = $308.96"
+
+  freeze_in(tab, "{bazaar}\n2026-07-01 Cafe $4.00")
+  correct(tab, "Cafe, $4.00 on 2026-07-01", "One-off")
+  expect tab.texts(charges) == ["Bazaar Stopped $14.99 a month, until Apr 17, 2026"]
+  expect listed(tab)
+    == ["Bazaar is a one-off $249.00 on May 15, 2026", "Cafe is a one-off $4.00 on Jul 1, 2026"]
+
+  // The oldest bubble is 448 pixels deep.
+  wait(100ms)
+  color = tab.color_at(css("#columns"), only_column_x(tab) - 4.0, 448.0)
+  expect color.a > 200 and color.b < 150
+}
+
+test "a rhythm that doesn't fit is refused, and every 2 weeks melts and stops like any other" {
+  set_time_limit(120s)
+  cleaner =
+    ["01-02", "01-16", "01-30", "02-27", "03-13"].map(it => "2026-{it} Cleaner $80.00\n").join("")
+  tab = open_with(cleaner)
+  expect tab.is_visible("5 loose")
+  open_dialog(tab, "Cleaner, $80.00 on 2026-01-30")
+  for (rhythm, lack) in [
+    ("every 3 months", "charges. A column needs three."),
+    ("weekly", "gaps on time. A column needs two in three."),
+  ] {
+    tab.click(css(".rhythms button", text: rhythm))
+    expect tab.texts(role(:alert)) == ["That can't repeat {rhythm}. It has too few {lack}"]
+  }
+
+  choose(tab, "every 2 weeks")
+  expect listed(tab) == ["Cleaner repeats every 2 weeks $80.00 on Jan 30, 2026"]
+  expect tab.texts(charges) == ["Cleaner Mine $2,080.00 $80.00 every 2 weeks"]
+  expect tab.is_visible("5 in columns")
+  tab.click("Melt Cleaner, $80.00 every 2 weeks")
+  expect tab.texts(css(".total p")) == ["Melting 1 saves $2,080.00 a year"]
+  expect tab.has_text(css(".saving p"), "That's 26 payments of $80.00.")
+  expect tab.texts(css(".correct")) == ["Undo", "Undo"]
+
+  freeze_in(tab, "{cleaner}2026-04-24 Cafe $4.00")
+  expect headline(tab) == "1 running charge costs $2,080.00 a year"
+  freeze_in(tab, "{cleaner}2026-04-25 Cafe $4.00")
+  expect headline(tab) == "Every recurring charge has stopped"
+}
+
+test "a correction is idle while its column is too short or its purchase is gone" {
+  set_time_limit(120s)
+  (january, april, july) =
+    ("2026-01-10 Water $90.00\n", "2026-04-10 Water $130.00\n", "2026-07-10 Water $85.00\n")
+  said = "Water repeats every 3 months $130.00 on Apr 10, 2026"
+  tab = open_with("{january}{april}{july}")
+  correct(tab, "Water, $130.00 on 2026-04-10", "every 3 months")
+  expect tab.texts(charges) == ["Water Mine $340.00 $85.00 every 3 months"]
+
+  freeze_in(tab, "{january}{april}")
+  expect tab.is_visible("2 loose")
+  expect listed(tab) == ["{said} Idle. It has too few charges. A column needs three."]
+  freeze_in(tab, "{january}{july}")
+  expect listed(tab) == ["{said} Idle. That purchase isn't here now."]
+
+  freeze_in(tab, "{january}{april}{july}2026-10-10 Water $95.00")
+  expect headline(tab) == "1 running charge costs $380.00 a year"
+  expect tab.is_visible("4 in columns") and listed(tab) == [said]
+}
+
+test "my column takes the place of two guesses in every tab, until it's undone" {
+  set_time_limit(120s)
+  years =
+    ["2024", "2025", "2026"].map(it => "{it}-03-01 Insurer $612.00\n{it}-09-01 Insurer $612.00")
+  (tab, other) = (open_with(years.join("\n")), open_still())
+  yearly = List<Text>.filled(2, "Insurer $612.00 $612.00 a year")
+  expect tab.texts(charges) == yearly
+  correct(tab, "Insurer, $612.00 on 2026-09-01", "every 6 months")
+  for shown in [tab, other] {
+    expect shown.texts(charges) == ["Insurer Mine $1,224.00 $612.00 every 6 months"]
+    shown.click("See every purchase")
+    expect shown.texts(css("tbody td:nth-child(3)")) == List<Text>.filled(6, "every 6 months")
+    shown.click("Close")
+  }
+
+  other.click("Undo: Insurer, $612.00 every 6 months")
+  expect tab.texts(charges) == yearly and listed(tab) == []
+}
+
+test "a one-off changes my column, or makes its correction idle" {
+  set_time_limit(120s)
+  orders = "2026-02-12 Bazaar $15.50\n2026-04-02 Bazaar $61.20\n2026-04-18 Bazaar $33.00"
+  tab = open_with(monthly("Bazaar", 17, "14.99 ".repeat(3)) + orders)
+  correct(tab, "Bazaar, $14.99 on 2026-01-17", "monthly")
+  expect tab.texts(charges) == ["Bazaar Mine $179.88 $14.99 a month"]
+  expect totals(tab) == "$44.97 + $109.70 = $154.67"
+
+  // Neither a purchase in my column nor a one-off is offered a rhythm.
+  open_dialog(tab, "Bazaar, $14.99 on 2026-02-17")
+  expect tab.count(css(".rhythms")) == 0
+  choose(tab, "One-off")
+  expect totals(tab) == "$45.48 + $109.19 = $154.67"
+  open_dialog(tab, "Bazaar, $14.99 on 2026-02-17")
+  expect tab.texts(css("tbody td:nth-child(3)"))
+    == ["no", "no", "monthly", "one-off", "monthly", "monthly"]
+  expect tab.count(css(".rhythms")) == 0
+  choose(tab, "Undo")
+
+  correct(tab, "Bazaar, $14.99 on 2026-01-17", "One-off")
+  expect totals(tab) == "$0.00 + $154.67 = $154.67"
+  expect listed(tab) == [
+    "Bazaar repeats monthly $14.99 on Jan 17, 2026 Idle. That purchase is a one-off.",
+    "Bazaar is a one-off $14.99 on Jan 17, 2026",
+  ]
+}
+
+test "a purchase is corrected from the table by touch or by keyboard" {
+  set_time_limit(120s)
+  tab = open_with(monthly("Club", 1, "8.00 8.00 20.00"))
+  is_touch = each(true, false)
+  if is_touch { tab.resize(390, 800) }
+  pencil = "Correct Club, $20.00 on 2026-03-01"
+  for button in [
+    "See every purchase",
+    pencil,
+    css(".rhythms button", text: "monthly"),
+    pencil,
+    "One-off",
+  ] {
+    wait(1s)
+    if is_touch { tab.tap(button) } else { tab.press_in(button, "enter") }
+  }
+
+  expect tab.count(dialog_box) == 0 and (is_touch or tab.is_focused(pencil))
+  tab.press("escape")
+  expect listed(tab).size == 2
+}
+
+test "the dialog closes if another tab edits the purchases, but not for a correction there" {
+  gym = monthly("Gym", 5, "40 40 40")
+  (tab, other) = (open_with(gym), open_still())
+  open_dialog(tab, "Gym, $40.00 on 2026-01-05")
+  other.click("Not recurring: Gym, $40.00 a month")
+  expect tab.count(dialog_box) == 1
+  freeze_in(other, "2026-01-01 Cafe $4\n{gym}")
+  expect tab.count(dialog_box) == 0
+}
