@@ -1,4 +1,4 @@
-.ring, .tip {
+.ring, .callout {
   position: absolute;
   pointer-events: none;
 }
@@ -10,8 +10,10 @@
   translate: -50% -50%;
 }
 
-.tip {
-  margin: 0;
+.callout {
+  display: grid;
+  grid-template-columns: minmax(0, 1fr);
+  gap: 4px;
   padding: 6px 8px;
   border: 1px solid #bfe6ff50;
   border-radius: 8px;
@@ -20,6 +22,19 @@
   line-height: 1.35;
   text-align: center;
   translate: 0 calc(-100% - 6px);
+}
+
+.tip { margin: 0; }
+
+button { pointer-events: auto; }
+
+small {
+  color: var(--primary-text);
+  font-size: 11px;
+}
+
+@media (hover: none) {
+  small { display: none; }
 }
 
 .tip strong {

@@ -1,5 +1,5 @@
-import test_tabs { BrowserTab, css }
-import ../helpers { hundred_days, only_column_x, open_with }
+import test_tabs { BrowserTab, css, wait }
+import ../helpers { hundred_days, listed, only_column_x, open_with }
 
 with test_tabs
 
@@ -42,4 +42,37 @@ test "a finger that scrolls along a column doesn't melt it, and one that taps do
   expect tab.attribute(css(".column"), "aria-pressed") == "false" and tab.count(tip) == 0
   tab.tap(css(".column"))
   expect tab.attribute(css(".column"), "aria-pressed") == "true"
+}
+
+test "a loose bubble is corrected by a click, or by a tap and then its tip's button" {
+  set_time_limit(120s)
+  tab = open_with(hundred_days)
+  x = find_cafe(tab)
+  if each(true, false) {
+    tab.finger_down(scene, x, 128.0)
+    tab.finger_up()
+    expect tab.count(css("dialog")) == 0
+    wait(1s)
+    tab.tap("Correct")
+  } else {
+    tab.point_at(scene, x, 128.0)
+    expect tab.is_visible("Click to correct")
+    tab.pointer_down()
+    tab.pointer_up()
+  }
+
+  wait(1s)
+  tab.click("One-off")
+  expect listed(tab) == ["Cafe is a one-off $4.00 on Apr 21, 2026"]
+}
+
+test "a tap on a column's bubble only melts it, and takes away a loose bubble's button" {
+  tab = open_with(hundred_days)
+  tab.finger_down(scene, find_cafe(tab), 128.0)
+  tab.finger_up()
+  expect tab.is_visible("Correct")
+  tab.finger_down(scene, only_column_x(tab), 336.0)
+  tab.finger_up()
+  expect tab.attribute(css(".column"), "aria-pressed") == "true" and tab.count(css("dialog")) == 0
+  expect tab.texts(css(".callout")) == ["Gym $16.00 on Feb 28, 2026"]
 }

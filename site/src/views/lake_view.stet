@@ -1,10 +1,11 @@
 // The lake in cross-section. The bubbles are on a canvas, and the words are laid over it.
 import browser
 import locale
-import ../scene/layout { Column, Layout, lay_out }
+import ../scene/layout { Bubble, Column, Layout, lay_out }
 import ../spending
 import ./bubble_tip { BubbleTip }
 import ./canvases { Bubbles, Glitter }
+import ./purchase_dialog
 
 var room = 0.0
 live layout = lay_out(spending.lake, spending.today, @room)
@@ -21,11 +22,30 @@ pub view LakeView() {
 
 view Scene(layout: Layout) {
   var pointer: (F64, F64)? = none
+  var tapped: Bubble? = none
+  live pointed: Bubble? = if @pointer is some((x, y)) { layout.bubble_at(x, y) } else { none }
+
+  fn point(at: (F64, F64)?) {
+    @pointer = at
+    @tapped = none
+  }
 
   task drop_tip {
     restart on layout
 
-    @pointer = none
+    point(none)
+  }
+
+  fn correct(bubble: Bubble) {
+    point(none)
+    purchase_dialog.open_for(bubble.purchase)
+  }
+
+  // A finger can't hover, so its tap only brings up the tip, which has a button.
+  fn press(is_touch: Bool) {
+    bubble = copy @pointed else return
+    if not canvases.has_columns or not is_loose(bubble) { return }
+    if is_touch { @tapped = bubble } else { correct(bubble) }
   }
 
   <div
@@ -34,9 +54,11 @@ view Scene(layout: Layout) {
     style.width="{layout.width}px"
     style.height="{layout.depths.height()}px"
     on.pointerenter={@pointer = (event.x, event.y)}
-    on.pointermove={@pointer = (event.x, event.y)}
+    on.pointerdown={point((event.x, event.y))}
+    on.pointermove={point((event.x, event.y))}
     on.pointerleave={if not event.touch { @pointer = none }}
-    on.pointercancel={@pointer = none}
+    on.pointercancel={point(none)}
+    on.click={press(event.touch)}
   >
     for mark in layout.depths.marks() key "{mark.month}" {
       <div class="mark" style.top="{mark.y}px" aria-hidden="true">
@@ -46,13 +68,13 @@ view Scene(layout: Layout) {
     <Bubbles layout={layout}/>
     if canvases.has_columns { <Glitter layout={layout}/> }
     for column in layout.columns key column.stack.id() { <ColumnButton column={column}/> }
-    if canvases.has_columns
-        and @pointer is some((x, y))
-        and layout.bubble_at(x, y) is some(bubble) {
-      <BubbleTip bubble={bubble} lake_width={layout.width}/>
+    if canvases.has_columns and (@tapped else @pointed) is some(bubble) {
+      <BubbleTip bubble={bubble} lake_width={layout.width} is_loose={is_loose(bubble)} is_tapped={@tapped is not none} on.correct={correct(bubble)}/>
     }
   </div>
 }
+
+fn is_loose(bubble: Bubble) -> Bool { spending.lake.loose.has(bubble.purchase) }
 
 // A real button lies over each column, so a keyboard or a screen reader can melt it too.
 view ColumnButton(column: Column) {
@@ -65,7 +87,10 @@ view ColumnButton(column: Column) {
     style.width="{column.width}px"
     aria-label="Melt {stack.name()}, {price} {stack.rhythm().after_price}"
     aria-pressed={spending.melted.has(stack.id())}
-    on.click={spending.melt_or_refreeze(stack.id())}
+    on.click={
+      event.stop_propagation()
+      spending.melt_or_refreeze(stack.id())
+    }
   >
     <span>{stack.name()}</span>
   </button>

@@ -11,10 +11,14 @@ header { align-items: start; }
 
 h2 { overflow-wrap: anywhere; }
 
-p { margin: 0; }
+.choice p { margin: 0; }
 
 .rhythms {
   display: grid;
-  grid-template-columns: 1fr 1fr;
+  grid-template-columns: repeat(2, minmax(0, 1fr));
   gap: 8px;
 }
+
+.rhythms button { padding-inline: 4px; }
+
+.alert { margin-top: 12px; }
