@@ -1,7 +1,7 @@
 // Finds the likeliest run of repeating charges among one shop's purchases. It only proposes, and
 // evidence.stet decides whether the run is more than chance.
 import time
-import ./cadence { Cadence }
+import ./cadence { Cadence, guessed_cadences }
 import ./purchase { Purchase, are_close }
 import ./regular { is_clear_beginning }
 
@@ -20,6 +20,7 @@ pub data Chain { cadence: Cadence, charges: List<Purchase>, score: Int }
 
 // The purchases have to be in order of date.
 pub fn best_chain(cadence: Cadence, purchases: [Purchase]) -> Chain {
+  proved require guessed_cadences.has(cadence)
   claim result.cadence == cadence
 
   // A clear beginning is a chain, and scores better at its own rhythm than at any other.

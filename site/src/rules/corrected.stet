@@ -3,7 +3,7 @@ import ./cadence { Cadence }
 import ./correction { Correction }
 import ./freeze { freeze }
 import ./grow { grow }
-import ./lake { Lake }
+import ./lake { Lake, a_stack_holds_purchases }
 import ./purchase { Purchase, are_on_separate_lines, lines_of }
 import ./stack { fewest_charges, keeps_the_beat }
 
@@ -30,9 +30,29 @@ pub type Corrected {
 pub fn correct(purchases: [Purchase], corrections: [Correction]) -> Corrected {
   proved require are_on_separate_lines(purchases)
 
+  // With the lake's own claims, this says that no correction changes the total.
+  claim identical(result.lake.purchases, purchases)
+  claim if corrections.is_empty() { identical(result.lake, freeze(purchases)) }
+
+  // A one-off is never in a column, and what's not recurring is never in a guess.
+  claim every correction in corrections {
+    every purchase in correction.marked(purchases) {
+      every stack in result.lake.stacks {
+        if stack.charges.has(purchase) {
+          correction.ruling is not :one_off(_)
+            and (stack.is_mine or correction.ruling is not :not_recurring(_))
+        }
+      }
+    }
+  }
+
   one_offs = lines_marked(corrections.filter(it => it.ruling is :one_off(_)), purchases)
   var corrected = Corrected { lake: Lake(purchases), one_offs }
   for at, correction in corrections {
+    invariant identical(corrected.lake.purchases, purchases) and corrected.one_offs == one_offs
+    invariant every stack in corrected.lake.stacks { stack.is_mine and not stack.has_any(one_offs) }
+    invariant if at == 0 { identical(corrected.lake, Lake(purchases)) }
+
     if correction.ruling is not :repeats(_, cadence) { continue }
     corrected.make_column(correction, cadence) catch obstacle { corrected.idle[at] = obstacle }
   }
@@ -48,18 +68,46 @@ pub fn correct(purchases: [Purchase], corrections: [Correction]) -> Corrected {
     }
   }
 
-  guessed.loosen(lines_marked(corrections.filter(it => it.ruling is :not_recurring(_)), purchases))
+  rejected = lines_marked(corrections.filter(it => it.ruling is :not_recurring(_)), purchases)
+  guessed.loosen(rejected)
+  prove every stack in guessed.stacks { not stack.has_any(one_offs) } by {
+    a_stack_holds_purchases(guessed, stack)
+  }
+
   corrected.lake.take_in(guessed, one_offs)
+  prove every stack in corrected.lake.stacks {
+    not stack.has_any(one_offs) and (stack.is_mine or not stack.has_any(rejected))
+  }
+
+  prove every correction in corrections {
+    every purchase in correction.marked(purchases) {
+      (correction.ruling is not :one_off(_) or one_offs.has(purchase.line))
+        and (correction.ruling is not :not_recurring(_) or rejected.has(purchase.line))
+    }
+  }
+
   corrected
 }
 
 fn lines_marked(corrections: [Correction], purchases: [Purchase]) -> Set<Int> {
+  claim every correction in corrections {
+    every purchase in correction.marked(purchases) { result.has(purchase.line) }
+  }
+
+  claim if corrections.is_empty() { result.is_empty() }
+
   lines_of(corrections.flat_map(it => it.marked(purchases)))
 }
 
 fn Corrected.make_column(edit self, correction: Correction, cadence: Cadence) fails Obstacle {
+  claim identical(@lake.purchases, old @lake.purchases) and identical(@one_offs, old @one_offs)
+  claim every stack in @lake.stacks {
+    (old @lake.stacks).has(stack) or (stack.is_mine and not stack.has_any(@one_offs))
+  }
+
   [start] = correction.marked(@lake.purchases) else fail Obstacle.gone
   lines = lines_of(@column_from(start, cadence))
+  prove every line in lines { not @one_offs.has(line) }
   if not @lake.gather(start.shop.key, cadence, lines, is_mine: true) {
     panic("a column that has enough charges and gaps on time is a stack")
   }
@@ -70,6 +118,8 @@ fn Corrected.make_column(edit self, correction: Correction, cadence: Cadence) fa
 // The charges of the column that the person would get, if they now said that this repeats.
 pub fn Corrected.column_from(self, start: Purchase, cadence: Cadence) -> List<Purchase>
     fails Obstacle {
+  claim if succeeds { result.all(it => not @one_offs.has(it.line)) }
+
   if @one_offs.has(start.line) { fail Obstacle.one_off }
   if @makers.has(start.line) { fail Obstacle.taken }
   left = @lake.purchases.filter(

@@ -14,17 +14,23 @@ pub data Correction { shop: Shop, ruling: Ruling }
 pub Correction is Json
 
 pub fn not_recurring(stack: Stack, purchases: [Purchase]) -> Correction {
+  claim result.ruling is :not_recurring(_) and result.marked(purchases) == stack.charges
+
   shop = Shop { ..stack.latest().shop, name: stack.name() }
   at_shop = from_shop(shop, purchases)
   Correction { shop, ruling: :not_recurring(stack.charges.map(it => mark_of(it, at_shop))) }
 }
 
 pub fn one_off(purchase: Purchase, purchases: [Purchase]) -> Correction {
+  claim result.ruling is :one_off(_) and result.marked(purchases) == [purchase]
+
   mark = mark_of(purchase, from_shop(purchase.shop, purchases))
   Correction { shop: purchase.shop, ruling: :one_off(mark) }
 }
 
 pub fn repeats(purchase: Purchase, cadence: Cadence, purchases: [Purchase]) -> Correction {
+  claim result.marked(purchases) == [purchase]
+
   mark = mark_of(purchase, from_shop(purchase.shop, purchases))
   Correction { shop: purchase.shop, ruling: :repeats(mark, cadence) }
 }

@@ -2,7 +2,9 @@
 import time { Date }
 import ./cadence { Cadence }
 import ./last_days { LastDays }
-import ./purchase { Purchase, are_on_separate_lines, bought_at, by_date, total_of }
+import ./purchase {
+  Purchase, a_part_is_on_separate_lines, are_on_separate_lines, bought_at, by_date, total_of,
+}
 import ./regular { is_regular }
 import ./stack { Stack }
 
@@ -43,6 +45,15 @@ pub proof fn an_id_picks_out_one_stack(lake: Lake, i: Int, j: Int) {
   }
 }
 
+pub proof fn a_stack_holds_purchases(lake: Lake, stack: Stack) {
+  require lake.stacks.has(stack)
+  claim every charge in stack.charges { lake.purchases.has(charge) }
+
+  prove every charge in stack.charges { lake.purchases.has(charge) } by {
+    a_charge_is_a_purchase(lake, lake.stacks.find(stack) else 0, charge)
+  }
+}
+
 proof fn a_charge_is_a_purchase(lake: Lake, at: Int, charge: Purchase) {
   require 0 <= at < lake.stacks.size and lake.stacks[at].charges.count_of(charge) >= 1
 
@@ -67,6 +78,10 @@ pub fn Lake.gather(
   claim identical(@purchases, old @purchases)
   claim if result { @stacks.size == old @stacks.size + 1 } else { identical(self, old self) }
   claim (old @stacks).is_prefix_of(@stacks)
+  claim if result and @stacks.last() is some(stack) {
+    stack.is_mine == is_mine and stack.charges.all(it => lines.has(it.line))
+  }
+
   claim every other: Text {
     other == shop or identical(bought_at(other, @loose), bought_at(other, old @loose))
   }
@@ -108,18 +123,55 @@ proof fn other_shops_stay(loose: [Purchase], shop: Str, lines: Set<Int>, other: 
 
 // Lets loose each stack that has a charge on one of these lines.
 pub fn Lake.loosen(edit self, lines: Set<Int>) {
+  claim identical(@purchases, old @purchases)
+  claim identical(@stacks, (old @stacks).filter(stack => not stack.has_any(lines)))
+  claim if lines.is_empty() { identical(self, old self) }
+
   freed = @stacks.filter(stack => stack.has_any(lines)).flat_map(stack => copy stack.charges)
   @stacks.retain(stack => not stack.has_any(lines))
-  @loose.append(freed)
+  @loose.extend(freed)
+  proof each_cent_is_kept_or_freed(old @stacks, lines)
+  prove every purchase: Purchase {
+    @stacks.sum(stack => stack.charges.count_of(purchase)) + freed.count_of(purchase)
+      == (old @stacks).sum(stack => stack.charges.count_of(purchase))
+  } by {
+    each_charge_is_kept_or_freed(old @stacks, lines, purchase)
+  }
+}
+
+proof fn each_charge_is_kept_or_freed(stacks: [Stack], lines: Set<Int>, purchase: Purchase) {
+  spec kept = stacks.filter(stack => not stack.has_any(lines))
+  spec freed = stacks.filter(stack => stack.has_any(lines)).flat_map(stack => copy stack.charges)
+  claim kept.sum(stack => stack.charges.count_of(purchase)) + freed.count_of(purchase)
+    == stacks.sum(stack => stack.charges.count_of(purchase))
+
+  if stacks.size > 0 {
+    each_charge_is_kept_or_freed(stacks[..stacks.size - 1], lines, purchase)
+  }
+}
+
+proof fn each_cent_is_kept_or_freed(stacks: [Stack], lines: Set<Int>) {
+  spec kept = stacks.filter(stack => not stack.has_any(lines))
+  spec freed = stacks.filter(stack => stack.has_any(lines)).flat_map(stack => copy stack.charges)
+  claim kept.sum(stack => cents_in(stack.charges)) + cents_in(freed)
+    == stacks.sum(stack => cents_in(stack.charges))
+
+  if stacks.size > 0 { each_cent_is_kept_or_freed(stacks[..stacks.size - 1], lines) }
 }
 
 pub fn Lake.loose_except(self, set_aside: Set<Int>) -> List<Purchase> {
+  claim identical(result, @loose.filter(it => not set_aside.has(it.line)))
+  claim are_on_separate_lines(result)
+
+  proof a_part_is_on_separate_lines(@loose, @purchases)
   @loose.filter(it => not set_aside.has(it.line))
 }
 
 // Adds the stacks of a lake that was made from this one's loose purchases, less those set aside.
 pub fn Lake.take_in(edit self, take rest: Lake, set_aside: Set<Int>) {
   proved require identical(rest.purchases, @loose_except(set_aside))
+  claim identical(@purchases, old @purchases) and identical(@stacks, old @stacks + old rest.stacks)
+  claim if set_aside.is_empty() { identical(@loose, old rest.loose) }
 
   @loose = rest.loose + @loose.filter(it => set_aside.has(it.line))
   @stacks.append(rest.stacks)

@@ -12,6 +12,21 @@ pub spec fn are_on_separate_lines(purchases: [Purchase]) -> Bool {
   purchases.all_distinct(it => it.line)
 }
 
+pub proof fn a_part_is_on_separate_lines(part: [Purchase], whole: [Purchase]) {
+  require are_on_separate_lines(whole)
+  require every purchase: Purchase { part.count_of(purchase) <= whole.count_of(purchase) }
+  claim are_on_separate_lines(part)
+
+  if part.size > 0 {
+    (earlier, last) = (part[..part.size - 1], part[part.size - 1])
+    a_part_is_on_separate_lines(earlier, whole)
+    prove whole.count_of(last) == 1
+    prove not earlier.has(last)
+    prove every other in earlier { whole.has(other) and other.line != last.line }
+    distinct_push(earlier, last, it => it.line)
+  }
+}
+
 pub spec fn are_in_order(purchases: [Purchase]) -> Bool {
   every j in 0..purchases.size {
     every i in 0..j { purchases[i].date <= purchases[j].date }
@@ -29,7 +44,12 @@ pub fn by_date(purchases: [Purchase]) -> List<Purchase> {
 }
 
 pub fn total_of(purchases: [Purchase]) -> Int { purchases.sum(purchase => purchase.cents) }
-pub fn lines_of(purchases: [Purchase]) -> Set<Int> { Set.of(purchases.map(it => it.line)) }
+
+pub fn lines_of(purchases: [Purchase]) -> Set<Int> {
+  claim every line: Int { result.has(line) == purchases.any(it => it.line == line) }
+
+  Set.of(purchases.map(it => it.line))
+}
 
 // A price change is small if the higher price is at most a quarter more than the lower.
 pub fn are_close(a: Cents, b: Cents) -> Bool { 4 * max(a, b) <= 5 * min(a, b) }

@@ -50,6 +50,7 @@ view Scene(layout: Layout) {
 
   <div
     class="scene"
+    role="presentation"
     class.forming={not canvases.has_columns}
     style.width="{layout.width}px"
     style.height="{layout.depths.height()}px"
@@ -69,7 +70,13 @@ view Scene(layout: Layout) {
     if canvases.has_columns { <Glitter layout={layout}/> }
     for column in layout.columns key column.stack.id() { <ColumnButton column={column}/> }
     if canvases.has_columns and (@tapped else @pointed) is some(bubble) {
-      <BubbleTip bubble={bubble} lake_width={layout.width} is_loose={is_loose(bubble)} is_tapped={@tapped is not none} on.correct={correct(bubble)}/>
+      <BubbleTip
+        bubble={bubble}
+        lake_width={layout.width}
+        is_loose={is_loose(bubble)}
+        is_tapped={@tapped is not none}
+        on.correct={correct(bubble)}
+      />
     }
   </div>
 }
