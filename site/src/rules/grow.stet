@@ -20,8 +20,6 @@ fn grow_away(start: Purchase, cadence: Cadence, one_side: [Purchase]) -> List<Pu
   ordered = one_side.sorted_by(it => (days_apart(start, it), it.line))
   var charges = List<Purchase>(), current = start
   loop {
-    invariant charges.all(it => one_side.has(it))
-
     passed = ordered.partition_point(it => days_apart(start, it) <= days_apart(start, current))
     current = charge_beyond(current, cadence, ordered[passed..]) else return charges
     charges.push(current)

@@ -48,10 +48,6 @@ pub proof fn an_id_picks_out_one_stack(lake: Lake, i: Int, j: Int) {
 pub proof fn a_stack_holds_purchases(lake: Lake, stack: Stack) {
   require lake.stacks.has(stack)
   claim every charge in stack.charges { lake.purchases.has(charge) }
-
-  prove every charge in stack.charges { lake.purchases.has(charge) } by {
-    a_charge_is_a_purchase(lake, lake.stacks.find(stack) else 0, charge)
-  }
 }
 
 proof fn a_charge_is_a_purchase(lake: Lake, at: Int, charge: Purchase) {

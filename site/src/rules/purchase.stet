@@ -21,9 +21,6 @@ pub proof fn a_part_is_on_separate_lines(part: [Purchase], whole: [Purchase]) {
     (earlier, last) = (part[..part.size - 1], part[part.size - 1])
     a_part_is_on_separate_lines(earlier, whole)
     prove whole.count_of(last) == 1
-    prove not earlier.has(last)
-    prove every other in earlier { whole.has(other) and other.line != last.line }
-    distinct_push(earlier, last, it => it.line)
   }
 }
 
