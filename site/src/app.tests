@@ -51,6 +51,10 @@ test "ten thousand purchases add up, and their thirty columns scroll within a ph
   tab.click(css(".column:last-of-type"))
   expect tab.texts(css(".saving strong")) == ["$300.00"]
   expect not tab.overflows_horizontally(css("html"))
+
+  tab.click(css(".saving .correct"))
+  expect tab.texts(css("dd")) == ["$129,000.00", "+ $50,700.00", "= $179,700.00"]
+  expect not tab.overflows_horizontally(css("html"))
 }
 
 test "no run of clicks, keys and reloads breaks the page" {

@@ -172,3 +172,20 @@ test "the dialog closes if another tab edits the purchases, but not for a correc
   freeze_in(other, "2026-01-01 Cafe $4\n{gym}")
   expect tab.count(dialog_box) == 0
 }
+
+test "a melted column that a correction changes stays melted while it has its first charge" {
+  set_time_limit(120s)
+  tab = open_with(monthly("Gym", 5, "40 40 40 40 40"))
+  tab.click(css(".column"))
+  correct(tab, "Gym, $40.00 on 2026-05-05", "One-off")
+  expect tab.attribute(css(".column"), "aria-pressed") == "true"
+  correct(tab, "Gym, $40.00 on 2026-01-05", "One-off")
+  expect tab.attribute(css(".column"), "aria-pressed") == "false"
+}
+
+test "a monthly column of mine is 13 payments a year if it comes every four weeks" {
+  days = ["01-02", "01-30", "02-27", "03-27", "04-24"]
+  tab = open_with(days.map(it => "2026-{it} Times $25.00").join("\n"))
+  correct(tab, "Times, $25.00 on 2026-01-02", "monthly")
+  expect tab.texts(charges) == ["Times Mine $325.00 $25.00 every 4 weeks"]
+}
