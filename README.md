@@ -24,8 +24,9 @@ Edits that you haven't frozen last until you reload, even if another tab changes
 
 ## Correcting the page
 
-Correct a column from the list or its saving card, and a purchase from the table. A loose purchase
-can be corrected from its bubble too. The keyboard reaches every correction by the list and the table.
+Correct a column from the list or its saving card, and a purchase by its pencil in the table. For a
+loose one, you can also click its bubble, or tap that and then Correct. The keyboard reaches every
+correction by the list, the card and the table.
 
 - **Not recurring** is for a column that the page guessed. Its charges go loose, and no other column
   changes. Any later guess that holds one of those charges stays loose too.
@@ -58,13 +59,6 @@ reach your other tabs. A purchase is known by its date, shop and amount, and by 
 that are alike. A correction that can't apply now is listed as idle, and works again when it can.
 Forget them erases corrections too, and freezing your own purchases drops any made on the sample.
 
-These always hold.
-
-- No correction changes the total, or puts a purchase in two stacks.
-- A one-off is never in a column, and every column has at least three charges, on different days,
-  from one shop.
-- With every correction undone, the columns are those that the page would show had you made none.
-
 Where the ticket left room, this was decided.
 
 - Only the on-time purchase that's nearest in price is tried. After $100, with $79 and $124 both on
@@ -85,40 +79,50 @@ These are proved, for any pasted text or list of purchases. The code is in `site
   the two it should be, and what it says, are only tested.
 - **Each purchase is in one stack or is loose.** None is lost, made up or counted twice. No two have
   the same line, and the line that identifies a stack is in no other stack.
-- **Stacks plus loose bubbles equal the total, to the cent.**
-- **A charge is called recurring only after three appearances**, on three different days and with
-  only small price changes between them. A stack's charges are all filed under one shop. Telling
-  which names are one shop is only tested.
-- **A charge that always comes on time, from a shop where you buy nothing else, is one whole
-  stack**, whatever its price does after the third time. Its first two price changes have to be
-  small. If the first three don't keep one billing day, one of those changes has to be a tenth at
-  most. The order of the lines and the other shops make no difference.
+- **Stacks plus loose bubbles equal the total, to the cent.** No correction changes the total.
+- **A charge is called recurring only after three appearances**, on three different days, and with
+  two gaps in three on time. A stack's charges are all filed under one shop. Telling which names are
+  one shop is only tested.
+- **The page guesses only weekly, monthly and yearly charges**, whose first two price changes are
+  small.
+- **A one-off is never in a column, and a charge that's not recurring is never in a guess.** A new
+  correction marks just the purchases that it was made on. Finding them again after an edit is only
+  tested.
+- **With no corrections, the lake is exactly the page's own guess.** That Undo takes a correction
+  off the list is only tested.
+- **With no corrections, a weekly, monthly or yearly charge that always comes on time, from a shop
+  where you buy nothing else, is one whole stack**, whatever its price does after the third time.
+  Its first two price changes have to be small. If the first three don't keep one billing day, one
+  of those changes has to be a tenth at most. The order of the lines and the other shops make no
+  difference.
 - **Month-end charges stay together through short months.** January 30, February 28 and March 30 are
   on time and keep one billing day, so the rule above makes them one stack. That holds for every
   billing day and any number of months. A yearly charge from February 29 is on time too. With a
   missed month, or other purchases at that shop, staying together is only tested.
 - **After a missed or mistimed charge, a stack goes on only near a price that it has already had.**
   So a jump to a wholly new price is always on time.
-- **The look for a stack's next charge picks a purchase just when it's alone and on time**, among
+- **The look for a guess's next charge picks a purchase just when it's alone and on time**, among
   those that aren't disregarded, and it never disregards a loose one. Which stacks it disregards,
   and what then becomes of its pick at a shop with other purchases, are only tested.
 - **A charge has stopped just when its export goes on without it for over 28, 70 or 400 days**, for
-  weekly, monthly and yearly. That's the export that holds the stack's latest charge, and it ends at
-  its newest purchase that isn't dated after today. So none is called stopped for days that its
-  export doesn't cover, or while its next could still be on time. This doesn't cover a later charge
-  that the search has left loose. Telling which export a line is in is only tested.
+  weekly, monthly and yearly, or for the days in the table above. That's the export that holds the
+  stack's latest charge, and it ends at its newest purchase that isn't dated after today. So none is
+  called stopped for days that its export doesn't cover, or while its next could still be on time.
+  This doesn't cover a later charge that's left loose. Telling which export a line is in is only
+  tested.
 - **A running charge is in doubt just when another export goes on for that long.** Its card may have
   been closed. That the list then says "last seen", with its latest date, is only tested.
-- **A year without a charge saves its latest price times 52, 12 or 1**, or times 13 if it's
-  monthly and its last four gaps are each 27 to 29 days. It's never 13 if the last three charges
-  keep one billing day, month after month. The total saving is the sum of those, less the charges
-  that have stopped.
+- **A year without a charge saves its latest price times 52, 26, 12, 4, 2 or 1**, or times 13 if
+  it's monthly and its last four gaps are each 27 to 29 days. It's never 13 if the last three
+  charges keep one billing day, month after month. The total saving is the sum of those, less the
+  charges that have stopped.
 
 It's also proved that Forget them acts only after you've confirmed it. The compiler refuses any Stet
 code that makes an HTTP request, loads an address or has a link, by a limit in `package.stet`.
 
 The search only proposes stacks. The rules on what a stack may hold are checked on every call of
-`Stack.of`, and a proposal that fails stays loose. What's proved is that no stack gets round that.
+`Stack.of`, and a proposal that fails stays loose. Your own columns pass the same check. What's
+proved is that no stack gets round that.
 
 The rest is only tested.
 
@@ -137,6 +141,9 @@ The rest is only tested.
   there's a column, each new charge joins it and none leaves.
 - **Taking a late renewal.** Tests draw such shops with late purchases too, and check that none
   stays loose if it's at exactly a stack's latest price and would leave two gaps in three on time.
+- **Growing your columns, the order of the corrections, and which are idle.** Tests compare these
+  with a slow model of the rules above, through drawn runs of corrections, undos and edits. That
+  also shows that Not recurring changes no other column.
 - **Reading a line's date, shop and amount.** Tests write drawn purchases in many banks' formats,
   among money in and spare columns, and expect just those purchases back.
 - **What the page shows.** Page tests read back its figures, lists and the canvas's pixels, and
@@ -147,9 +154,12 @@ To check it all, run `stet prove --thorough` and `stet test --thorough --scripts
 
 ## What was decided where the brief is silent
 
+The rules here on finding stacks are for the page's own guesses.
+
 - The next charge is on time after 5 to 9 days if it's weekly, 23 to 36 if it's monthly, and 351 to
   380 if it's yearly. Two gaps in three have to be on time. A fortnightly or quarterly charge stays
-  loose. One that comes twice a month or twice a year may show as two columns.
+  loose, and one that comes twice a month or twice a year may show as two columns, until you say how
+  it repeats.
 - A column of 13 payments a year says "every 4 weeks". It takes five charges to tell, so until then
   it's monthly, as it is again while any of its last four gaps is longer or shorter. It's stacked,
   and called stopped, as a monthly one is.
@@ -243,7 +253,7 @@ Each of these can give a wrong yearly figure, and no claim rules it out.
 
 | In `site/src/` | |
 |-|-|
-| `rules/` | Stacks, the lake that holds them, and the search for recurring charges |
+| `rules/` | Stacks, the lake that holds them, the search for recurring charges, and corrections |
 | `reading/` | From pasted text to purchases |
 | `scene/` | Where each bubble goes, and how it moves |
 | `paint/` | Drawing on the canvas |
@@ -256,4 +266,6 @@ left.
 - **tooltips** attach to elements, and a bubble is only paint on a canvas.
 - **zoomable** would take over the wheel and the drag, which here scroll down through the lake.
 - **toasts** go away by themselves and hold one line, and a saving should stay until it's been read.
+  A correction's Undo has to last too.
+- **menus** close at a choice, and a refused rhythm should leave the others there to try.
 - **tabs** would hide the lake or its ledger, which are meant to be seen together.
