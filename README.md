@@ -15,7 +15,7 @@ Run `stet run`, and open the address that it prints. The page starts with a made
 - **Tap a column** to melt it, and see what a year without that charge would save. Tap it again to
   refreeze it. The keyboard and the list beside the lake do the same.
 - **Point at a bubble** to see which purchase it is, or open the table of them all.
-- **Correct a wrong guess**, as the next section says.
+- **Correct a wrong guess**, or **rename a shop**, as the next two sections say.
 
 A column that has stopped is dull, and doesn't glitter.
 
@@ -28,8 +28,9 @@ Correct a column from the list or its saving card, and a purchase by its pencil 
 loose one, you can also click its bubble, or tap that and then Correct. The keyboard reaches every
 correction by the list, the card and the table.
 
-- **Not recurring** is for a column that the page guessed. Its charges go loose, and no other column
-  changes. Any later guess that holds one of those charges stays loose too.
+- **Not recurring** is for a column that the page guessed, whose button says "Mark as not
+  recurring". Its charges go loose, and no other column changes. Any later guess that holds one of
+  those charges stays loose too.
 - **One-off** is for any purchase. It stays loose, and columns are found as though it weren't there.
   It still counts in the total, and for its export's last day.
 - **This repeats** is for any purchase that isn't a one-off or in a column of yours. Choose weekly,
@@ -55,9 +56,10 @@ One-offs are set aside first. Then your columns are made, oldest correction firs
 left. The page guesses from the rest, and Not recurring comes last.
 
 Corrections are listed, each with Undo. They outlast a reload and any edit of your purchases, and
-reach your other tabs. A purchase is known by its date, shop and amount, and by its turn among those
-that are alike. A correction that can't apply now is listed as idle, and works again when it can.
-Forget them erases corrections too, and freezing your own purchases drops any made on the sample.
+reach your other tabs. A purchase is known by its date, its shop as pasted and its amount, and by its
+turn among those that are alike. A correction that can't apply now is listed as idle, and works
+again when it can. Forget them erases corrections too, and freezing your own purchases drops any
+made on the sample.
 
 Where the ticket left room, this was decided.
 
@@ -69,6 +71,34 @@ Where the ticket left room, this was decided.
 - Not recurring is idle while the page guesses no column that holds one of its charges.
 - A column that a correction changes is melted if it holds the first charge of one that you melted.
 - The table says "one-off" for a one-off, where another loose purchase says "no".
+
+## Renaming a shop
+
+Rename is on a column's saving card, and wherever you correct a purchase. It renames the whole shop,
+including purchases that you paste later. The name is trimmed, and is refused unless it then has 1
+to 40 characters. The shop shows it just as you typed it, except in the paste box and its preview.
+
+If the name would be the same shop as another in a pasted line, the two become one shop under that
+name, and columns are found across both. A melted column whose charges don't change stays melted.
+
+Renames apply oldest first, each to the shops as the earlier ones left them, and one that finds no
+such shop is idle. They're listed with your corrections, each with Undo, and are kept and erased as
+those are. A rename never changes a purchase's date or amount, the total, or the text you pasted.
+
+Where the ticket left room, this was decided.
+
+- A character is what a reader sees as one, so an accented letter or a flag counts once. A name with
+  nothing visible in it is refused as empty.
+- A name is read as a bank's description is. So `Gym 1` and `Gym 2` are one shop, and so are `Max`
+  and `MAX.COM`.
+- Renames come before the other corrections, both in the work and in the list.
+- A correction stays with its purchases through any rename or its Undo, and is listed under their
+  shop's present name. So if you join a shop to one that's not recurring, a guess across both stays
+  loose.
+- The same rename can be listed twice, as after renaming a shop, back, and again. Undo takes away
+  just the one that it's beside.
+- A column that a rename changes is melted if it holds the first charge of one that you melted.
+- A dialog that corrects or renames closes if another tab renames a shop, as it does at an edit.
 
 ## The rules, and how they're checked
 
