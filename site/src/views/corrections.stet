@@ -6,7 +6,7 @@ import ../rules/stack { Stack }
 import ../spending { money }
 
 pub view CorrectColumn(stack: Stack, ...button) {
-  label = if stack.is_mine { "Undo" } else { "Not recurring" }
+  label = if stack.is_mine { "Undo" } else { "Mark as not recurring" }
   price = "{money(stack.latest().cents)} {stack.rhythm().after_price}"
 
   <button ... aria-label="{label}: {stack.name()}, {price}" on.click={correct_column(stack)}>

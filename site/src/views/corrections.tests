@@ -7,7 +7,7 @@ import ../helpers {
 with test_tabs
 
 const melted = css(".column[aria-pressed=true]")
-const not_grocer = "Not recurring: Grocer, $150.00 a week"
+const not_grocer = "Mark as not recurring: Grocer, $150.00 a week"
 const undo = css(".corrections button")
 
 test "a column that's not recurring stays loose through a reload and an edit, until it's undone" {
@@ -29,6 +29,17 @@ test "a column that's not recurring stays loose through a reload and an edit, un
   expect tab.texts(css(".charge"))
     == ["Grocer $4,680.00 $90.00 a week", "Netflix $185.88 $15.49 a month"]
   expect tab.is_visible("8 in columns") and listed(tab) == []
+}
+
+test "the button says what it does, in the list and on the card, and covers no small print" {
+  set_time_limit(120s)
+  tab = open_still()
+  tab.resize(each(1280, 390), 800)
+  tab.click(css("li:first-child .charge"))
+  expect tab.texts(css("aside .correct")) == List<Text>.filled(9, "Mark as not recurring")
+  expect tab.texts(css(".saving .correct")) == ["Mark as not recurring"]
+  rise = tab.bounding_box(css("li:first-child .rise"))
+  expect rise.x + rise.width <= tab.bounding_box(css("li:first-child .correct")).x
 }
 
 test "of two columns that are alike, just one is not recurring, however the lines are sorted" {
@@ -59,7 +70,7 @@ test "forgetting erases the corrections too" {
 
 test "a correction of the sample outlasts a reload, but not the person's own purchases" {
   tab = open_still()
-  tab.click("Not recurring: Cloudlocker, $3.99 a month")
+  tab.click("Mark as not recurring: Cloudlocker, $3.99 a month")
   tab.reload()
   expect headline(tab) == "7 running charges cost $3,432.55 a year" and listed(tab).size == 1
   freeze_in(tab, grocer_and_netflix)
@@ -84,7 +95,7 @@ test "a column is corrected from the list or its card, by touch or by keyboard" 
 test "two tabs keep each other's corrections, and either can undo one" {
   (first, second) = (open_with(grocer_and_netflix), open_still())
   first.click(not_grocer)
-  second.click("Not recurring: Netflix, $15.49 a month")
+  second.click("Mark as not recurring: Netflix, $15.49 a month")
   expect listed(first).size == 2 and listed(first) == listed(second)
   second.click(css(".corrections li:first-child button"))
   expect first.texts(css(".column")) == ["Grocer"]
@@ -101,7 +112,7 @@ test "a correction doesn't freeze the lake afresh, so a melted column's bubbles 
   tab.set_reduced_motion(false)
   tab.set_frame_rate(10)
   wait(3s)
-  tab.click("Not recurring: Tv, $9.00 a month")
+  tab.click("Mark as not recurring: Tv, $9.00 a month")
   for _ in 0..16 {
     wait(200ms)
     expect tab.count(css(".forming")) == 0 and not has_frozen_bubble(tab, only_column_x(tab), 336.0)

@@ -86,11 +86,14 @@ li {
   grid-column: 1 / -1;
   align-content: center;
   min-height: 26px;
-  padding-right: 86px;
+  padding-right: 140px;
   color: var(--mist);
   font-size: 12px;
 }
 
-.rise { color: #ffb3c2; }
+.rise {
+  display: inline-block;
+  color: #ffb3c2;
+}
 
 .stopped { color: var(--mist); }

@@ -167,7 +167,7 @@ test "the dialog closes if another tab edits the purchases, but not for a correc
   gym = monthly("Gym", 5, "40 40 40")
   (tab, other) = (open_with(gym), open_still())
   open_dialog(tab, "Gym, $40.00 on 2026-01-05")
-  other.click("Not recurring: Gym, $40.00 a month")
+  other.click("Mark as not recurring: Gym, $40.00 a month")
   expect tab.count(dialog_box) == 1
   freeze_in(other, "2026-01-01 Cafe $4\n{gym}")
   expect tab.count(dialog_box) == 0
