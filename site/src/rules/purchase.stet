@@ -5,8 +5,20 @@ import ./shop { Shop }
 pub type Cents = Int where 1 <= it <= 1_000_000_000_000
 
 // `line` is where it stands in the pasted text, which tells apart two purchases that look alike.
-// `export` numbers the bank's or card's export that it's from.
-pub data Purchase { key line: Int, export: Int, date: Date, shop: Shop, cents: Cents }
+// `export` numbers the bank's or card's export that it's from. Once a rename has changed `shop`,
+// `renamed_from` is the shop that the line itself gives.
+pub data Purchase {
+  key line: Int,
+  export: Int,
+  date: Date,
+  shop: Shop,
+  cents: Cents,
+  renamed_from: Shop? = none,
+}
+
+pub fn Purchase.pasted_shop(self) -> read Shop {
+  if @renamed_from is some(shop) { shop } else { @shop }
+}
 
 pub spec fn are_on_separate_lines(purchases: [Purchase]) -> Bool {
   purchases.all_distinct(it => it.line)
