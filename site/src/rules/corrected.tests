@@ -3,6 +3,8 @@ import time
 import ./correction { not_recurring, one_off, repeats }
 import ./helpers { numbered, priced }
 import ./model { drawn_shop, model_column, on_time_days }
+import ./rename { Rename, rename_shops }
+import ./shop { Shop }
 import ./stack { Stack }
 
 fn described(cadence: Cadence, charges: [Purchase], is_mine: Bool) -> Text {
@@ -129,4 +131,38 @@ test "through any run of corrections, undos and edits, the lake is the slow mode
   }
 
   expect correct(purchases, []).lake == freeze(purchases)
+}
+
+test "through any run of renames, each correction keeps the lines that it was made on" (seed: u32) {
+  var rng = random.new(seed), renames = List<Rename>()
+  var corrections = List<Correction>(), lines = List<List<Int>>()
+  shops = ["Club", "Gym", "Pool"]
+  pasted = numbered(shops.flat_map(shop => drawn_shop(shop, :monthly, edit rng)))
+  for _ in 0..12 {
+    purchases = rename_shops(pasted, renames).purchases
+    corrected = correct(purchases, corrections)
+    expect corrections.map(it => it.marked(purchases).map(purchase => purchase.line)) == lines
+    expect (columns(corrected), corrected.idle.keys().sorted()) == model(purchases, corrections)
+
+    purchase = purchases[rng.below(purchases.size)]
+    match rng.below(6) {
+      0 | 1 => {
+        is_one_off = rng.below(2) == 0
+        corrections.push(
+          if is_one_off {
+            one_off(purchase, purchases)
+          } else {
+            repeats(purchase, :monthly, purchases)
+          }
+        )
+        lines.push([purchase.line])
+      }
+      2 if corrected.lake.stacks.first_where(it => not it.is_mine) is some(guess) => {
+        corrections.push(not_recurring(guess, purchases))
+        lines.push(guess.charges.map(it => it.line))
+      }
+      3 if not renames.is_empty() => _ = renames.remove(rng.below(renames.size))
+      else => renames.push(Rename(purchase.shop, shops[rng.below(3)]))
+    }
+  }
 }
