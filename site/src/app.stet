@@ -6,6 +6,7 @@ import ./views/lake_view { LakeView }
 import ./views/ledger { Ledger }
 import ./views/paste_dialog { PasteButton }
 import ./views/purchase_dialog { PurchaseDialog }
+import ./views/rename_dialog { RenameDialog }
 import ./views/savings { SavingCard }
 
 // Nearly everything is on a canvas, so there's no use in sending the first screen as HTML.
@@ -52,6 +53,7 @@ view Page() {
     </main>
     <SavingCard/>
     <PurchaseDialog/>
+    <RenameDialog/>
     <dialog.ConfirmDialog/>
   </div>
 }

@@ -107,3 +107,17 @@ pub const grocer_and_netflix = """
 pub fn headline(tab: BrowserTab) -> Text { tab.texts(css("aside h2")).join("") }
 pub fn totals(tab: BrowserTab) -> Text { tab.texts(css("dd")).join(" ") }
 pub fn listed(tab: BrowserTab) -> List<Text> { tab.texts(css(".corrections li p")) }
+
+// A dialog that can rename a shop has to be open.
+pub fn rename_to(tab: BrowserTab, name: Str) {
+  tab.type("New name for the shop", name)
+  tab.press("enter")
+}
+
+// The newest purchase is first.
+pub fn shops_in_table(tab: BrowserTab) -> List<Text> {
+  tab.click("See every purchase")
+  shops = tab.texts(css("tbody tr > :first-child"))
+  tab.click("Close")
+  shops
+}

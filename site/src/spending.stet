@@ -8,6 +8,7 @@ import ./rules/corrected { correct }
 import ./rules/correction { Correction }
 import ./rules/last_days { LastDays }
 import ./rules/purchase { lines_of }
+import ./rules/rename { Rename, rename_shops }
 import ./rules/savings { yearly_saving }
 import ./rules/stack { Stack }
 import ./sample { sample_statement }
@@ -22,7 +23,13 @@ pub fn Pasted.statement(self) -> Statement {
 }
 
 // `melted` has stacks' ids, which mean something only for this text. So the two are saved as one.
-data Saved { pasted: Pasted? = none, melted: List<Int> = [], corrections: List<Correction> = [] }
+data Saved {
+  pasted: Pasted? = none,
+  melted: List<Int> = [],
+  corrections: List<Correction> = [],
+  renames: List<Rename> = [],
+}
+
 Saved is Json
 
 live saved = storage.slot("spending", Saved {})
@@ -30,8 +37,10 @@ live saved = storage.slot("spending", Saved {})
 // The sample shows until something is pasted.
 pub live pasted = @saved.value.pasted
 pub live statement = @pasted?.statement() else read_statement(sample_statement())
+pub live renames = @saved.value.renames
+pub live renamed = rename_shops(@statement.purchases, @renames)
 pub live corrections = @saved.value.corrections
-pub live corrected = correct(@statement.purchases, @corrections)
+pub live corrected = correct(@renamed.purchases, @corrections)
 pub live lake = @corrected.lake
 
 pub var today = date_now()
@@ -61,11 +70,15 @@ pub fn has_stopped(stack: Stack) -> Bool { @last_days.has_stopped(stack) }
 pub fn is_in_doubt(stack: Stack) -> Bool { @last_days.is_in_doubt(stack) }
 pub fn a_year_of(stacks: [Stack]) -> Int { yearly_saving(stacks, @last_days) }
 
-// Corrections outlast an edit, unless they were made on the sample.
+// Corrections and renames outlast an edit, unless they were made on the sample.
 pub fn show(fresh: Pasted) {
   if @pasted == fresh { return }
   @saved.change(it => {
-    if it.pasted is none { it.corrections.clear() }
+    if it.pasted is none {
+      it.corrections.clear()
+      it.renames.clear()
+    }
+
     it.pasted = fresh
     it.melted.clear()
   })
@@ -81,6 +94,20 @@ pub fn make(correction: Correction) {
 
 pub fn undo(correction: Correction) {
   @saved.change(it => it.corrections.retain(other => other != correction))
+}
+
+pub fn add_rename(rename: Rename) {
+  @saved.change(it => it.renames.push(copy rename))
+
+  // The card stays with a column that has gained earlier charges, and so has a new id.
+  for stack in @melted_stacks {
+    if stack.charges.any(it => it.line == @last_melted) { @last_melted = stack.id() }
+  }
+}
+
+// The same rename may be listed twice, and another tab may have just moved this one.
+pub fn undo_rename(at: Int, rename: Rename) {
+  @saved.change(it => if it.renames.get(at) == rename { _ = it.renames.remove(at) })
 }
 
 // The slot keeps a spare copy of any save that it couldn't wholly read, under a longer key.

@@ -15,6 +15,7 @@ pub table Obstacle | reason: Str {
   too_few_charges  | "It has too few charges. A column needs three."
   too_few_on_time  | "It has too few gaps on time. A column needs two in three."
   not_guessed      | "The page has no such guess now."
+  no_such_shop     | "There's no such shop now."
 }
 
 // `one_offs` has lines. `makers` gives the correction behind each line in a column of the person's

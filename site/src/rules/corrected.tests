@@ -4,7 +4,6 @@ import ./correction { not_recurring, one_off, repeats }
 import ./helpers { numbered, priced }
 import ./model { drawn_shop, model_column, on_time_days }
 import ./rename { Rename, rename_shops }
-import ./shop { Shop }
 import ./stack { Stack }
 
 fn described(cadence: Cadence, charges: [Purchase], is_mine: Bool) -> Text {

@@ -36,6 +36,11 @@ fn Rename.new_shop(self) -> Shop {
 pub type Renamed { pub readonly purchases: List<Purchase>, pub readonly idle: Set<Int> = Set() }
   claim are_on_separate_lines(@purchases)
 
+// What a shop that was pasted is now called.
+pub fn Renamed.name_of(self, pasted: Shop) -> Text {
+  @purchases.first_where(it => it.renamed_from?.key == pasted.key)?.shop.name else pasted.name
+}
+
 // The renames have the oldest first.
 pub fn rename_shops(pasted: [Purchase], renames: [Rename]) -> Renamed {
   proved require are_on_separate_lines(pasted)

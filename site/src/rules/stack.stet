@@ -4,6 +4,7 @@ import ./cadence { Cadence, guessed_cadences, is_billed_on, is_next_month }
 import ./purchase { Purchase, are_close, total_of }
 import ./regular { are_on_time, is_small_change }
 import ./rhythm { Rhythm }
+import ./shop { Shop }
 
 pub const fewest_charges = 3
 
@@ -90,6 +91,7 @@ pub fn Stack.first(self) -> read Purchase { @charges[0] }
 pub fn Stack.latest(self) -> read Purchase { @charges[@charges.size - 1] }
 pub fn Stack.id(self) -> Int { @first().line }
 pub fn Stack.name(self) -> Text { @latest().shop.name_shared_with(@charges.map(it => it.shop)) }
+pub fn Stack.shop(self) -> Shop { Shop { ..@latest().shop, name: @name() } }
 pub fn Stack.total(self) -> Int { total_of(@charges) }
 
 pub fn Stack.has_any(self, lines: Set<Int>) -> Bool { @charges.any(it => lines.has(it.line)) }

@@ -15,9 +15,10 @@ var motion = Motion()
 live age = @motion.age
 pub live has_columns = @motion.gathered() > 0.9
 
-// A correction changes the lake too, but freezing it afresh would bring back the melted columns.
+// A correction or a rename changes the lake too, but freezing it afresh would bring back the melted
+// columns.
 task start_over {
-  restart on spending.lake.purchases
+  restart on spending.statement.purchases
 
   @motion = Motion()
 }

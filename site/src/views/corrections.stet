@@ -23,36 +23,42 @@ fn correct_column(stack: Stack) {
 }
 
 pub view CorrectionList() {
-  if spending.corrections.is_empty() { return }
+  if spending.corrections.is_empty() and spending.renames.is_empty() { return }
 
   <section class="corrections">
     <h3>"Your corrections"</h3>
     <ul>
+      for at, rename in spending.renames key at {
+        <CorrectionRow
+          title="{rename.shop.name} is now {rename.name}"
+          obstacle={if spending.renamed.idle.has(at) { Obstacle.no_such_shop } else { none }}
+          on.undo={spending.undo_rename(at, rename)}
+        />
+      }
       for at, correction in spending.corrections key at {
-        <CorrectionRow correction={correction} obstacle={spending.corrected.idle.get(at)}/>
+        <CorrectionRow
+          title="{spending.renamed.name_of(correction.shop)} {verdict_of(correction.ruling)}"
+          subject={subject_of(correction.ruling)}
+          obstacle={spending.corrected.idle.get(at)}
+          on.undo={spending.undo(correction)}
+        />
       }
     </ul>
   </section>
 }
 
-view CorrectionRow(correction: Correction, obstacle: Obstacle?) {
-  (title, subject) =
-    ("{correction.shop.name} {verdict_of(correction.ruling)}", subject_of(correction.ruling))
+view CorrectionRow(title: Str, subject: Str = "", obstacle: Obstacle?, on.undo) {
+  label = if subject.is_empty() { "Undo: {title}" } else { "Undo: {title}, {subject}" }
 
   <li>
     <p>
-      {title} " " <small>{subject}</small>
+      {title}
+      if not subject.is_empty() { " " <small>{subject}</small> }
       if obstacle is some(why) {
         " " <small class="idle"><b>"Idle."</b>" {why.reason}"</small>
       }
     </p>
-    <button
-      class="small"
-      aria-label="Undo: {title}, {subject}"
-      on.click={spending.undo(correction)}
-    >
-      "Undo"
-    </button>
+    <button class="small" aria-label={label} on.click={on.undo()}>"Undo"</button>
   </li>
 }
 

@@ -56,8 +56,8 @@
 
 .saving .note { color: var(--ember); }
 
-.correct {
-  justify-self: start;
+.saving .row {
+  --gap: 8px;
   margin-top: 4px;
 }
 

@@ -4,13 +4,23 @@ import locale
 import ../rules/stack { Stack }
 import ../spending { a_year_of, has_stopped, money }
 import ./corrections { CorrectColumn }
+import ./rename_dialog
 
 pub view SavingCard() {
   <div class="dock" role="status" tabindex="-1">
     if spending.featured is some(stack) {
       <article class="saving" key={stack.id()}>
         <Saving stack={stack}/>
-        <CorrectColumn stack={stack} class="small correct"/>
+        <div class="row">
+          <CorrectColumn stack={stack} class="small correct"/>
+          <button
+            class="small"
+            aria-label="Rename {stack.name()}"
+            on.click={rename_dialog.open_for(stack.shop())}
+          >
+            "Rename"
+          </button>
+        </div>
         <button
           class="ghost icon small dismiss"
           aria-label="Dismiss"
