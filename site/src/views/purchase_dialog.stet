@@ -1,4 +1,4 @@
-// Where a person says that a purchase is a one-off, or that it repeats.
+// Where a person says that a purchase is a one-off or that it repeats, or renames its shop.
 import icons { Icon }
 import locale
 import widgets/dialog
@@ -6,10 +6,11 @@ import ../rules/cadence { Cadence }
 import ../rules/correction { Correction, one_off, repeats }
 import ../rules/purchase { Purchase }
 import ../spending { money }
+import ./rename_dialog { RenameForm }
 
 var subject: Purchase? = none
 
-// Another tab's edit may move the purchase, or remove it.
+// Another tab may move the purchase, remove it or rename its shop.
 task close_on_edit {
   restart on spending.lake.purchases
 
@@ -59,6 +60,7 @@ pub view PurchaseDialog() {
           <Rhythms purchase={purchase}/>
         }
       }
+      <RenameForm shop={purchase.shop} on.done={@subject = none}/>
     </dialog.Dialog>
   }
 }

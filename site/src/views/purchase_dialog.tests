@@ -1,6 +1,7 @@
 import test_tabs { BrowserTab, css, role, wait }
 import ../helpers {
-  freeze_in, headline, listed, monthly, only_column_x, open_still, open_with, totals,
+  freeze_in, headline, listed, monthly, only_column_x, open_still, open_with, rename_to,
+  shops_in_table, totals,
 }
 
 with test_tabs
@@ -188,4 +189,96 @@ test "a monthly column of mine is 13 payments a year if it comes every four week
   tab = open_with(days.map(it => "2026-{it} Times $25.00").join("\n"))
   correct(tab, "Times, $25.00 on 2026-01-02", "monthly")
   expect tab.texts(charges) == ["Times Mine $325.00 $25.00 every 4 weeks"]
+}
+
+fn rename_from(tab: BrowserTab, purchase: Str, name: Str) {
+  open_dialog(tab, purchase)
+  rename_to(tab, name)
+  tab.click("Close")
+}
+
+const hbo_then_max =
+  monthly("HBO MAX", 12, "15.99 15.99") + monthly("MAX.COM", 12, "16.99 16.99", first_month: 3)
+
+test "two halves of a subscription are one column once a shop is renamed, until that's undone" {
+  set_time_limit(120s)
+  tab = open_with(hbo_then_max)
+  expect totals(tab) == "$0.00 + $65.96 = $65.96"
+  rename_from(tab, "Hbo Max, $15.99 on 2026-01-12", "max")
+  expect tab.texts(charges) == ["max $203.88 $16.99 a month, up from $15.99"]
+  expect tab.is_visible("4 in columns") and shops_in_table(tab) == ["max", "max", "max", "max"]
+
+  // The newest bubble is 48 pixels deep.
+  tab.point_at(css(".scene"), only_column_x(tab), 48.0)
+  expect tab.texts(css(".tip")) == ["max $16.99 on Apr 12, 2026"]
+
+  tab.click("Undo: Hbo Max is now max")
+  expect totals(tab) == "$0.00 + $65.96 = $65.96"
+  expect shops_in_table(tab) == ["Max", "Max", "Hbo Max", "Hbo Max"]
+}
+
+test "a rename outlasts the Undo of an earlier one, and is idle while it finds no such shop" {
+  set_time_limit(120s)
+  (alder, birch, cedar) =
+    ("2026-01-05 Alder $10.00\n", "2026-02-05 Birch $10.00\n", "2026-03-05 Cedar $10.00\n")
+  tab = open_with("{alder}{birch}{cedar}")
+  rename_from(tab, "Alder, $10.00 on 2026-01-05", "Birch")
+  rename_from(tab, "Birch, $10.00 on 2026-01-05", "Cedar")
+  expect tab.texts(charges) == ["Cedar $120.00 $10.00 a month"] and tab.is_visible("3 in columns")
+  tab.click("Undo: Alder is now Birch")
+  expect shops_in_table(tab) == ["Cedar", "Cedar", "Alder"]
+  expect totals(tab) == "$0.00 + $30.00 = $30.00"
+  freeze_in(tab, "{alder}{cedar}")
+  expect listed(tab) == ["Birch is now Cedar Idle. There's no such shop now."]
+  freeze_in(tab, birch)
+  expect listed(tab) == ["Birch is now Cedar"] and shops_in_table(tab) == ["Cedar"]
+}
+
+test "corrections outlast a rename and its Undo, and are listed under the shop's present name" {
+  set_time_limit(120s)
+  tab = open_with("{hbo_then_max}2026-05-12 HBO MAX $17.99")
+  correct(tab, "Hbo Max, $17.99 on 2026-05-12", "One-off")
+  rename_from(tab, "Hbo Max, $17.99 on 2026-05-12", "max")
+  correct(tab, "max, $15.99 on 2026-01-12", "monthly")
+  expect tab.texts(charges) == ["max Mine $203.88 $16.99 a month, up from $15.99"]
+  rename_from(tab, "max, $16.99 on 2026-04-12", "Tv")
+  expect listed(tab) == [
+    "Hbo Max is now max",
+    "max is now Tv",
+    "Tv is a one-off $17.99 on May 12, 2026",
+    "Tv repeats monthly $15.99 on Jan 12, 2026",
+  ]
+
+  tab.click("Undo: Tv, $16.99 a month")
+  wait(1s)
+  tab.click("Mark as not recurring: Tv, $16.99 a month")
+  tab.reload()
+  expect totals(tab) == "$0.00 + $83.95 = $83.95"
+  tab.click("Undo: Hbo Max is now max")
+  expect listed(tab) == [
+    "max is now Tv",
+    "Hbo Max is a one-off $17.99 on May 12, 2026",
+    "Tv is not recurring $16.99 on Apr 12, 2026, and 3 before it Idle. The page has no such guess now.",
+  ]
+}
+
+test "a shop is renamed from the table by touch or by keyboard, and the preview is as it was" {
+  set_time_limit(120s)
+  tab = open_with("2026-03-01 Club $20.00")
+  is_touch = each(true, false)
+  if is_touch { tab.resize(390, 800) }
+  for button in ["See every purchase", "Correct Club, $20.00 on 2026-03-01", "Rename"] {
+    if button == "Rename" { tab.type("New name for the shop", "Pool") }
+    wait(1s)
+    if is_touch { tab.tap(button) } else { tab.press_in(button, "enter") }
+  }
+
+  expect tab.count(dialog_box) == 0
+  expect is_touch or tab.is_focused("Correct Pool, $20.00 on 2026-03-01")
+  tab.press("escape")
+  expect listed(tab) == ["Club is now Pool"]
+  tab.click("Edit your purchases")
+  expect tab.value(css("textarea")) == "2026-03-01 Club $20.00"
+  expect tab.texts(css(".paste p[role=status]"))
+    == ["1 purchase for $20.00, from Mar 1, 2026 to Mar 1, 2026"]
 }
