@@ -1,7 +1,7 @@
 import random
 import test_tabs { css, open_tab, wait }
 import time { Date }
-import ./helpers { open_with, spring }
+import ./helpers { open_with, rename_to, spring }
 
 with test_tabs
 
@@ -51,6 +51,11 @@ test "ten thousand purchases add up, and their thirty columns scroll within a ph
   tab.click(css(".column:last-of-type"))
   expect tab.texts(css(".saving strong")) == ["$300.00"]
   expect not tab.overflows_horizontally(css("html"))
+
+  tab.click(css(".saving button", text: "Rename"))
+  rename_to(tab, "Rent")
+  expect tab.texts(css(".column")).count(it => it == "Rent") == 2
+  expect tab.texts(css("dd")) == ["$130,500.00", "+ $49,200.00", "= $179,700.00"]
 
   tab.click(css(".saving .correct"))
   expect tab.texts(css("dd")) == ["$129,000.00", "+ $50,700.00", "= $179,700.00"]

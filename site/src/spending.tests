@@ -1,5 +1,7 @@
 import test_tabs { css, wait }
-import ./helpers { box_after_its_offer, freeze_in, hundred_days, open_still, open_with, spring }
+import ./helpers {
+  box_after_its_offer, freeze_in, hundred_days, listed, open_still, open_with, spring,
+}
 
 with test_tabs
 
@@ -28,6 +30,19 @@ test "a column is melted if a later part of it was saved as melted, and can be r
   expect tab.texts(melted_columns) == ["Box"]
   tab.click("Melt Box, $60.00 a week")
   expect tab.count(melted_columns) == 0
+}
+
+test "a correction that was saved before there were renames still applies" {
+  tab = open_still()
+  ruling = `"ruling":{"one_off":{"date":"2026-02-28","cents":1600,"turn":0}}`
+  rest = `"melted":[],"corrections":[{"shop":{"key":"gym","name":"Gym"},` + ruling + "}]"
+  tab.store(
+    :local,
+    "spending",
+    `{"pasted":{"text":` + json.encode(hundred_days) + "}," + rest + "}",
+  )
+  wait(100ms)
+  expect listed(tab) == ["Gym is a one-off $16.00 on Feb 28, 2026"] and tab.count(columns) == 0
 }
 
 test "forgetting asks first, and then leaves no trace" {

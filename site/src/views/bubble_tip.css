@@ -42,5 +42,5 @@ small {
   overflow: hidden;
   font-size: 13px;
   text-overflow: ellipsis;
-  white-space: nowrap;
+  white-space: pre;
 }

@@ -26,6 +26,7 @@ p {
   margin: 0;
   line-height: 1.3;
   overflow-wrap: anywhere;
+  white-space: pre-wrap;
 }
 
 small {

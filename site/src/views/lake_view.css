@@ -73,7 +73,7 @@
   font-weight: 600;
   line-height: 16px;
   text-overflow: ellipsis;
-  white-space: nowrap;
+  white-space: pre;
   rotate: -42deg;
   transform-origin: 0 50%;
   transition: opacity 0.6s;

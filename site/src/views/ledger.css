@@ -80,6 +80,7 @@ li {
 .name {
   font-weight: 600;
   overflow-wrap: anywhere;
+  white-space: pre-wrap;
 }
 
 .charge small {

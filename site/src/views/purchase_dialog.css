@@ -9,7 +9,10 @@ header, .choice {
 
 header { align-items: start; }
 
-h2 { overflow-wrap: anywhere; }
+h2 {
+  overflow-wrap: anywhere;
+  white-space: pre-wrap;
+}
 
 .choice p { margin: 0; }
 
@@ -22,3 +25,9 @@ h2 { overflow-wrap: anywhere; }
 .rhythms button { padding-inline: 4px; }
 
 .alert { margin-top: 12px; }
+
+.renaming {
+  margin-top: 16px;
+  padding-top: 16px;
+  border-top: 1px solid var(--border);
+}

@@ -60,7 +60,7 @@ pub view PurchaseDialog() {
           <Rhythms purchase={purchase}/>
         }
       }
-      <RenameForm shop={purchase.shop} on.done={@subject = none}/>
+      <div class="renaming"><RenameForm shop={purchase.shop} on.done={@subject = none}/></div>
     </dialog.Dialog>
   }
 }

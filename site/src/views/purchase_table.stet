@@ -72,7 +72,9 @@ view PurchaseTable() {
 
   <DataTable table={@table} label="Purchases">
     view cell(row, field) {
-      if field == "amount" {
+      if field == "shop" {
+        <span class="shop">{row.shop}</span>
+      } else if field == "amount" {
         {spending.money(row.amount.units)}
       } else if field == "actions" {
         <button

@@ -1,5 +1,5 @@
 import test_tabs { css, wait }
-import ../helpers { hundred_days, open_with }
+import ../helpers { hundred_days, open_still, open_with }
 
 with test_tabs
 
@@ -20,4 +20,13 @@ test "each purchase is listed once, and can be sorted by cost and searched for" 
   tab.type(css("input[type=search]"), "cafe")
   wait(1s)
   expect tab.texts(amounts) == ["$4.00"]
+}
+
+test "a new page of rows scrolls right back to the heading" {
+  tab = open_still()
+  tab.click("See every purchase")
+  top = tab.bounding_box("Close").y
+  tab.click("Next page")
+  wait(100ms)
+  expect tab.bounding_box("Close").y == top
 }

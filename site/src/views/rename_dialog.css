@@ -8,6 +8,11 @@ header, .field {
 
 .field { align-items: end; }
 
-h2 { overflow-wrap: anywhere; }
+h2 {
+  overflow-wrap: anywhere;
+  white-space: pre-wrap;
+}
 
 form { gap: 8px; }
+
+.alert { margin: 0; }

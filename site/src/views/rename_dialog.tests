@@ -105,6 +105,17 @@ test "a name needs 1 to 40 characters, fits a phone, and is forgotten with the p
   }
 }
 
+test "the spaces inside a name show as they were typed" {
+  set_time_limit(120s)
+  tab = open_with(monthly("Gym", 5, "40 40 40"))
+  melt_and_rename(tab, "Gym", "A B")
+  places = [css(".column span"), css(".name")]
+  widths = places.map(it => tab.bounding_box(it).width)
+  tab.click(rename_button)
+  rename_to(tab, "A     B")
+  for i, place in places { expect tab.bounding_box(place).width > widths[i] + 5.0 }
+}
+
 test "a rename in the sample outlasts a reload, but not the person's own purchases" {
   set_time_limit(120s)
   tab = open_still()

@@ -27,6 +27,7 @@
   background: radial-gradient(120% 120% at 0 0, #54371c, #101d33 70%);
   box-shadow: 0 0 48px #ff9d3c38, 0 12px 32px #020815a0;
   overflow-wrap: anywhere;
+  white-space: pre-wrap;
 }
 
 @media (prefers-reduced-motion: no-preference) {
