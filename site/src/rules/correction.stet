@@ -41,9 +41,8 @@ pub fn repeats(purchase: Purchase, cadence: Cadence, purchases: [Purchase]) -> C
 // The purchases that it marks, less any that are gone.
 pub fn Correction.marked(self, purchases: [Purchase]) -> List<Purchase> {
   marks = @ruling.marks()
-  others = Set.of(marks.filter_map(it => it.other_shop))
-  at_shops =
-    purchases.filter(it => it.pasted_shop().key == @shop.key or others.has(it.pasted_shop().key))
+  shops = Set.of(marks.map(it => it.other_shop else @shop.key)).keys()
+  at_shops = purchases.filter(it => shops.has(it.pasted_shop().key))
   marks.filter_map(
     mark => alike(mark.date, mark.cents, mark.other_shop else @shop.key, at_shops).get(mark.turn)
   )

@@ -32,14 +32,17 @@ fn Rename.new_shop(self) -> Shop {
   Shop { key: Shop(with_plain_spaces(@name)).key, name: @name }
 }
 
-// `idle` has the positions of the renames that found no such shop.
-pub type Renamed { pub readonly purchases: List<Purchase>, pub readonly idle: Set<Int> = Set() }
+// `idle` has the positions of the renames that found no such shop. `names` has each new name, by
+// the key of the shop that was pasted.
+pub type Renamed {
+  pub readonly purchases: List<Purchase>,
+  pub readonly idle: Set<Int>,
+  names: Map<Text, Text>,
+}
   claim are_on_separate_lines(@purchases)
 
 // What a shop that was pasted is now called.
-pub fn Renamed.name_of(self, pasted: Shop) -> Text {
-  @purchases.first_where(it => it.renamed_from?.key == pasted.key)?.shop.name else pasted.name
-}
+pub fn Renamed.name_of(self, pasted: Shop) -> Text { @names.get(pasted.key) else pasted.name }
 
 // The renames have the oldest first.
 pub fn rename_shops(pasted: [Purchase], renames: [Rename]) -> Renamed {
@@ -48,20 +51,21 @@ pub fn rename_shops(pasted: [Purchase], renames: [Rename]) -> Renamed {
   var purchases = pasted.list(), idle = Set<Int>()
   for at, rename in renames {
     if purchases.any(it => it.shop.key == rename.shop.key) {
-      move_shop(edit purchases, rename.shop, rename.new_shop())
+      new_shop = rename.new_shop()
+      purchases = purchases.map(it => moved(it, rename.shop, new_shop))
     } else {
       idle.add(at)
     }
   }
 
-  Renamed { purchases, idle }
+  changed = purchases.filter(it => it.renamed_from is not none)
+  names = Map.of(changed, it => (copy it.pasted_shop().key, copy it.shop.name))
+  Renamed { purchases, idle, names }
 }
 
-// A purchase that's at the new shop already takes its name too.
-fn move_shop(edit purchases: List<Purchase>, from: Shop, to: Shop) {
-  for edit purchase in purchases {
-    if purchase.shop.key != from.key and purchase.shop.key != to.key { continue }
-    if purchase.renamed_from is none { purchase.renamed_from = purchase.shop }
-    purchase.shop = to
-  }
+// A purchase that's at the new shop already takes its name too. This makes a new purchase, since
+// editing one in place, even just here, made melting a column of a long statement twice as slow.
+fn moved(purchase: Purchase, from: Shop, to: Shop) -> Purchase {
+  if purchase.shop.key != from.key and purchase.shop.key != to.key { return purchase }
+  Purchase { ..purchase, shop: to, renamed_from: purchase.pasted_shop() }
 }
