@@ -40,12 +40,24 @@ pub fn repeats(purchase: Purchase, cadence: Cadence, purchases: [Purchase]) -> C
 
 // The purchases that it marks, less any that are gone.
 pub fn Correction.marked(self, purchases: [Purchase]) -> List<Purchase> {
+  claim result == @ruling.marks().filter_map(mark => mark.found_in(purchases, @shop))
+
   marks = @ruling.marks()
-  shops = Set.of(marks.map(it => it.other_shop else @shop.key)).keys()
-  at_shops = purchases.filter(it => shops.has(it.pasted_shop().key))
-  marks.filter_map(
-    mark => alike(mark.date, mark.cents, mark.other_shop else @shop.key, at_shops).get(mark.turn)
-  )
+  shops = Set.of(marks.map(mark => mark.shop_key(@shop))).keys()
+  at_shops = from_shops(shops, purchases)
+  prove every mark in marks {
+    mark.found_in(at_shops, @shop) == mark.found_in(purchases, @shop)
+  } by {
+    other_shops_are_not_alike(mark.date, mark.cents, mark.shop_key(@shop), shops, purchases)
+  }
+
+  marks.filter_map(mark => mark.found_in(at_shops, @shop))
+}
+
+fn Mark.shop_key(self, usual_shop: Shop) -> Text { @other_shop else usual_shop.key }
+
+fn Mark.found_in(self, purchases: [Purchase], usual_shop: Shop) -> Purchase? {
+  alike(@date, @cents, @shop_key(usual_shop), purchases).get(@turn)
 }
 
 pub fn Ruling.marks(self) -> List<Mark> {
@@ -56,6 +68,8 @@ pub fn Ruling.marks(self) -> List<Mark> {
 }
 
 fn mark_of(purchase: Purchase, usual_shop: Shop, purchases: [Purchase]) -> Mark {
+  claim result.found_in(purchases, usual_shop) == purchase
+
   shop = purchase.pasted_shop().key
   turn = alike(purchase.date, purchase.cents, shop, purchases).find(purchase)
     else panic("only a purchase that's there is corrected")
@@ -63,6 +77,28 @@ fn mark_of(purchase: Purchase, usual_shop: Shop, purchases: [Purchase]) -> Mark 
   Mark { date: purchase.date, cents: purchase.cents, turn, other_shop }
 }
 
+fn from_shops(shops: [Text], purchases: [Purchase]) -> List<Purchase> {
+  purchases.filter(it => shops.has(it.pasted_shop().key))
+}
+
 fn alike(date: Date, cents: Cents, shop: Str, purchases: [Purchase]) -> List<Purchase> {
   purchases.filter(it => it.cents == cents and it.date == date and it.pasted_shop().key == shop)
+}
+
+proof fn other_shops_are_not_alike(
+  date: Date,
+  cents: Cents,
+  shop: Text,
+  shops: [Text],
+  purchases: [Purchase],
+) {
+  require shops.has(shop)
+  claim identical(
+    alike(date, cents, shop, from_shops(shops, purchases)),
+    alike(date, cents, shop, purchases),
+  )
+
+  if purchases.size > 0 {
+    other_shops_are_not_alike(date, cents, shop, shops, purchases[..purchases.size - 1])
+  }
 }

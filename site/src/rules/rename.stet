@@ -17,6 +17,12 @@ pub table BadName | reason: Str {
 }
 
 pub fn Rename.new(shop: Shop, typed: Str) -> Rename fails BadName {
+  spec trimmed = unicode.trim(typed)
+  claim succeeds == (not is_invisible(trimmed) and unicode.grapheme_count(trimmed) <= 40)
+  claim if succeeds {
+    result.shop == shop and result.name == trimmed and not result.name.is_empty()
+  }
+
   name = unicode.trim(typed)
   if is_invisible(name) { fail BadName.empty }
   if unicode.grapheme_count(name) > longest_name { fail BadName.too_long }
@@ -47,9 +53,27 @@ pub fn Renamed.name_of(self, pasted: Shop) -> Text { @names.get(pasted.key) else
 // The renames have the oldest first.
 pub fn rename_shops(pasted: [Purchase], renames: [Rename]) -> Renamed {
   proved require are_on_separate_lines(pasted)
+  claim if renames.is_empty() { identical(result.purchases, pasted) }
+
+  // A rename changes nothing but a purchase's shop, and so it never changes the total.
+  claim differ_only_in_shop(result.purchases, pasted)
+  claim result.purchases.sum(it => it.cents) == pasted.sum(it => it.cents)
+
+  // No shop is split, and one that no rename mentions is left as it was.
+  claim keep_shops_whole(result.purchases, pasted)
+  claim every i in 0..pasted.size {
+    is_mentioned(pasted[i].shop, renames) or result.purchases[i] == pasted[i]
+  }
 
   var purchases = pasted.list(), idle = Set<Int>()
   for at, rename in renames {
+    invariant if at == 0 { identical(purchases, pasted) }
+    invariant differ_only_in_shop(purchases, pasted) and keep_shops_whole(purchases, pasted)
+    invariant purchases.sum(it => it.cents) == pasted.sum(it => it.cents)
+    invariant every i in 0..pasted.size {
+      is_mentioned(pasted[i].shop, renames) or purchases[i] == pasted[i]
+    }
+
     if purchases.any(it => it.shop.key == rename.shop.key) {
       new_shop = rename.new_shop()
       purchases = purchases.map(it => moved(it, rename.shop, new_shop))
@@ -68,4 +92,28 @@ pub fn rename_shops(pasted: [Purchase], renames: [Rename]) -> Renamed {
 fn moved(purchase: Purchase, from: Shop, to: Shop) -> Purchase {
   if purchase.shop.key != from.key and purchase.shop.key != to.key { return purchase }
   Purchase { ..purchase, shop: to, renamed_from: purchase.pasted_shop() }
+}
+
+spec fn differ_only_in_shop(now: [Purchase], pasted: [Purchase]) -> Bool {
+  now.size == pasted.size and every i in 0..now.size {
+    now[i].line == pasted[i].line
+      and now[i].export == pasted[i].export
+      and now[i].date == pasted[i].date
+      and now[i].cents == pasted[i].cents
+      and now[i].pasted_shop() == pasted[i].pasted_shop()
+  }
+}
+
+spec fn keep_shops_whole(now: [Purchase], pasted: [Purchase]) -> Bool {
+  now.size == pasted.size and every i in 0..now.size {
+    every j in 0..now.size {
+      if pasted[i].shop.key == pasted[j].shop.key { now[i].shop.key == now[j].shop.key }
+    }
+  }
+}
+
+spec fn is_mentioned(shop: Shop, renames: [Rename]) -> Bool {
+  any rename in renames {
+    rename.shop.key == shop.key or rename.new_shop().key == shop.key
+  }
 }
