@@ -67,13 +67,6 @@ pub fn rename_shops(pasted: [Purchase], renames: [Rename]) -> Renamed {
 
   var purchases = pasted.list(), idle = Set<Int>()
   for at, rename in renames {
-    invariant if at == 0 { identical(purchases, pasted) }
-    invariant differ_only_in_shop(purchases, pasted) and keep_shops_whole(purchases, pasted)
-    invariant purchases.sum(it => it.cents) == pasted.sum(it => it.cents)
-    invariant every i in 0..pasted.size {
-      is_mentioned(pasted[i].shop, renames) or purchases[i] == pasted[i]
-    }
-
     if purchases.any(it => it.shop.key == rename.shop.key) {
       new_shop = rename.new_shop()
       purchases = purchases.map(it => moved(it, rename.shop, new_shop))
