@@ -60,6 +60,16 @@ test "a column shows the name as it was typed, with any months and noise" {
   expect freeze(after(rent, [("Rent", name)]).purchases).stacks.map(it => it.name()) == [name]
 }
 
+test "any name that's taken is saved and shown as it was typed" (typed: Text) {
+  gym = priced("Gym", "01-05 100, 02-05 100, 03-05 100")
+  for name in [typed, "***", "/", "#1", "www.com", "May"] {
+    rename = Rename(Shop("Gym"), name) catch _ { continue }
+    expect json.try_decode<Rename>(json.encode(rename)) == rename
+    expect freeze(rename_shops(gym, [rename]).purchases).stacks.map(it => it.name())
+      == [rename.name]
+  }
+}
+
 // Those in one row are one shop in a pasted line.
 const spellings: List<List<Text>> = [
   ["Alder", "ALDER.COM", "alder 12"],
