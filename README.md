@@ -77,6 +77,7 @@ Where the ticket left room, this was decided.
 Rename is on a column's saving card, and wherever you correct a purchase. It renames the whole shop,
 including purchases that you paste later. The name is trimmed, and is refused unless it then has 1
 to 40 characters. The shop shows it just as you typed it, except in the paste box and its preview.
+Like any long name, it's cut short over its column and in a tip.
 
 If the name would be the same shop as another in a pasted line, the two become one shop under that
 name, and columns are found across both. A melted column whose charges don't change stays melted.
@@ -116,9 +117,15 @@ These are proved, for any pasted text or list of purchases. The code is in `site
 - **The page guesses only weekly, monthly and yearly charges**, whose first two price changes are
   small.
 - **A one-off is never in a column, and a charge that's not recurring is never in a guess.** A new
-  correction marks just the purchases that it was made on. Finding them again after an edit is only
-  tested.
-- **With no corrections, the lake is exactly the page's own guess.** That Undo takes a correction
+  correction marks just the purchases that it was made on. Finding them again after an edit or a
+  rename is only tested.
+- **A rename changes nothing about a purchase but its shop**, so never its date, its amount or the
+  total. It never splits a shop, and a shop that no rename starts from or ends at is left as it was.
+  The other rules here hold for the shops as renamed. That a rename moves the right purchases, and
+  leaves the pasted text alone, is only tested.
+- **A name is taken just when, once trimmed, it has something visible and at most 40 characters.**
+  It's kept as it was typed. Telling what's visible is only tested.
+- **With no corrections or renames, the lake is exactly the page's own guess.** That Undo takes one
   off the list is only tested.
 - **With no corrections, a weekly, monthly or yearly charge that always comes on time, from a shop
   where you buy nothing else, is one whole stack**, whatever its price does after the third time.
@@ -174,6 +181,9 @@ The rest is only tested.
 - **Growing your columns, the order of the corrections, and which are idle.** Tests compare these
   with a slow model of the rules above, through drawn runs of corrections, undos and edits. That
   also shows that Not recurring changes no other column.
+- **Joining shops, the order of the renames, and which are idle.** Tests compare these with a slow
+  model, through drawn runs of renames. Others check that joined shops have the columns of one, and
+  that each correction keeps its purchases through renames and their Undo.
 - **Reading a line's date, shop and amount.** Tests write drawn purchases in many banks' formats,
   among money in and spare columns, and expect just those purchases back.
 - **What the page shows.** Page tests read back its figures, lists and the canvas's pixels, and
@@ -283,7 +293,7 @@ Each of these can give a wrong yearly figure, and no claim rules it out.
 
 | In `site/src/` | |
 |-|-|
-| `rules/` | Stacks, the lake that holds them, the search for recurring charges, and corrections |
+| `rules/` | Stacks, the lake that holds them, the search for repeats, corrections and renames |
 | `reading/` | From pasted text to purchases |
 | `scene/` | Where each bubble goes, and how it moves |
 | `paint/` | Drawing on the canvas |
@@ -297,5 +307,6 @@ left.
 - **zoomable** would take over the wheel and the drag, which here scroll down through the lake.
 - **toasts** go away by themselves and hold one line, and a saving should stay until it's been read.
   A correction's Undo has to last too.
+- **combobox** could suggest the other shops in Rename, but the ticket asks only for a typed name.
 - **menus** close at a choice, and a refused rhythm should leave the others there to try.
 - **tabs** would hide the lake or its ledger, which are meant to be seen together.
