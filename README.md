@@ -56,8 +56,8 @@ One-offs are set aside first. Then your columns are made, oldest correction firs
 left. The page guesses from the rest, and Not recurring comes last.
 
 Corrections are listed, each with Undo. They outlast a reload and any edit of your purchases, and
-reach your other tabs. A purchase is known by its date, its shop as pasted and its amount, and by its
-turn among those that are alike. A correction that can't apply now is listed as idle, and works
+reach your other tabs. A purchase is known by its date, its shop as pasted and its amount, and by
+its turn among those that are alike. A correction that can't apply now is listed as idle, and works
 again when it can. Forget them erases corrections too, and freezing your own purchases drops any
 made on the sample.
 
