@@ -103,59 +103,67 @@ Where the ticket left room, this was decided.
 
 ## The rules, and how they're checked
 
-These are proved, for any pasted text or list of purchases. The code is in `site/src/rules/` and
-`site/src/reading/statement.stet`. No proof covers a call that panics or never ends.
+The rules in bold are proved, for any pasted text or list of purchases. A stack is what the lake
+shows as a column. The code is in `site/src/rules/` and `site/src/reading/statement.stet`.
+
+The proofs take the purchases as they were read, and the shops as they were renamed. Reading each
+line's date, shop and amount is only tested, as is telling which names are one shop and which export
+a line is in. So a total can add up to the cent and still not be what you spent, and REVIEWS.md has
+such cases. What the page shows and saves is only tested too, and no proof covers a call that panics
+or never ends.
 
 - **Each pasted line that isn't blank is one purchase, or is left out with one reason.** Which of
-  the two it should be, and what it says, are only tested.
-- **Each purchase is in one stack or is loose.** None is lost, made up or counted twice. No two have
-  the same line, and the line that identifies a stack is in no other stack.
+  the two it should be is only tested.
+- **Each purchase is in one stack or is loose.** None is lost, made up or counted twice.
 - **Stacks plus loose bubbles equal the total, to the cent.** No correction changes the total.
-- **A charge is called recurring only after three appearances**, on three different days, and with
-  two gaps in three on time. A stack's charges are all filed under one shop. Telling which names are
-  one shop is only tested.
+- **A charge is called recurring only after three appearances**, at one shop and on three different
+  days. Two gaps in three have to be on time, though counting those is only tested.
 - **The page guesses only weekly, monthly and yearly charges**, whose first two price changes are
   small.
 - **A one-off is never in a column, and a charge that's not recurring is never in a guess.** A new
   correction marks just the purchases that it was made on. Finding them again after an edit or a
   rename is only tested.
 - **A rename changes nothing about a purchase but its shop**, so never its date, its amount or the
-  total. It never splits a shop, and a shop that no rename starts from or ends at is left as it was.
-  The other rules here hold for the shops as renamed. That a rename moves the right purchases, and
-  leaves the pasted text alone, is only tested.
-- **A name is taken just when, once trimmed, it has something visible and at most 40 characters.**
-  It's kept as it was typed. Telling what's visible is only tested.
+  total. It never splits a shop. A shop stays as it was unless it's renamed, or another is given its
+  name. That a rename moves the right purchases, and leaves the pasted text alone, is only tested.
+- **A new name is accepted if, once trimmed, it has something visible and at most 40 characters.**
+  Any other is refused. It's kept as it was typed, apart from the trimming. Telling what's visible
+  is only tested.
 - **With no corrections or renames, the lake is exactly the page's own guess.** That Undo takes one
   off the list is only tested.
-- **With no corrections, a weekly, monthly or yearly charge that always comes on time, from a shop
-  where you buy nothing else, is one whole stack**, whatever its price does after the third time.
-  Its first two price changes have to be small. If the first three don't keep one billing day, one
-  of those changes has to be a tenth at most. The order of the lines and the other shops make no
-  difference.
-- **Month-end charges stay together through short months.** January 30, February 28 and March 30 are
-  on time and keep one billing day, so the rule above makes them one stack. That holds for every
-  billing day and any number of months. A yearly charge from February 29 is on time too. With a
-  missed month, or other purchases at that shop, staying together is only tested.
-- **After a missed or mistimed charge, a stack goes on only near a price that it has already had.**
-  So a jump to a wholly new price is always on time.
-- **The look for a guess's next charge picks a purchase just when it's alone and on time**, among
-  those that aren't disregarded, and it never disregards a loose one. Which stacks it disregards,
-  and what then becomes of its pick at a shop with other purchases, are only tested.
-- **A charge has stopped just when its export goes on without it for over 28, 70 or 400 days**, for
-  weekly, monthly and yearly, or for the days in the table above. That's the export that holds the
-  stack's latest charge, and it ends at its newest purchase that isn't dated after today. So none is
-  called stopped for days that its export doesn't cover, or while its next could still be on time.
-  This doesn't cover a later charge that's left loose. Telling which export a line is in is only
-  tested.
-- **A running charge is in doubt just when another export goes on for that long.** Its card may have
-  been closed. That the list then says "last seen", with its latest date, is only tested.
-- **A year without a charge saves its latest price times 52, 26, 12, 4, 2 or 1**, or times 13 if
-  it's monthly and its last four gaps are each 27 to 29 days. It's never 13 if the last three
-  charges keep one billing day, month after month. The total saving is the sum of those, less the
-  charges that have stopped.
+- **A weekly, monthly or yearly charge that always comes on time is one whole stack, if you buy
+  nothing else at that shop** and have made no corrections. Its first two price changes have to be
+  small, and later ones can be any size. If the first three charges don't keep one billing day, one
+  of those two changes has to be a tenth at most. This doesn't cover two subscriptions at one shop,
+  which can both be missed.
+- **Month-end charges stay together through short months**, on the terms of the rule above. January
+  30, February 28 and March 30 are on time and keep one billing day. That holds for every billing
+  day and any number of months. A yearly charge from February 29 is on time too. With a missed
+  month, or other purchases at that shop, staying together is only tested.
+- **After a missed, early or late charge, a stack goes on only near a price that it has already
+  had.** So it jumps to a wholly new price only on time.
+- **To follow a jump in price, the page picks a purchase only if it's on time**, and the shop has no
+  other loose one before the next charge is overdue. It always picks a loose, on-time purchase
+  that's the shop's only one by then. Whether its pick ends up in the stack, at a shop with other
+  purchases, is only tested.
+- **A stack has stopped just when its export goes on for too long after its latest charge.** That's
+  over 28 days if it's weekly, 70 if it's monthly and 400 if it's yearly, or the days in the table
+  above. The export is the one that holds that charge, and it ends at its newest purchase that isn't
+  dated after today. So a stack is never called stopped while its next charge could still be on
+  time. But a charge that you still pay can be, if its later payments were left loose.
+- **A running charge is in doubt just when another export goes on for that long**, since its card
+  may have been closed. The list says "last seen" for such a charge.
+- **A year without a charge saves its latest price times its payments in a year**, which are 52, 26,
+  12, 4, 2 or 1. A monthly charge has 13 if its last four gaps are each 27 to 29 days, but never if
+  its last three charges keep one billing day, month after month. The total saving adds these up,
+  and leaves out the charges that have stopped. Which columns are melted is only tested.
 
-It's also proved that Forget them acts only after you've confirmed it. The compiler refuses any Stet
-code that makes an HTTP request, loads an address or has a link, by a limit in `package.stet`.
+In those rules, a guess is any column that isn't marked Mine. That only your own columns get that
+mark is only tested.
+
+It's also proved that Forget them acts only after you've confirmed it. That it erases everything is
+only tested. The compiler refuses any Stet code that makes an HTTP request, loads an address or has
+a link, by a limit in `package.stet`.
 
 The search only proposes stacks. The rules on what a stack may hold are checked on every call of
 `Stack.of`, and a proposal that fails stays loose. Your own columns pass the same check. What's
