@@ -116,3 +116,114 @@ README.md names or allows most of these. I tried each, and each could mislead so
 - **Three coffees at one price, a week apart, are a running charge** of $234 a year.
 - **README.md's three limits are as it says.** A $14.99 membership showed as $13.92, two charges
   worth $360 a year as $120, and two that doubled within days as $156 a year in place of $312.
+
+## 2027-01-08, a second review, at 1bd33aa
+
+I looked where the first review didn't: known headings beside others that resemble them, the
+preview's choices after an edit, several files at once, double clicks, a change of plan, three or
+more charges at one shop, other scripts, locales and time zones, and Forget them with a draft in
+another tab. Some 60,000 lines of odd text caused no panic. One shop with 20,000 purchases, or with
+100 subscriptions, froze in under four seconds. Each bug below was seen on the page, in Chromium.
+
+### Bugs, worst first
+
+**1. A heading that only begins like a known one is taken for it, even with the right one there.**
+
+```
+Date,Vendor,Cost Center,Cost
+2026-01-05,Zoom,4100,15.99
+2026-02-05,Zoom,4100,15.99
+2026-03-05,Zoom,4100,15.99
+```
+
+That's 47.97 spent, and 191.88 a year. The page says 12,300.00 spent, and 49,200.00 a year, with no
+warning. Other columns go wrong in the same way.
+
+| Headings | Rows | Right | The page |
+|-|-|-|-|
+| `Date,Description,Amount In,Amount Out` | `2026-01-05,Pay,2000.00,` and `2026-01-06,Gym,,40.00` | 40.00 spent, as under `Money In,Money Out` | 2,000.00 spent, and the gym has "No amount" |
+| `Date,Merchant City,Merchant,Amount` | Netflix 15.49, Spotify 13.99 and Hulu 14.99, a month apart, each in Boston | Nothing repeats | A running charge called Boston, at 179.88 a year |
+| `Statement Date,Transaction Date,Merchant,Amount` | Box 10.00 on January 5, 12, 19 and 26, on the statement of January 31 | A weekly charge | All four on January 31, and "Nothing repeats yet" |
+| `Date,Description,Amount,Currency Conversion Fee` | Gym 40.00 and Aldi 21.80 with fees of 0.00, and Hotel 108.00 with 3.24 | 169.80 spent | "0.00 61.80" spent, and the hotel is "Another currency" |
+
+**2. The choice of sign moves to another export that's pasted above it.** Paste this, tick
+"Purchases are the amounts with a minus", and freeze. It rightly says 40.00.
+
+```
+Date,Payee,Amount
+2026-01-05,Gym,-40.00
+2026-01-06,Pay,2000.00
+```
+
+Then edit the purchases, and put this above it.
+
+```
+Date,Description,Amount
+2026-01-09,Tv,10.00
+2026-02-09,Tv,10.00
+2026-03-09,Tv,10.00
+```
+
+That's 70.00 and a Tv column, as the page says if it's put below, since README.md has exports with
+different headings judged separately. The page says "1 purchase for 2,000.00", which is the pay, and
+lists all four real purchases as "Money in". The tick has left the export that it was made for, and
+is on one that has no minus. One line typed at the top, `2026-01-02 Market 12.00`, does the same.
+The tick also outlasts replacing all of the text: three $40.00 charges and a refund of -$9.00 are
+then "1 purchase for $9.00". The preview's boxes can put each of these right, if it's noticed.
+
+**3. A double click on Undo erases two renames.** Freeze three months each of Rent, Gym and Tv.
+Rename Rent "Home", and then Gym "Sport". Double-click the Undo beside "Rent is now Home". "Gym is
+now Sport" should stay, since README.md says that Undo takes away just the one that it's beside.
+Both are gone, even after a reload, and nothing brings the second back but typing it again. I saw
+this with a mouse, 1,280 pixels wide. A double tap on a phone's screen took only one.
+
+**4. Three charges at one price at one shop are all missed, however long they've run.** Namecheap is
+$14.00 on January 5, February 11 and September 20 of each year from 2023 to 2026. That's three
+yearly columns and $42.00 a year, since each has come four times on its exact day. The page says
+"Nothing repeats yet". Without September's, it finds the other two. Likewise, three lines of
+`Swim $15.00` on each of 50 Mondays should be $2,340.00 a year, and give no column, though two lines
+give two. README.md calls the search a judgment, but gives no such limit.
+
+**5. Under headings, a price with a comma can lose all but its thousands.**
+
+```
+Date,Shop,Amount,Notes
+2026-01-05,Rent,$1,200.00
+2026-02-05,Rent,$1,200.00
+2026-03-05,Rent,$1,200.00
+```
+
+That's $14,400.00 a year. The page reads such a line as $1,200.00 with no headings, or without
+`Notes`. Here it says that the rent is $1.00 a month and $12.00 a year, with no warning.
+
+**6. A whole price with a space in it loses its thousands.** `2026-01-05 Hyra 8 500 kr` is 8,500 kr,
+as it's read with `,00` or with a no-break space. The page says kr 500.00 at "Hyra", so the 8 shows
+nowhere, and `Loyer 1 200 €` is €200.00. In a cell of its own under `Amount`, where the 8 can't be
+part of a name, `8 500 kr` is left out as "No amount".
+
+**7. Pay that's marked `Cr` is spending.** `2026-01-17 Gym 40.00 Dr` and `2026-01-18 Pay 2000.00 Cr`
+are 40.00 spent, as the page says with `DR` and `CR`. It says 2,040.00, at "Gym Dr" and "Pay Cr",
+and leaves nothing out. Under `Date,Description,Amount`, both have "No amount".
+
+### For the owner to decide
+
+README.md's rules allow these. I tried each, and each could mislead someone.
+
+- **A move to a yearly plan is counted twelve times.** Tv is $10 on the 5th of January to June 2025,
+  and then $100 on July 5 of 2025 and of 2026. The page says "$100.00 a month", and that melting it
+  saves $1,200.00 a year. It's right only from the third yearly payment. Of this list, I'd change
+  this first.
+- **A slower plan at the same price keeps the old rhythm.** A $30 box that's weekly for six months,
+  and then every two weeks for twelve deliveries, is still $1,560 a year in place of $780.
+- **One foreign line gives its currency to all the rest.** Three rents of `900.00` and a hotel at
+  `¥45000` are "¥47,700.00" spent, with nothing left out, even if the hotel is in another export.
+- **A second file with no headings shares the first's sign.** If one writes purchases with a minus
+  and the other without, the preview has one box for both, and neither choice is right.
+- **A seasonal bill becomes twelve yearly columns.** Power on the 12th of each month, at $180, $130,
+  $100, $70, $50, $95, $140, $185, $130, $80, $110 and $165, has no column after one year. After
+  three such years it's "12 running charges", so melting one saves just that month's bill.
+- **A line's first number with cents is its price.** `2026-01-09 Shell 10.52 gal $38.40` is $10.52.
+- **Checks to different people are one shop.** `CHECK 1001`, `CHECK 1002` and `CHECK 1003`, a month
+  apart at 100.00, 110.00 and 95.00, are a running charge of 1,140.00 a year.
+- **A date with no year can borrow one from the shop.** `15 Jan 24 Hour Fitness 49.99` is in 2024,
+  and `15 Jan 76 Gas 40.00` is in 2076, where other such lines are left out as "No full date".
