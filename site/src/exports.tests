@@ -1,0 +1,69 @@
+// What the page makes of whole exports. Each figure was worked out by hand.
+import test_tabs { BrowserTab, css }
+import ./helpers { freeze_in, open_with, shops_in_table }
+
+with test_tabs
+
+// The total, and then each column.
+fn figures(tab: BrowserTab) -> List<Text> {
+  tab.texts(css("dd")).last_items(1).list() + tab.texts(css(".charge"))
+}
+
+fn left_out(tab: BrowserTab) -> List<Text> {
+  tab.click("Edit your purchases")
+  tab.click(css("form summary"))
+  lines = tab.texts(css("form li span"))
+  tab.click("Close")
+  lines
+}
+
+// This row for January to March, with the month's number in place of the #.
+fn for_three_months(row: Str) -> Text {
+  ["01", "02", "03"].map(month => row.replace("#", month)).join("\n")
+}
+
+fn three_streamers(headings: Str, second_cell: Str) -> Text {
+  """
+    {headings}
+    2026-01-05,{second_cell},Netflix,15.49
+    2026-02-05,{second_cell},Spotify,13.99
+    2026-03-05,{second_cell},Hulu,14.99
+    """
+}
+
+test "a cost center isn't the cost" {
+  tab = open_with("Date,Vendor,Cost Center,Cost\n" + for_three_months("2026-#-05,Zoom,4100,15.99"))
+  expect figures(tab) == ["= 47.97", "Zoom 191.88 15.99 a month"]
+}
+
+test "Amount In is money in, and Amount Out is spending" {
+  tab = open_with(
+    "Date,Description,Amount In,Amount Out\n2026-01-05,Pay,2000.00,\n2026-01-06,Gym,,40.00"
+  )
+  expect figures(tab) == ["= 40.00"]
+  expect left_out(tab) == ["Line 2: Money in"]
+}
+
+test "a merchant's city isn't the shop, but a payee's name is" {
+  tab = open_with(three_streamers("Date,Merchant City,Merchant,Amount", "Boston"))
+  expect figures(tab) == ["= 44.47"]
+  expect shops_in_table(tab) == ["Hulu", "Spotify", "Netflix"]
+  freeze_in(tab, "Date,Payee Name,Memo,Amount\n2026-01-05,Zoom,Calls,15.99")
+  expect shops_in_table(tab) == ["Zoom"]
+}
+
+test "a purchase is dated by its transaction, and not by its statement" {
+  rows = ["05", "12", "19", "26"].map(day => "2026-01-31,2026-01-{day},Box,10.00")
+  tab = open_with("Statement Date,Transaction Date,Merchant,Amount\n" + rows.join("\n"))
+  expect figures(tab) == ["= 40.00", "Box 520.00 10.00 a week"]
+}
+
+test "a conversion fee isn't a currency" {
+  tab = open_with("""
+    Date,Description,Amount,Currency Conversion Fee
+    2026-01-05,Gym,40.00,0.00
+    2026-01-06,Aldi,21.80,0.00
+    2026-01-07,Hotel,108.00,3.24
+    """)
+  expect figures(tab) == ["= 169.80"]
+}
