@@ -140,6 +140,67 @@ test "a column of something else makes no difference, though its heading is simi
   }
 }
 
+// Some columns of an export, as (heading, cell in a purchase, cell in a row of pay).
+fn format_of(columns: [(Text, Text, Text)]) -> Format {
+  Format {
+    headings: columns.map(it => "{it.0}").join(","),
+    purchase: columns.map(it => "{it.1}").join(","),
+    other: columns.map(it => "{it.2}").join(","),
+  }
+}
+
+test "beside a known heading, one that only begins with it makes no difference" (seed: u32) {
+  var rng = random.new(seed)
+  shop = [
+    "Merchant Name", "Payee", "Shop", "Store", "Vendor", "Description", "Merchant", "Name", "Memo",
+  ][rng.below(9)]
+  var columns: List<(Text, Text, Text)> = [
+    (["Date", "Transaction Date"][rng.below(2)], "<date>", "<date>"),
+    (shop, "<shop>", "Pay"),
+  ]
+
+  if rng.below(2) == 0 {
+    columns.push((["Amount", "Price", "Cost"][rng.below(3)], "<price>", "<price>"))
+    columns.push(("Type", "Debit", "Credit"))
+  } else {
+    (spent, received) =
+      [("Debit", "Credit"), ("Money Out", "Money In"), ("Amount Out", "Amount In")][rng.below(3)]
+    columns.extend([(spent, "<price>", ""), (received, "", "<price>")])
+  }
+
+  for (heading, _, _) in copy columns {
+    ending = [" Center", " City", " Name Local", " Posted", "s Note", " (old)"][rng.below(6)]
+    cell = ["4100", "7.25", "Boston", "2020-01-01"][rng.below(4)]
+    columns.push(("{heading}{ending}", cell, cell))
+  }
+
+  columns.push((["Statement Date", "Posting Date"][rng.below(2)], "2020-01-01", "2020-01-01"))
+  rng.shuffle(edit columns)
+  expect_read_back([format_of(columns)], seed)
+}
+
+test "a heading that only begins like Amount In or Amount Out doesn't turn a purchase round" {
+  (headings, cells) = each(
+    ("Amount in EUR", "<price>"),
+    ("Amount in (EUR)", "<price>"),
+    ("Amount INR", "<price>"),
+    ("Amount incl. VAT", "<price>"),
+    ("Amount in USD,Amount", "7.25,<price>"),
+    ("Amount Outstanding,Amount", "7.25,<price>"),
+    ("Amount In (EUR),Amount Out (EUR)", ",<price>"),
+    ("Amount In GBP,Amount Out GBP", ",<price>"),
+  )
+  format = Format { headings: "Date,Shop,{headings}", purchase: "<date>,<shop>,{cells}" }
+  expect_read_back([format], 1)
+}
+
+test "a number is never a currency" {
+  heading = each("Currency", "Currency Conversion Fee", "Currency Rate")
+  number = each("0.00", "3.24", "-3.24", "$3.24", "1.0834", "3%", "840")
+  statement = read_statement("Date,Shop,Amount (EUR),{heading}\n2026-01-03,Gym,42,{number}")
+  expect (purchases(statement), statement.currency) == (["2: 2026-01-03 Gym 4200"], "€")
+}
+
 test "a currency's code is the currency" {
   text = "Date,Shop,Amount,Currency Code\n2026-01-03,Gym,42,EUR"
   expect read_statement(text).currency == "€"
