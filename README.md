@@ -101,6 +101,28 @@ Where the ticket left room, this was decided.
 - A column that a rename changes is melted if it holds the first charge of one that you melted.
 - A dialog that corrects or renames closes if another tab renames a shop, as it does at an edit.
 
+## Headings
+
+These headings are known, in any case and with or without accents. The best of each kind is first.
+
+| Column | Headings |
+|-|-|
+| Date | Date or Transaction Date, then Datum, then any that holds "date" or "datum", with "update" last |
+| Shop | Merchant Name, Payee, Shop, Store, Vendor, Counterparty, Counter Party, Description, Transaction Description, Merchant, Name, Details, Narrative, Memo, Libellé |
+| Amount | Amount, Transaction Amount, Price, Cost, Betrag, Montant |
+| Money out | Debit, Withdrawal, Paid Out, Money Out or Amount Out, Outflow |
+| Money in | Credit, Deposit, Paid In, Money In or Amount In, Inflow |
+| Which way | Transaction Type, Type, Debit/Credit, Credit/Debit, Debit Credit, Credit Debit, Dr/Cr, Cr/Dr |
+| Currency | Currency |
+
+- A heading that only begins with a known one stands for it, unless that very one is there too. So
+  `Cost` beats `Cost Center`, but `Payee Name` beats `Memo`.
+- It isn't taken for a shop or an amount if it goes on with #, Card, Category, Code, Currency, Date,
+  ID, No, Number or Type, as `Debit Card` does.
+- Amount In and Amount Out may go on with more words only as a pair. So `Amount in EUR` alone is the
+  amount.
+- A number is never a currency, and nor is any other cell with a digit in it.
+
 ## The rules, and how they're checked
 
 The rules in bold are proved, for any pasted text or list of purchases. A stack is what the lake

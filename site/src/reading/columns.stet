@@ -63,10 +63,25 @@ pub fn parse_headings(line: Str) -> Columns? {
   if not folded.contains("dat") { return none }
   for separator in "\t;|,".bytes {
     names = split_cells(folded, separator).map(cell => "{cell.trim()}")
-    if columns_named(names, separator) is some(columns) { return columns }
+    if columns_named(as_money_in_and_out(names), separator) is some(columns) { return columns }
   }
 
   none
+}
+
+// Amount In and Amount Out are Money In and Money Out. With more words, they have to come as a
+// pair, since "Amount in EUR" is just an amount.
+fn as_money_in_and_out(names: [Text]) -> List<Text> {
+  is_pair = ["in", "out"].all(way => names.any(name => is_amount_going(way, name)))
+  names.map(name => {
+    is_one_way = name is "amount in" | "amount out"
+      or (is_pair and ["in", "out"].any(way => is_amount_going(way, name)))
+    if is_one_way { "money{name.trim_prefix("amount")}" } else { copy name }
+  })
+}
+
+fn is_amount_going(way: Str, name: Str) -> Bool {
+  name.strip_prefix("amount ")?.cut_in(ascii_set(" (")).0 == way
 }
 
 fn columns_named(names: [Text], separator: csv.Separator) -> Columns? {
@@ -90,8 +105,14 @@ fn columns_named(names: [Text], separator: csv.Separator) -> Columns? {
   if columns.shops.is_empty() { none } else { columns }
 }
 
+// A name that only begins with a heading doesn't count if that very heading is there too.
 fn positions(names: [Text], headings: [Text], unless: [Text] = other_subjects) -> List<Int> {
-  headings.filter_map(heading => names.find_where(name => is_headed(name, heading, unless)))
+  exact = headings.filter(heading => names.has(heading))
+  headings.filter_map(
+    heading => names.find(heading) else names.find_where(
+      name => is_headed(name, heading, unless) and not exact.any(it => name.starts_with(it))
+    )
+  )
 }
 
 fn is_headed(name: Str, heading: Str, unless: [Text]) -> Bool {
@@ -101,7 +122,11 @@ fn is_headed(name: Str, heading: Str, unless: [Text]) -> Bool {
 
 // When a row was last updated is its date only if it has no other.
 fn date_position(names: [Text]) -> Int? {
-  names.find_where(name => name.replace("update", "").contains("date") or name.contains("datum"))
+  names.find_where(name => name is "date" | "transaction date")
+    else names.find("datum")
+    else names.find_where(
+      name => name.replace("update", "").contains("date") or name.contains("datum")
+    )
     else names.find_where(name => name.contains("update"))
 }
 
@@ -123,7 +148,7 @@ pub fn Columns.parse_row(self, line: Str) -> Entry fails Reason {
 
 fn Columns.currency_in(self, cells: [Text]) -> Text {
   written = cell(cells, @currency)
-  if written.is_empty() {
+  if written.is_empty() or written.bytes.any(byte => byte.is_digit()) {
     @usual_currency
   } else {
     currency_symbol(written.upper_ascii()) else written
