@@ -67,3 +67,32 @@ test "a conversion fee isn't a currency" {
     """)
   expect figures(tab) == ["= 169.80"]
 }
+
+test "the shop is under its heading, though the amount's heading isn't known" {
+  tab = open_with(three_streamers("Date,Category,Shop,{each("Total", "Outlay")}", "Subscriptions"))
+  expect figures(tab) == ["= 44.47"]
+  expect shops_in_table(tab) == ["Hulu", "Spotify", "Netflix"]
+}
+
+test "a time zone isn't the shop" {
+  tab = open_with("""
+    Date,Time,TimeZone,Name,Type,Status,Currency,Gross
+    01/15/2026,10:00:00,PST,Spotify,Payment,Completed,USD,-11.99
+    02/15/2026,10:00:00,PST,Spotify,Payment,Completed,USD,-11.99
+    03/15/2026,10:00:00,PDT,Spotify,Payment,Completed,USD,-11.99
+    """)
+  expect figures(tab) == ["= $35.97", "Spotify $143.88 $11.99 a month"]
+}
+
+test "an export whose amount's heading isn't known isn't read by the headings above it" {
+  tab = open_with("""
+    Date,Description,Debit,Credit
+    2026-01-15,Aldi,4.47,
+    Date,Description,Value,Balance
+    2026-01-16,Gym,-40.00,100.00
+    2026-01-17,Pay,2000.00,2100.00
+    2026-02-16,Gym,-40.00,2060.00
+    """)
+  expect figures(tab) == ["= 84.47"]
+  expect left_out(tab) == ["Line 5: Money in"]
+}
