@@ -46,3 +46,26 @@ test "a card's number isn't the amount" {
   expect reading("Date,Description,Debit Card,Amount", "2026-01-03,Gym,4417,42.00")
     == "2026-01-03 | Gym | 4200 plain"
 }
+
+test "a row of headings needs three of them, with a date and a shop" {
+  expect parse_headings(each("Date,Shop,Total", "Description 1|Posting Date|CAD$")) is not none
+  expect parse_headings(
+    each("Date,Shop", "Date,Shop,", "Date,Item,Total", "When,Shop,Total", "Shop dates, times, fees")
+  ) is none
+}
+
+test "a line that has a date or a price doesn't become headings by the words in it" {
+  line = each(
+    "Jan 3, 2026,Date Night,Shop Rite,12",
+    "Jan 3,Date Night,Shop Rite,12.00",
+    "Name: Ann Lee, Statement date: 01/31/2026, Page one",
+  )
+  expect parse_headings(line) is none
+}
+
+test "with no heading for the amount, the price is found as with no headings" {
+  expect reading("Date,Shop,Total,Notes", "2026-01-03,Rent,$1,200.50")
+    == "2026-01-03 | Rent | 120050 plain"
+  expect reading("Date,Shop,Total", "2026-01-03,76,120.00") == "2026-01-03 | 76 | 12000 plain"
+  expect reading("Date,Shop,Total", each("2026-01-03,Gym,", "2026-01-03,76,")) == "No amount"
+}

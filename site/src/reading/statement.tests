@@ -250,12 +250,50 @@ table Bank | headings: Str             | purchase: Str                      | ot
   french   | "Date;Libellé;Montant"    | "<day>/<month>/26;<shop>;-<price>" | "<date>;Paie;<price>"
   british  | "Date,Name,Paid out"      | "<day>/<month>/26,<shop>,<price>"  | "<date>,Back,-<price>"
   union    | "Date,Memo,Debit,Credit"  | "<date>,<shop>,-<price>,"          | "<date>,Pay,,<price>"
+  wallet   | "Date,Zone,Name,Gross"    | "<date>,PST,<shop>,-<price>"       | "<date>,PST,Ann,<price>"
+  sheet    | "Kind;Shop;Date;Outlay"   | "Fun;<shop>;<date>;<short>"        | "Fun;Back;<date>;-<price>"
 }
 
 test "an export is read rightly beside any others" (banks: List<Bank>, seed: u32) {
   formats =
     banks.map(it => Format { headings: it.headings, purchase: it.purchase, other: it.other })
   expect_read_back(formats, seed)
+}
+
+test "whatever the amount's heading is, the shop is the one under its own" (seed: u32) {
+  var rng = random.new(seed)
+  var columns: List<(Text, Text, Text)> = [
+    ("Date", "<date>", "<date>"),
+    (["Shop", "Name", "Payee Name"][rng.below(3)], "<shop>", "Pay"),
+    (["Total", "Value", "Sum (net)", ""][rng.below(4)], "-<price>", "<price>"),
+    ("Category", "Subscriptions", "Income"),
+  ]
+  for (heading, cell) in [("Time", "10:00:00"), ("Status", "Completed"), ("Branch", "4417")] {
+    if rng.below(2) == 0 { columns.push((heading, cell, cell)) }
+  }
+
+  rng.shuffle(edit columns)
+  expect_read_back([format_of(columns)], seed)
+}
+
+test "with no heading for the amount, the other headings and marks still count" (seed: u32) {
+  for (headings, spent, received) in [
+    ("Value,Balance", "-<price>,958.51", "<price>,958.51"),
+    ("Value,Type", "<price>,Debit", "<price>,C"),
+    ("Value,Mark", "<price>,DR", "<price>,CR"),
+    ("Credit,Spent", "0.00,<price>", "<price>,0.00"),
+    ("Paid with,Total", "Credit,<price>", "Credit,-<price>"),
+    ("Total,Credit Limit", "<price>,5000.00", "-<price>,5000.00"),
+    ("Currency,Note,Total", "USD,,<price>", "EUR,,<price>"),
+  ] {
+    format = Format {
+      headings: "Date,Category,Description,{headings}",
+      purchase: "<date>,Fun,<shop>,{spent}",
+      other: "<date>,Fun,Pay,{received}",
+    }
+
+    expect_read_back([format], seed)
+  }
 }
 
 test "a cell that's plainly money is the price, whatever numbers are beside it" (seed: u32) {
