@@ -103,7 +103,8 @@ Where the ticket left room, this was decided.
 
 ## Headings
 
-These headings are known, in any case and with or without accents. The best of each kind is first.
+A row of three or more headings counts if it names a date and a shop. These headings are known, in
+any case and with or without accents. The best of each kind is first.
 
 | Column | Headings |
 |-|-|
@@ -117,11 +118,18 @@ These headings are known, in any case and with or without accents. The best of e
 
 - A heading that only begins with a known one stands for it, unless that very one is there too. So
   `Cost` beats `Cost Center`, but `Payee Name` beats `Memo`.
-- It isn't taken for a shop or an amount if it goes on with #, Card, Category, Code, Currency, Date,
-  ID, No, Number or Type, as `Debit Card` does.
+- It isn't taken for a shop or an amount if it goes on with #, Balance, Card, Category, Code,
+  Currency, Date, ID, Limit, No, Number or Type, as `Debit Card` does.
 - Amount In and Amount Out may go on with more words only as a pair. So `Amount in EUR` alone is the
   amount.
 - A number is never a currency, and nor is any other cell with a digit in it.
+- If no heading is known for the amount or for money out, the price is found as with no headings,
+  and the other columns still go by theirs. Such a row isn't headings if it has a date or a price.
+
+**The limit is that other headings aren't known.** A row that names no known date, or no known shop,
+as `Date,Item,Total` doesn't, is left out as "No full date". The lines under it are read by the
+headings above, or else with none, so their shop or price may be wrong. So may a look-alike such as
+`Merchant City`, with no `Merchant` beside it. To mend either, change the heading in the paste box.
 
 ## The rules, and how they're checked
 

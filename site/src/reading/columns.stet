@@ -3,9 +3,9 @@ import csv
 import text_search
 import ./amounts { Amount, Sign, currency_symbol, parse_amount_cell }
 import ./dates { parse_date_cell }
-import ./entry { Entry, Reason, parse_entry, split_cells }
+import ./entry { Entry, Reason, has_date_or_price, parse_entry, price_among, split_cells }
 
-// Each Int is a cell's position. There's always an `amount` or a `money_out`.
+// Each Int is a cell's position.
 pub type Columns {
   separator: csv.Separator,
   count: Int,
@@ -16,6 +16,7 @@ pub type Columns {
   money_in: Int?,
   directions: List<Int>,
   currency: Int?,
+  paid_with: Int?,
   // This is what a heading such as "Amount (EUR)" names, or else empty.
   usual_currency: Text = "",
 }
@@ -54,7 +55,8 @@ const two_way_headings: List<Text> = [
 
 // If one of these comes next, as in "Debit Card" or "Store Number", the column is about that.
 const other_subjects: List<Text> = [
-  "#", "card", "category", "code", "currency", "date", "id", "no", "number", "type",
+  "#", "balance", "card", "category", "code", "currency", "date", "id", "limit", "no", "number",
+  "type",
 ]
 
 // This is none unless the line is a row of headings.
@@ -63,7 +65,10 @@ pub fn parse_headings(line: Str) -> Columns? {
   if not folded.contains("dat") { return none }
   for separator in "\t;|,".bytes {
     names = split_cells(folded, separator).map(cell => "{cell.trim()}")
-    if columns_named(as_money_in_and_out(names), separator) is some(columns) { return columns }
+    columns = columns_named(as_money_in_and_out(names), separator) else continue
+
+    // Two known words are thin evidence, since a purchase may be a "Date night" at "Shop Rite".
+    if columns.names_price() or not has_date_or_price(line, separator) { return columns }
   }
 
   none
@@ -85,21 +90,24 @@ fn is_amount_going(way: Str, name: Str) -> Bool {
 }
 
 fn columns_named(names: [Text], separator: csv.Separator) -> Columns? {
+  if names.count(name => not name.is_empty()) < 3 { return none }
   if names.any(name => parse_date_cell(name) is not none) { return none }
+  date = try date_position(names)
   two_way = positions(names, two_way_headings, unless: [])
   var columns = Columns {
     separator,
     count: names.size,
-    date: try date_position(names),
-    shops: positions(names, shop_headings),
+    date,
+    shops: positions(names, shop_headings).filter(it => it != date),
     amount: positions(names, amount_headings).first() else two_way.first(),
     money_out: positions(names, out_headings).first_where(it => not two_way.has(it)),
     money_in: positions(names, in_headings).first_where(it => not two_way.has(it)),
     directions: positions(names, type_headings, unless: []) + two_way,
     currency: positions(names, ["currency"], unless: []).first(),
+    paid_with: names.find("paid with"),
   }
 
-  money_heading = names[try (columns.money_out else columns.amount)].upper_ascii()
+  money_heading = cell(names, columns.money_out else columns.amount).upper_ascii()
   columns.usual_currency =
     money_heading.split_in(ascii_set(" ()")).filter_map(it => currency_symbol(it)).first() else ""
   if columns.shops.is_empty() { none } else { columns }
@@ -130,6 +138,8 @@ fn date_position(names: [Text]) -> Int? {
     else names.find_where(name => name.contains("update"))
 }
 
+pub fn Columns.names_price(self) -> Bool { @amount is not none or @money_out is not none }
+
 pub fn Columns.parse_row(self, line: Str) -> Entry fails Reason {
   cells = split_cells(line, @separator)
 
@@ -138,7 +148,7 @@ pub fn Columns.parse_row(self, line: Str) -> Entry fails Reason {
   if not fits { return parse_entry(line) }
   date = parse_date_cell(cell(cells, @date)) else return parse_entry(line)
 
-  var amount = @amount_in(cells) else fail Reason.no_amount
+  var amount = @amount_in(cells) else @unheaded_price(cells, line)
   if amount.currency.is_empty() { amount.currency = @currency_in(cells) }
   is_credit = @directions.any(it => cell(cells, it).lower_ascii() is "credit" | "cr" | "c")
   if is_credit { amount.sign = :money_in }
@@ -165,6 +175,18 @@ fn Columns.amount_in(self, cells: [Text]) -> Amount? {
   }
 
   parse_amount_cell(cell(cells, @amount))
+}
+
+// With no heading of its own, the price is found as in a line with none. But a shop such as 76
+// isn't the price, nor is a credit of 0.00, and under "Paid with", Credit is a card.
+fn Columns.unheaded_price(self, take cells: List<Text>, line: Str) -> Amount fails Reason {
+  if @names_price() { fail Reason.no_amount }
+  for at, edit text in cells {
+    is_numbered_shop = @shops.has(at) and parse_amount_cell(text) is not none
+    if is_numbered_shop or at == @money_in or at == @paid_with { text = "hidden" }
+  }
+
+  price_among(cells, line, @separator)
 }
 
 table as_debit(sign: Sign) -> Sign {

@@ -17,9 +17,7 @@ pub table Reason | label: Str {
 
 pub fn parse_entry(line: Str) -> Entry fails Reason {
   for separator in "\t;|,".bytes {
-    cells = split_cells(line, separator)
-    may_be_cut_up = separator == ',' and not line.contains(`","`)
-    pieces = if may_be_cut_up { rejoin(cells, ",") } else { cells }
+    pieces = rejoin_cells(split_cells(line, separator), line, separator)
     if pieces.size >= 3 and pieces.any(is_date_cell) { return entry_of(pieces, are_words: false) }
   }
 
@@ -29,11 +27,30 @@ pub fn parse_entry(line: Str) -> Entry fails Reason {
   entry_of(if has_weekday { pieces[1..] } else { pieces[..] }, are_words: true)
 }
 
+// The price among a line's cells, some of which the caller may have hidden.
+pub fn price_among(take cells: List<Text>, line: Str, separator: csv.Separator) -> Amount
+    fails Reason {
+  entry_of(rejoin_cells(cells, line, separator), are_words: false).amount
+}
+
+pub fn has_date_or_price(line: Str, separator: csv.Separator) -> Bool {
+  _ = parse_entry(line) catch reason {
+    return reason != :no_date or split_cells(line, separator).any(is_plainly_money)
+  }
+
+  true
+}
+
 pub fn split_cells(line: Str, separator: csv.Separator) -> List<Text> {
   if not line.has('"') { return line.split(separator).list().map(cell => copy cell) }
   leniency = csv.Leniency { quotes: :allow_bare, trim_around_quotes: true }
   rows = csv.rows(csv.repair(line, separator, leniency), separator) catch _ { return [] }
   rows.first() else []
+}
+
+fn rejoin_cells(take cells: List<Text>, line: Str, separator: csv.Separator) -> List<Text> {
+  may_be_cut_up = separator == ',' and not line.contains(`","`)
+  if may_be_cut_up { rejoin(cells, ",") } else { cells }
 }
 
 // Splitting a line cuts up "Jan 3, 2026" and "1,200.00", so this puts them together again.
