@@ -96,3 +96,34 @@ test "an export whose amount's heading isn't known isn't read by the headings ab
   expect figures(tab) == ["= 84.47"]
   expect left_out(tab) == ["Line 5: Money in"]
 }
+
+test "a note of three lines neither loses its purchase nor makes one up" {
+  headings = each("Date,Description,Amount,Notes", "")
+  tab = open_with("""
+    {headings}
+    03/20/2026,DELTA,415.00,"DELTA AIR LINES
+    Departs 04/15/2026 Flight 1482
+    Seat 12A"
+    oops
+    """)
+  expect figures(tab) == ["= 415.00"] and shops_in_table(tab) == ["Delta"]
+  expect tab.texts(css(".period")) == ["Mar 20, 2026 to Mar 20, 2026"]
+  expect left_out(tab) == ["Line 5: No full date"]
+}
+
+test "an export with an address of two lines in every row gives its purchases" {
+  rows = for_three_months("2026-#-20,Netflix,15.49,\"121 Albright Way\nLos Gatos, CA\"")
+  tab = open_with("Date,Description,Amount,Address\n{rows}")
+  expect figures(tab) == ["= 46.47", "Netflix 185.88 15.49 a month"]
+}
+
+test "a quote that isn't closed swallows no other line" {
+  tab = open_with("""
+    Date,Description,Amount
+    2026-01-06,"Aldi,4.00
+    2026-01-07,Gym,40.00
+    2026-01-08,"Tv",10.00
+    """)
+  expect figures(tab) == ["= 50.00"]
+  expect left_out(tab) == ["Line 2: No full date"]
+}
