@@ -433,3 +433,64 @@ test "purchases are from one export just when they're under the same row of head
       == [false] + banks.map(it => it == bank)
   }
 }
+
+// Parts of a note, some of which would be a purchase or headings on a line of their own.
+const note_parts: List<Text> = [
+  "Seat 12A", "Departs 04/15/2026 Flight 1482", "2026-02-02,Tv,10.00", "Date,Payee,Debit", "",
+  `a ""quoted"" word`, `""`, "one; two, three",
+]
+
+test "a line break in a quoted cell reads as a space, and its row has its first line's number" (
+  seed: u32,
+) {
+  var rng = random.new(seed)
+  (separator, ending) = ([",", ";", "\t", "|", ", "][rng.below(5)], ["\n", "\r\n"][rng.below(2)])
+  headings = ["Date", "Shop", "Amount", "\"Long\nnote\"", "More"].map(it => "{it}").join(separator)
+  var rows: List<Text> = if rng.below(2) == 0 { [headings] } else { [] }
+  for _ in 0..1 + rng.below(6) {
+    notes = List.filled_by(2, _ => {
+      parts = List.filled_by(1 + rng.below(3), _ => copy note_parts[rng.below(note_parts.size)])
+      "\"{parts.join("\n")}\""
+    })
+
+    shop = ["Gym", "\"Blue\nCup\"", "Tv 55\""][rng.below(3)]
+    price = ["42.00", "42.00", "+9.00", "0.00"][rng.below(4)]
+    rows.push((["2026-01-03", shop, price].map(it => "{it}") + notes).join(separator))
+  }
+
+  // The same rows are written on one line each, with blank lines to keep their numbers.
+  flat = rows.map(it => it.replace("\n", " ") + "\n".repeat(it.count("\n")))
+  broken = read_statement(rows.join("\n").replace("\n", ending))
+  whole = read_statement(flat.join("\n"))
+  expect (broken.purchases, broken.left_out) == (whole.purchases, whole.left_out)
+}
+
+test "if a quote isn't closed as CSV requires, each line is read by itself" {
+  opening = each(`2026-01-06,"Aldi,4.00`, `"2026-01-06,Aldi,4.00`, `2026-01-06,Aldi,4.00,"a ""b""`)
+  last = each(
+    "2026-01-08,Tv,10.00",
+    `2026-01-08,"Tv",10.00`,
+    `2026-01-08,Tv,10.00,""`,
+    `2026-01-08,Tv,10.00,55" wide`,
+    `2026-01-08,Tv,10.00,55","open`,
+  )
+  statement = read_statement("{opening}\n2026-01-07,Gym,40.00\n{last}")
+  expect purchases(statement).has("2: 2026-01-07 Gym 4000")
+  expect statement.purchases.size + statement.left_out.size == 3
+}
+
+test "a quote that doesn't begin a cell joins no lines" {
+  text = each(
+    "2026-01-06,Gym 5\",4.00\n2026-01-07,Tv 55\",10.00",
+    "2026-01-06\tGym\t4.00\tsaid,\"hi\n2026-01-07\tTv\t10.00\t55\"",
+    "2026-01-06,Gym,4.00,\"a;\"\n2026-01-07,Tv,10.00,55\"",
+    "\"2026-01-06 Gym 4.00\n2026-01-07 Tv 10.00\"",
+  )
+  expect read_statement(text).purchases.map(it => it.cents) == [400, 1000]
+}
+
+test "a quote that isn't closed leaves a later row its line breaks" {
+  statement = read_statement("2026-01-06,\"Aldi,4.00\nNote,\"a\nb\"\n2026-01-07,\"Blue\nCup\",4.50")
+  expect purchases(statement) == ["4: 2026-01-07 Blue Cup 450"]
+  expect statement.left_out.map(it => it.line) == [1, 2]
+}
