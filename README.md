@@ -134,7 +134,7 @@ headings above, or else with none, so their shop or price may be wrong. So may a
 ## The rules, and how they're checked
 
 The rules in bold are proved, for any pasted text or list of purchases. A stack is what the lake
-shows as a column. The code is in `site/src/rules/` and `site/src/reading/statement.stet`.
+shows as a column. The code is in `site/src/rules/` and `site/src/reading/`.
 
 The proofs take the purchases as they were read, and the shops as they were renamed. Reading each
 line's date, shop and amount is only tested, as is telling which names are one shop and which export
@@ -142,8 +142,9 @@ a line is in. So a total can add up to the cent and still not be what you spent,
 such cases. What the page shows and saves is only tested too, and no proof covers a call that panics
 or never ends.
 
-- **Each pasted line that isn't blank is one purchase, or is left out with one reason.** Which of
-  the two it should be is only tested.
+- **Each pasted line that isn't blank belongs to exactly one row, and each row is one purchase or is
+  left out with one reason**, under its first line's number. A row of several lines has a quote on
+  its first and on its last. Which lines make a row, and whether it's a purchase, is only tested.
 - **Each purchase is in one stack or is loose.** None is lost, made up or counted twice.
 - **Stacks plus loose bubbles equal the total, to the cent.** No correction changes the total.
 - **A charge is called recurring only after three appearances**, at one shop and on three different
@@ -223,7 +224,8 @@ The rest is only tested.
   model, through drawn runs of renames. Others check that joined shops have the columns of one, and
   that each correction keeps its purchases through renames and their Undo.
 - **Reading a line's date, shop and amount.** Tests write drawn purchases in many banks' formats,
-  among money in and spare columns, and expect just those purchases back.
+  among money in, spare columns and look-alike headings, and expect just those purchases back. Rows
+  with line breaks in their cells have to read as they would on one line.
 - **What the page shows.** Page tests read back its figures, lists and the canvas's pixels, and
   compare them with answers that were worked out by hand. They also cover saving, two tabs, touch,
   a phone's screen and 10,000 purchases.
@@ -310,6 +312,9 @@ The rules here on finding stacks are for the page's own guesses.
 - With no headings, a row's price is its first cell that has cents, a currency, or a sign and at
   most four digits. So a bare `42` before a balance of `958.51` needs headings, and an unquoted
   `42,958.51` is one number.
+- A quoted cell may hold line breaks, with or without headings, and each reads as a space. If the
+  quote isn't closed as CSV requires, each line is read by itself. So it is if the row would have
+  fewer than three cells and its first line is a purchase, as in a list that was copied in quotes.
 - Two lines that are alike are two purchases, so exports that overlap will count some twice.
 - No bubble is drawn less than 3 pixels wide, however little it cost.
 

@@ -33,6 +33,11 @@ pub fn price_among(take cells: List<Text>, line: Str, separator: csv.Separator) 
   entry_of(rejoin_cells(cells, line, separator), are_words: false).amount
 }
 
+pub fn is_entry(line: Str) -> Bool {
+  _ = parse_entry(line) catch _ { return false }
+  true
+}
+
 pub fn has_date_or_price(line: Str, separator: csv.Separator) -> Bool {
   _ = parse_entry(line) catch reason {
     return reason != :no_date or split_cells(line, separator).any(is_plainly_money)

@@ -1,10 +1,11 @@
-// Turns pasted text into purchases, and accounts for each line that isn't one.
+// Turns pasted text into purchases, and accounts for each row that isn't one.
 import json { Json }
 import ../rules/purchase { Purchase, are_on_separate_lines }
 import ../rules/shop { Shop }
 import ./amounts { Sign }
 import ./columns { Columns, parse_headings }
 import ./entry { Entry, Reason, parse_entry }
+import ./rows { Row, rows_of }
 import ./spaces { with_plain_spaces }
 
 // These are the things that a single line can't say about itself.
@@ -40,7 +41,9 @@ pub type Statement {
   claim are_on_separate_lines(@purchases)
 
 type Content = entry(Entry) | other(Reason)
-data Line { number: Int, text: Text, headings: Text, content: Content }
+
+// A row once it has been read. `line` is the number of its first line.
+data ReadRow { line: Int, text: Text, headings: Text, content: Content }
 
 // `prefers_month_first` is the reader's own custom, which settles dates that give no clue.
 pub fn read_statement(
@@ -48,21 +51,21 @@ pub fn read_statement(
   prefers_month_first: Bool = true,
   choices: Choices = Choices {},
 ) -> Statement {
-  // Each line that isn't blank is one purchase or has one reason. No other line has either.
+  // Each row is one purchase or has one reason, under its first line. No other line has either.
   claim every number: Int {
-    times_listed(result, number) == if is_written_on(text, number) { 1 } else { 0 }
+    times_listed(result, number) == if rows_of(text).any(it => it.first == number) { 1 } else { 0 }
   }
 
-  lines = parse_lines(text)
-  var statement = survey(lines, prefers_month_first, choices)
-  for at, line in lines {
+  rows = parse_rows(rows_of(text))
+  var statement = survey(rows, prefers_month_first, choices)
+  for at, row in rows {
     invariant every number: Int {
-      times_listed(statement, number) == lines[..at].count(it => it.number == number)
+      times_listed(statement, number) == rows[..at].count(it => it.line == number)
     }
 
-    prove times_listed(statement, line.number) == 0
-    purchase = statement.purchase_on(line) catch reason {
-      statement.left_out.push(LeftOut { line: line.number, text: line.text, reason })
+    prove times_listed(statement, row.line) == 0
+    purchase = statement.purchase_on(row) catch reason {
+      statement.left_out.push(LeftOut { line: row.line, text: row.text, reason })
       continue
     }
 
@@ -77,35 +80,30 @@ spec fn times_listed(statement: Statement, number: Int) -> Int {
     + statement.left_out.count(it => it.line == number)
 }
 
-// Whether the text has a line with this number that isn't blank. The first is number 1.
-spec fn is_written_on(text: Str, number: Int) -> Bool {
-  lines = text.trim_prefix("\u{feff}").lines()
-  1 <= number <= lines.size and not lines[number - 1].is_blank()
-}
-
-// Several exports may be pasted one after another, so any line may bring new headings.
-fn parse_lines(text: Str) -> List<Line> {
+// Several exports may be pasted one after another, so any row may bring new headings.
+fn parse_rows(rows: [Row]) -> List<ReadRow> {
   claim every number: Int {
-    result.count(it => it.number == number) == if is_written_on(text, number) { 1 } else { 0 }
+    result.count(it => it.line == number) == rows.count(it => it.first == number)
   }
 
-  var lines = List<Line>(), columns: Columns? = none, headings = ""
-  for i, line in text.trim_prefix("\u{feff}").lines() {
+  var parsed = List<ReadRow>(), columns: Columns? = none, headings = ""
+  for at, row in rows {
     invariant every number: Int {
-      lines.count(it => it.number == number)
-        == if number <= i and is_written_on(text, number) { 1 } else { 0 }
+      parsed.count(it => it.line == number) == rows[..at].count(it => it.first == number)
     }
 
-    if line.is_blank() { continue }
-    content = Content.entry(parse_line(line, edit columns)) catch reason { Content.other(reason) }
-    if content is :other(:heading) { headings = line.trim() }
-    lines.push(Line { number: i + 1, text: line.trim(), headings, content })
+    content = Content.entry(parse_row(row.text, edit columns)) catch reason {
+      Content.other(reason)
+    }
+
+    if content is :other(:heading) { headings = row.text.trim() }
+    parsed.push(ReadRow { line: row.first, text: row.text.trim(), headings, content })
   }
 
-  lines
+  parsed
 }
 
-fn parse_line(written: Str, edit columns: Columns?) -> Entry fails Reason {
+fn parse_row(written: Str, edit columns: Columns?) -> Entry fails Reason {
   line = with_plain_spaces(written)
   if parse_headings(line) is some(headings) {
     columns = headings
@@ -116,12 +114,12 @@ fn parse_line(written: Str, edit columns: Columns?) -> Entry fails Reason {
 }
 
 // Works out each source's habits from its own lines, or else from all. It has no purchases yet.
-fn survey(lines: [Line], prefers_month_first: Bool, choices: Choices) -> Statement {
+fn survey(rows: [ReadRow], prefers_month_first: Bool, choices: Choices) -> Statement {
   claim result.purchases.is_empty() and result.left_out.is_empty()
 
   var by_headings = Map<Text, List<Entry>>()
-  for line in lines {
-    if line.content is :entry(entry) { by_headings.get_or_insert(line.headings, []).push(entry) }
+  for row in rows {
+    if row.content is :entry(entry) { by_headings.get_or_insert(row.headings, []).push(entry) }
   }
 
   all = by_headings.values().flat_map(entries => copy entries)
@@ -192,23 +190,23 @@ fn commonest_currency(entries: [Entry]) -> Text {
   counts.keys().filter(it => not it.is_empty()).max_by(it => counts[it]) else ""
 }
 
-fn Statement.purchase_on(self, line: Line) -> Purchase fails Reason {
-  claim if succeeds { result.line == line.number }
+fn Statement.purchase_on(self, row: ReadRow) -> Purchase fails Reason {
+  claim if succeeds { result.line == row.line }
 
-  entry = match line.content {
+  entry = match row.content {
     :entry(found) => found
     :other(reason) => fail reason
   }
 
   export =
-    @sources.find_where(it => it.headings == line.headings) else panic("every entry was surveyed")
+    @sources.find_where(it => it.headings == row.headings) else panic("every entry was surveyed")
   habits = @sources[export].habits
   date = entry.date.read_as(habits.is_month_first) else fail Reason.no_date
   amount = entry.amount
   if amount.cents == 0 { fail Reason.no_amount }
   if not habits.is_spent(amount.sign) { fail Reason.money_in }
   if not amount.currency.is_empty() and amount.currency != @currency { fail Reason.other_currency }
-  Purchase { line: line.number, export, date, shop: Shop(entry.description), cents: amount.cents }
+  Purchase { line: row.line, export, date, shop: Shop(entry.description), cents: amount.cents }
 }
 
 fn Habits.is_spent(self, sign: Sign) -> Bool {

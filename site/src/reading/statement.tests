@@ -76,14 +76,19 @@ table Scrap | text: Str {
   new_line  | "\n"
 }
 
-test "every line that isn't blank is a purchase or is listed, and never both" (
+test "every line that isn't blank is in a row that's a purchase or is listed, and never both" (
   scraps: List<Scrap>,
 ) {
   text = scraps.map(scrap => scrap.text).join("")
   statement = read_statement(text)
   lines = text.lines()
-  expected =
-    List.filled_by(lines.size, i => i + 1).filter(number => not lines[number - 1].is_blank())
+  rows = rows_of(text)
+  expected = List
+    .filled_by(lines.size, i => i + 1)
+    .filter(
+      number => not lines[number - 1].is_blank()
+        and not rows.any(it => it.first < number <= it.last)
+    )
   expect (statement.purchases.map(it => it.line) + statement.left_out.map(it => it.line)).sorted()
     == expected
 }
