@@ -1,6 +1,6 @@
 // What the page makes of whole exports. Each figure was worked out by hand.
-import test_tabs { BrowserTab, css }
-import ./helpers { freeze_in, open_with, shops_in_table }
+import test_tabs { BrowserTab, css, wait }
+import ./helpers { freeze_in, open_still, open_with, paste_over, shops_in_table }
 
 with test_tabs
 
@@ -126,4 +126,39 @@ test "a quote that isn't closed swallows no other line" {
     """)
   expect figures(tab) == ["= 50.00"]
   expect left_out(tab) == ["Line 2: No full date"]
+}
+
+const unheaded_bank = "2026-01-05,Gym,-40.00\n2026-01-06,Pay,2000.00"
+const bank = "Date,Payee,Amount\n{unheaded_bank}"
+const card = "Date,Description,Amount\n{for_three_months("2026-#-09,Tv,10.00")}"
+
+fn open_with_minus_chosen(text: Str) -> BrowserTab {
+  tab = open_still()
+  tab.click("Paste your purchases")
+  paste_over(tab, text)
+  tab.click("Purchases are the amounts with a minus")
+  tab.click("Freeze")
+  expect figures(tab) == ["= 40.00"]
+  tab
+}
+
+test "a choice of sign stays with its export when another is put above it" {
+  tab = open_with_minus_chosen(bank)
+  freeze_in(tab, "{card}\n{bank}")
+  expect figures(tab) == ["= 70.00", "Tv 120.00 10.00 a month"]
+  tab.reload()
+  wait(100ms)
+  expect figures(tab) == ["= 70.00", "Tv 120.00 10.00 a month"]
+}
+
+test "a choice of sign doesn't move to a line that's typed above its export" {
+  tab = open_with_minus_chosen(bank)
+  freeze_in(tab, "2026-01-02 Market 12.00\n{bank}")
+  expect figures(tab) == ["= 52.00"]
+}
+
+test "a choice of sign doesn't apply to lines that have replaced its own" {
+  tab = open_with_minus_chosen(each(bank, unheaded_bank))
+  freeze_in(tab, "{for_three_months("2026-#-05 Gym $40.00")}\n2026-03-09 Shoes -$9.00")
+  expect figures(tab) == ["= $120.00", "Gym $480.00 $40.00 a month"]
 }
