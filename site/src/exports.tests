@@ -1,4 +1,5 @@
 // What the page makes of whole exports. Each figure was worked out by hand.
+import json
 import test_tabs { BrowserTab, css, wait }
 import ./helpers { freeze_in, open_still, open_with, paste_over, shops_in_table }
 
@@ -161,4 +162,78 @@ test "a choice of sign doesn't apply to lines that have replaced its own" {
   tab = open_with_minus_chosen(each(bank, unheaded_bank))
   freeze_in(tab, "{for_three_months("2026-#-05 Gym $40.00")}\n2026-03-09 Shoes -$9.00")
   expect figures(tab) == ["= $120.00", "Gym $480.00 $40.00 a month"]
+}
+
+// Each export's guess is that its plain amounts are spent. No two sets of them have one total.
+table Export | headings: Str       | plain: Int | minus: Int {
+  notes      | ""                  | 1          | 100
+  checking   | "Date,Payee,Amount" | 2          | 200
+  wallet     | "Date,Name,Gross"   | 4          | 400
+}
+
+fn text_of(exports: [Export]) -> Text {
+  exports
+    .map(it => """
+      {it.headings}
+      2026-01-05,Cafe,{it.plain}.00
+      2026-01-06,Bus,{it.plain}.00
+      2026-01-07,Gym,-{it.minus}.00
+      """)
+    .join("\n")
+}
+
+fn total_with_minus(chosen: [Export], exports: [Export]) -> List<Text> {
+  ["= {exports.sum(it => if chosen.has(it) { it.minus } else { 2 * it.plain })}.00"]
+}
+
+const arrangements: List<List<Export>> = [
+  [:notes, :checking, :wallet],
+  [:notes, :wallet, :checking],
+  [:wallet, :checking],
+  [:checking],
+  [:checking, :wallet],
+]
+
+test "a choice of sign turns round just its own export, however the exports are then arranged" {
+  set_time_limit(120s)
+  (start, at) = each((0, 0), (0, 1), (2, 0), (2, 1))
+  chosen = arrangements[start][at]
+  tab = open_still()
+  tab.click("Paste your purchases")
+  paste_over(tab, text_of(arrangements[start]))
+  tab.click(css("form label:nth-of-type({at + 1}) [type=checkbox]"))
+  tab.click("Freeze")
+  for exports in arrangements {
+    freeze_in(tab, text_of(exports))
+    expect figures(tab) == total_with_minus([chosen], exports)
+  }
+}
+
+test "a choice that was saved for the first export applies to it, and stays with it" {
+  set_time_limit(120s)
+  saved = arrangements[each(0, 2, 4)]
+  tab = open_still()
+  pasted = `{"text":` + json.encode(text_of(saved)) + `,"choices":{"is_minus_spent":true}}`
+  tab.store(:local, "spending", `{"pasted":` + pasted + "}")
+  wait(100ms)
+  expect figures(tab) == total_with_minus([saved[0]], saved)
+  for exports in arrangements {
+    freeze_in(tab, text_of(exports))
+    expect figures(tab) == total_with_minus([saved[0]], exports)
+  }
+}
+
+test "a choice for lines with no headings lasts while one is left, and then is gone for good" {
+  set_time_limit(120s)
+  tab = open_with_minus_chosen("My notes\n{unheaded_bank}")
+  others = "My notes\n2026-02-01,Tv,10.00\n2026-02-02,Bus,2.00\n2026-02-03,Shoes,-9.00"
+  freeze_in(tab, "{others}\n2026-01-05,Gym,-40.00")
+  tab.reload()
+  wait(100ms)
+  expect figures(tab) == ["= 49.00"]
+  freeze_in(tab, others)
+  expect figures(tab) == ["= 12.00"]
+  expect tab.stored(:local, "spending")?.contains("Gym") == false
+  freeze_in(tab, unheaded_bank)
+  expect figures(tab) == ["= 2,000.00"]
 }
