@@ -298,6 +298,10 @@ The rules here on finding stacks are for the page's own guesses.
 - The commoner sign is taken for spending, and one date such as 31/01 settles the order of days and
   months. If there's doubt about either, the preview lets you choose. Exports with different rows of
   headings are judged separately, and those with the same row are taken to be one bank's.
+- A choice of sign stays with its export's headings, wherever they are in the text, and touches no
+  other export. A choice for lines with no headings is for the lines that had none when it was made.
+  It applies while one of those still has none, and is dropped once you freeze text that has none of
+  them left. A choice that an older version saved goes to the export that it then applied to.
 - Money in, and amounts in a second currency, are left out and listed. A refund doesn't cancel its
   purchase. An export with separate debit and credit columns needs its row of headings. A row is
   money in if it has Credit, CR or C under a heading such as Type or Debit/Credit. So is a debit

@@ -35,8 +35,9 @@ Saved is Json
 live saved = storage.slot("spending", Saved {})
 
 // The sample shows until something is pasted.
-pub live pasted = @saved.value.pasted
-pub live statement = @pasted?.statement() else read_statement(sample_statement())
+live as_saved = @saved.value.pasted
+pub live statement = @as_saved?.statement() else read_statement(sample_statement())
+pub live pasted = @as_saved.map(it => Pasted { text: it.text, choices: @statement.choices })
 pub live renames = @saved.value.renames
 pub live renamed = rename_shops(@statement.purchases, @renames)
 pub live corrections = @saved.value.corrections

@@ -15,15 +15,23 @@ pub data Habits { is_month_first: Bool, is_minus_spent: Bool, is_minus_debit_spe
 // for the lines before any.
 pub data Source { key headings: Text, habits: Habits }
 
-// The person may overrule two of those guesses. `is_minus_spent` is about the first source, and
-// `is_minus_spent_under` about the others, by their headings.
+// The person may overrule two of those guesses. A sign is chosen for a source's headings, and if
+// those are empty, for `unheaded_lines`. Only older saves have `is_minus_spent`, which is about the
+// first source in the text that it was saved with.
 pub data Choices {
   is_month_first: Bool? = none,
   is_minus_spent: Bool? = none,
   is_minus_spent_under: Map<Text, Bool> = Map(),
+  unheaded_lines: List<Text> = [],
 }
 
 pub Choices is Json
+
+// `unheaded_lines` are those that the text has now.
+pub fn Choices.choose_sign(edit self, headings: Str, unheaded_lines: [Text], is_minus_spent: Bool) {
+  @is_minus_spent_under[headings] = is_minus_spent
+  if headings.is_empty() { @unheaded_lines = unheaded_lines }
+}
 
 pub data LeftOut { key line: Int, text: Text, reason: Reason }
 
@@ -32,6 +40,9 @@ pub type Statement {
   pub readonly left_out: List<LeftOut> = [],
   pub readonly currency: Text,
   pub readonly sources: List<Source>,
+  pub readonly unheaded_lines: List<Text>,
+  // These are the choices to keep with this text.
+  pub readonly choices: Choices,
   // This is for the sources whose own dates give no clue.
   pub readonly is_month_first: Bool,
   // These say whether there's any point in offering each choice.
@@ -43,7 +54,7 @@ pub type Statement {
 type Content = entry(Entry) | other(Reason)
 
 // A row once it has been read. `line` is the number of its first line.
-data ReadRow { line: Int, text: Text, headings: Text, content: Content }
+data ReadRow { line: Int, is_one_line: Bool, text: Text, headings: Text, content: Content }
 
 // `prefers_month_first` is the reader's own custom, which settles dates that give no clue.
 pub fn read_statement(
@@ -57,7 +68,7 @@ pub fn read_statement(
   }
 
   rows = parse_rows(rows_of(text))
-  var statement = survey(rows, prefers_month_first, choices)
+  var statement = survey(rows, prefers_month_first, choices.settled(rows))
   for at, row in rows {
     invariant every number: Int {
       times_listed(statement, number) == rows[..at].count(it => it.line == number)
@@ -92,12 +103,12 @@ fn parse_rows(rows: [Row]) -> List<ReadRow> {
       parsed.count(it => it.line == number) == rows[..at].count(it => it.first == number)
     }
 
-    content = Content.entry(parse_row(row.text, edit columns)) catch reason {
-      Content.other(reason)
-    }
-
-    if content is :other(:heading) { headings = row.text.trim() }
-    parsed.push(ReadRow { line: row.first, text: row.text.trim(), headings, content })
+    // A file's byte-order mark comes along when another export is put above it.
+    written = row.text.trim_prefix("\u{feff}")
+    content = Content.entry(parse_row(written, edit columns)) catch reason { Content.other(reason) }
+    if content is :other(:heading) { headings = written.trim() }
+    is_one_line = row.first == row.last
+    parsed.push(ReadRow { line: row.first, is_one_line, text: written.trim(), headings, content })
   }
 
   parsed
@@ -111,6 +122,47 @@ fn parse_row(written: Str, edit columns: Columns?) -> Entry fails Reason {
   }
 
   if columns is some(known) { known.parse_row(line) } else { parse_entry(line) }
+}
+
+// Lines that a sign was chosen for are forgotten as they leave the text, and the choice with the
+// last.
+fn Choices.settled(self, rows: [ReadRow]) -> Choices {
+  var settled = Choices { ..self, is_minus_spent: none }
+  if @is_minus_spent is some(sign) {
+    for headings in first_source_of_older_save(rows) {
+      settled.choose_sign(headings, unheaded_lines_in(rows), sign)
+    }
+  }
+
+  if settled.unheaded_lines.is_empty() { return settled }
+  present = Set.of(rows.map(it => copy it.text))
+  settled.unheaded_lines.retain(line => present.has(line))
+  if settled.unheaded_lines.is_empty() { _ = settled.is_minus_spent_under.swap_remove("") }
+  settled
+}
+
+// The page that made such a save couldn't read a row of several lines, and it took all the lines
+// before any headings that name a price for one source.
+fn first_source_of_older_save(rows: [ReadRow]) -> List<Text> {
+  readable = rows.filter(it => it.is_one_line and it.content is :entry(_))
+  sources = readable.group_by(it => copy it.headings).keys()
+  first_priced =
+    sources.find_where(it => parse_headings(with_plain_spaces(it))?.names_price() == true)
+  sources.first_items(max(1, first_priced else sources.size)).list()
+}
+
+fn unheaded_lines_in(rows: [ReadRow]) -> List<Text> {
+  rows.filter(it => it.headings.is_empty() and it.content is :entry(_)).map(it => copy it.text)
+}
+
+fn Choices.sign_for(self, headings: Str, unheaded_lines: [Text]) -> Bool? {
+  if headings.is_empty() {
+    chosen_for = Set.of(@unheaded_lines)
+    if not unheaded_lines.any(line => chosen_for.has(line)) { return none }
+  }
+
+  // An older save may have kept a byte-order mark in the headings.
+  @is_minus_spent_under.get(headings) else @is_minus_spent_under.get("\u{feff}{headings}")
 }
 
 // Works out each source's habits from its own lines, or else from all. It has no purchases yet.
@@ -129,20 +181,15 @@ fn survey(rows: [ReadRow], prefers_month_first: Bool, choices: Choices) -> State
   has_mixed_signs = count_of_sign(all, :minus) > 0 and count_of_sign(all, :plain) > 0
   usual_sign = seems_minus_spent(all) else false
 
+  unheaded_lines = unheaded_lines_in(rows)
   var sources = List<Source>()
   for headings, entries in by_headings {
-    chosen_sign = if sources.is_empty() {
-      choices.is_minus_spent
-    } else {
-      choices.is_minus_spent_under.get(headings)
-    }
-
     habits = Habits {
       is_month_first: seems_month_first(entries) else is_month_first,
       is_minus_spent: decide(
         seems_minus_spent(entries) else usual_sign,
         has_mixed_signs,
-        chosen_sign,
+        choices.sign_for(headings, unheaded_lines),
       ),
       is_minus_debit_spent: count_of_sign(entries, :minus_debit)
         > count_of_sign(entries, :money_out),
@@ -152,7 +199,15 @@ fn survey(rows: [ReadRow], prefers_month_first: Bool, choices: Choices) -> State
   }
 
   currency = commonest_currency(all)
-  Statement { currency, sources, is_month_first, has_unclear_dates, has_mixed_signs }
+  Statement {
+    currency,
+    sources,
+    unheaded_lines,
+    choices,
+    is_month_first,
+    has_unclear_dates,
+    has_mixed_signs,
+  }
 }
 
 fn seems_month_first(entries: [Entry]) -> Bool? {

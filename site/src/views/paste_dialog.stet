@@ -80,7 +80,13 @@ view PasteForm(edit draft: Pasted, children: view(), on.freeze, on.close) {
     none
   }
 
-  <form on.submit={on.freeze()}>
+  // A choice is dropped only here, so that cutting its lines and pasting them back loses nothing.
+  fn submit() {
+    @draft.choices = @statement.choices
+    on.freeze()
+  }
+
+  <form on.submit={submit()}>
     <hgroup>
       <h2>"Your purchases"</h2>
       <p>

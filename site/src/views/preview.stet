@@ -20,18 +20,12 @@ pub view Preview(statement: Statement, edit choices: Choices) {
   }
 
   if statement.has_mixed_signs {
-    for i, source in statement.sources {
+    for source in statement.sources {
       <label>
         <input
           type="checkbox"
           checked={source.habits.is_minus_spent}
-          on.change={
-            if i == 0 {
-              @choices.is_minus_spent = checked
-            } else {
-              @choices.is_minus_spent_under[source.headings] = checked
-            }
-          }
+          on.change={@choices.choose_sign(source.headings, statement.unheaded_lines, checked)}
         />
         "Purchases are the amounts with a minus"
         if statement.sources.size > 1 { ", {place_of(source)}" }
