@@ -237,3 +237,20 @@ test "a choice for lines with no headings lasts while one is left, and then is g
   freeze_in(tab, unheaded_bank)
   expect figures(tab) == ["= 2,000.00"]
 }
+
+test "gallons aren't a price, and a hotel abroad costs what it did in dollars" {
+  tab = open_with("""
+    2026-01-01 Hotel EUR 100.00 $108.00
+    2026-01-02 Shell 10.52 gal $38.10
+    2026-01-03 Gym 42.00 $958.51
+    2026-01-04 Museum EUR 12.00
+    2026-01-05 Cafe $3.00
+    2026-01-06 Cafe $3.00
+    2026-01-07 Cafe $3.00
+    """)
+  expect figures(tab) == ["= $197.10"]
+  expect left_out(tab) == ["Line 4: Another currency"]
+  tab.click("See every purchase")
+  expect tab.texts(css("tbody tr > :nth-child(4)"))
+    == ["$3.00", "$3.00", "$3.00", "$42.00", "$38.10", "$108.00"]
+}
