@@ -530,3 +530,46 @@ test "an older save's choice applies to the lines that it did, though more are r
   statement = read_statement(text, choices: Choices { is_minus_spent: true })
   expect statement.purchases.map(it => "{it.cents}").join(" ") == cents
 }
+
+test "among words, a quantity or a foreign price before the price makes no difference" (seed: u32) {
+  var rng = random.new(seed), lines = List<Text>(), expected = List<Int>()
+  minus = ["", "-"][rng.below(2)]
+  for i in 0..2 + rng.below(8) {
+    unit = ["gal", "L", "kg", "lb", "kWh", "GAL", "l", "KWH", "lb."][rng.below(9)]
+    quantity = "{["10.52", "3,25", "7", "1,200.00"][rng.below(4)]} {unit}"
+    foreign = ["EUR 100.00", "100,00 €", "{minus}£7.25", "450.00 MXN"][rng.below(4)]
+    before = ["", quantity, foreign, "{quantity} {foreign}", "{foreign} {quantity}"]
+    price = ["$<price>", "<price> USD", "US$<price>"][rng.below(3)]
+    balance = ["", "$958.51"][rng.below(2)]
+    pattern =
+      "<date> <shop> {if i == 0 { "" } else { before[rng.below(5)] }} {minus}{price} {balance}"
+    expected.push(1 + rng.below(90000))
+    lines.push(row(pattern, Date { year: 2026, month: 1, day: 3 }, "Gym", expected[i]))
+  }
+
+  statement = read_statement(lines.join("\n"))
+  expect (statement.purchases.map(it => Int(it.cents)), statement.currency) == (expected, "$")
+}
+
+// What becomes of this line, in a statement of dollars.
+fn among_dollars(line: Str) -> Text {
+  statement = read_statement("2026-01-01 Cafe $3.00\n".repeat(3) + line)
+  statement.purchases.get(3).map(it => "{it.shop.name} {it.cents}")
+    else left_out(statement).join("")
+}
+
+test among_dollars {
+  "2026-01-02 Shell 10.52 gal 38"              => "Shell gal 3800"
+  "2026-01-02 Shell 10.52 gal"                 => "Shell gal 1052"
+  "2026-01-02 Shell 38.10 10.52 gal"           => "Shell gal 3810"
+  "2026-01-02 12.00 Lbs Market 958.51"         => "Lbs Market 1200"
+  "2026-01-02,Shirt,12.00,L,958.51"            => "Shirt 1200"
+  "2026-01-02 Hotel EUR 100.00 $108"           => "Hotel 10800"
+  "2026-01-02 Hotel $108.00 EUR 100.00"        => "Hotel 10800"
+  "2026-01-02 Hotel -€100.00 $108.00"          => "4: Money in"
+  "2026-01-02 Hotel €100.00 -$108.00"          => "4: Money in"
+  "2026-01-02 Hotel EUR 100.00 108.00"         => "4: Another currency"
+  "2026-01-02 Hotel EUR 100.00 £85.00 $958.51" => "4: Another currency"
+  "2026-01-02 Hotel EUR 100.00 108.00 $958.51" => "4: Another currency"
+  "2026-01-02,Hotel,EUR 100.00,$958.51"        => "4: Another currency"
+}
