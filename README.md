@@ -313,9 +313,18 @@ The rules here on finding stacks are for the page's own guesses.
   are then left out. To keep them, give the sheet headings, and call that column `Paid with`.
 - The statement's currency is the one that's written most, and an amount with none is taken to be in
   it. About 30 currencies are known by their codes. Any other counts only under a Currency heading.
+  Both count as written in a line such as `Hotel EUR 100.00 $108.00`, but a balance in the price's
+  own currency doesn't.
 - With no headings, a row's price is its first cell that has cents, a currency, or a sign and at
   most four digits. So a bare `42` before a balance of `958.51` needs headings, and an unquoted
   `42,958.51` is one number.
+- In a line with only spaces between its fields, a number before gal, L, kg, lb or kWh, in any case,
+  isn't the price if another amount follows. So `Shell 10.52 gal $38.10` is $38.10. The unit is still
+  part of the shop's name.
+- In such a line, if the price is in a second currency and the next amount is written in the
+  statement's, that one is the price. So `Hotel EUR 100.00 $108.00` is $108.00 among dollars. If it
+  has no sign, it takes the first's. A balance that comes straight after a foreign price looks just
+  the same, and is taken for the price too.
 - A quoted cell may hold line breaks, with or without headings, and each reads as a space. If the
   quote isn't closed as CSV requires, each line is read by itself. So it is if the row would have
   fewer than three cells and its first line is a purchase, as in a list that was copied in quotes.

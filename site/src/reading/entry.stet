@@ -3,7 +3,12 @@ import csv
 import ./amounts { Amount, currency_symbol, parse_amount, parse_amount_cell }
 import ./dates { WrittenDate, is_weekday, parse_date, parse_date_cell }
 
-pub data Entry { date: WrittenDate, description: Text, amount: Amount }
+// `converted` is the line's next amount, if that and the first are written in different currencies.
+pub data Entry { date: WrittenDate, description: Text, amount: Amount, converted: Amount? = none }
+
+pub fn Entry.price_in(self, currency: Str) -> read Amount {
+  if @converted is some(other) and other.currency == currency { other } else { @amount }
+}
 
 // Why a line isn't a purchase.
 pub table Reason | label: Str {
@@ -94,8 +99,9 @@ fn entry_of(pieces: [Text], are_words: Bool) -> Entry fails Reason {
   places = List.filled_by(pieces.size, i => i).filter(i => not is_date_cell(pieces[i]))
   var rest = places.map(i => copy pieces[i])
   money_cell = if are_words { none } else { rest.find_where(is_plainly_money) }
-  position = money_cell else find_price(rest.map(parse_amount)) else fail Reason.no_amount
+  position = money_cell else find_price(amounts_among(rest, are_words)) else fail Reason.no_amount
   var amount = parse_amount_cell(rest.remove(position)) else panic("it was found as an amount")
+  converted = if are_words { take_converted(edit rest, position, amount) } else { none }
   if not are_words and amount.currency.is_empty() {
     amount.currency = take_currency(edit rest, position) else ""
   }
@@ -106,7 +112,37 @@ fn entry_of(pieces: [Text], are_words: Bool) -> Entry fails Reason {
     else names.first_where(name => parse_amount(name) is none)
     else names.first()
     else fail Reason.no_shop
-  Entry { date, description: if are_words { names.join(" ") } else { first.trim() }, amount }
+  description = if are_words { names.join(" ") } else { first.trim() }
+  Entry { date, description, amount, converted }
+}
+
+// Among words, a number before a unit is a quantity, if another amount follows.
+fn amounts_among(pieces: [Text], are_words: Bool) -> List<Amount?> {
+  var amounts = pieces.map(parse_amount)
+  if not are_words { return amounts }
+  last = amounts.find_last_where(it => it is not none) else 0
+  for at in 0..last {
+    if amounts[at] is not none and is_unit(pieces[at + 1]) { amounts[at] = none }
+  }
+
+  amounts
+}
+
+fn is_unit(word: Str) -> Bool {
+  word.trim_suffix(".").lower_ascii() is "gal" | "l" | "kg" | "lb" | "kwh"
+}
+
+// Removes the amount that came next after the price, if the two are in different currencies.
+fn take_converted(edit words: List<Text>, price_at: Int, price: Amount) -> Amount? {
+  if price.currency.is_empty() { return none }
+  later = amounts_among(words[price_at..], are_words: true)
+  at = try later.find_where(it => it is not none)
+  next = try later[at]
+  if next.currency.is_empty() or next.currency == price.currency { return none }
+  _ = words.remove(price_at + at)
+
+  // A sign that's written once is for both.
+  Amount { ..next, sign: if next.sign == :plain { price.sign } else { next.sign } }
 }
 
 // A mark that's further along than the price's next cell may be the balance's.

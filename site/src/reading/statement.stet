@@ -174,7 +174,12 @@ fn survey(rows: [ReadRow], prefers_month_first: Bool, choices: Choices) -> State
     if row.content is :entry(entry) { by_headings.get_or_insert(row.headings, []).push(entry) }
   }
 
-  all = by_headings.values().flat_map(entries => copy entries)
+  currency = commonest_currency(by_headings.values().flatten())
+  for _, edit entries in by_headings {
+    for edit entry in entries { entry.amount = entry.price_in(currency) }
+  }
+
+  all = by_headings.values().flatten()
   has_unclear_dates = by_headings.any((_, entries) => are_dates_unclear(entries))
   usual_order = seems_month_first(all) else prefers_month_first
   is_month_first = decide(usual_order, has_unclear_dates, choices.is_month_first)
@@ -198,7 +203,6 @@ fn survey(rows: [ReadRow], prefers_month_first: Bool, choices: Choices) -> State
     sources.push(Source { headings, habits })
   }
 
-  currency = commonest_currency(all)
   Statement {
     currency,
     sources,
@@ -239,10 +243,17 @@ fn decide(guess: Bool, is_in_doubt: Bool, choice: Bool?) -> Bool {
   if is_in_doubt { choice else guess } else { guess }
 }
 
+// A tie goes to the one that's more often first on its line.
 fn commonest_currency(entries: [Entry]) -> Text {
-  var counts = Map<Text, Int>()
-  for entry in entries { counts.get_or_insert(entry.amount.currency, 0) += 1 }
-  counts.keys().filter(it => not it.is_empty()).max_by(it => counts[it]) else ""
+  var counts = Map<Text, Int>(), counts_first = Map<Text, Int>()
+  for entry in entries {
+    counts_first.get_or_insert(entry.amount.currency, 0) += 1
+    counts.get_or_insert(entry.amount.currency, 0) += 1
+    if entry.converted is some(other) { counts.get_or_insert(other.currency, 0) += 1 }
+  }
+
+  written = counts.keys().filter(it => not it.is_empty())
+  written.max_by(it => (counts[it], counts_first.get(it) else 0)) else ""
 }
 
 fn Statement.purchase_on(self, row: ReadRow) -> Purchase fails Reason {
@@ -257,7 +268,7 @@ fn Statement.purchase_on(self, row: ReadRow) -> Purchase fails Reason {
     @sources.find_where(it => it.headings == row.headings) else panic("every entry was surveyed")
   habits = @sources[export].habits
   date = entry.date.read_as(habits.is_month_first) else fail Reason.no_date
-  amount = entry.amount
+  amount = entry.price_in(@currency)
   if amount.cents == 0 { fail Reason.no_amount }
   if not habits.is_spent(amount.sign) { fail Reason.money_in }
   if not amount.currency.is_empty() and amount.currency != @currency { fail Reason.other_currency }
