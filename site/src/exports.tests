@@ -1,6 +1,7 @@
 // What the page makes of whole exports. Each figure was worked out by hand.
 import json
 import test_tabs { BrowserTab, css, wait }
+import time { Date }
 import ./helpers { freeze_in, open_still, open_with, paste_over, shops_in_table }
 
 with test_tabs
@@ -253,4 +254,32 @@ test "gallons aren't a price, and a hotel abroad costs what it did in dollars" {
   tab.click("See every purchase")
   expect tab.texts(css("tbody tr > :nth-child(4)"))
     == ["$3.00", "$3.00", "$3.00", "$42.00", "$38.10", "$108.00"]
+}
+
+// Apple's charges from January on. One that's due on a weekend comes on the next Monday.
+fn on_working_days(price: Str, day: time.Day, months: Size) -> Text {
+  List
+    .filled_by(months, i => {
+      due = Date.of(2026, i + 1, day) else panic("every month has that day")
+      days = if due.weekday() > 5 { 8 - due.weekday() } else { 0 }
+      "{due.plus_days(days) else panic("that's in range")} Apple ${price}\n"
+    })
+    .join("")
+}
+
+test "two monthly charges at one shop are two columns, though weekends shift them" {
+  (first, second, price, months) =
+    each((12, 17, "9.99", 12), (2, 26, "10.99", 12), (1, 15, "10.99", 4))
+  tab = open_with(on_working_days("9.99", first, months) + on_working_days(price, second, months))
+  dearer = if price == "9.99" { "119.88" } else { "131.88" }
+  expect tab.texts(css(".charge"))
+    == ["Apple ${dearer} ${price} a month", "Apple $119.88 $9.99 a month"]
+  expect tab.texts(css("dt"))[..2] == ["{2 * months} in columns", "0 loose"]
+}
+
+test "two monthly charges are two columns, though each is on time after the other's last" {
+  days = ["01-06", "01-30", "02-06", "02-28", "03-06", "03-30"]
+  tab = open_with(days.map(day => "2026-{day} Apple $9.99").join("\n"))
+  expect tab.texts(css("aside h2")) == ["2 running charges cost $239.76 a year"]
+  expect tab.texts(css("dt")) == ["6 in columns", "0 loose", "6 purchases"]
 }
