@@ -166,7 +166,7 @@ or never ends.
   nothing else at that shop** and have made no corrections. Its first two price changes have to be
   small, and later ones can be any size. If the first three charges don't keep one billing day, one
   of those two changes has to be a tenth at most. This doesn't cover two subscriptions at one shop,
-  which can both be missed.
+  which are only tested.
 - **Month-end charges stay together through short months**, on the terms of the rule above. January
   30, February 28 and March 30 are on time and keep one billing day. That holds for every billing
   day and any number of months. A yearly charge from February 29 is on time too. With a missed
@@ -210,6 +210,8 @@ The rest is only tested.
   monthly subscriptions that jump to each other's prices are mixed up at most once in 200, if they
   begin together and are billed 10 to 19 days apart. Otherwise up to one such pair in five gets a
   wrong yearly cost.
+- **A shop's only two monthly charges.** Tests draw them on every billing day, up to two days late,
+  at one price or two, and expect two columns and nothing loose.
 - **Following a jump in price, in the finished stacks.** Tests draw shops with missed charges, other
   orders and two subscriptions that share prices. They check that a lone on-time purchase is always
   followed, and that no other jump to a new price is. In a far longer run, about one such shop in
@@ -243,6 +245,11 @@ The rules here on finding stacks are for the page's own guesses.
 - A column of 13 payments a year says "every 4 weeks". It takes five charges to tell, so until then
   it's monthly, as it is again while any of its last four gaps is longer or shorter. It's stacked,
   and called stopped, as a monthly one is.
+- If a shop has only two monthly charges, they're two columns, each at its own price, and nothing is
+  loose. Each has to have come three times or more, at exactly one price, on its own billing day or
+  up to two days after, with no month missed. This comes before the other rules. But if the second
+  begins 23 days or more after the first's last charge, they may be one charge that paused or changed
+  its day or price, and the other rules decide.
 - A price change is small if the higher price is at most a quarter more than the lower. A stack
   begins with three appearances whose price changes are small.
 - After any charge of a stack, from its third on, the page looks at that shop's later purchases, up
@@ -342,6 +349,8 @@ Each of these can give a wrong yearly figure, and no claim rules it out.
 - **A billing day doesn't count for more than a price.** Take $10 on the 3rd of January to April and
   $20 in May and June, with a second $10 on the 20th from April. The page sees one $10 charge that
   changed its day, and says $120 a year. It says $360 once the $20 has come three times.
+- **Two monthly charges whose dates shift may still be missed if the shop has anything else**, such
+  as a third, a missed month or a new price. Marking a stray order as a one-off brings them back.
 - **Two subscriptions that jump within days of each other may be missed.** At one shop, each new
   price is then in the other's way.
 

@@ -2,6 +2,7 @@
 import time { Date }
 import ./cadence { Cadence, guessed_cadences }
 import ./next_charge { count_through, is_in_sight, lone_next }
+import ./pair { monthly_pair }
 import ./purchase { Purchase, are_close, are_in_order, are_on_separate_lines }
 import ./regular { is_regular, only_the_next_is_in_sight }
 import ./search { find_stacks }
@@ -27,6 +28,8 @@ pub fn follow_stacks(purchases: [Purchase]) -> List<Stack> {
   }
 
   if not (beat is some(cadence) and is_unbroken(cadence, purchases)) {
+    // Charges that are never close together may be just one, which paused or changed its day.
+    if not are_spaced(:monthly, purchases) and monthly_pair(purchases) is some(pair) { return pair }
     for stack in find_stacks(purchases) {
       // A shop's only charge is left to find_beginnings, where no later price can change its start.
       is_only_charge = stack.cadence == beat and are_spaced(stack.cadence, purchases)
