@@ -283,3 +283,21 @@ test "two monthly charges are two columns, though each is on time after the othe
   expect tab.texts(css("aside h2")) == ["2 running charges cost $239.76 a year"]
   expect tab.texts(css("dt")) == ["6 in columns", "0 loose", "6 purchases"]
 }
+
+// 26 boxes, this many days apart.
+fn boxes(start: Date, days: Int) -> Text {
+  List
+    .filled_by(26, i => "{start.plus_days(i * days) else panic("that's in range")} Box $30.00\n")
+    .join("")
+}
+
+test "a weekly box keeps its column after it has gone fortnightly" {
+  fortnightly = boxes(Date { year: 2025, month: 7, day: 14 }, 14)
+  tab = open_with(boxes(Date { year: 2025, month: 1, day: 6 }, 7) + fortnightly)
+
+  // Twelve of the later ones are late renewals, which leaves two gaps in three on time.
+  expect figures(tab) == ["= $1,560.00", "Box Stopped $30.00 a week, until Dec 15, 2025"]
+  expect tab.texts(css("dt")) == ["38 in columns", "14 loose", "52 purchases"]
+  freeze_in(tab, fortnightly)
+  expect figures(tab) == ["= $780.00"]
+}
