@@ -275,6 +275,54 @@ test "a charge that keeps coming on time keeps its one column, whatever happens 
   }
 }
 
+// Up to 30 purchases on either side of this day, at some other rhythm or at none.
+fn other_purchases(edit rng: random.Rng, from: Date, way: Int) -> List<Purchase> {
+  (gap, wobble) =
+    [(1, 1), (1, 12), (1, 60), (7, 1), (14, 1), (14, 3), (28, 4), (91, 1)][rng.below(8)]
+  prices = [3000, 3300, 6000, 2900].first_items(1 + rng.below(4)).list()
+  var purchases = List<Purchase>(), date = from
+  for _ in 0..rng.below(31) {
+    date = later(date, way * (gap + rng.below(wobble)))
+    purchases.append(bought_on("Box", prices[rng.below(prices.size)], [date]))
+  }
+
+  purchases
+}
+
+test "six on-time charges in a row at one price are in one column, whatever else comes" (
+  cadence: GuessedCadence,
+  seed: u32,
+) {
+  var rng = random.new(seed)
+  dates = wobbling_dates(edit rng, cadence, 6 + rng.below([1, 25][rng.below(2)]))
+  var purchases = bought_on("Box", 3000, dates)
+  for _ in 0..1 + rng.below(2) {
+    purchases.append(other_purchases(edit rng, purchases[purchases.size - 1].date, 1))
+  }
+
+  // The purchase just before them is at another price, so that the first isn't an earlier run's
+  // last.
+  if rng.below(2) == 0 {
+    fee = bought_on("Box", 500, [later(dates[0], -1 - rng.below(9))])
+    purchases.append(other_purchases(edit rng, fee[0].date, -1) + fee)
+  }
+
+  lake = freeze(numbered(purchases))
+  held = lake.stacks.map(stack => stack.charges.count(it => it.line <= dates.size))
+  expect held.filter(it => it > 0) == [dates.size]
+}
+
+test "over many years, at most one in ten shops that are visited at random gets a stack" {
+  set_time_limit(120s)
+  (count, days) = each((100, 730), (250, 1825), (60, 1825))
+  var rng = random.new(1), mistakes = 0
+  for _ in 0..200 {
+    if not found(visits(edit rng, count, days, 450, 450)).is_empty() { mistakes += 1 }
+  }
+
+  expect mistakes <= 20
+}
+
 // A year of charges, each with its own month in place of the @. Every spelling is tried.
 fn naming_each_month(description: Str) -> List<Purchase> {
   (spelling, case) = (each(0..3), each(0..3))
