@@ -212,6 +212,8 @@ The rest is only tested.
   wrong yearly cost.
 - **A shop's only two monthly charges.** Tests draw them on every billing day, up to two days late,
   at one price or two, and expect two columns and nothing loose.
+- **Six charges in a row.** Tests draw such runs among other purchases, at any rhythm or none, and
+  expect each in one column. Others visit shops at random for up to five years.
 - **Following a jump in price, in the finished stacks.** Tests draw shops with missed charges, other
   orders and two subscriptions that share prices. They check that a lone on-time purchase is always
   followed, and that no other jump to a new price is. In a far longer run, about one such shop in
@@ -250,6 +252,13 @@ The rules here on finding stacks are for the page's own guesses.
   up to two days after, with no month missed. This comes before the other rules. But if the second
   begins 23 days or more after the first's last charge, they may be one charge that paused or changed
   its day or price, and the other rules decide.
+- Six or more on-time charges in a row at one price, with nothing else bought there meanwhile, are in
+  one column whatever comes later. The column goes on by the other rules, so a weekly box that goes
+  fortnightly keeps taking late renewals while two gaps in three are on time. A charge that ends one
+  such run and begins another stays with the first.
+- Years of random visits at one price are bound to hold such a run, and mustn't get a column for it.
+  So once more than 35 purchases at that price have each come less than 5 days after the one before,
+  a later weekly run is sure of a column only if it has six charges on one weekday, or ten in all.
 - A price change is small if the higher price is at most a quarter more than the lower. A stack
   begins with three appearances whose price changes are small.
 - After any charge of a stack, from its third on, the page looks at that shop's later purchases, up

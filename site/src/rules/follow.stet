@@ -7,6 +7,7 @@ import ./purchase { Purchase, are_close, are_in_order, are_on_separate_lines }
 import ./regular { is_regular, only_the_next_is_in_sight }
 import ./search { find_stacks }
 import ./stack { Stack, count_on_time, fewest_charges, keeps_the_beat }
+import ./streak { find_streaks, keep_whole }
 
 // Once a shop has had this many purchases with no stack, a beginning is sought only at every second
 // one, and after as many again at every third. That keeps years of weekly groceries quick.
@@ -40,7 +41,26 @@ pub fn follow_stacks(purchases: [Purchase]) -> List<Stack> {
   account.carry_on()
   if beat is some(cadence) { account.find_beginnings(cadence) }
   account.take_mistimed_charges()
-  account.runs.filter_map(run => Stack.of(run.cadence, run.charges))
+  stacks = account.stacks()
+  if stacks is [only] and only.charges.size == purchases.size { return stacks }
+  with_streaks(stacks, purchases)
+}
+
+// If the stacks miss a streak or cut one up, it's made whole, and the search goes on from there.
+fn with_streaks(stacks: [Stack], purchases: [Purchase]) -> List<Stack> {
+  streaks = find_streaks(purchases)
+  mended = keep_whole(stacks, streaks)
+  if mended == stacks { return mended }
+
+  var account = Account { purchases }
+  for stack in mended { account.begin(stack, needs_search: not stacks.has(stack)) }
+  loose = purchases.filter(it => not account.owners.has(it.line))
+  for stack in find_stacks(loose) { account.begin(stack) }
+  account.carry_on()
+  account.take_mistimed_charges()
+
+  // Following a jump can take a charge from another stack.
+  keep_whole(account.stacks(), streaks)
 }
 
 // Whether the first three make a stack and the rest come on time, which leaves none for another.
@@ -89,6 +109,10 @@ spec fn Account.awaits(self, owner: Int, charges: [Purchase]) -> Bool {
 }
 
 spec fn Account.is_untouched(self) -> Bool { @runs.is_empty() and @owners.is_empty() }
+
+fn Account.stacks(self) -> List<Stack> {
+  @runs.filter_map(run => Stack.of(run.cadence, run.charges))
+}
 
 fn Account.begin(edit self, stack: Stack, needs_search: Bool = false) {
   @runs.push(Run { cadence: stack.cadence, needs_search })

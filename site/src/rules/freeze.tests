@@ -312,6 +312,46 @@ test "six on-time charges in a row at one price are in one column, whatever else
   expect held.filter(it => it > 0) == [dates.size]
 }
 
+// So many fortnightly boxes follow these that the search finds nothing by itself.
+fn before_fortnightly_boxes(boxes: List<Purchase>) -> List<Purchase> {
+  last = boxes.map(it => it.date).max() else panic("there are some")
+  boxes + bought_on("Box", 3000, every_days(14, "{later(last, 14)}", 26))
+}
+
+test "five charges in a row aren't enough to outlast what comes later, and six are" {
+  weekly = bought_on("Box", 3000, every_days(7, "2025-01-06", 6))
+  expect found(before_fortnightly_boxes(weekly[..5].list())) == []
+  expect found(before_fortnightly_boxes(weekly)) == ["Box weekly 8"]
+}
+
+test "a fee on the day of the first or the sixth charge isn't between them" {
+  weekly = bought_on("Box", 3000, every_days(7, "2025-01-06", 6))
+  fee = bought("Box", 500, each("2025-01-06", "2025-02-10"))
+  expect found(before_fortnightly_boxes(each(weekly + fee, fee + weekly))) == ["Box weekly 8"]
+}
+
+test "a missed week doesn't split the column of a box that later comes fortnightly" {
+  dates = every_days(7, "2025-01-06", 6) + every_days(7, "2025-02-24", 6)
+  expect found(before_fortnightly_boxes(bought_on("Box", 3000, dates))) == ["Box weekly 16"]
+}
+
+test "a charge that ends a weekly run and begins a monthly one stays with the weekly" {
+  dates = every_days(7, "2025-01-06", 6) + every_months(1, "2025-03-10", 12)
+  expect found(bought_on("Box", 3000, dates)) == ["Box monthly 12", "Box weekly 6"]
+}
+
+test "after many hasty visits at its price, a weekly run needs one weekday or ten charges" {
+  wobbling = every_days(7, "2025-06-02", 10).map(it => later(it, it.day % 2))
+  (hasty, dates, has_column) = each(
+    (35, wobbling[..6].list(), true),
+    (36, wobbling[..6].list(), false),
+    (36, wobbling, true),
+    (36, every_days(7, "2025-06-02", 6), true),
+  )
+  purchases = bought_on("Box", 3000, every_days(1, "2025-01-01", hasty + 1) + dates)
+  expect found(before_fortnightly_boxes(purchases)).size == if has_column { 1 } else { 0 }
+}
+
 test "over many years, at most one in ten shops that are visited at random gets a stack" {
   set_time_limit(120s)
   (count, days) = each((100, 730), (250, 1825), (60, 1825))
