@@ -26,7 +26,8 @@ pub fn rows_of(text: Str) -> List<Row> {
     invariant every row in rows {
       is_written_on(text, row.first)
         and row.first <= row.last <= at
-        and (row.first == row.last or (has_quote_on(text, row.first) and has_quote_on(text, row.last)))
+        and (row.first == row.last
+          or (has_quote_on(text, row.first) and has_quote_on(text, row.last)))
     }
 
     invariant every number: Int {

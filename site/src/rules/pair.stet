@@ -7,8 +7,8 @@ import ./stack { Stack, fewest_charges }
 // A weekend holds a charge up by this many days at most.
 const most_days_late = 2
 
-// The two stacks, if the purchases are just two monthly charges that each keep a price and a billing
-// day, and miss no month. They have to be one shop's, and in order of date.
+// The two stacks, if the purchases are just two monthly charges that each keep a price and a
+// billing day, and miss no month. They have to be one shop's, and in order of date.
 pub fn monthly_pair(purchases: [Purchase]) -> List<Stack>? {
   first = try purchases.first()
   (same, other) = (

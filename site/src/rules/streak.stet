@@ -1,13 +1,15 @@
-// A streak is six or more on-time charges in a row at one price, with nothing else bought at the shop
-// between them. The search weighs the whole statement, so what comes later can hide one from it.
+// A streak is six or more on-time charges in a row at one price, with nothing else bought at the
+// shop between them. The search weighs the whole statement, so what comes later can hide one from
+// it.
 import ./cadence { guessed_cadences }
 import ./purchase { Purchase, are_close, by_date, lines_of }
 import ./stack { Stack }
 
 const shortest_streak = 6
 
-// Years of random visits at one price are bound to hold a weekly streak. So once this many have come
-// too soon to be weekly, a streak needs six charges on one weekday, or else `shortest_in_a_crowd`.
+// Years of random visits at one price are bound to hold a weekly streak. So once this many have
+// come too soon to be weekly, a streak needs six charges on one weekday, or else
+// `shortest_in_a_crowd`.
 const most_hasty_visits = 35
 const shortest_in_a_crowd = 10
 
@@ -54,7 +56,8 @@ fn may_be_chance(streak: Stack, purchases: [Purchase]) -> Bool {
   by_weekday = streak.charges.group_by(it => it.date.weekday())
   if by_weekday.any((_, charges) => charges.size >= shortest_streak) { return false }
   first = streak.first()
-  dates = purchases.filter(it => it.cents == first.cents and it.date < first.date).map(it => it.date)
+  dates =
+    purchases.filter(it => it.cents == first.cents and it.date < first.date).map(it => it.date)
   var hasty = 0
   for i in 1..dates.size {
     if streak.cadence.is_too_soon(dates[i - 1], dates[i]) { hasty += 1 }
@@ -63,8 +66,8 @@ fn may_be_chance(streak: Stack, purchases: [Purchase]) -> Bool {
   hasty > most_hasty_visits
 }
 
-// Changes the stacks so that each streak is whole in one of them. A stack that holds part of a streak
-// takes the rest, or else is broken up.
+// Changes the stacks so that each streak is whole in one of them. A stack that holds part of a
+// streak takes the rest, or else is broken up.
 pub fn keep_whole(stacks: [Stack], streaks: [Stack]) -> List<Stack> {
   var kept = List<Stack>(), held = Set<Int>()
   for stack in stacks {
@@ -98,8 +101,9 @@ fn completed(stack: Stack, streaks: [Stack]) -> Stack? {
 // A missed charge or a pause doesn't split a stack, so a streak joins one that it can go on from.
 fn add_streak(edit stacks: List<Stack>, streak: Stack) {
   for edit stack in reverse stacks {
-    goes_on = stack.cadence == streak.cadence and are_close(stack.latest().cents, streak.first().cents)
-    if goes_on and Stack.of(stack.cadence, stack.charges + streak.charges) is some(joined) {
+    goes_on =
+      stack.cadence == streak.cadence and are_close(stack.latest().cents, streak.first().cents)
+    if goes_on and Stack.of(stack.cadence, stack.charges + copy streak.charges) is some(joined) {
       stack = joined
       return
     }
