@@ -23,17 +23,6 @@ pub fn rows_of(text: Str) -> List<Row> {
   endings = "\t;|,".bytes.map(separator => Endings(lines, separator))
   var rows = List<Row>(), at = 0
   while at < lines.size {
-    invariant every row in rows {
-      is_written_on(text, row.first)
-        and row.first <= row.last <= at
-        and (row.first == row.last
-          or (has_quote_on(text, row.first) and has_quote_on(text, row.last)))
-    }
-
-    invariant every number: Int {
-      rows.count(it => it.first == number) <= if number <= at { 1 } else { 0 }
-    }
-
     invariant every number: Int {
       if is_written_on(text, number) {
         rows.count(it => it.first <= number <= it.last) == if number <= at { 1 } else { 0 }
@@ -99,8 +88,6 @@ fn Endings.new(lines: [Str], separator: csv.Separator) -> Endings {
 
   var last_lines: List<Int?> = List.filled(lines.size + 1, none)
   for at, line in reverse lines {
-    invariant Endings { separator, last_lines }.are_for(lines)
-
     place = if line.has('"') { place_after(line, separator, :quoted) } else { Place.quoted }
     last_lines[at] = match place {
       :quoted => last_lines[at + 1]

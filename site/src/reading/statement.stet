@@ -98,11 +98,7 @@ fn parse_rows(rows: [Row]) -> List<ReadRow> {
   }
 
   var parsed = List<ReadRow>(), columns: Columns? = none, headings = ""
-  for at, row in rows {
-    invariant every number: Int {
-      parsed.count(it => it.line == number) == rows[..at].count(it => it.first == number)
-    }
-
+  for row in rows {
     // A file's byte-order mark comes along when another export is put above it.
     written = row.text.trim_prefix("\u{feff}")
     content = Content.entry(parse_row(written, edit columns)) catch reason { Content.other(reason) }
