@@ -126,10 +126,10 @@ any case and with or without accents. The best of each kind is first.
 - If no heading is known for the amount or for money out, the price is found as with no headings,
   and the other columns still go by theirs. Such a row isn't headings if it has a date or a price.
 
-**The limit is that other headings aren't known.** A row that names no known date, or no known shop,
-as `Date,Item,Total` doesn't, is left out as "No full date". The lines under it are read by the
-headings above, or else with none, so their shop or price may be wrong. So may a look-alike such as
-`Merchant City`, with no `Merchant` beside it. To mend either, change the heading in the paste box.
+**The limit is that other headings aren't known.** A row with no known date or no known shop, such as
+`Date,Item,Total`, is left out as "No full date". The lines under it are read by the headings above,
+or else with none, so their shop or price may be wrong. A look-alike such as `Merchant City` is
+still taken if there's no `Merchant` beside it. To mend either, change the heading in the paste box.
 
 ## The rules, and how they're checked
 
@@ -250,12 +250,12 @@ The rules here on finding stacks are for the page's own guesses.
 - If a shop has only two monthly charges, they're two columns, each at its own price, and nothing is
   loose. Each has to have come three times or more, at exactly one price, on its own billing day or
   up to two days after, with no month missed. This comes before the other rules. But if the second
-  begins 23 days or more after the first's last charge, they may be one charge that paused or changed
-  its day or price, and the other rules decide.
-- Six or more on-time charges in a row at one price, with nothing else bought there meanwhile, are in
-  one column whatever comes later. The column goes on by the other rules, so a weekly box that goes
-  fortnightly keeps taking late renewals while two gaps in three are on time. A charge that ends one
-  such run and begins another stays with the first.
+  begins 23 days or more after the first's last charge, they may be one charge that paused or
+  changed its day or price, and the other rules decide.
+- Six or more on-time charges in a row at one price, with nothing else bought there meanwhile, are
+  in one column whatever comes later. The column goes on by the other rules, so a weekly box that
+  goes fortnightly keeps taking late renewals while two gaps in three are on time. A charge that
+  ends one such run and begins another stays with the first.
 - Years of random visits at one price are bound to hold such a run, and mustn't get a column for it.
   So once more than 35 purchases at that price have each come less than 5 days after the one before,
   a later weekly run is sure of a column only if it has six charges on one weekday, or ten in all.
@@ -329,21 +329,21 @@ The rules here on finding stacks are for the page's own guesses.
   are then left out. To keep them, give the sheet headings, and call that column `Paid with`.
 - The statement's currency is the one that's written most, and an amount with none is taken to be in
   it. About 30 currencies are known by their codes. Any other counts only under a Currency heading.
-  Both count as written in a line such as `Hotel EUR 100.00 $108.00`, but a balance in the price's
-  own currency doesn't.
+  A line such as `Hotel EUR 100.00 $108.00` counts once for each of its currencies.
 - With no headings, a row's price is its first cell that has cents, a currency, or a sign and at
   most four digits. So a bare `42` before a balance of `958.51` needs headings, and an unquoted
   `42,958.51` is one number.
 - In a line with only spaces between its fields, a number before gal, L, kg, lb or kWh, in any case,
-  isn't the price if another amount follows. So `Shell 10.52 gal $38.10` is $38.10. The unit is still
-  part of the shop's name.
+  isn't the price if another amount follows. So `Shell 10.52 gal $38.10` is $38.10. The unit is
+  still part of the shop's name.
 - In such a line, if the price is in a second currency and the next amount is written in the
   statement's, that one is the price. So `Hotel EUR 100.00 $108.00` is $108.00 among dollars. If it
   has no sign, it takes the first's. A balance that comes straight after a foreign price looks just
   the same, and is taken for the price too.
 - A quoted cell may hold line breaks, with or without headings, and each reads as a space. If the
-  quote isn't closed as CSV requires, each line is read by itself. So it is if the row would have
-  fewer than three cells and its first line is a purchase, as in a list that was copied in quotes.
+  quote isn't closed as CSV requires, each line is read by itself. The same goes if the row would
+  have fewer than three cells and its first line is a purchase, as in a list that was copied in
+  quotes.
 - Two lines that are alike are two purchases, so exports that overlap will count some twice.
 - No bubble is drawn less than 3 pixels wide, however little it cost.
 

@@ -1,5 +1,8 @@
 # Reviews
 
+These have been fixed since: bugs 1 to 4 of the first review, and bugs 1 and 2 of the second, with
+its case of gallons read as a price.
+
 ## 2027-01-08, at 7bab855
 
 I tried exports laid out as banks and spreadsheets write them, drawn shops with one to four
