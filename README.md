@@ -126,10 +126,11 @@ any case and with or without accents. The best of each kind is first.
 - If no heading is known for the amount or for money out, the price is found as with no headings,
   and the other columns still go by theirs. Such a row isn't headings if it has a date or a price.
 
-**The limit is that other headings aren't known.** A row with no known date or no known shop, such as
-`Date,Item,Total`, is left out as "No full date". The lines under it are read by the headings above,
-or else with none, so their shop or price may be wrong. A look-alike such as `Merchant City` is
-still taken if there's no `Merchant` beside it. To mend either, change the heading in the paste box.
+**The limit is that other headings aren't known.** A row with no known date or no known shop, such
+as `Date,Item,Total`, is left out as "No full date". The lines under it are read by the headings
+above, or else with none, so their shop or price may be wrong. A look-alike such as `Merchant City`
+is still taken if there's no `Merchant` beside it. To mend either, change the heading in the paste
+box.
 
 ## The rules, and how they're checked
 
