@@ -1,13 +1,13 @@
 import random
 import test_tabs { css, open_tab, wait }
 import time { Date }
-import ./helpers { open_with, rename_to, spring }
+import ./helpers { columns, open_with, rename_to, spring, totals }
 
 with test_tabs
 
 test "the first screen shows the sample's columns, with the dearest first" {
   tab = open_tab("/")
-  expect tab.texts(css(".column")) == [
+  expect tab.texts(columns) == [
     "Greenbox Meals", "North Mobile", "Ironworks Gym", "Flixly", "Daily Ledger", "Tunebird",
     "Lingo Owl", "Cloudlocker", "Spark Dating",
   ]
@@ -44,8 +44,8 @@ fn long_statement() -> Text {
 test "ten thousand purchases add up, and their thirty columns scroll within a phone's screen" {
   set_time_limit(120s)
   tab = open_with(long_statement())
-  expect tab.count(css(".column")) == 30
-  expect tab.texts(css("dd")) == ["$130,500.00", "+ $49,200.00", "= $179,700.00"]
+  expect tab.count(columns) == 30
+  expect totals(tab) == "$130,500.00 + $49,200.00 = $179,700.00"
   tab.resize(360, 700)
   wait(100ms)
   tab.click(css(".column:last-of-type"))
@@ -54,11 +54,11 @@ test "ten thousand purchases add up, and their thirty columns scroll within a ph
 
   tab.click(css(".saving button", text: "Rename"))
   rename_to(tab, "Rent")
-  expect tab.texts(css(".column")).count(it => it == "Rent") == 2
-  expect tab.texts(css("dd")) == ["$130,500.00", "+ $49,200.00", "= $179,700.00"]
+  expect tab.texts(columns).count(it => it == "Rent") == 2
+  expect totals(tab) == "$130,500.00 + $49,200.00 = $179,700.00"
 
   tab.click(css(".saving .correct"))
-  expect tab.texts(css("dd")) == ["$129,000.00", "+ $50,700.00", "= $179,700.00"]
+  expect totals(tab) == "$129,000.00 + $50,700.00 = $179,700.00"
   expect not tab.overflows_horizontally(css("html"))
 }
 

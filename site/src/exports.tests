@@ -2,14 +2,11 @@
 import json
 import test_tabs { BrowserTab, css, wait }
 import time { Date }
-import ./helpers { freeze_in, open_still, open_with, paste_over, shops_in_table }
+import ./helpers {
+  charges, counts, figures, freeze_in, headline, open_still, open_with, paste_over, shops_in_table,
+}
 
 with test_tabs
-
-// The total, and then each column.
-fn figures(tab: BrowserTab) -> List<Text> {
-  tab.texts(css("dd")).last_items(1).list() + tab.texts(css(".charge"))
-}
 
 fn left_out(tab: BrowserTab) -> List<Text> {
   tab.click("Edit your purchases")
@@ -272,16 +269,15 @@ test "two monthly charges at one shop are two columns, though weekends shift the
     each((12, 17, "9.99", 12), (2, 26, "10.99", 12), (1, 15, "10.99", 4))
   tab = open_with(on_working_days("9.99", first, months) + on_working_days(price, second, months))
   dearer = if price == "9.99" { "119.88" } else { "131.88" }
-  expect tab.texts(css(".charge"))
-    == ["Apple ${dearer} ${price} a month", "Apple $119.88 $9.99 a month"]
-  expect tab.texts(css("dt"))[..2] == ["{2 * months} in columns", "0 loose"]
+  expect tab.texts(charges) == ["Apple ${dearer} ${price} a month", "Apple $119.88 $9.99 a month"]
+  expect counts(tab) == "{2 * months} in columns, 0 loose, {2 * months} purchases"
 }
 
 test "two monthly charges are two columns, though each is on time after the other's last" {
   days = ["01-06", "01-30", "02-06", "02-28", "03-06", "03-30"]
   tab = open_with(days.map(day => "2026-{day} Apple $9.99").join("\n"))
-  expect tab.texts(css("aside h2")) == ["2 running charges cost $239.76 a year"]
-  expect tab.texts(css("dt")) == ["6 in columns", "0 loose", "6 purchases"]
+  expect headline(tab) == "2 running charges cost $239.76 a year"
+  expect counts(tab) == "6 in columns, 0 loose, 6 purchases"
 }
 
 // 26 boxes, this many days apart.
@@ -297,7 +293,7 @@ test "a weekly box keeps its column after it has gone fortnightly" {
 
   // Twelve of the later ones are late renewals, which leaves two gaps in three on time.
   expect figures(tab) == ["= $1,560.00", "Box Stopped $30.00 a week, until Dec 15, 2025"]
-  expect tab.texts(css("dt")) == ["38 in columns", "14 loose", "52 purchases"]
+  expect counts(tab) == "38 in columns, 14 loose, 52 purchases"
   freeze_in(tab, fortnightly)
   expect figures(tab) == ["= $780.00"]
 }

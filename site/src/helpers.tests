@@ -24,6 +24,12 @@ pub const spring = """
   2026-04-02 Cafe $4.55
   """
 
+pub const columns = css(".column")
+pub const melted_columns = css(".column[aria-pressed=true]")
+pub const charges = css(".charge")
+pub const saving_card = css(".saving h2")
+pub const total_saving = css(".total p")
+
 // Most tests ask for no motion, so that they needn't wait for it.
 pub fn open_still() -> BrowserTab {
   tab = open_blank_tab()
@@ -62,7 +68,7 @@ pub const hundred_days = """
   """
 
 pub fn only_column_x(tab: BrowserTab) -> F64 {
-  box = tab.bounding_box(css(".column"))
+  box = tab.bounding_box(columns)
   box.x + box.width / 2.0
 }
 
@@ -106,7 +112,13 @@ pub const grocer_and_netflix = """
 
 pub fn headline(tab: BrowserTab) -> Text { tab.texts(css("aside h2")).join("") }
 pub fn totals(tab: BrowserTab) -> Text { tab.texts(css("dd")).join(" ") }
+pub fn counts(tab: BrowserTab) -> Text { tab.texts(css("dt")).join(", ") }
 pub fn listed(tab: BrowserTab) -> List<Text> { tab.texts(css(".corrections li p")) }
+
+// The total, and then each column.
+pub fn figures(tab: BrowserTab) -> List<Text> {
+  tab.texts(css("dd")).last_items(1).list() + tab.texts(charges)
+}
 
 // A dialog that can rename a shop has to be open.
 pub fn rename_to(tab: BrowserTab, name: Str) {

@@ -1,12 +1,10 @@
 import test_tabs { css, wait }
 import ./helpers {
-  box_after_its_offer, freeze_in, hundred_days, listed, open_still, open_with, spring,
+  box_after_its_offer, columns, freeze_in, hundred_days, listed, melted_columns, open_still,
+  open_with, spring, total_saving, totals,
 }
 
 with test_tabs
-
-const columns = css(".column")
-const melted_columns = css(".column[aria-pressed=true]")
 
 test "purchases, choices and melted columns outlast a reload" {
   tab = open_still()
@@ -18,7 +16,7 @@ test "purchases, choices and melted columns outlast a reload" {
   tab.reload()
   wait(100ms)
   expect tab.texts(melted_columns) == ["Gym"]
-  expect tab.texts(css(".total p")) == ["Melting 1 saves 504.00 a year"]
+  expect tab.texts(total_saving) == ["Melting 1 saves 504.00 a year"]
 }
 
 test "a column is melted if a later part of it was saved as melted, and can be refrozen" {
@@ -26,7 +24,7 @@ test "a column is melted if a later part of it was saved as melted, and can be r
   saved_earlier = Saved { pasted: Pasted { text: box_after_its_offer }, melted: [7] }
   tab.store(:local, "spending", json.encode(saved_earlier))
   wait(100ms)
-  expect tab.texts(css(".total p")) == ["Melting 1 saves $3,120.00 a year"]
+  expect tab.texts(total_saving) == ["Melting 1 saves $3,120.00 a year"]
   expect tab.texts(melted_columns) == ["Box"]
   tab.click("Melt Box, $60.00 a week")
   expect tab.count(melted_columns) == 0
@@ -96,5 +94,5 @@ test "saved text that has no purchases gives an empty lake" {
   tab = open_still()
   tab.store(:local, "spending", `{"pasted":{"text":"hello"},"melted":[7]}`)
   wait(100ms)
-  expect tab.texts(css("dd")) == ["0.00", "+ 0.00", "= 0.00"]
+  expect totals(tab) == "0.00 + 0.00 = 0.00"
 }

@@ -1,5 +1,5 @@
 import test_tabs { BrowserTab, css, wait }
-import ../helpers { hundred_days, listed, only_column_x, open_with }
+import ../helpers { columns, hundred_days, listed, only_column_x, open_with }
 
 with test_tabs
 
@@ -30,7 +30,7 @@ test "a tapped bubble's tip stays after the finger lifts, and nothing melts" {
   tab.finger_down(scene, find_cafe(tab), 128.0)
   tab.finger_up()
   expect tab.texts(tip) == ["Cafe $4.00 on Apr 21, 2026"]
-  expect tab.attribute(css(".column"), "aria-pressed") == "false"
+  expect tab.attribute(columns, "aria-pressed") == "false"
 }
 
 test "a finger that scrolls along a column doesn't melt it, and one that taps does" {
@@ -39,9 +39,9 @@ test "a finger that scrolls along a column doesn't melt it, and one that taps do
   tab.finger_down(scene, only_column_x(tab), 336.0)
   tab.finger_move(scene, only_column_x(tab), 200.0)
   tab.finger_up()
-  expect tab.attribute(css(".column"), "aria-pressed") == "false" and tab.count(tip) == 0
-  tab.tap(css(".column"))
-  expect tab.attribute(css(".column"), "aria-pressed") == "true"
+  expect tab.attribute(columns, "aria-pressed") == "false" and tab.count(tip) == 0
+  tab.tap(columns)
+  expect tab.attribute(columns, "aria-pressed") == "true"
 }
 
 test "a loose bubble is corrected by a click, or by a tap and then its tip's button" {
@@ -73,6 +73,6 @@ test "a tap on a column's bubble only melts it, and takes away a loose bubble's 
   expect tab.is_visible("Correct")
   tab.finger_down(scene, only_column_x(tab), 336.0)
   tab.finger_up()
-  expect tab.attribute(css(".column"), "aria-pressed") == "true" and tab.count(css("dialog")) == 0
+  expect tab.attribute(columns, "aria-pressed") == "true" and tab.count(css("dialog")) == 0
   expect tab.texts(css(".callout")) == ["Gym $16.00 on Feb 28, 2026"]
 }

@@ -1,6 +1,6 @@
 import test_tabs { BrowserTab, css, wait }
 import ../helpers {
-  freeze_in, has_frozen_bubble, hundred_days, only_column_x, open_still, open_with,
+  columns, freeze_in, has_frozen_bubble, hundred_days, only_column_x, open_still, open_with,
 }
 
 with test_tabs
@@ -61,11 +61,11 @@ test "a melted column's bubbles go, and they come back even if it's refrozen hal
   x = only_column_x(tab)
   tab.set_reduced_motion(false)
   tab.set_frame_rate(10)
-  tab.click(css(".column"))
+  tab.click(columns)
   wait(each(1s, 3s))
   expect not [212.0, 336.0, 448.0].any(y => has_frozen_bubble(tab, x, y))
   expect (painted_width(tab, "#loose", 48.0) - 128).abs() <= 4
-  tab.click(css(".column"))
+  tab.click(columns)
   wait(1200ms)
   expect [212.0, 336.0, 448.0].all(y => has_frozen_bubble(tab, x, y))
 }
@@ -96,7 +96,7 @@ fn has_glint(tab: BrowserTab, x: F64, depths: [F64]) -> Bool {
 test "a column glitters until it's melted" {
   tab = open_with(hundred_days)
   expect has_glint(tab, only_column_x(tab), [212.0, 336.0, 448.0])
-  tab.click(css(".column"))
+  tab.click(columns)
   expect not has_glint(tab, only_column_x(tab), [212.0, 336.0, 448.0])
 }
 

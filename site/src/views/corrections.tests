@@ -1,12 +1,11 @@
 import test_tabs { css, wait }
 import ../helpers {
-  freeze_in, grocer_and_netflix, has_frozen_bubble, headline, hundred_days, listed, monthly,
-  only_column_x, open_still, open_with, totals,
+  charges, columns, freeze_in, grocer_and_netflix, has_frozen_bubble, headline, hundred_days,
+  listed, melted_columns, monthly, only_column_x, open_still, open_with, totals,
 }
 
 with test_tabs
 
-const melted = css(".column[aria-pressed=true]")
 const not_grocer = "Mark as not recurring: Grocer, $150.00 a week"
 const undo = css(".corrections button")
 
@@ -17,7 +16,7 @@ test "a column that's not recurring stays loose through a reload and an edit, un
   tab.click(not_grocer)
   for _ in 0..2 {
     expect headline(tab) == "1 running charge costs $185.88 a year"
-    expect tab.texts(melted) == ["Netflix"] and totals(tab) == "$46.47 + $452.00 = $498.47"
+    expect tab.texts(melted_columns) == ["Netflix"] and totals(tab) == "$46.47 + $452.00 = $498.47"
     expect listed(tab) == ["Grocer is not recurring $150.00 on Mar 28, 2026, and 3 before it"]
     tab.reload()
     wait(100ms)
@@ -26,8 +25,7 @@ test "a column that's not recurring stays loose through a reload and an edit, un
   freeze_in(tab, "2026-04-04 Grocer $90.00\n{grocer_and_netflix}")
   expect totals(tab) == "$46.47 + $542.00 = $588.47"
   tab.click(undo)
-  expect tab.texts(css(".charge"))
-    == ["Grocer $4,680.00 $90.00 a week", "Netflix $185.88 $15.49 a month"]
+  expect tab.texts(charges) == ["Grocer $4,680.00 $90.00 a week", "Netflix $185.88 $15.49 a month"]
   expect tab.is_visible("8 in columns") and listed(tab) == []
 }
 
@@ -83,11 +81,11 @@ test "a column is corrected from the list or its card, by touch or by keyboard" 
   (place, is_touch) = (each("aside li:first-child", ".saving"), each(true, false))
   if is_touch { tab.resize(390, 800) }
   if place == ".saving" { tab.click("Melt Grocer, $150.00 a week") }
-  for (button, columns) in [(css("{place} .correct"), "Netflix"), (undo, "Grocer Netflix")] {
+  for (button, names) in [(css("{place} .correct"), "Netflix"), (undo, "Grocer Netflix")] {
     // Any sooner, and the page would drop a press in the same place as half of a double tap.
     wait(1s)
     if is_touch { tab.tap(button) } else { tab.press_in(button, "enter") }
-    expect tab.texts(css(".column")).join(" ") == columns
+    expect tab.texts(columns).join(" ") == names
     expect is_touch or tab.count(css("aside:focus, .dock:focus")) == 1
   }
 }
@@ -98,7 +96,7 @@ test "two tabs keep each other's corrections, and either can undo one" {
   second.click("Mark as not recurring: Netflix, $15.49 a month")
   expect listed(first).size == 2 and listed(first) == listed(second)
   second.click(css(".corrections li:first-child button"))
-  expect first.texts(css(".column")) == ["Grocer"]
+  expect first.texts(columns) == ["Grocer"]
   freeze_in(first, hundred_days)
   expect listed(second) == [
     "Netflix is not recurring $15.49 on Mar 9, 2026, and 2 before it Idle. The page has no such guess now.",

@@ -1,5 +1,5 @@
 import test_tabs { BrowserTab, css, role }
-import ../helpers { freeze_in, hundred_days, open_still, open_with, paste_over, spring }
+import ../helpers { columns, freeze_in, hundred_days, open_still, open_with, paste_over, spring }
 
 with test_tabs
 
@@ -18,7 +18,7 @@ test "pasted purchases take the sample's place" {
   expect tab.texts(summary) == ["19 purchases for $595.04, from Feb 29, 2024 to Apr 30, 2026"]
   tab.double_click("Freeze")
   expect tab.count(field) == 0
-  expect tab.texts(css(".column")) == ["Box", "Gym", "Tv", "Club", "Paper"]
+  expect tab.texts(columns) == ["Box", "Gym", "Tv", "Club", "Paper"]
 }
 
 test "a third appearance, added later, makes a column" {
@@ -27,7 +27,7 @@ test "a third appearance, added later, makes a column" {
   expect tab.value(field) == spring
   paste_over(tab, "{spring}\n2025-12-10 Shoes 80.01")
   tab.click("Freeze")
-  expect tab.texts(css(".column")) == ["Box", "Gym", "Tv", "Club", "Shoes", "Paper"]
+  expect tab.texts(columns) == ["Box", "Gym", "Tv", "Club", "Shoes", "Paper"]
 }
 
 test "text with no purchases can't be frozen, and each line says why" {
@@ -41,7 +41,7 @@ test "text with no purchases can't be frozen, and each line says why" {
 test "closing the dialog keeps what was typed, and leaves the lake alone" {
   tab = start_pasting("2026-01-03 Gym 4")
   if each(true, false) { tab.press("escape") } else { tab.click("Close") }
-  expect tab.count(css(".column")) == 9
+  expect tab.count(columns) == 9
   tab.click("Paste your purchases")
   expect tab.value(field) == "2026-01-03 Gym 4"
 }

@@ -1,12 +1,11 @@
 import test_tabs { BrowserTab, css, role, wait }
 import ../helpers {
-  freeze_in, headline, listed, monthly, only_column_x, open_still, open_with, rename_to,
-  shops_in_table, totals,
+  charges, columns, freeze_in, headline, listed, monthly, only_column_x, open_still, open_with,
+  rename_to, shops_in_table, total_saving, totals,
 }
 
 with test_tabs
 
-const charges = css(".charge")
 const dialog_box = css("dialog.purchase")
 
 // A purchase is given as in "Gym, $16.00 on 2026-01-31".
@@ -66,7 +65,7 @@ test "a rhythm that doesn't fit is refused, and every 2 weeks melts and stops li
   expect tab.texts(charges) == ["Cleaner Mine $2,080.00 $80.00 every 2 weeks"]
   expect tab.is_visible("5 in columns")
   tab.click("Melt Cleaner, $80.00 every 2 weeks")
-  expect tab.texts(css(".total p")) == ["Melting 1 saves $2,080.00 a year"]
+  expect tab.texts(total_saving) == ["Melting 1 saves $2,080.00 a year"]
   expect tab.has_text(css(".saving p"), "That's 26 payments of $80.00.")
   expect tab.texts(css(".correct")) == ["Undo", "Undo"]
 
@@ -177,11 +176,11 @@ test "the dialog closes if another tab edits the purchases, but not for a correc
 test "a melted column that a correction changes stays melted while it has its first charge" {
   set_time_limit(120s)
   tab = open_with(monthly("Gym", 5, "40 40 40 40 40"))
-  tab.click(css(".column"))
+  tab.click(columns)
   correct(tab, "Gym, $40.00 on 2026-05-05", "One-off")
-  expect tab.attribute(css(".column"), "aria-pressed") == "true"
+  expect tab.attribute(columns, "aria-pressed") == "true"
   correct(tab, "Gym, $40.00 on 2026-01-05", "One-off")
-  expect tab.attribute(css(".column"), "aria-pressed") == "false"
+  expect tab.attribute(columns, "aria-pressed") == "false"
 }
 
 test "a monthly column of mine is 13 payments a year if it comes every four weeks" {

@@ -1,7 +1,8 @@
 import test_tabs { BrowserTab, css, role, wait }
 import ../helpers {
-  freeze_in, has_frozen_bubble, headline, hundred_days, listed, monthly, only_column_x, open_still,
-  open_with, rename_to, shops_in_table, totals,
+  charges, columns, freeze_in, has_frozen_bubble, headline, hundred_days, listed, melted_columns,
+  monthly, only_column_x, open_still, open_with, rename_to, saving_card, shops_in_table,
+  total_saving, totals,
 }
 
 with test_tabs
@@ -17,10 +18,6 @@ const fit_club_then_ironworks = """
   2026-06-30 Ironworks $44.00
   """
 
-const card = css(".saving h2")
-const charges = css(".charge")
-const columns = css(".column")
-const melted = css(".column[aria-pressed=true]")
 const rename_button = css(".saving button", text: "Rename")
 
 fn melt_and_rename(tab: BrowserTab, column: Str, name: Str) {
@@ -33,8 +30,8 @@ test "a column that's renamed stays melted, and later purchases take its name in
   set_time_limit(120s)
   tab = open_with(netflix)
   melt_and_rename(tab, "Authorized On Netflix Ca Card", " Netflix ")
-  expect tab.texts(melted) == ["Netflix"]
-  expect tab.texts(card) == ["A year without Netflix would save $185.88"]
+  expect tab.texts(melted_columns) == ["Netflix"]
+  expect tab.texts(saving_card) == ["A year without Netflix would save $185.88"]
   expect tab.texts(charges) == ["Netflix $185.88 $15.49 a month"]
   expect shops_in_table(tab) == ["Netflix", "Netflix", "Netflix"]
   expect listed(tab) == ["Authorized On Netflix Ca Card is now Netflix"]
@@ -61,10 +58,11 @@ test "a stopped column and a running one become one, and the card stays with it"
   ]
   expect tab.texts(charges) == apart
   melt_and_rename(tab, from, to)
-  expect headline(tab) == "1 running charge costs $528.00 a year" and tab.texts(melted) == [to]
+  expect headline(tab) == "1 running charge costs $528.00 a year"
+    and tab.texts(melted_columns) == [to]
   expect tab.has_text(css(".saving p"), "you've paid 6 times, $252.00 in all.")
   tab.click("Undo: {from} is now {to}")
-  expect tab.texts(charges) == apart and tab.texts(melted) == [from] and listed(tab) == []
+  expect tab.texts(charges) == apart and tab.texts(melted_columns) == [from] and listed(tab) == []
 }
 
 test "two subscriptions at shops that are joined are still two columns" {
@@ -73,7 +71,7 @@ test "two subscriptions at shops that are joined are still two columns" {
   )
   melt_and_rename(tab, "Itunes", "Apple")
   expect tab.texts(charges) == ["Apple $131.88 $10.99 a month", "Apple $35.88 $2.99 a month"]
-  expect tab.texts(css(".total p")) == ["Melting 1 saves $131.88 a year"]
+  expect tab.texts(total_saving) == ["Melting 1 saves $131.88 a year"]
 }
 
 test "a name needs 1 to 40 characters, fits a phone, and is forgotten with the purchases" {
@@ -137,7 +135,8 @@ test "a rename that's made twice is listed twice, and Undo takes away just one" 
 
   expect listed(tab) == ["Gym is now Pool", "Pool is now Gym", "Gym is now Pool"]
   tab.click(css(".corrections li:last-child button"))
-  expect listed(tab) == ["Gym is now Pool", "Pool is now Gym"] and tab.texts(melted) == ["Gym"]
+  expect listed(tab) == ["Gym is now Pool", "Pool is now Gym"]
+    and tab.texts(melted_columns) == ["Gym"]
 }
 
 test "a column is renamed from its card by touch or by keyboard" {
@@ -160,7 +159,7 @@ test "a column is renamed from its card by touch or by keyboard" {
     expect tab.count(css(".dock:focus-within")) == 1
   }
 
-  expect tab.texts(card) == ["A year without {name} would save $528.00"]
+  expect tab.texts(saving_card) == ["A year without {name} would save $528.00"]
   expect tab.count(css("dialog")) == 0
 }
 
