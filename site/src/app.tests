@@ -2,6 +2,7 @@ import random
 import test_tabs { css, open_tab, wait }
 import time { Date }
 import ./helpers { columns, open_with, rename_to, spring, totals }
+import ./rules/helpers as dates { days_after, months_after }
 
 with test_tabs
 
@@ -28,13 +29,13 @@ fn long_statement() -> Text {
   start = Date { year: 2022, month: 1, day: 31 }
   var rng = random.new(2), lines = List<Text>()
   for month in 0..60 {
-    date = start.plus_months(month) else continue
+    date = months_after(start, month)
     lines.push("{date},Rent,$1450.00")
     for club in 1..=29 { lines.push("{date},The Very Long Name of Club{club},$25.00") }
   }
 
   for i in 0..8200 {
-    date = start.plus_days(rng.below(1790)) else continue
+    date = days_after(start, rng.below(1790))
     lines.push("{date} Shop{i % 20} ${4 + i / 20 % 5}.00")
   }
 

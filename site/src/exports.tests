@@ -5,6 +5,7 @@ import time { Date }
 import ./helpers {
   charges, counts, figures, freeze_in, headline, open_still, open_with, paste_over, shops_in_table,
 }
+import ./rules/helpers as dates { days_after }
 
 with test_tabs
 
@@ -259,7 +260,7 @@ fn on_working_days(price: Str, day: time.Day, months: Size) -> Text {
     .filled_by(months, i => {
       due = Date.of(2026, i + 1, day) else panic("every month has that day")
       days = if due.weekday() > 5 { 8 - due.weekday() } else { 0 }
-      "{due.plus_days(days) else panic("that's in range")} Apple ${price}\n"
+      "{days_after(due, days)} Apple ${price}\n"
     })
     .join("")
 }
@@ -282,9 +283,7 @@ test "two monthly charges are two columns, though each is on time after the othe
 
 // 26 boxes, this many days apart.
 fn boxes(start: Date, days: Int) -> Text {
-  List
-    .filled_by(26, i => "{start.plus_days(i * days) else panic("that's in range")} Box $30.00\n")
-    .join("")
+  List.filled_by(26, i => "{days_after(start, i * days)} Box $30.00\n").join("")
 }
 
 test "a weekly box keeps its column after it has gone fortnightly" {

@@ -1,5 +1,5 @@
 import random
-import ./helpers { GuessedCadence, bought, bought_on, day, numbered }
+import ./helpers { GuessedCadence, bought, bought_on, day, days_after, months_after, numbered }
 
 // Each stack's rhythm and its prices in dollars, as in "monthly 10 10 12", with the oldest first.
 fn followed(purchases: List<Purchase>) -> List<Text> {
@@ -14,13 +14,13 @@ fn billed(cadence: Cadence, start: Str, prices: Str) -> List<Purchase> {
   for i, price in prices.words().list() {
     dollars = price.to_int() else continue
     date = match cadence {
-      :weekly => day(start).plus_days(7 * i)
-      :monthly => day(start).plus_months(i)
-      :yearly => day(start).plus_months(12 * i)
+      :weekly => days_after(day(start), 7 * i)
+      :monthly => months_after(day(start), i)
+      :yearly => months_after(day(start), 12 * i)
       else => panic("the page never guesses that")
     }
 
-    charges.append(bought_on("Club", 100 * dollars, [date else panic("that's in range")]))
+    charges.append(bought_on("Club", 100 * dollars, [date]))
   }
 
   charges
@@ -136,7 +136,7 @@ test "a shop's only charge hasn't stopped on a day when it's paid, however late 
   var rng = random.new(seed)
   charges = billed(cadence, "2026-01-03", stepping_prices(edit rng, 3 + rng.below(10)))
   days = cadence.longest / 2 + 1 + rng.below(6 * cadence.longest)
-  paid_on = charges[charges.size - 1].date.plus_days(days) else panic("that's in range")
+  paid_on = days_after(charges[charges.size - 1].date, days)
   cents = charges[rng.below(charges.size)].cents * (80 + rng.below(46)) / 100
   stacks = follow_stacks(numbered(charges + bought_on("Club", cents, [paid_on])))
   expect stacks.map(it => (it.latest().date, it.has_stopped(paid_on))) == [(paid_on, false)]
@@ -230,7 +230,7 @@ test "at most one in 200 pairs of subscriptions that share prices is mixed up" {
 fn busy_shop(cadence: Cadence, seed: u32) -> List<Purchase> {
   var rng = random.new(seed), purchases = List<Purchase>()
   for _ in 0..1 + rng.below(2) {
-    start = day("2026-01-01").plus_days(rng.below(3 * cadence.longest)) else continue
+    start = days_after(day("2026-01-01"), rng.below(3 * cadence.longest))
     charges = billed(cadence, "{start}", stepping_prices(edit rng, 3 + rng.below(8)))
     for charge in charges {
       if rng.below(15) > 0 { purchases.push(charge) }
@@ -238,7 +238,7 @@ fn busy_shop(cadence: Cadence, seed: u32) -> List<Purchase> {
   }
 
   for _ in 0..rng.below(3) {
-    date = day("2026-01-01").plus_days(rng.below(12 * cadence.longest)) else continue
+    date = days_after(day("2026-01-01"), rng.below(12 * cadence.longest))
     purchases.append(bought_on("Club", 100 * (3 + rng.below(40)), [date]))
   }
 
@@ -342,7 +342,8 @@ fn shop_with_renewals(cadence: Cadence, seed: u32) -> List<Purchase> {
   var rng = random.new(seed), purchases = busy_shop(cadence, seed)
   prices = follow_stacks(purchases).map(stack => stack.latest().cents) + [1100, 7000]
   for _ in 0..2 + rng.below(8) {
-    date = purchases.last()?.date.plus_days(rng.below(2 * cadence.longest)) else continue
+    last = purchases.last()?.date else continue
+    date = days_after(last, rng.below(2 * cadence.longest))
     purchases.append(bought_on("Club", prices[rng.below(prices.size)], [date]))
   }
 

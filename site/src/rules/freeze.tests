@@ -1,6 +1,8 @@
 import random
 import time { Date }
-import ./helpers { GuessedCadence, bought, bought_on, day, numbered }
+import ./helpers {
+  GuessedCadence, bought, bought_on, day, days_after, every_days, every_months, numbered,
+}
 import ./shop { Shop }
 import ./cadence { Cadence }
 
@@ -8,16 +10,6 @@ import ./cadence { Cadence }
 fn found(purchases: List<Purchase>) -> List<Text> {
   lake = freeze(numbered(purchases))
   lake.stacks.map(stack => "{stack.name()} {stack.cadence.name} {stack.charges.size}").sorted()
-}
-
-fn later(date: Date, days: Int) -> Date { date.plus_days(days) else panic("that's in range") }
-
-fn every_days(days: Int, start: Str, count: Size) -> List<Date> {
-  List.filled_by(count, i => later(day(start), i * days))
-}
-
-fn every_months(months: Int, start: Str, count: Size) -> List<Date> {
-  List.filled_by(count, i => day(start).plus_months(i * months) else panic("that's in range"))
 }
 
 test "each rhythm is found at its third appearance, though its dates shift" {
@@ -142,7 +134,7 @@ fn billed_monthly(
   billing_day: Int,
   months: [Date],
 ) -> List<Purchase> {
-  bought_on("Apple", cents, months.map(it => later(it.with_day(billing_day), rng.below(3))))
+  bought_on("Apple", cents, months.map(it => days_after(it.with_day(billing_day), rng.below(3))))
 }
 
 test "a shop's only two monthly charges are two columns, each at its own price" (seed: u32) {
@@ -194,7 +186,7 @@ fn visits(
 ) -> List<Purchase> {
   var purchases = List<Purchase>()
   for _ in 0..count {
-    date = later(day("2026-01-01"), rng.below(days))
+    date = days_after(day("2026-01-01"), rng.below(days))
     purchases.append(bought_on("Shop", cheapest + rng.below(dearest - cheapest + 1), [date]))
   }
 
@@ -226,7 +218,7 @@ test "at most one in ten shops that are visited at random gets a stack" {
 
 // Each of these dates is on time after the one before it.
 fn wobbling_dates(edit rng: random.Rng, cadence: Cadence, count: Size) -> List<Date> {
-  start = "{later(day("2023-01-01"), rng.below(730))}"
+  start = "{days_after(day("2023-01-01"), rng.below(730))}"
   (dates, wobble) = match cadence {
     :weekly => (every_days(7, start, count), 1)
     :monthly => (every_months(1, start, count), 2)
@@ -234,7 +226,7 @@ fn wobbling_dates(edit rng: random.Rng, cadence: Cadence, count: Size) -> List<D
     else => panic("the page never guesses that")
   }
 
-  dates.map(date => later(date, rng.below(2 * wobble + 1) - wobble))
+  dates.map(date => days_after(date, rng.below(2 * wobble + 1) - wobble))
 }
 
 test "a subscription is found whole, however its dates wobble and its lines are ordered" (
@@ -282,7 +274,7 @@ fn other_purchases(edit rng: random.Rng, from: Date, way: Int) -> List<Purchase>
   prices = [3000, 3300, 6000, 2900].first_items(1 + rng.below(4)).list()
   var purchases = List<Purchase>(), date = from
   for _ in 0..rng.below(31) {
-    date = later(date, way * (gap + rng.below(wobble)))
+    date = days_after(date, way * (gap + rng.below(wobble)))
     purchases.append(bought_on("Box", prices[rng.below(prices.size)], [date]))
   }
 
@@ -303,7 +295,7 @@ test "six on-time charges in a row at one price are in one column, whatever else
   // The purchase just before them is at another price, so that the first isn't an earlier run's
   // last.
   if rng.below(2) == 0 {
-    fee = bought_on("Box", 500, [later(dates[0], -1 - rng.below(9))])
+    fee = bought_on("Box", 500, [days_after(dates[0], -1 - rng.below(9))])
     purchases.append(other_purchases(edit rng, fee[0].date, -1) + fee)
   }
 
@@ -315,7 +307,7 @@ test "six on-time charges in a row at one price are in one column, whatever else
 // So many fortnightly boxes follow these that the search finds nothing by itself.
 fn before_fortnightly_boxes(boxes: List<Purchase>) -> List<Purchase> {
   last = boxes.map(it => it.date).max() else panic("there are some")
-  boxes + bought_on("Box", 3000, every_days(14, "{later(last, 14)}", 26))
+  boxes + bought_on("Box", 3000, every_days(14, "{days_after(last, 14)}", 26))
 }
 
 test "five charges in a row aren't enough to outlast what comes later, and six are" {
@@ -341,7 +333,7 @@ test "a charge that ends a weekly run and begins a monthly one stays with the we
 }
 
 test "after many hasty visits at its price, a weekly run needs one weekday or ten charges" {
-  wobbling = every_days(7, "2025-06-02", 10).map(it => later(it, it.day % 2))
+  wobbling = every_days(7, "2025-06-02", 10).map(it => days_after(it, it.day % 2))
   (hasty, dates, has_column) = each(
     (35, wobbling[..6].list(), true),
     (36, wobbling[..6].list(), false),
@@ -407,7 +399,11 @@ test "any statement freezes, and a shop's stacks don't depend on the other shops
   for _ in 0..rng.below(8) {
     (shop, dates) = (
       ["Club", "Gym"][rng.below(2)],
-      every_days([0, 1, 7, 30, 365][rng.below(5)], "{later(start, rng.below(60))}", rng.below(15)),
+      every_days(
+        [0, 1, 7, 30, 365][rng.below(5)],
+        "{days_after(start, rng.below(60))}",
+        rng.below(15),
+      ),
     )
     var cents = 1000
     for date in dates {

@@ -7,6 +7,22 @@ pub type GuessedCadence = Cadence where it is :weekly | :monthly | :yearly
 
 pub fn day(text: Str) -> Date { Date.parse(text) else panic("that isn't a date") }
 
+pub fn days_after(start: Date, days: Int) -> Date {
+  start.plus_days(days) else panic("that's in range")
+}
+
+pub fn months_after(start: Date, months: Int) -> Date {
+  start.plus_months(months) else panic("that's in range")
+}
+
+pub fn every_days(days: Int, start: Str, count: Size) -> List<Date> {
+  List.filled_by(count, i => days_after(day(start), i * days))
+}
+
+pub fn every_months(months: Int, start: Str, count: Size) -> List<Date> {
+  List.filled_by(count, i => months_after(day(start), i * months))
+}
+
 // One purchase on each of the dates, which have spaces between them.
 pub fn bought(shop: Str, cents: Cents, dates: Str) -> List<Purchase> {
   bought_on(shop, cents, dates.words().list().map(day))

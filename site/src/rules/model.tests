@@ -2,7 +2,7 @@
 import random
 import time
 import ./cadence { Cadence }
-import ./helpers { bought_on, day, numbered }
+import ./helpers { bought_on, day, days_after, numbered }
 import ./purchase { Purchase }
 
 pub table on_time_days(cadence: Cadence) -> (Int, Int) {
@@ -63,7 +63,7 @@ pub fn drawn_shop(shop: Str, cadence: Cadence, edit rng: random.Rng) -> List<Pur
   prices = [1000, 1000, 1000, 900, 1100, 790, 1250, 1251, 5000][..1 + rng.below(9)].list()
   var purchases = List<Purchase>(), date = day("2010-01-01")
   for _ in 0..1 + rng.below(14) {
-    date = date.plus_days(gaps[rng.below(gaps.size)]) else panic("that's in range")
+    date = days_after(date, gaps[rng.below(gaps.size)])
     purchases.append(bought_on(shop, prices[rng.below(prices.size)], [date]))
   }
 

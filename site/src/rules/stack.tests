@@ -1,4 +1,4 @@
-import ./helpers { bought, bought_on, day }
+import ./helpers { bought, bought_on, day, days_after, months_after }
 
 test "it takes three appearances to make a stack" {
   expect Stack.of(:monthly, bought("Gym", 3000, "2026-01-05 2026-02-05")) is none
@@ -52,20 +52,13 @@ test "a weekly charge has stopped after 28 days, and a yearly one after 400" {
   expect stack.has_stopped(day(first_stopped))
 }
 
-fn days_after(start: Date, days: Int) -> Date {
-  start.plus_days(days) else panic("that's in range")
-}
-
 test "from its fifth charge on, a year without a steady charge saves what its next year would cost" (
   offset: u16,
 ) {
   start = days_after(day("1970-01-01"), offset)
   (cadence, days, months) =
     each((Cadence.weekly, 7, 0), (:monthly, 28, 0), (:monthly, 0, 1), (:yearly, 0, 12))
-  dates = List.filled_by(
-    70,
-    i => days_after(start.plus_months(i * months) else panic("that's in range"), i * days),
-  )
+  dates = List.filled_by(70, i => days_after(months_after(start, i * months), i * days))
   for count in 5..=16 {
     stack = Stack.of(cadence, bought_on("Gym", 2500, dates[..count])) else panic("that's a stack")
     payments = dates[count..].count(it => time.days_between(dates[count - 1], it) <= 366)

@@ -1,6 +1,6 @@
 import random
 import ../rules/freeze { freeze }
-import ../rules/helpers { bought, bought_on, day, numbered }
+import ../rules/helpers { bought, bought_on, day, days_after, months_after, numbered }
 
 const today = day("2027-03-01")
 
@@ -16,8 +16,8 @@ fn all_bubbles(layout: Layout) -> List<Bubble> {
 fn some_purchases(seed: u32) -> List<Purchase> {
   var rng = random.new(seed), purchases = List<Purchase>()
   for shop in 0..1 + rng.below(30) {
-    start = day("2024-01-01").plus_days(rng.below(900)) else continue
-    dates = List.filled_by(1 + rng.below(5), i => start.plus_months(i) else start)
+    start = days_after(day("2024-01-01"), rng.below(900))
+    dates = List.filled_by(1 + rng.below(5), i => months_after(start, i))
     purchases.append(bought_on("Shop{shop}", 1 + rng.below(10.pow(1 + rng.below(8))), dates))
   }
 
