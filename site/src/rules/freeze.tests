@@ -1,16 +1,11 @@
 import random
 import time { Date }
 import ./helpers {
-  GuessedCadence, bought, bought_on, day, days_after, every_days, every_months, numbered,
+  GuessedCadence, bought, bought_on, day, days_after, every_days, every_months, found, numbered,
+  visits, wobbling_dates,
 }
 import ./shop { Shop }
 import ./cadence { Cadence }
-
-// Each stack, as in "Gym monthly 3", in alphabetical order.
-fn found(purchases: List<Purchase>) -> List<Text> {
-  lake = freeze(numbered(purchases))
-  lake.stacks.map(stack => "{stack.name()} {stack.cadence.name} {stack.charges.size}").sorted()
-}
 
 test "each rhythm is found at its third appearance, though its dates shift" {
   (dates, name) = each(
@@ -127,72 +122,6 @@ test "two steady subscriptions at one shop are each found whole, whichever days 
   }
 }
 
-// A charge for each of these months, on its billing day or up to two days after.
-fn billed_monthly(
-  edit rng: random.Rng,
-  cents: Int,
-  billing_day: Int,
-  months: [Date],
-) -> List<Purchase> {
-  bought_on("Apple", cents, months.map(it => days_after(it.with_day(billing_day), rng.below(3))))
-}
-
-test "a shop's only two monthly charges are two columns, each at its own price" (seed: u32) {
-  var rng = random.new(seed)
-  months = every_months(1, "2026-10-01", 50)[rng.below(20)..].list()
-  for second_day in 1..=31 {
-    first_count = 3 + rng.below([2, 12][rng.below(2)])
-    first = billed_monthly(edit rng, 999, 1 + rng.below(31), months[..first_count])
-
-    // They share two months or more, so no one charge could have made them all.
-    start = rng.below(first_count - 1)
-    cents = [999, 999, 1099, 299][rng.below(4)]
-    second = billed_monthly(edit rng, cents, second_day, months[start..start + 3 + rng.below(12)])
-    var purchases = first + second
-    rng.shuffle(edit purchases)
-    lake = freeze(numbered(purchases))
-    expect lake.loose == []
-    expect lake.stacks.map(it => it.yearly_cost()).sorted() == [12 * 999, 12 * cents].sorted()
-    for stack in lake.stacks {
-      for i in 1..stack.charges.size {
-        (before, charge) = (stack.charges[i - 1], stack.charges[i])
-        expect charge.cents == before.cents
-        expect 26 <= time.days_between(before.date, charge.date) <= 33
-      }
-    }
-  }
-}
-
-test "a second monthly charge that begins in the first's last month has its own column" {
-  first = bought("Tv", 999, "2026-01-05 2026-02-05 2026-03-05")
-  second = bought_on("Tv", each(999, 1099), every_months(1, "2026-03-{each(5..28).zero_pad(2)}", 3))
-  expect found(first + second) == ["Tv monthly 3", "Tv monthly 3"]
-}
-
-test "one monthly charge that pauses, or changes its price or its day, isn't taken for two" {
-  spring = bought("Tv", 999, "2026-01-14 2026-02-14 2026-03-14")
-  start = each("2026-04-06", "2026-04-14", "2026-04-28", "2026-05-14", "2026-09-02")
-  expect found(spring + bought_on("Tv", each(999, 1099), every_months(1, start, 3)))
-    == ["Tv monthly 6"]
-}
-
-// Purchases on random days from the start of 2026, at random prices.
-fn visits(
-  edit rng: random.Rng,
-  count: Size,
-  days: Int,
-  cheapest: Int,
-  dearest: Int,
-) -> List<Purchase> {
-  var purchases = List<Purchase>()
-  for _ in 0..count {
-    date = days_after(day("2026-01-01"), rng.below(days))
-    purchases.append(bought_on("Shop", cheapest + rng.below(dearest - cheapest + 1), [date]))
-  }
-
-  purchases
-}
-
 test "a membership is found among a crowd of the same shop's orders" {
   var rng = random.new(each(0..10))
   membership = bought_on("Shop", 1499, every_months(1, "2026-01-17", 12))
@@ -214,19 +143,6 @@ test "at most one in ten shops that are visited at random gets a stack" {
   }
 
   expect mistakes <= 10
-}
-
-// Each of these dates is on time after the one before it.
-fn wobbling_dates(edit rng: random.Rng, cadence: Cadence, count: Size) -> List<Date> {
-  start = "{days_after(day("2023-01-01"), rng.below(730))}"
-  (dates, wobble) = match cadence {
-    :weekly => (every_days(7, start, count), 1)
-    :monthly => (every_months(1, start, count), 2)
-    :yearly => (every_months(12, start, count), 6)
-    else => panic("the page never guesses that")
-  }
-
-  dates.map(date => days_after(date, rng.below(2 * wobble + 1) - wobble))
 }
 
 test "a subscription is found whole, however its dates wobble and its lines are ordered" (
@@ -265,131 +181,6 @@ test "a charge that keeps coming on time keeps its one column, whatever happens 
     if not column.is_empty() { expect columns == [column + [charges.size]] }
     column = columns.first() else []
   }
-}
-
-// Up to 30 purchases on either side of this day, at some other rhythm or at none.
-fn other_purchases(edit rng: random.Rng, from: Date, way: Int) -> List<Purchase> {
-  (gap, wobble) =
-    [(1, 1), (1, 12), (1, 60), (7, 1), (14, 1), (14, 3), (28, 4), (91, 1)][rng.below(8)]
-  prices = [3000, 3300, 6000, 2900].first_items(1 + rng.below(4)).list()
-  var purchases = List<Purchase>(), date = from
-  for _ in 0..rng.below(31) {
-    date = days_after(date, way * (gap + rng.below(wobble)))
-    purchases.append(bought_on("Box", prices[rng.below(prices.size)], [date]))
-  }
-
-  purchases
-}
-
-test "six on-time charges in a row at one price are in one column, whatever else comes" (
-  cadence: GuessedCadence,
-  seed: u32,
-) {
-  var rng = random.new(seed)
-  dates = wobbling_dates(edit rng, cadence, 6 + rng.below([1, 25][rng.below(2)]))
-  var purchases = bought_on("Box", 3000, dates)
-  for _ in 0..1 + rng.below(2) {
-    purchases.append(other_purchases(edit rng, purchases[purchases.size - 1].date, 1))
-  }
-
-  // The purchase just before them is at another price, so that the first isn't an earlier run's
-  // last.
-  if rng.below(2) == 0 {
-    fee = bought_on("Box", 500, [days_after(dates[0], -1 - rng.below(9))])
-    purchases.append(other_purchases(edit rng, fee[0].date, -1) + fee)
-  }
-
-  lake = freeze(numbered(purchases))
-  held = lake.stacks.map(stack => stack.charges.count(it => it.line <= dates.size))
-  expect held.filter(it => it > 0) == [dates.size]
-}
-
-// So many fortnightly boxes follow these that the search finds nothing by itself.
-fn before_fortnightly_boxes(boxes: List<Purchase>) -> List<Purchase> {
-  last = boxes.map(it => it.date).max() else panic("there are some")
-  boxes + bought_on("Box", 3000, every_days(14, "{days_after(last, 14)}", 26))
-}
-
-test "five charges in a row aren't enough to outlast what comes later, and six are" {
-  weekly = bought_on("Box", 3000, every_days(7, "2025-01-06", 6))
-  expect found(before_fortnightly_boxes(weekly[..5].list())) == []
-  expect found(before_fortnightly_boxes(weekly)) == ["Box weekly 8"]
-}
-
-test "a fee on the day of the first or the sixth charge isn't between them" {
-  weekly = bought_on("Box", 3000, every_days(7, "2025-01-06", 6))
-  fee = bought("Box", 500, each("2025-01-06", "2025-02-10"))
-  expect found(before_fortnightly_boxes(each(weekly + fee, fee + weekly))) == ["Box weekly 8"]
-}
-
-test "a missed week doesn't split the column of a box that later comes fortnightly" {
-  dates = every_days(7, "2025-01-06", 6) + every_days(7, "2025-02-24", 6)
-  expect found(before_fortnightly_boxes(bought_on("Box", 3000, dates))) == ["Box weekly 16"]
-}
-
-test "a charge that ends a weekly run and begins a monthly one stays with the weekly" {
-  dates = every_days(7, "2025-01-06", 6) + every_months(1, "2025-03-10", 12)
-  expect found(bought_on("Box", 3000, dates)) == ["Box monthly 12", "Box weekly 6"]
-}
-
-test "after many hasty visits at its price, a weekly run needs one weekday or ten charges" {
-  wobbling = every_days(7, "2025-06-02", 10).map(it => days_after(it, it.day % 2))
-  (hasty, dates, has_column) = each(
-    (35, wobbling[..6].list(), true),
-    (36, wobbling[..6].list(), false),
-    (36, wobbling, true),
-    (36, every_days(7, "2025-06-02", 6), true),
-  )
-  purchases = bought_on("Box", 3000, every_days(1, "2025-01-01", hasty + 1) + dates)
-  expect found(before_fortnightly_boxes(purchases)).size == if has_column { 1 } else { 0 }
-}
-
-test "over many years, at most one in ten shops that are visited at random gets a stack" {
-  set_time_limit(120s)
-  (count, days) = each((100, 730), (250, 1825), (60, 1825))
-  var rng = random.new(1), mistakes = 0
-  for _ in 0..200 {
-    if not found(visits(edit rng, count, days, 450, 450)).is_empty() { mistakes += 1 }
-  }
-
-  expect mistakes <= 20
-}
-
-// A year of charges, each with its own month in place of the @. Every spelling is tried.
-fn naming_each_month(description: Str) -> List<Purchase> {
-  (spelling, case) = (each(0..3), each(0..3))
-  var charges = List<Purchase>()
-  for date in every_months(1, "2025-06-16", 12) {
-    letters = [3, 9, if date.month == 9 { 4 } else { 3 }][spelling]
-    name = time.month_names[date.month - 1].first_bytes(letters)
-    month = ["{name}", name.upper_ascii(), name.lower_ascii()][case]
-    charges.append(bought_on(description.replace("@", month), 999, [date]))
-  }
-
-  charges
-}
-
-test "a charge that names its month is found, and named, as if it didn't" {
-  description = each(
-    "Rent@",
-    "Rent,@ 2026",
-    "NETFLIX.COM ON 15@ BCC",
-    "PAYPAL *Tunebird Inc@",
-    "Cape May Gym@",
-    "POS April Salon@",
-    "1-800-FLOWERS@",
-  )
-  with_day = each("@", "@.", "(@)", "1@", "15@", "31st@", "05-@", "@15", "@-5")
-  charges = naming_each_month(description.replace("@", " {with_day}"))
-  expect found(charges) == ["{Shop(description.replace("@", "")).name} monthly 12"]
-}
-
-test "a charge that begins with its day and month is found, and named, as if it didn't" {
-  before = each("@", "POS @", "0231 @", "@ -", "@ @", "@ PAYPAL *", "@ - Card payment to")
-  name = each("NETFLIX.COM 866-579", "April Salon", "Cape May Gym", "LIFE360", "PayPal")
-  with_day = each("1@", "15@", "31st@", "05-@", "@15", "(@-5)")
-  charges = naming_each_month("{before.replace("@", with_day)} {name}")
-  expect found(charges) == ["{Shop(name).name} monthly 12"]
 }
 
 // The claims say nothing about a call that panics, so this tries crowds, ties and extreme values.

@@ -1,5 +1,7 @@
+import random
 import time { Date }
 import ./cadence { Cadence }
+import ./freeze { freeze }
 import ./purchase { Cents, Purchase }
 import ./shop { Shop }
 
@@ -43,4 +45,40 @@ pub fn priced(shop: Str, purchases: Str) -> List<Purchase> {
     [date, cents] = purchase.words().list() else panic("that's a date and a price")
     bought(shop, cents.to_int() else panic("that's a number"), "2026-{date}")
   }))
+}
+
+// Each stack, as in "Gym monthly 3", in alphabetical order.
+pub fn found(purchases: List<Purchase>) -> List<Text> {
+  lake = freeze(numbered(purchases))
+  lake.stacks.map(stack => "{stack.name()} {stack.cadence.name} {stack.charges.size}").sorted()
+}
+
+// Purchases on random days from the start of 2026, at random prices.
+pub fn visits(
+  edit rng: random.Rng,
+  count: Size,
+  days: Int,
+  cheapest: Int,
+  dearest: Int,
+) -> List<Purchase> {
+  var purchases = List<Purchase>()
+  for _ in 0..count {
+    date = days_after(day("2026-01-01"), rng.below(days))
+    purchases.append(bought_on("Shop", cheapest + rng.below(dearest - cheapest + 1), [date]))
+  }
+
+  purchases
+}
+
+// Each of these dates is on time after the one before it.
+pub fn wobbling_dates(edit rng: random.Rng, cadence: Cadence, count: Size) -> List<Date> {
+  start = "{days_after(day("2023-01-01"), rng.below(730))}"
+  (dates, wobble) = match cadence {
+    :weekly => (every_days(7, start, count), 1)
+    :monthly => (every_months(1, start, count), 2)
+    :yearly => (every_months(12, start, count), 6)
+    else => panic("the page never guesses that")
+  }
+
+  dates.map(date => days_after(date, rng.below(2 * wobble + 1) - wobble))
 }

@@ -1,3 +1,6 @@
+import ./helpers { bought_on, every_months, found }
+import ./purchase { Purchase }
+
 test "a shop is known under a bank's noise" {
   description = each(
     "Netflix",
@@ -98,4 +101,41 @@ test "a name is tidied for reading" {
 
 test "any description gives a name" (description: Text) {
   expect description.is_empty() or not Shop(description).name.is_empty()
+}
+
+// A year of charges, each with its own month in place of the @. Every spelling is tried.
+fn naming_each_month(description: Str) -> List<Purchase> {
+  (spelling, case) = (each(0..3), each(0..3))
+  var charges = List<Purchase>()
+  for date in every_months(1, "2025-06-16", 12) {
+    letters = [3, 9, if date.month == 9 { 4 } else { 3 }][spelling]
+    name = time.month_names[date.month - 1].first_bytes(letters)
+    month = ["{name}", name.upper_ascii(), name.lower_ascii()][case]
+    charges.append(bought_on(description.replace("@", month), 999, [date]))
+  }
+
+  charges
+}
+
+test "a charge that names its month is found, and named, as if it didn't" {
+  description = each(
+    "Rent@",
+    "Rent,@ 2026",
+    "NETFLIX.COM ON 15@ BCC",
+    "PAYPAL *Tunebird Inc@",
+    "Cape May Gym@",
+    "POS April Salon@",
+    "1-800-FLOWERS@",
+  )
+  with_day = each("@", "@.", "(@)", "1@", "15@", "31st@", "05-@", "@15", "@-5")
+  charges = naming_each_month(description.replace("@", " {with_day}"))
+  expect found(charges) == ["{Shop(description.replace("@", "")).name} monthly 12"]
+}
+
+test "a charge that begins with its day and month is found, and named, as if it didn't" {
+  before = each("@", "POS @", "0231 @", "@ -", "@ @", "@ PAYPAL *", "@ - Card payment to")
+  name = each("NETFLIX.COM 866-579", "April Salon", "Cape May Gym", "LIFE360", "PayPal")
+  with_day = each("1@", "15@", "31st@", "05-@", "@15", "(@-5)")
+  charges = naming_each_month("{before.replace("@", with_day)} {name}")
+  expect found(charges) == ["{Shop(name).name} monthly 12"]
 }
