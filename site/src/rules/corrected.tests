@@ -2,7 +2,7 @@ import random
 import time
 import ./correction { not_recurring, one_off, repeats }
 import ./helpers { numbered, priced }
-import ./model { drawn_shop, model_column, on_time_days }
+import ./grow_model { drawn_shop, model_column, on_time_days }
 import ./rename { Rename, rename_shops }
 import ./stack { Stack }
 
@@ -56,7 +56,7 @@ test "Not recurring keeps a later guess loose, but never a column of mine" {
   expect columns(afresh) == ["monthly 1 2 3"] and afresh.idle.get(0) == :not_guessed
 }
 
-// The ticket's order of work, done slowly. Only the page's own guesses are taken on trust.
+// README.md's order of corrections, done slowly. Only the page's own guesses are taken on trust.
 fn model(purchases: [Purchase], corrections: [Correction]) -> (List<Text>, List<Int>) {
   var left = purchases.list(), found = List<Text>(), idle = List<Int>()
   for at, correction in corrections {

@@ -1,6 +1,6 @@
 import random
 import ./helpers { priced }
-import ./model { drawn_shop, model_column }
+import ./grow_model { drawn_shop, model_column }
 
 // The lines of the monthly column that grows from the first purchase.
 fn lines_grown(purchases: Str) -> Text {

@@ -2,7 +2,7 @@ import random
 import ../reading/statement { read_statement }
 import ./freeze { freeze }
 import ./helpers { numbered, priced }
-import ./model { drawn_shop }
+import ./grow_model { drawn_shop }
 
 fn at_shops(shops: [Str]) -> List<Purchase> {
   numbered(shops.flat_map(shop => priced(shop, "01-05 1000")))
@@ -79,7 +79,7 @@ const spellings: List<List<Text>> = [
   ["76"],
 ]
 
-// A slow model from the ticket's words, in which a shop is a row of `spellings` and has lines.
+// A slow model of README.md's rules, in which a shop is a row of `spellings` and has lines.
 test "through any run of renames, the shops are the slow model's" (seed: u32) {
   var rng = random.new(seed)
   rows = List.filled_by(rng.below(7), _ => rng.below(spellings.size))

@@ -1,4 +1,5 @@
-// A slow model of This repeats, written from the ticket's words and without the code's helpers.
+// A slow model of how This repeats grows a column, and shops to try it on. It's written from
+// README.md's rules, and shares nothing with grow.stet, so that one slip can't change both.
 import random
 import time
 import ./cadence { Cadence }
