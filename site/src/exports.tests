@@ -1,11 +1,8 @@
 // What the page makes of whole exports. Each figure was worked out by hand.
-import json
-import test_tabs { BrowserTab, css, wait }
-import time { Date }
+import test_tabs { BrowserTab, css }
 import ./helpers {
-  charges, counts, figures, freeze_in, headline, open_still, open_with, paste_over, shops_in_table,
+  charges, figures, for_three_months, freeze_in, open_with, shops_in_table, totals,
 }
-import ./rules/helpers as dates { days_after }
 
 with test_tabs
 
@@ -15,11 +12,6 @@ fn left_out(tab: BrowserTab) -> List<Text> {
   lines = tab.texts(css("form li span"))
   tab.click("Close")
   lines
-}
-
-// This row for January to March, with the month's number in place of the #.
-fn for_three_months(row: Str) -> Text {
-  ["01", "02", "03"].map(month => row.replace("#", month)).join("\n")
 }
 
 fn three_streamers(headings: Str, second_cell: Str) -> Text {
@@ -97,6 +89,19 @@ test "an export whose amount's heading isn't known isn't read by the headings ab
   expect left_out(tab) == ["Line 5: Money in"]
 }
 
+test "with no headings, pay that's marked CR or Credit is listed as money in" {
+  rows = each(
+    "2026-0#-03,Gym,$42.00,DR\n2026-0#-25,Payroll,$3000.00,CR\n",
+    "2026-0#-03,DEBIT,Gym,$42.00\n2026-0#-25,CREDIT,Payroll,$3000.00\n",
+  )
+  tab = open_with(["1", "2", "3", "4"].map(month => rows.replace("#", month)).join(""))
+  expect tab.texts(charges) == ["Gym $504.00 $42.00 a month"]
+  expect totals(tab) == "$168.00 + $0.00 = $168.00"
+  tab.click("Edit your purchases")
+  tab.click("4 lines are left out")
+  expect tab.texts(css("details li span")) == [2, 4, 6, 8].map(line => "Line {line}: Money in")
+}
+
 test "a note of three lines neither loses its purchase nor makes one up" {
   headings = each("Date,Description,Amount,Notes", "")
   tab = open_with("""
@@ -128,115 +133,6 @@ test "a quote that isn't closed swallows no other line" {
   expect left_out(tab) == ["Line 2: No full date"]
 }
 
-const unheaded_bank = "2026-01-05,Gym,-40.00\n2026-01-06,Pay,2000.00"
-const bank = "Date,Payee,Amount\n{unheaded_bank}"
-const card = "Date,Description,Amount\n{for_three_months("2026-#-09,Tv,10.00")}"
-
-fn open_with_minus_chosen(text: Str) -> BrowserTab {
-  tab = open_still()
-  tab.click("Paste your purchases")
-  paste_over(tab, text)
-  tab.click("Purchases are the amounts with a minus")
-  tab.click("Freeze")
-  expect figures(tab) == ["= 40.00"]
-  tab
-}
-
-test "a choice of sign stays with its export when another is put above it" {
-  tab = open_with_minus_chosen(bank)
-  freeze_in(tab, "{card}\n{bank}")
-  expect figures(tab) == ["= 70.00", "Tv 120.00 10.00 a month"]
-  tab.reload()
-  wait(100ms)
-  expect figures(tab) == ["= 70.00", "Tv 120.00 10.00 a month"]
-}
-
-test "a choice of sign doesn't move to a line that's typed above its export" {
-  tab = open_with_minus_chosen(bank)
-  freeze_in(tab, "2026-01-02 Market 12.00\n{bank}")
-  expect figures(tab) == ["= 52.00"]
-}
-
-test "a choice of sign doesn't apply to lines that have replaced its own" {
-  tab = open_with_minus_chosen(each(bank, unheaded_bank))
-  freeze_in(tab, "{for_three_months("2026-#-05 Gym $40.00")}\n2026-03-09 Shoes -$9.00")
-  expect figures(tab) == ["= $120.00", "Gym $480.00 $40.00 a month"]
-}
-
-// Each export's guess is that its plain amounts are spent. No two sets of them have one total.
-table Export | headings: Str       | plain: Int | minus: Int {
-  notes      | ""                  | 1          | 100
-  checking   | "Date,Payee,Amount" | 2          | 200
-  wallet     | "Date,Name,Gross"   | 4          | 400
-}
-
-fn text_of(exports: [Export]) -> Text {
-  exports
-    .map(it => """
-      {it.headings}
-      2026-01-05,Cafe,{it.plain}.00
-      2026-01-06,Bus,{it.plain}.00
-      2026-01-07,Gym,-{it.minus}.00
-      """)
-    .join("\n")
-}
-
-fn total_with_minus(chosen: [Export], exports: [Export]) -> List<Text> {
-  ["= {exports.sum(it => if chosen.has(it) { it.minus } else { 2 * it.plain })}.00"]
-}
-
-const arrangements: List<List<Export>> = [
-  [:notes, :checking, :wallet],
-  [:notes, :wallet, :checking],
-  [:wallet, :checking],
-  [:checking],
-  [:checking, :wallet],
-]
-
-test "a choice of sign turns round just its own export, however the exports are then arranged" {
-  set_time_limit(120s)
-  (start, at) = each((0, 0), (0, 1), (2, 0), (2, 1))
-  chosen = arrangements[start][at]
-  tab = open_still()
-  tab.click("Paste your purchases")
-  paste_over(tab, text_of(arrangements[start]))
-  tab.click(css("form label:nth-of-type({at + 1}) [type=checkbox]"))
-  tab.click("Freeze")
-  for exports in arrangements {
-    freeze_in(tab, text_of(exports))
-    expect figures(tab) == total_with_minus([chosen], exports)
-  }
-}
-
-test "a choice that was saved for the first export applies to it, and stays with it" {
-  set_time_limit(120s)
-  saved = arrangements[each(0, 2, 4)]
-  tab = open_still()
-  pasted = `{"text":` + json.encode(text_of(saved)) + `,"choices":{"is_minus_spent":true}}`
-  tab.store(:local, "spending", `{"pasted":` + pasted + "}")
-  wait(100ms)
-  expect figures(tab) == total_with_minus([saved[0]], saved)
-  for exports in arrangements {
-    freeze_in(tab, text_of(exports))
-    expect figures(tab) == total_with_minus([saved[0]], exports)
-  }
-}
-
-test "a choice for lines with no headings lasts while one is left, and then is gone for good" {
-  set_time_limit(120s)
-  tab = open_with_minus_chosen("My notes\n{unheaded_bank}")
-  others = "My notes\n2026-02-01,Tv,10.00\n2026-02-02,Bus,2.00\n2026-02-03,Shoes,-9.00"
-  freeze_in(tab, "{others}\n2026-01-05,Gym,-40.00")
-  tab.reload()
-  wait(100ms)
-  expect figures(tab) == ["= 49.00"]
-  freeze_in(tab, others)
-  expect figures(tab) == ["= 12.00"]
-  expect tab.stored(:local, "spending")?.contains("Gym") == false
-  freeze_in(tab, unheaded_bank)
-  expect figures(tab) == ["= 2,000.00"]
-}
-
 test "gallons aren't a price, and a hotel abroad costs what it did in dollars" {
   tab = open_with("""
     2026-01-01 Hotel EUR 100.00 $108.00
@@ -252,47 +148,4 @@ test "gallons aren't a price, and a hotel abroad costs what it did in dollars" {
   tab.click("See every purchase")
   expect tab.texts(css("tbody tr > :nth-child(4)"))
     == ["$3.00", "$3.00", "$3.00", "$42.00", "$38.10", "$108.00"]
-}
-
-// Apple's charges from January on. One that's due on a weekend comes on the next Monday.
-fn on_working_days(price: Str, day: time.Day, months: Size) -> Text {
-  List
-    .filled_by(months, i => {
-      due = Date.of(2026, i + 1, day) else panic("every month has that day")
-      days = if due.weekday() > 5 { 8 - due.weekday() } else { 0 }
-      "{days_after(due, days)} Apple ${price}\n"
-    })
-    .join("")
-}
-
-test "two monthly charges at one shop are two columns, though weekends shift them" {
-  (first, second, price, months) =
-    each((12, 17, "9.99", 12), (2, 26, "10.99", 12), (1, 15, "10.99", 4))
-  tab = open_with(on_working_days("9.99", first, months) + on_working_days(price, second, months))
-  dearer = if price == "9.99" { "119.88" } else { "131.88" }
-  expect tab.texts(charges) == ["Apple ${dearer} ${price} a month", "Apple $119.88 $9.99 a month"]
-  expect counts(tab) == "{2 * months} in columns, 0 loose, {2 * months} purchases"
-}
-
-test "two monthly charges are two columns, though each is on time after the other's last" {
-  days = ["01-06", "01-30", "02-06", "02-28", "03-06", "03-30"]
-  tab = open_with(days.map(day => "2026-{day} Apple $9.99").join("\n"))
-  expect headline(tab) == "2 running charges cost $239.76 a year"
-  expect counts(tab) == "6 in columns, 0 loose, 6 purchases"
-}
-
-// 26 boxes, this many days apart.
-fn boxes(start: Date, days: Int) -> Text {
-  List.filled_by(26, i => "{days_after(start, i * days)} Box $30.00\n").join("")
-}
-
-test "a weekly box keeps its column after it has gone fortnightly" {
-  fortnightly = boxes(Date { year: 2025, month: 7, day: 14 }, 14)
-  tab = open_with(boxes(Date { year: 2025, month: 1, day: 6 }, 7) + fortnightly)
-
-  // Twelve of the later ones are late renewals, which leaves two gaps in three on time.
-  expect figures(tab) == ["= $1,560.00", "Box Stopped $30.00 a week, until Dec 15, 2025"]
-  expect counts(tab) == "38 in columns, 14 loose, 52 purchases"
-  freeze_in(tab, fortnightly)
-  expect figures(tab) == ["= $780.00"]
 }

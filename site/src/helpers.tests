@@ -88,6 +88,11 @@ pub fn monthly(shop: Str, day: Int, prices: Str, first_month: Int = 1) -> Text {
   text
 }
 
+// This row for January to March, with the month's number in place of the #.
+pub fn for_three_months(row: Str) -> Text {
+  ["01", "02", "03"].map(month => row.replace("#", month)).join("\n")
+}
+
 pub const box_after_its_offer = """
   2026-01-01 Box $30.00
   2026-01-08 Box $30.00

@@ -1,8 +1,5 @@
 import test_tabs { css, wait }
-import ../helpers {
-  charges, columns, freeze_in, grocer_and_netflix, has_frozen_bubble, headline, hundred_days,
-  listed, melted_columns, monthly, only_column_x, open_still, open_with, totals,
-}
+import ../helpers { charges, columns, freeze_in, grocer_and_netflix, has_frozen_bubble, headline, hundred_days, listed, melted_columns, monthly, only_column_x, open_still, open_with, totals }
 
 with test_tabs
 

@@ -1,8 +1,5 @@
 import test_tabs { BrowserTab, css, role, wait }
-import ../helpers {
-  charges, columns, freeze_in, headline, listed, monthly, only_column_x, open_still, open_with,
-  rename_to, shops_in_table, total_saving, totals,
-}
+import ../helpers { charges, columns, freeze_in, headline, listed, monthly, only_column_x, open_still, open_with, rename_to, shops_in_table, total_saving, totals }
 
 with test_tabs
 

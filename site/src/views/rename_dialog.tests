@@ -1,9 +1,5 @@
 import test_tabs { BrowserTab, css, role, wait }
-import ../helpers {
-  charges, columns, freeze_in, has_frozen_bubble, headline, hundred_days, listed, melted_columns,
-  monthly, only_column_x, open_still, open_with, rename_to, saving_card, shops_in_table,
-  total_saving, totals,
-}
+import ../helpers { charges, columns, freeze_in, has_frozen_bubble, headline, hundred_days, listed, melted_columns, monthly, only_column_x, open_still, open_with, rename_to, saving_card, shops_in_table, total_saving, totals }
 
 with test_tabs
 

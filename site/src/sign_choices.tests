@@ -1,0 +1,115 @@
+// A choice of sign stays with its own export, through edits, reloads and older saves.
+import json
+import test_tabs { BrowserTab, css, wait }
+import ./helpers { figures, for_three_months, freeze_in, open_still, paste_over }
+
+with test_tabs
+
+const unheaded_bank = "2026-01-05,Gym,-40.00\n2026-01-06,Pay,2000.00"
+const bank = "Date,Payee,Amount\n{unheaded_bank}"
+const card = "Date,Description,Amount\n{for_three_months("2026-#-09,Tv,10.00")}"
+
+fn open_with_minus_chosen(text: Str) -> BrowserTab {
+  tab = open_still()
+  tab.click("Paste your purchases")
+  paste_over(tab, text)
+  tab.click("Purchases are the amounts with a minus")
+  tab.click("Freeze")
+  expect figures(tab) == ["= 40.00"]
+  tab
+}
+
+test "a choice of sign stays with its export when another is put above it" {
+  tab = open_with_minus_chosen(bank)
+  freeze_in(tab, "{card}\n{bank}")
+  expect figures(tab) == ["= 70.00", "Tv 120.00 10.00 a month"]
+  tab.reload()
+  wait(100ms)
+  expect figures(tab) == ["= 70.00", "Tv 120.00 10.00 a month"]
+}
+
+test "a choice of sign doesn't move to a line that's typed above its export" {
+  tab = open_with_minus_chosen(bank)
+  freeze_in(tab, "2026-01-02 Market 12.00\n{bank}")
+  expect figures(tab) == ["= 52.00"]
+}
+
+test "a choice of sign doesn't apply to lines that have replaced its own" {
+  tab = open_with_minus_chosen(each(bank, unheaded_bank))
+  freeze_in(tab, "{for_three_months("2026-#-05 Gym $40.00")}\n2026-03-09 Shoes -$9.00")
+  expect figures(tab) == ["= $120.00", "Gym $480.00 $40.00 a month"]
+}
+
+// Each export's guess is that its plain amounts are spent. No two sets of them have one total.
+table Export | headings: Str       | plain: Int | minus: Int {
+  notes      | ""                  | 1          | 100
+  checking   | "Date,Payee,Amount" | 2          | 200
+  wallet     | "Date,Name,Gross"   | 4          | 400
+}
+
+fn text_of(exports: [Export]) -> Text {
+  exports
+    .map(it => """
+      {it.headings}
+      2026-01-05,Cafe,{it.plain}.00
+      2026-01-06,Bus,{it.plain}.00
+      2026-01-07,Gym,-{it.minus}.00
+      """)
+    .join("\n")
+}
+
+fn total_with_minus(chosen: [Export], exports: [Export]) -> List<Text> {
+  ["= {exports.sum(it => if chosen.has(it) { it.minus } else { 2 * it.plain })}.00"]
+}
+
+const arrangements: List<List<Export>> = [
+  [:notes, :checking, :wallet],
+  [:notes, :wallet, :checking],
+  [:wallet, :checking],
+  [:checking],
+  [:checking, :wallet],
+]
+
+test "a choice of sign turns round just its own export, however the exports are then arranged" {
+  set_time_limit(120s)
+  (start, at) = each((0, 0), (0, 1), (2, 0), (2, 1))
+  chosen = arrangements[start][at]
+  tab = open_still()
+  tab.click("Paste your purchases")
+  paste_over(tab, text_of(arrangements[start]))
+  tab.click(css("form label:nth-of-type({at + 1}) [type=checkbox]"))
+  tab.click("Freeze")
+  for exports in arrangements {
+    freeze_in(tab, text_of(exports))
+    expect figures(tab) == total_with_minus([chosen], exports)
+  }
+}
+
+test "a choice that was saved for the first export applies to it, and stays with it" {
+  set_time_limit(120s)
+  saved = arrangements[each(0, 2, 4)]
+  tab = open_still()
+  pasted = `{"text":` + json.encode(text_of(saved)) + `,"choices":{"is_minus_spent":true}}`
+  tab.store(:local, "spending", `{"pasted":` + pasted + "}")
+  wait(100ms)
+  expect figures(tab) == total_with_minus([saved[0]], saved)
+  for exports in arrangements {
+    freeze_in(tab, text_of(exports))
+    expect figures(tab) == total_with_minus([saved[0]], exports)
+  }
+}
+
+test "a choice for lines with no headings lasts while one is left, and then is gone for good" {
+  set_time_limit(120s)
+  tab = open_with_minus_chosen("My notes\n{unheaded_bank}")
+  others = "My notes\n2026-02-01,Tv,10.00\n2026-02-02,Bus,2.00\n2026-02-03,Shoes,-9.00"
+  freeze_in(tab, "{others}\n2026-01-05,Gym,-40.00")
+  tab.reload()
+  wait(100ms)
+  expect figures(tab) == ["= 49.00"]
+  freeze_in(tab, others)
+  expect figures(tab) == ["= 12.00"]
+  expect tab.stored(:local, "spending")?.contains("Gym") == false
+  freeze_in(tab, unheaded_bank)
+  expect figures(tab) == ["= 2,000.00"]
+}
