@@ -149,3 +149,30 @@ test "gallons aren't a price, and a hotel abroad costs what it did in dollars" {
   expect tab.texts(css("tbody tr > :nth-child(4)"))
     == ["$3.00", "$3.00", "$3.00", "$42.00", "$38.10", "$108.00"]
 }
+
+test "lines in two currencies are in the first, until the second is written more" {
+  tunes = """
+    2026-01-05 Tunes EUR 9.99 $10.80
+    2026-02-05 Tunes EUR 9.99 $10.95
+    2026-03-05 Tunes EUR 9.99 $10.70
+    """
+  tab = open_with(tunes)
+  expect figures(tab) == ["= €29.97", "Tunes €119.88 €9.99 a month"]
+  freeze_in(tab, "{tunes}\n2026-03-06 Cafe $3.00")
+  expect figures(tab) == ["= $35.45", "Tunes $128.40 $10.70 a month"]
+}
+
+test "a shop that's a number isn't the price, and a row that's left out has its first line" {
+  tab = open_with("""
+    Date;Shop;Total;Note
+    2026-01-05;76;40,00;"pump
+    2"
+    2026-01-06;Pay;+900,00;"for
+    December"
+    oops
+    """)
+  expect figures(tab) == ["= 40.00"] and shops_in_table(tab) == ["76"]
+  expect left_out(tab) == ["Line 6: No full date", "Line 4: Money in"]
+  tab.click("Edit your purchases")
+  expect tab.is_visible("2 lines are left out")
+}

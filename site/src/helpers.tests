@@ -1,4 +1,6 @@
 import test_tabs { BrowserTab, css, open_blank_tab, wait }
+import time { Date }
+import ./rules/helpers as dates { days_after, every_days }
 
 // Box is weekly, Gym is on the last of the month, Tv's price rises, Club is yearly, Paper has
 // stopped, and Shoes has come only twice.
@@ -87,6 +89,22 @@ pub fn monthly(shop: Str, day: Int, prices: Str, first_month: Int = 1) -> Text {
 
   text
 }
+
+// Charges from January 2026 on. One that's due on a weekend comes on the next Monday.
+pub fn on_working_days(shop: Str, day: time.Day, price: Str, months: Size = 12) -> Text {
+  List
+    .filled_by(months, i => {
+      due = Date.of(2026, i + 1, day) else panic("every month has that day")
+      days = if due.weekday() > 5 { 8 - due.weekday() } else { 0 }
+      "{days_after(due, days)} {shop} ${price}\n"
+    })
+    .join("")
+}
+
+fn boxes_on(days: [Date]) -> Text { days.map(day => "{day} Box $30.00\n").join("") }
+
+pub const weekly_boxes = boxes_on(every_days(7, "2025-01-06", 26))
+pub const fortnightly_boxes = boxes_on(every_days(14, "2025-07-14", 26))
 
 // This row for January to March, with the month's number in place of the #.
 pub fn for_three_months(row: Str) -> Text {

@@ -1,12 +1,10 @@
 // The columns that the page finds by itself, and what it says they cost. Each figure was worked out
 // by hand.
 import test_tabs { css }
-import time { Date }
 import ./helpers {
-  box_after_its_offer, charges, counts, figures, freeze_in, headline, monthly, open_with,
-  total_saving, totals,
+  box_after_its_offer, charges, counts, figures, fortnightly_boxes, freeze_in, headline, monthly,
+  on_working_days, open_with, total_saving, totals, weekly_boxes,
 }
-import ./rules/helpers as dates { days_after }
 
 with test_tabs
 
@@ -85,21 +83,13 @@ test "among a shop's other orders, a late purchase at any other price stays loos
   expect totals(tab) == "$417.00 + $234.20 = $651.20"
 }
 
-// Apple's charges from January on. One that's due on a weekend comes on the next Monday.
-fn on_working_days(price: Str, day: time.Day, months: Size) -> Text {
-  List
-    .filled_by(months, i => {
-      due = Date.of(2026, i + 1, day) else panic("every month has that day")
-      days = if due.weekday() > 5 { 8 - due.weekday() } else { 0 }
-      "{days_after(due, days)} Apple ${price}\n"
-    })
-    .join("")
-}
-
 test "two monthly charges at one shop are two columns, though weekends shift them" {
   (first, second, price, months) =
     each((12, 17, "9.99", 12), (2, 26, "10.99", 12), (1, 15, "10.99", 4))
-  tab = open_with(on_working_days("9.99", first, months) + on_working_days(price, second, months))
+  tab = open_with(
+    on_working_days("Apple", first, "9.99", months)
+      + on_working_days("Apple", second, price, months)
+  )
   dearer = if price == "9.99" { "119.88" } else { "131.88" }
   expect tab.texts(charges) == ["Apple ${dearer} ${price} a month", "Apple $119.88 $9.99 a month"]
   expect counts(tab) == "{2 * months} in columns, 0 loose, {2 * months} purchases"
@@ -112,18 +102,12 @@ test "two monthly charges are two columns, though each is on time after the othe
   expect counts(tab) == "6 in columns, 0 loose, 6 purchases"
 }
 
-// 26 boxes, this many days apart.
-fn boxes(start: Date, days: Int) -> Text {
-  List.filled_by(26, i => "{days_after(start, i * days)} Box $30.00\n").join("")
-}
-
 test "a weekly box keeps its column after it has gone fortnightly" {
-  fortnightly = boxes(Date { year: 2025, month: 7, day: 14 }, 14)
-  tab = open_with(boxes(Date { year: 2025, month: 1, day: 6 }, 7) + fortnightly)
+  tab = open_with(weekly_boxes + fortnightly_boxes)
 
   // Twelve of the later ones are late renewals, which leaves two gaps in three on time.
   expect figures(tab) == ["= $1,560.00", "Box Stopped $30.00 a week, until Dec 15, 2025"]
   expect counts(tab) == "38 in columns, 14 loose, 52 purchases"
-  freeze_in(tab, fortnightly)
+  freeze_in(tab, fortnightly_boxes)
   expect figures(tab) == ["= $780.00"]
 }

@@ -40,6 +40,31 @@ test "a choice of sign doesn't apply to lines that have replaced its own" {
   expect figures(tab) == ["= $120.00", "Gym $480.00 $40.00 a month"]
 }
 
+test "a choice of sign is forgotten with the purchases" {
+  tab = open_with_minus_chosen(bank)
+  tab.click("Forget them")
+  tab.click("Forget")
+  freeze_in(tab, bank)
+  expect figures(tab) == ["= 2,000.00"]
+}
+
+test "a choice against the minus stays with its export too" {
+  set_time_limit(120s)
+  gym = "Date,Payee,Amount\n2026-01-05,Gym,40.00\n2026-01-06,Refund,-9.00\n2026-01-07,Refund,-1.00"
+  tab = open_still()
+  tab.click("Paste your purchases")
+  paste_over(tab, gym)
+  expect tab.has_text(css("form [role=status]"), "2 purchases for 10.00")
+  tab.click("Purchases are the amounts with a minus")
+  tab.click("Freeze")
+  expect figures(tab) == ["= 40.00"]
+  freeze_in(tab, "Date,Description,Amount\n2026-01-02,Tv,-10.00\n{gym}")
+  expect figures(tab) == ["= 50.00"]
+  tab.reload()
+  wait(100ms)
+  expect figures(tab) == ["= 50.00"]
+}
+
 // Each export's guess is that its plain amounts are spent. No two sets of them have one total.
 table Export | headings: Str       | plain: Int | minus: Int {
   notes      | ""                  | 1          | 100

@@ -1,5 +1,9 @@
 import test_tabs { css, wait }
-import ../helpers { charges, columns, freeze_in, grocer_and_netflix, has_frozen_bubble, headline, hundred_days, listed, melted_columns, monthly, only_column_x, open_still, open_with, totals }
+import ../helpers {
+  charges, columns, counts, fortnightly_boxes, freeze_in, grocer_and_netflix, has_frozen_bubble,
+  headline, hundred_days, listed, melted_columns, monthly, only_column_x, open_still, open_with,
+  totals, weekly_boxes,
+}
 
 with test_tabs
 
@@ -47,6 +51,13 @@ test "of two columns that are alike, just one is not recurring, however the line
     expect totals(tab) == "$46.47 + $46.47 = $92.94"
     freeze_in(tab, twice.lines().sorted().join("\n"))
   }
+}
+
+test "a column that's not recurring stays loose, though it holds six charges in a row" {
+  tab = open_with(weekly_boxes + fortnightly_boxes)
+  tab.click("Mark as not recurring: Box, $30.00 a week")
+  expect counts(tab) == "0 in columns, 52 loose, 52 purchases"
+  expect totals(tab) == "$0.00 + $1,560.00 = $1,560.00"
 }
 
 test "forgetting erases the corrections too" {

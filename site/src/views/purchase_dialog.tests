@@ -1,5 +1,9 @@
 import test_tabs { BrowserTab, css, role, wait }
-import ../helpers { charges, columns, freeze_in, headline, listed, monthly, only_column_x, open_still, open_with, rename_to, shops_in_table, total_saving, totals }
+import ../helpers {
+  charges, columns, counts, fortnightly_boxes, freeze_in, headline, listed, monthly,
+  on_working_days, only_column_x, open_still, open_with, rename_to, shops_in_table, total_saving,
+  totals, weekly_boxes,
+}
 
 with test_tabs
 
@@ -40,6 +44,25 @@ test "a one-off isn't a new price, but counts in the total and for its export's 
   wait(100ms)
   color = tab.color_at(css("#columns"), only_column_x(tab) - 4.0, 448.0)
   expect color.a > 200 and color.b < 150
+}
+
+test "two monthly charges that weekends shift are found once a stray order is a one-off" {
+  set_time_limit(120s)
+  apple = on_working_days("Apple", 12, "9.99") + on_working_days("Apple", 17, "9.99")
+  tab = open_with("{apple}2026-06-03 Apple $49.00")
+  correct(tab, "Apple, $49.00 on 2026-06-03", "One-off")
+  expect tab.texts(charges) == List<Text>.filled(2, "Apple $119.88 $9.99 a month")
+  expect headline(tab) == "2 running charges cost $239.76 a year"
+  expect totals(tab) == "$239.76 + $49.00 = $288.76"
+}
+
+test "a weekly box that has gone fortnightly is running once I say so" {
+  set_time_limit(120s)
+  tab = open_with(weekly_boxes + fortnightly_boxes)
+  correct(tab, "Box, $30.00 on 2026-06-29", "every 2 weeks")
+  expect tab.texts(charges) == ["Box Mine $780.00 $30.00 every 2 weeks"]
+  expect counts(tab) == "39 in columns, 13 loose, 52 purchases"
+  expect totals(tab) == "$1,170.00 + $390.00 = $1,560.00"
 }
 
 test "a rhythm that doesn't fit is refused, and every 2 weeks melts and stops like any other" {

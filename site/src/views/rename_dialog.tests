@@ -1,5 +1,9 @@
 import test_tabs { BrowserTab, css, role, wait }
-import ../helpers { charges, columns, freeze_in, has_frozen_bubble, headline, hundred_days, listed, melted_columns, monthly, only_column_x, open_still, open_with, rename_to, saving_card, shops_in_table, total_saving, totals }
+import ../helpers {
+  charges, columns, counts, freeze_in, has_frozen_bubble, headline, hundred_days, listed,
+  melted_columns, monthly, on_working_days, only_column_x, open_still, open_with, rename_to,
+  saving_card, shops_in_table, total_saving, totals,
+}
 
 with test_tabs
 
@@ -68,6 +72,15 @@ test "two subscriptions at shops that are joined are still two columns" {
   melt_and_rename(tab, "Itunes", "Apple")
   expect tab.texts(charges) == ["Apple $131.88 $10.99 a month", "Apple $35.88 $2.99 a month"]
   expect tab.texts(total_saving) == ["Melting 1 saves $131.88 a year"]
+}
+
+test "two charges at one price that weekends shift are still two columns once they're joined" {
+  set_time_limit(120s)
+  tab = open_with(on_working_days("Apple", 12, "9.99") + on_working_days("Itunes", 17, "9.99"))
+  melt_and_rename(tab, "Itunes", "Apple")
+  expect tab.texts(charges) == List<Text>.filled(2, "Apple $119.88 $9.99 a month")
+  expect counts(tab) == "24 in columns, 0 loose, 24 purchases"
+  expect tab.has_text(css(".saving p"), "you've paid 12 times")
 }
 
 test "a name needs 1 to 40 characters, fits a phone, and is forgotten with the purchases" {
