@@ -1,7 +1,7 @@
 // Sorts purchases into stacks of recurring charges, and leaves the rest loose.
 import time
 import ./cadence { Cadence, is_billed_on, is_next_month, short_months_keep_the_beat }
-import ./follow { follow_stacks }
+import ./finding/follow { follow_stacks }
 import ./lake { Lake }
 import ./purchase { Purchase, are_on_separate_lines, bought_at, by_date, lines_of }
 import ./regular { falls_on, is_regular, is_small_change }

@@ -1,7 +1,7 @@
 // Describes the charges that the search is proved to find. It finds many others too.
 import time
 import ./cadence { Cadence, guessed_cadences, is_billed_on }
-import ./next_charge { is_in_sight }
+import ./finding/next_charge { is_in_sight }
 import ./purchase { Purchase }
 
 // After a clear beginning, each charge is on time, at any price.

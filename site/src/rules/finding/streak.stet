@@ -1,9 +1,9 @@
 // A streak is six or more on-time charges in a row at one price, with nothing else bought at the
 // shop between them. The search weighs the whole statement, so what comes later can hide one from
 // it.
-import ./cadence { guessed_cadences }
-import ./purchase { Purchase, are_close, by_date, lines_of }
-import ./stack { Stack }
+import ../cadence { guessed_cadences }
+import ../purchase { Purchase, are_close, by_date, lines_of }
+import ../stack { Stack }
 
 const shortest_streak = 6
 

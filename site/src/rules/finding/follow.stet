@@ -1,12 +1,12 @@
 // Follows one shop's stacks through the large jumps in price at which the search stops.
 import time { Date }
-import ./cadence { Cadence, guessed_cadences }
+import ../cadence { Cadence, guessed_cadences }
 import ./next_charge { count_through, is_in_sight, lone_next }
 import ./pair { monthly_pair }
-import ./purchase { Purchase, are_close, are_in_order, are_on_separate_lines }
-import ./regular { is_regular, only_the_next_is_in_sight }
+import ../purchase { Purchase, are_close, are_in_order, are_on_separate_lines }
+import ../regular { is_regular, only_the_next_is_in_sight }
 import ./search { find_stacks }
-import ./stack { Stack, count_on_time, fewest_charges, keeps_the_beat }
+import ../stack { Stack, count_on_time, fewest_charges, keeps_the_beat }
 import ./streak { find_streaks, keep_whole }
 
 // Once a shop has had this many purchases with no stack, a beginning is sought only at every second

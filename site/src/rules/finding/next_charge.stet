@@ -1,7 +1,7 @@
 // The look ahead that decides whether a stack follows a jump in its price.
 import time { Date }
-import ./cadence { Cadence }
-import ./purchase { Purchase, are_in_order }
+import ../cadence { Cadence }
+import ../purchase { Purchase, are_in_order }
 
 // Whether a day is after a charge, and no later than the last on which the next would be on time.
 pub spec fn is_in_sight(cadence: Cadence, charged_on: Date, date: Date) -> Bool {

@@ -1,8 +1,8 @@
 // The search goes from one charge to the next, so it can cross between two monthly charges at one
 // shop. If those are all that the shop has, their billing days tell them apart.
 import time { Date }
-import ./purchase { Purchase }
-import ./stack { Stack, fewest_charges }
+import ../purchase { Purchase }
+import ../stack { Stack, fewest_charges }
 
 // A weekend holds a charge up by this many days at most.
 const most_days_late = 2

@@ -1,6 +1,6 @@
 import random
-import ./freeze { freeze }
-import ./helpers { bought, bought_on, days_after, every_months, found, numbered }
+import ../freeze { freeze }
+import ../helpers { bought, bought_on, days_after, every_months, found, numbered }
 
 // A charge for each of these months, on its billing day or up to two days after.
 fn billed_monthly(

@@ -1,5 +1,5 @@
 import random
-import ./helpers { GuessedCadence, bought, bought_on, day, days_after, months_after, numbered }
+import ../helpers { GuessedCadence, bought, bought_on, day, days_after, months_after, numbered }
 
 // Each stack's rhythm and its prices in dollars, as in "monthly 10 10 12", with the oldest first.
 fn followed(purchases: List<Purchase>) -> List<Text> {

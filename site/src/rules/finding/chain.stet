@@ -1,9 +1,9 @@
 // Finds the likeliest run of repeating charges among one shop's purchases. It only proposes, and
 // evidence.stet decides whether the run is more than chance.
 import time
-import ./cadence { Cadence, guessed_cadences }
-import ./purchase { Purchase, are_close }
-import ./regular { is_clear_beginning }
+import ../cadence { Cadence, guessed_cadences }
+import ../purchase { Purchase, are_close }
+import ../regular { is_clear_beginning }
 
 // A charge's next one is looked for among this many purchases, which keeps a long statement quick.
 // With more lookalikes than that in between, the chain would be put down to chance anyway.

@@ -1,7 +1,7 @@
 import random
 import time { Date }
-import ./freeze { freeze }
-import ./helpers {
+import ../freeze { freeze }
+import ../helpers {
   GuessedCadence, bought, bought_on, days_after, every_days, every_months, found, numbered, visits,
   wobbling_dates,
 }
