@@ -1,7 +1,7 @@
 // Sorts purchases into stacks of recurring charges, and leaves the rest loose.
 import time
 import ./cadence { Cadence, is_billed_on, is_next_month, short_months_keep_the_beat }
-import ./finding/follow { follow_stacks }
+import ./finding/guess { guess_stacks }
 import ./lake { Lake }
 import ./purchase { Purchase, are_on_separate_lines, bought_at, by_date, lines_of }
 import ./regular { falls_on, is_regular, is_small_change }
@@ -50,7 +50,7 @@ fn gather_shop(edit lake: Lake, shop: Str, purchases: [Purchase]) {
 
   ordered = by_date(purchases)
   prove are_on_separate_lines(ordered)
-  for at, stack in follow_stacks(ordered) {
+  for at, stack in guess_stacks(ordered) {
     invariant identical(lake.purchases, old lake.purchases)
       and (old lake.stacks).is_prefix_of(lake.stacks)
     invariant every other: Text {

@@ -75,6 +75,15 @@ pub fn keeps_the_beat(cadence: Cadence, charges: [Purchase]) -> Bool {
   3 * count_on_time(cadence, charges) >= 2 * (charges.size - 1)
 }
 
+// Whether none of these purchases comes too soon after the one before it.
+pub fn are_spaced(cadence: Cadence, purchases: [Purchase]) -> Bool {
+  for i in 1..purchases.size {
+    if cadence.is_too_soon(purchases[i - 1].date, purchases[i].date) { return false }
+  }
+
+  true
+}
+
 pub fn count_on_time(cadence: Cadence, charges: [Purchase]) -> Int {
   claim every rhythm: Cadence {
     if are_on_time(rhythm, charges) {

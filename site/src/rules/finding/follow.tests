@@ -1,9 +1,10 @@
 import random
 import ../helpers { GuessedCadence, bought, bought_on, day, days_after, months_after, numbered }
+import ./guess { guess_stacks }
 
 // Each stack's rhythm and its prices in dollars, as in "monthly 10 10 12", with the oldest first.
 fn followed(purchases: List<Purchase>) -> List<Text> {
-  follow_stacks(numbered(purchases).sorted_by(it => it.date))
+  guess_stacks(numbered(purchases).sorted_by(it => it.date))
     .sorted_by(stack => stack.first().date)
     .map(stack => "{stack.cadence.name} {stack.charges.map(it => "{it.cents / 100}").join(" ")}")
 }
@@ -138,7 +139,7 @@ test "a shop's only charge hasn't stopped on a day when it's paid, however late 
   days = cadence.longest / 2 + 1 + rng.below(6 * cadence.longest)
   paid_on = days_after(charges[charges.size - 1].date, days)
   cents = charges[rng.below(charges.size)].cents * (80 + rng.below(46)) / 100
-  stacks = follow_stacks(numbered(charges + bought_on("Club", cents, [paid_on])))
+  stacks = guess_stacks(numbered(charges + bought_on("Club", cents, [paid_on])))
   expect stacks.map(it => (it.latest().date, it.has_stopped(paid_on))) == [(paid_on, false)]
 }
 
@@ -277,7 +278,7 @@ test "at a busy shop, a purchase that's alone and on time is always the next cha
   seed: u32,
 ) {
   purchases = each(busy_shop(cadence, seed), shop_with_renewals(cadence, seed))
-  stacks = follow_stacks(purchases)
+  stacks = guess_stacks(purchases)
   for stack in stacks {
     second_stacks = stacks.filter(it => it != stack and not is_earlier_or_later(it, stack))
     for i in 2..stack.charges.size {
@@ -293,7 +294,7 @@ test "at a busy shop, a stack jumps to a new price only by a purchase that's alo
   seed: u32,
 ) {
   purchases = busy_shop(cadence, seed)
-  stacks = follow_stacks(purchases)
+  stacks = guess_stacks(purchases)
 
   // A second stack that the search found is disregarded, even if it's later broken up.
   orders = outside(find_stacks(purchases) + stacks, purchases)
@@ -340,7 +341,7 @@ fn is_late_renewal(purchase: Purchase, stack: Stack) -> Bool {
 // A busy shop that goes on with other orders, and with purchases at its stacks' latest prices.
 fn shop_with_renewals(cadence: Cadence, seed: u32) -> List<Purchase> {
   var rng = random.new(seed), purchases = busy_shop(cadence, seed)
-  prices = follow_stacks(purchases).map(stack => stack.latest().cents) + [1100, 7000]
+  prices = guess_stacks(purchases).map(stack => stack.latest().cents) + [1100, 7000]
   for _ in 0..2 + rng.below(8) {
     last = purchases.last()?.date else continue
     date = days_after(last, rng.below(2 * cadence.longest))
@@ -352,7 +353,7 @@ fn shop_with_renewals(cadence: Cadence, seed: u32) -> List<Purchase> {
 
 test "at a busy shop, no late renewal stays loose" (cadence: GuessedCadence, seed: u32) {
   purchases = shop_with_renewals(cadence, seed)
-  stacks = follow_stacks(purchases)
+  stacks = guess_stacks(purchases)
   missed = outside(stacks, purchases).filter(it => stacks.any(stack => is_late_renewal(it, stack)))
   expect missed.map(it => "{it.date} {it.cents}") == []
 }
@@ -412,7 +413,7 @@ test "a renewal that would join if it were late also joins if it's on time" {
 test "a stack that takes back its own charges doesn't take another subscription's with them" {
   first = billed(:monthly, "2026-01-09", "5 5 5 5 5 3 10 10")
   second = billed(:monthly, "2026-01-15", "10 10 10 20 20 5 5 5 5")
-  stacks = follow_stacks(numbered(first + second).sorted_by(it => it.date))
+  stacks = guess_stacks(numbered(first + second).sorted_by(it => it.date))
   in_august = stacks.map(stack => stack.charges.count(it => it.date.month == 8))
   expect in_august == [1, 1]
 }
