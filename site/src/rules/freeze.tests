@@ -1,11 +1,8 @@
 import random
-import time { Date }
 import ./helpers {
   GuessedCadence, bought, bought_on, day, days_after, every_days, every_months, found, numbered,
   visits, wobbling_dates,
 }
-import ./shop { Shop }
-import ./cadence { Cadence }
 
 test "each rhythm is found at its third appearance, though its dates shift" {
   (dates, name) = each(

@@ -77,6 +77,10 @@ pub fn keeps_the_beat(cadence: Cadence, charges: [Purchase]) -> Bool {
 
 // Whether none of these purchases comes too soon after the one before it.
 pub fn are_spaced(cadence: Cadence, purchases: [Purchase]) -> Bool {
+  claim result == every i in 1..purchases.size {
+    not cadence.is_too_soon(purchases[i - 1].date, purchases[i].date)
+  }
+
   for i in 1..purchases.size {
     if cadence.is_too_soon(purchases[i - 1].date, purchases[i].date) { return false }
   }

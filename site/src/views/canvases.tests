@@ -1,5 +1,7 @@
 import test_tabs { BrowserTab, css, wait }
-import ../helpers { columns, freeze_in, has_frozen_bubble, hundred_days, only_column_x, open_still, open_with }
+import ../helpers {
+  columns, freeze_in, has_frozen_bubble, hundred_days, only_column_x, open_still, open_with,
+}
 
 with test_tabs
 

@@ -1,5 +1,7 @@
 import test_tabs { css }
-import ../helpers { charges, columns, counts, headline, open_still, open_with, spring, total_saving, totals }
+import ../helpers {
+  charges, columns, counts, headline, open_still, open_with, spring, total_saving, totals,
+}
 
 with test_tabs
 

@@ -1,5 +1,8 @@
 import test_tabs { css }
-import ../helpers { charges, freeze_in, headline, melted_columns, open_with, saving_card, spring, total_saving, totals }
+import ../helpers {
+  charges, freeze_in, headline, melted_columns, open_with, saving_card, spring, total_saving,
+  totals,
+}
 
 with test_tabs
 

@@ -1,5 +1,5 @@
-// Finds the likeliest run of repeating charges among one shop's purchases. It only proposes, and
-// evidence.stet decides whether the run is more than chance.
+// Finds the likeliest chain of repeating charges among one shop's purchases. It only proposes, and
+// evidence.stet decides whether the chain is more than chance.
 import time
 import ../cadence { Cadence, guessed_cadences }
 import ../purchase { Purchase, are_close }

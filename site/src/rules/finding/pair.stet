@@ -1,8 +1,10 @@
 // The search goes from one charge to the next, so it can cross between two monthly charges at one
 // shop. If those are all that the shop has, their billing days tell them apart.
 import time { Date }
+import ../cadence { Cadence }
 import ../purchase { Purchase }
-import ../stack { Stack, fewest_charges }
+import ../regular { is_regular }
+import ../stack { Stack, are_spaced, count_on_time, fewest_charges }
 
 // A weekend holds a charge up by this many days at most.
 const most_days_late = 2
@@ -10,6 +12,11 @@ const most_days_late = 2
 // The two stacks, if the purchases are just two monthly charges that each keep a price and a
 // billing day, and miss no month. They have to be one shop's, and in order of date.
 pub fn monthly_pair(purchases: [Purchase]) -> List<Stack>? {
+  claim every cadence: Cadence {
+    if is_regular(cadence, purchases) { result is none }
+  }
+
+  if may_be_one_charge(purchases) { return none }
   first = try purchases.first()
   (same, other) = (
     purchases.filter(it => it.cents == first.cents),
@@ -31,6 +38,16 @@ pub fn monthly_pair(purchases: [Purchase]) -> List<Stack>? {
   }
 
   none
+}
+
+// Charges that are never close together may be just one, which paused or changed its day. Those
+// that all come a week apart are one too.
+fn may_be_one_charge(purchases: [Purchase]) -> Bool {
+  claim every cadence: Cadence {
+    if is_regular(cadence, purchases) { result }
+  }
+
+  are_spaced(:monthly, purchases) or count_on_time(:weekly, purchases) == purchases.size - 1
 }
 
 // A month has at least 28 days, so no one charge can have come more often than this.

@@ -1,4 +1,4 @@
-// Finds the stacks whose price changes are small, among one shop's purchases.
+// The search, which finds the stacks whose price changes are small among one shop's purchases.
 import ../cadence { Cadence, guessed_cadences }
 import ./chain { Chain, best_chain }
 import ./evidence
