@@ -6,10 +6,6 @@ import ./dates { WrittenDate, is_weekday, parse_date, parse_date_cell }
 // `converted` is the line's next amount, if that and the first are written in different currencies.
 pub data Entry { date: WrittenDate, description: Text, amount: Amount, converted: Amount? = none }
 
-pub fn Entry.price_in(self, currency: Str) -> read Amount {
-  if @converted is some(other) and other.currency == currency { other } else { @amount }
-}
-
 // Why a line isn't a purchase.
 pub table Reason | label: Str {
   heading        | "Headings"

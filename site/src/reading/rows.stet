@@ -19,7 +19,7 @@ pub fn rows_of(text: Str) -> List<Row> {
     row.first == row.last or (has_quote_on(text, row.first) and has_quote_on(text, row.last))
   }
 
-  lines = text.trim_prefix("\u{feff}").lines()
+  lines = without_byte_order_mark(text).lines()
   endings = "\t;|,".bytes.map(separator => Endings(lines, separator))
   var rows = List<Row>(), at = 0
   while at < lines.size {
@@ -35,12 +35,16 @@ pub fn rows_of(text: Str) -> List<Row> {
     }
 
     last = last_line_of_row(lines, at, endings)
-    rows.push(Row { first: at + 1, last: last + 1, text: joined(lines[at..last + 1]) })
+    written = joined(lines[at..last + 1])
+    rows.push(Row { first: at + 1, last: last + 1, text: without_byte_order_mark(written) })
     at = last + 1
   }
 
   rows
 }
+
+// A file may begin with one, and so may any row, since a file can be put below another.
+pub fn without_byte_order_mark(text: Str) -> Str { text.trim_prefix("\u{feff}") }
 
 // Whether the text has a line with this number that isn't blank. The first is number 1.
 pub spec fn is_written_on(text: Str, number: Int) -> Bool {

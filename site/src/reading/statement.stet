@@ -3,17 +3,18 @@ import json { Json }
 import ../rules/purchase { Purchase, are_on_separate_lines }
 import ../rules/shop { Shop }
 import ./amounts { Sign }
-import ./columns { Columns, parse_headings }
-import ./entry { Entry, Reason, parse_entry }
-import ./rows { Row, rows_of }
+import ./columns { parse_headings }
+import ./entry { Entry, Reason }
+import ./parsed_text { ParsedRow, ParsedText, entries_by_headings, parse_text }
+import ./rows { rows_of }
 import ./spaces { with_plain_spaces }
 
 // These are the things that a single line can't say about itself.
 pub data Habits { is_month_first: Bool, is_minus_spent: Bool, is_minus_debit_spent: Bool }
 
-// The lines under one row of headings come from one bank, and share its habits. `headings` is empty
+// The lines under one row of headings come from one bank, and share its habits. `headings` is none
 // for the lines before any.
-pub data Source { key headings: Text, habits: Habits }
+pub data Source { headings: Text?, habits: Habits }
 
 // The person may overrule two of those guesses. A sign is chosen for a source's headings, and if
 // those are empty, for `unheaded_lines`. Only older saves have `is_minus_spent`, which is about the
@@ -28,9 +29,14 @@ pub data Choices {
 pub Choices is Json
 
 // `unheaded_lines` are those that the text has now.
-pub fn Choices.choose_sign(edit self, headings: Str, unheaded_lines: [Text], is_minus_spent: Bool) {
-  @is_minus_spent_under[headings] = is_minus_spent
-  if headings.is_empty() { @unheaded_lines = unheaded_lines }
+pub fn Choices.choose_sign(
+  edit self,
+  headings: Text?,
+  unheaded_lines: [Text],
+  is_minus_spent: Bool,
+) {
+  @is_minus_spent_under[headings else ""] = is_minus_spent
+  if headings is none { @unheaded_lines = unheaded_lines }
 }
 
 pub data LeftOut { key line: Int, text: Text, reason: Reason }
@@ -51,11 +57,6 @@ pub type Statement {
 }
   claim are_on_separate_lines(@purchases)
 
-type Content = entry(Entry) | other(Reason)
-
-// A row once it has been read. `line` is the number of its first line.
-data ReadRow { line: Int, is_one_line: Bool, text: Text, headings: Text, content: Content }
-
 // `prefers_month_first` is the reader's own custom, which settles dates that give no clue.
 pub fn read_statement(
   text: Str,
@@ -67,8 +68,9 @@ pub fn read_statement(
     times_listed(result, number) == if rows_of(text).any(it => it.first == number) { 1 } else { 0 }
   }
 
-  rows = parse_rows(rows_of(text))
-  var statement = survey(rows, prefers_month_first, choices.settled(rows))
+  parsed = parse_text(text)
+  rows = parsed.rows
+  var statement = survey(parsed, prefers_month_first, choices.settled(rows))
   for at, row in rows {
     invariant every number: Int {
       times_listed(statement, number) == rows[..at].count(it => it.line == number)
@@ -91,38 +93,9 @@ spec fn times_listed(statement: Statement, number: Int) -> Int {
     + statement.left_out.count(it => it.line == number)
 }
 
-// Several exports may be pasted one after another, so any row may bring new headings.
-fn parse_rows(rows: [Row]) -> List<ReadRow> {
-  claim every number: Int {
-    result.count(it => it.line == number) == rows.count(it => it.first == number)
-  }
-
-  var parsed = List<ReadRow>(), columns: Columns? = none, headings = ""
-  for row in rows {
-    // A file's byte-order mark comes along when another export is put above it.
-    written = row.text.trim_prefix("\u{feff}")
-    content = Content.entry(parse_row(written, edit columns)) catch reason { Content.other(reason) }
-    if content is :other(:heading) { headings = written.trim() }
-    is_one_line = row.first == row.last
-    parsed.push(ReadRow { line: row.first, is_one_line, text: written.trim(), headings, content })
-  }
-
-  parsed
-}
-
-fn parse_row(written: Str, edit columns: Columns?) -> Entry fails Reason {
-  line = with_plain_spaces(written)
-  if parse_headings(line) is some(headings) {
-    columns = headings
-    fail Reason.heading
-  }
-
-  if columns is some(known) { known.parse_row(line) } else { parse_entry(line) }
-}
-
 // Lines that a sign was chosen for are forgotten as they leave the text, and the choice with the
 // last.
-fn Choices.settled(self, rows: [ReadRow]) -> Choices {
+fn Choices.settled(self, rows: [ParsedRow]) -> Choices {
   var settled = Choices { ..self, is_minus_spent: none }
   if @is_minus_spent is some(sign) {
     for headings in first_source_of_older_save(rows) {
@@ -139,20 +112,22 @@ fn Choices.settled(self, rows: [ReadRow]) -> Choices {
 
 // The page that made such a save couldn't read a row of several lines, and it took all the lines
 // before any headings that name a price for one source.
-fn first_source_of_older_save(rows: [ReadRow]) -> List<Text> {
+fn first_source_of_older_save(rows: [ParsedRow]) -> List<Text?> {
   readable = rows.filter(it => it.is_one_line and it.content is :entry(_))
   sources = readable.group_by(it => copy it.headings).keys()
-  first_priced =
-    sources.find_where(it => parse_headings(with_plain_spaces(it))?.names_price() == true)
+  first_priced = sources.find_where(
+    it => it is some(row) and parse_headings(with_plain_spaces(row))?.names_price() == true
+  )
   sources.first_items(max(1, first_priced else sources.size)).list()
 }
 
-fn unheaded_lines_in(rows: [ReadRow]) -> List<Text> {
-  rows.filter(it => it.headings.is_empty() and it.content is :entry(_)).map(it => copy it.text)
+fn unheaded_lines_in(rows: [ParsedRow]) -> List<Text> {
+  rows.filter(it => it.headings is none and it.content is :entry(_)).map(it => copy it.text)
 }
 
-fn Choices.sign_for(self, headings: Str, unheaded_lines: [Text]) -> Bool? {
-  if headings.is_empty() {
+fn Choices.sign_for(self, under: Text?, unheaded_lines: [Text]) -> Bool? {
+  headings = under else ""
+  if under is none {
     chosen_for = Set.of(@unheaded_lines)
     if not unheaded_lines.any(line => chosen_for.has(line)) { return none }
   }
@@ -162,19 +137,10 @@ fn Choices.sign_for(self, headings: Str, unheaded_lines: [Text]) -> Bool? {
 }
 
 // Works out each source's habits from its own lines, or else from all. It has no purchases yet.
-fn survey(rows: [ReadRow], prefers_month_first: Bool, choices: Choices) -> Statement {
+fn survey(parsed: ParsedText, prefers_month_first: Bool, choices: Choices) -> Statement {
   claim result.purchases.is_empty() and result.left_out.is_empty()
 
-  var by_headings = Map<Text, List<Entry>>()
-  for row in rows {
-    if row.content is :entry(entry) { by_headings.get_or_insert(row.headings, []).push(entry) }
-  }
-
-  currency = commonest_currency(by_headings.values().flatten())
-  for _, edit entries in by_headings {
-    for edit entry in entries { entry.amount = entry.price_in(currency) }
-  }
-
+  by_headings = entries_by_headings(parsed.rows)
   all = by_headings.values().flatten()
   has_unclear_dates = by_headings.any((_, entries) => are_dates_unclear(entries))
   usual_order = seems_month_first(all) else prefers_month_first
@@ -182,7 +148,7 @@ fn survey(rows: [ReadRow], prefers_month_first: Bool, choices: Choices) -> State
   has_mixed_signs = count_of_sign(all, :minus) > 0 and count_of_sign(all, :plain) > 0
   usual_sign = seems_minus_spent(all) else false
 
-  unheaded_lines = unheaded_lines_in(rows)
+  unheaded_lines = unheaded_lines_in(parsed.rows)
   var sources = List<Source>()
   for headings, entries in by_headings {
     habits = Habits {
@@ -200,7 +166,7 @@ fn survey(rows: [ReadRow], prefers_month_first: Bool, choices: Choices) -> State
   }
 
   Statement {
-    currency,
+    currency: parsed.currency,
     sources,
     unheaded_lines,
     choices,
@@ -239,20 +205,7 @@ fn decide(guess: Bool, is_in_doubt: Bool, choice: Bool?) -> Bool {
   if is_in_doubt { choice else guess } else { guess }
 }
 
-// A tie goes to the one that's more often first on its line.
-fn commonest_currency(entries: [Entry]) -> Text {
-  var counts = Map<Text, Int>(), counts_first = Map<Text, Int>()
-  for entry in entries {
-    counts_first.get_or_insert(entry.amount.currency, 0) += 1
-    counts.get_or_insert(entry.amount.currency, 0) += 1
-    if entry.converted is some(other) { counts.get_or_insert(other.currency, 0) += 1 }
-  }
-
-  written = counts.keys().filter(it => not it.is_empty())
-  written.max_by(it => (counts[it], counts_first.get(it) else 0)) else ""
-}
-
-fn Statement.purchase_on(self, row: ReadRow) -> Purchase fails Reason {
+fn Statement.purchase_on(self, row: ParsedRow) -> Purchase fails Reason {
   claim if succeeds { result.line == row.line }
 
   entry = match row.content {
@@ -264,7 +217,7 @@ fn Statement.purchase_on(self, row: ReadRow) -> Purchase fails Reason {
     @sources.find_where(it => it.headings == row.headings) else panic("every entry was surveyed")
   habits = @sources[export].habits
   date = entry.date.read_as(habits.is_month_first) else fail Reason.no_date
-  amount = entry.price_in(@currency)
+  amount = entry.amount
   if amount.cents == 0 { fail Reason.no_amount }
   if not habits.is_spent(amount.sign) { fail Reason.money_in }
   if not amount.currency.is_empty() and amount.currency != @currency { fail Reason.other_currency }

@@ -503,7 +503,7 @@ test "a quote that isn't closed leaves a later row its line breaks" {
 test "a choice for lines with no headings waits while they're under another export's" {
   lines = "2026-01-05,Gym,-40.00\n2026-01-06,Pay,2000.00"
   var choices = Choices {}
-  choices.choose_sign("", read_statement(lines).unheaded_lines, true)
+  choices.choose_sign(none, read_statement(lines).unheaded_lines, true)
   above = "2026-01-01 Cafe 3.00\nDate,Shop,Amount\n2026-01-02,Tv,10.00"
   beneath = read_statement("{above}\n{lines}", choices: choices)
   expect beneath.purchases.map(it => it.cents) == [300, 1000, 200000]

@@ -20,7 +20,7 @@ pub view Preview(statement: Statement, edit choices: Choices) {
   }
 
   if statement.has_mixed_signs {
-    for source in statement.sources {
+    for at, source in statement.sources key at {
       <label>
         <input
           type="checkbox"
@@ -37,8 +37,8 @@ pub view Preview(statement: Statement, edit choices: Choices) {
 }
 
 fn place_of(source: Source) -> Text {
-  if source.headings.is_empty() { return "before any headings" }
-  "under “{source.headings.split_in(ascii_set("\t;|,")).map(it => "{it.trim()}").join(", ")}”"
+  headings = source.headings else return "before any headings"
+  "under “{headings.split_in(ascii_set("\t;|,")).map(it => "{it.trim()}").join(", ")}”"
 }
 
 fn summary(statement: Statement) -> Text {
