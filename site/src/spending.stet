@@ -3,7 +3,9 @@ import json { Json }
 import locale
 import storage
 import time { Date }
-import ./reading/statement { Choices, Statement, read_statement }
+import ./reading/choices { Choices }
+import ./reading/saved_choices { SavedChoices }
+import ./reading/statement { Statement, read_statement, reopen_statement }
 import ./rules/corrected { correct }
 import ./rules/correction { Correction }
 import ./rules/last_days { LastDays }
@@ -16,15 +18,21 @@ import ./wording { money_in }
 
 // What a person pasted, and how they asked for it to be read.
 pub data Pasted { text: Text = "", choices: Choices = Choices {} }
-Pasted is Json
 
 pub fn Pasted.statement(self) -> Statement {
   read_statement(@text, locale.is_month_first(), @choices)
 }
 
+data SavedText { text: Text = "", choices: SavedChoices = SavedChoices {} }
+SavedText is Json
+
+fn SavedText.statement(self) -> Statement {
+  reopen_statement(@text, locale.is_month_first(), @choices)
+}
+
 // `melted` has stacks' ids, which mean something only for this text. So the two are saved as one.
 data Saved {
-  pasted: Pasted? = none,
+  pasted: SavedText? = none,
   melted: List<Int> = [],
   corrections: List<Correction> = [],
   renames: List<Rename> = [],
@@ -80,7 +88,7 @@ pub fn show(fresh: Pasted) {
       it.renames.clear()
     }
 
-    it.pasted = fresh
+    it.pasted = SavedText { text: fresh.text, choices: SavedChoices(fresh.choices) }
     it.melted.clear()
   })
 }

@@ -21,7 +21,7 @@ test "purchases, choices and melted columns outlast a reload" {
 
 test "a column is melted if a later part of it was saved as melted, and can be refrozen" {
   tab = open_still()
-  saved_earlier = Saved { pasted: Pasted { text: box_after_its_offer }, melted: [7] }
+  saved_earlier = Saved { pasted: SavedText { text: box_after_its_offer }, melted: [7] }
   tab.store(:local, "spending", json.encode(saved_earlier))
   wait(100ms)
   expect tab.texts(total_saving) == ["Melting 1 saves $3,120.00 a year"]

@@ -55,6 +55,23 @@ fn parse_row(written: Str, edit columns: Columns?) -> Entry fails Reason {
   if columns is some(known) { known.parse_row(line) } else { parse_entry(line) }
 }
 
+// An export is known by its row of headings. With none, it's known only by its own lines.
+pub type ExportId = headings(Text) | lines(List<Text>)
+
+pub fn ParsedText.export_under(self, headings: Text?) -> ExportId {
+  if headings is some(row) { return :headings(row) }
+  :lines(
+    @rows.filter(it => it.headings is none and it.content is :entry(_)).map(it => copy it.text)
+  )
+}
+
+pub fn ExportId.is_under(self, headings: Text?) -> Bool {
+  match self {
+    :headings(own) => headings == own
+    :lines(_) => headings is none
+  }
+}
+
 // There's a key for each export, in the order of their first entries.
 pub fn entries_by_headings(rows: [ParsedRow]) -> Map<Text?, List<Entry>> {
   var by_headings = Map<Text?, List<Entry>>()

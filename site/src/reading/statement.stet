@@ -1,43 +1,18 @@
 // Turns pasted text into purchases, and accounts for each row that isn't one.
-import json { Json }
 import ../rules/purchase { Purchase, are_on_separate_lines }
 import ../rules/shop { Shop }
 import ./amounts { Sign }
-import ./columns { parse_headings }
+import ./choices { Choices }
 import ./entry { Entry, Reason }
-import ./parsed_text { ParsedRow, ParsedText, entries_by_headings, parse_text }
+import ./parsed_text { ExportId, ParsedRow, ParsedText, entries_by_headings, parse_text }
 import ./rows { rows_of }
-import ./spaces { with_plain_spaces }
+import ./saved_choices { SavedChoices }
 
 // These are the things that a single line can't say about itself.
 pub data Habits { is_month_first: Bool, is_minus_spent: Bool, is_minus_debit_spent: Bool }
 
-// The lines under one row of headings come from one bank, and share its habits. `headings` is none
-// for the lines before any.
-pub data Source { headings: Text?, habits: Habits }
-
-// The person may overrule two of those guesses. A sign is chosen for a source's headings, and if
-// those are empty, for `unheaded_lines`. Only older saves have `is_minus_spent`, which is about the
-// first source in the text that it was saved with.
-pub data Choices {
-  is_month_first: Bool? = none,
-  is_minus_spent: Bool? = none,
-  is_minus_spent_under: Map<Text, Bool> = Map(),
-  unheaded_lines: List<Text> = [],
-}
-
-pub Choices is Json
-
-// `unheaded_lines` are those that the text has now.
-pub fn Choices.choose_sign(
-  edit self,
-  headings: Text?,
-  unheaded_lines: [Text],
-  is_minus_spent: Bool,
-) {
-  @is_minus_spent_under[headings else ""] = is_minus_spent
-  if headings is none { @unheaded_lines = unheaded_lines }
-}
+// The rows under one row of headings come from one bank, and share its habits.
+pub data Export { id: ExportId, habits: Habits }
 
 pub data LeftOut { key line: Int, text: Text, reason: Reason }
 
@@ -45,11 +20,10 @@ pub type Statement {
   pub readonly purchases: List<Purchase> = [],
   pub readonly left_out: List<LeftOut> = [],
   pub readonly currency: Text,
-  pub readonly sources: List<Source>,
-  pub readonly unheaded_lines: List<Text>,
+  pub readonly exports: List<Export>,
   // These are the choices to keep with this text.
   pub readonly choices: Choices,
-  // This is for the sources whose own dates give no clue.
+  // This is for the exports whose own dates give no clue.
   pub readonly is_month_first: Bool,
   // These say whether there's any point in offering each choice.
   pub readonly has_unclear_dates: Bool,
@@ -68,9 +42,26 @@ pub fn read_statement(
     times_listed(result, number) == if rows_of(text).any(it => it.first == number) { 1 } else { 0 }
   }
 
+  statement_of(parse_text(text), prefers_month_first, choices)
+}
+
+// This is read_statement, for text that was saved with its choices.
+pub fn reopen_statement(text: Str, prefers_month_first: Bool, saved: SavedChoices) -> Statement {
+  claim every number: Int {
+    times_listed(result, number) == if rows_of(text).any(it => it.first == number) { 1 } else { 0 }
+  }
+
   parsed = parse_text(text)
+  statement_of(parsed, prefers_month_first, saved.open(parsed))
+}
+
+fn statement_of(parsed: ParsedText, prefers_month_first: Bool, choices: Choices) -> Statement {
+  claim every number: Int {
+    times_listed(result, number) == parsed.rows.count(it => it.line == number)
+  }
+
   rows = parsed.rows
-  var statement = survey(parsed, prefers_month_first, choices.settled(rows))
+  var statement = survey(parsed, prefers_month_first, choices.kept_for(parsed))
   for at, row in rows {
     invariant every number: Int {
       times_listed(statement, number) == rows[..at].count(it => it.line == number)
@@ -93,50 +84,7 @@ spec fn times_listed(statement: Statement, number: Int) -> Int {
     + statement.left_out.count(it => it.line == number)
 }
 
-// Lines that a sign was chosen for are forgotten as they leave the text, and the choice with the
-// last.
-fn Choices.settled(self, rows: [ParsedRow]) -> Choices {
-  var settled = Choices { ..self, is_minus_spent: none }
-  if @is_minus_spent is some(sign) {
-    for headings in first_source_of_older_save(rows) {
-      settled.choose_sign(headings, unheaded_lines_in(rows), sign)
-    }
-  }
-
-  if settled.unheaded_lines.is_empty() { return settled }
-  present = Set.of(rows.map(it => copy it.text))
-  settled.unheaded_lines.retain(line => present.has(line))
-  if settled.unheaded_lines.is_empty() { _ = settled.is_minus_spent_under.swap_remove("") }
-  settled
-}
-
-// The page that made such a save couldn't read a row of several lines, and it took all the lines
-// before any headings that name a price for one source.
-fn first_source_of_older_save(rows: [ParsedRow]) -> List<Text?> {
-  readable = rows.filter(it => it.is_one_line and it.content is :entry(_))
-  sources = readable.group_by(it => copy it.headings).keys()
-  first_priced = sources.find_where(
-    it => it is some(row) and parse_headings(with_plain_spaces(row))?.names_price() == true
-  )
-  sources.first_items(max(1, first_priced else sources.size)).list()
-}
-
-fn unheaded_lines_in(rows: [ParsedRow]) -> List<Text> {
-  rows.filter(it => it.headings is none and it.content is :entry(_)).map(it => copy it.text)
-}
-
-fn Choices.sign_for(self, under: Text?, unheaded_lines: [Text]) -> Bool? {
-  headings = under else ""
-  if under is none {
-    chosen_for = Set.of(@unheaded_lines)
-    if not unheaded_lines.any(line => chosen_for.has(line)) { return none }
-  }
-
-  // An older save may have kept a byte-order mark in the headings.
-  @is_minus_spent_under.get(headings) else @is_minus_spent_under.get("\u{feff}{headings}")
-}
-
-// Works out each source's habits from its own lines, or else from all. It has no purchases yet.
+// Works out each export's habits from its own lines, or else from all. It has no purchases yet.
 fn survey(parsed: ParsedText, prefers_month_first: Bool, choices: Choices) -> Statement {
   claim result.purchases.is_empty() and result.left_out.is_empty()
 
@@ -148,27 +96,26 @@ fn survey(parsed: ParsedText, prefers_month_first: Bool, choices: Choices) -> St
   has_mixed_signs = count_of_sign(all, :minus) > 0 and count_of_sign(all, :plain) > 0
   usual_sign = seems_minus_spent(all) else false
 
-  unheaded_lines = unheaded_lines_in(parsed.rows)
-  var sources = List<Source>()
+  var exports = List<Export>()
   for headings, entries in by_headings {
+    id = parsed.export_under(headings)
     habits = Habits {
       is_month_first: seems_month_first(entries) else is_month_first,
       is_minus_spent: decide(
         seems_minus_spent(entries) else usual_sign,
         has_mixed_signs,
-        choices.sign_for(headings, unheaded_lines),
+        choices.is_minus_spent_in(id),
       ),
       is_minus_debit_spent: count_of_sign(entries, :minus_debit)
         > count_of_sign(entries, :money_out),
     }
 
-    sources.push(Source { headings, habits })
+    exports.push(Export { id, habits })
   }
 
   Statement {
     currency: parsed.currency,
-    sources,
-    unheaded_lines,
+    exports,
     choices,
     is_month_first,
     has_unclear_dates,
@@ -214,8 +161,8 @@ fn Statement.purchase_on(self, row: ParsedRow) -> Purchase fails Reason {
   }
 
   export =
-    @sources.find_where(it => it.headings == row.headings) else panic("every entry was surveyed")
-  habits = @sources[export].habits
+    @exports.find_where(it => it.id.is_under(row.headings)) else panic("every entry was surveyed")
+  habits = @exports[export].habits
   date = entry.date.read_as(habits.is_month_first) else fail Reason.no_date
   amount = entry.amount
   if amount.cents == 0 { fail Reason.no_amount }

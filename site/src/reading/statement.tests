@@ -9,6 +9,13 @@ fn left_out(statement: Statement) -> List<Text> {
   statement.left_out.map(it => "{it.line}: {it.reason.label}")
 }
 
+// This is as if the preview's first box were ticked.
+fn minus_chosen_for(text: Str) -> Choices {
+  var choices = Choices {}
+  choices.choose_sign(read_statement(text).exports[0].id, true)
+  choices
+}
+
 test "a bank's export gives its purchases, and a reason for each other line" {
   statement = read_statement("""
     \u{feff}Account ending 4417
@@ -45,7 +52,7 @@ test "the commoner sign is spending, unless the person says otherwise" {
   text = "2026-01-03 Gym 42\n2026-01-04 Cafe 4\n2026-01-05 Shoes -80"
   expect read_statement(text).has_mixed_signs
   expect left_out(read_statement(text)) == ["3: Money in"]
-  expect purchases(read_statement(text, choices: Choices { is_minus_spent: true }))
+  expect purchases(read_statement(text, choices: minus_chosen_for(text)))
     == ["3: 2026-01-05 Shoes 8000"]
 }
 
@@ -502,33 +509,11 @@ test "a quote that isn't closed leaves a later row its line breaks" {
 
 test "a choice for lines with no headings waits while they're under another export's" {
   lines = "2026-01-05,Gym,-40.00\n2026-01-06,Pay,2000.00"
-  var choices = Choices {}
-  choices.choose_sign(none, read_statement(lines).unheaded_lines, true)
+  choices = minus_chosen_for(lines)
   above = "2026-01-01 Cafe 3.00\nDate,Shop,Amount\n2026-01-02,Tv,10.00"
   beneath = read_statement("{above}\n{lines}", choices: choices)
   expect beneath.purchases.map(it => it.cents) == [300, 1000, 200000]
   expect purchases(read_statement(lines, choices: beneath.choices)) == ["1: 2026-01-05 Gym 4000"]
-}
-
-test "a choice stays with headings that have a byte-order mark" {
-  bank = "\u{feff}Date,Payee,Amount\n2026-01-05,Gym,-40.00\n2026-01-06,Pay,2000.00"
-  choices = each(read_statement(bank, choices: Choices { is_minus_spent: true }).choices, Choices {
-    is_minus_spent_under: Map.of(bank.lines()[..1], it => ("{it}", true)),
-  })
-
-  statement = read_statement("2026-01-02 Market 12.00\n{bank}", choices: choices)
-  expect statement.purchases.map(it => it.cents) == [1200, 4000]
-}
-
-test "an older save's choice applies to the lines that it did, though more are read now" {
-  rows = "2026-01-05,Gym,-40.00\n2026-01-06,Pay,2000.00\n2026-01-07,Interest,1.00"
-  (text, cents) = each(
-    ("{rows}\nDate,Payee,Total\n{rows}\nDate,Shop,Amount\n2026-01-09,Tv,10", "4000 4000 1000"),
-    ("Date,Payee,Amount\n{rows}\nDate,Shop,Total\n2026-01-09,Tv,10", "4000 1000"),
-    ("Date,Shop,Amount,Note\n2026-01-09,Tv,10,\"a\nb\"\nDate,Payee,Amount\n{rows}", "1000 4000"),
-  )
-  statement = read_statement(text, choices: Choices { is_minus_spent: true })
-  expect statement.purchases.map(it => "{it.cents}").join(" ") == cents
 }
 
 test "among words, a quantity or a foreign price before the price makes no difference" (seed: u32) {

@@ -1,6 +1,8 @@
 // Shows how pasted text is being read, so that a person can catch a mistake before they freeze it.
 import locale
-import ../reading/statement { Choices, LeftOut, Source, Statement }
+import ../reading/choices { Choices }
+import ../reading/parsed_text { ExportId }
+import ../reading/statement { LeftOut, Statement }
 import ../rules/lake { Lake }
 import ../wording { money_in }
 
@@ -20,15 +22,15 @@ pub view Preview(statement: Statement, edit choices: Choices) {
   }
 
   if statement.has_mixed_signs {
-    for at, source in statement.sources key at {
+    for at, export in statement.exports key at {
       <label>
         <input
           type="checkbox"
-          checked={source.habits.is_minus_spent}
-          on.change={@choices.choose_sign(source.headings, statement.unheaded_lines, checked)}
+          checked={export.habits.is_minus_spent}
+          on.change={@choices.choose_sign(export.id, checked)}
         />
         "Purchases are the amounts with a minus"
-        if statement.sources.size > 1 { ", {place_of(source)}" }
+        if statement.exports.size > 1 { ", {place_of(export.id)}" }
       </label>
     }
   }
@@ -36,8 +38,8 @@ pub view Preview(statement: Statement, edit choices: Choices) {
   <LeftOutLines lines={statement.left_out.filter(it => it.reason != :heading)}/>
 }
 
-fn place_of(source: Source) -> Text {
-  headings = source.headings else return "before any headings"
+fn place_of(export: ExportId) -> Text {
+  :headings(headings) = export else return "before any headings"
   "under “{headings.split_in(ascii_set("\t;|,")).map(it => "{it.trim()}").join(", ")}”"
 }
 

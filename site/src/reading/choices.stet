@@ -1,0 +1,39 @@
+// A person may overrule the guesses at the order of dates, and at each export's sign for spending.
+import ./parsed_text { ExportId, ParsedText }
+
+pub data Choices {
+  is_month_first: Bool? = none,
+  is_minus_spent_under: Map<Text, Bool> = Map(),
+  without_headings: SignForLines? = none,
+}
+
+// A choice for the lines that had no headings when it was made.
+pub data SignForLines { lines: List<Text>, is_minus_spent: Bool }
+
+pub fn Choices.choose_sign(edit self, export: ExportId, is_minus_spent: Bool) {
+  match export {
+    :headings(headings) => @is_minus_spent_under[headings] = is_minus_spent
+    :lines(lines) => @without_headings = SignForLines { lines, is_minus_spent }
+  }
+}
+
+// A choice for lines applies while one of them still has no headings.
+pub fn Choices.is_minus_spent_in(self, export: ExportId) -> Bool? {
+  match export {
+    :headings(headings) => @is_minus_spent_under.get(headings)
+    :lines(lines) => {
+      choice = try @without_headings
+      chosen_for = Set.of(choice.lines)
+      if lines.any(line => chosen_for.has(line)) { choice.is_minus_spent } else { none }
+    }
+  }
+}
+
+// Lines are forgotten as they leave the text, and their choice goes with the last.
+pub fn Choices.kept_for(self, parsed: ParsedText) -> Choices {
+  choice = @without_headings else return self
+  present = Set.of(parsed.rows.map(it => copy it.text))
+  lines = choice.lines.filter(line => present.has(line))
+  if lines.is_empty() { return Choices { ..self, without_headings: none } }
+  Choices { ..self, without_headings: SignForLines { ..choice, lines } }
+}
