@@ -21,7 +21,7 @@ test "choices are saved, and opened, in the form that browsers already hold" {
 test "any choices open as they were saved" {
   text = notes_and_bank.replace("Date", each("Date", "\u{feff}Date", " \u{feff}Date"))
   var choices = Choices { is_month_first: each(none, some(true), some(false)) }
-  for export in read_statement(text).exports {
+  for export in read_statement(text).survey.exports {
     if each(true, false) { choices.choose_sign(export.id, each(true, false)) }
   }
 

@@ -12,7 +12,7 @@ fn left_out(statement: Statement) -> List<Text> {
 // This is as if the preview's first box were ticked.
 fn minus_chosen_for(text: Str) -> Choices {
   var choices = Choices {}
-  choices.choose_sign(read_statement(text).exports[0].id, true)
+  choices.choose_sign(read_statement(text).survey.exports[0].id, true)
   choices
 }
 
@@ -36,12 +36,12 @@ test "a bank's export gives its purchases, and a reason for each other line" {
 test "one telling date settles the order of all of them" {
   statement = read_statement("03/04/2026 Gym 42\n13/04/2026 Gym 42", prefers_month_first: true)
   expect purchases(statement) == ["1: 2026-04-03 Gym 4200", "2: 2026-04-13 Gym 4200"]
-  expect not statement.has_unclear_dates
+  expect not statement.survey.has_unclear_dates
 }
 
 test "with no telling date, the reader's custom decides until they choose" {
   text = "03/04/2026 Gym 42"
-  expect read_statement(text).has_unclear_dates
+  expect read_statement(text).survey.has_unclear_dates
   expect purchases(read_statement(text, true)) == ["1: 2026-03-04 Gym 4200"]
   expect purchases(read_statement(text, false)) == ["1: 2026-04-03 Gym 4200"]
   expect purchases(read_statement(text, true, Choices { is_month_first: false }))
@@ -50,7 +50,7 @@ test "with no telling date, the reader's custom decides until they choose" {
 
 test "the commoner sign is spending, unless the person says otherwise" {
   text = "2026-01-03 Gym 42\n2026-01-04 Cafe 4\n2026-01-05 Shoes -80"
-  expect read_statement(text).has_mixed_signs
+  expect read_statement(text).survey.has_mixed_signs
   expect left_out(read_statement(text)) == ["3: Money in"]
   expect purchases(read_statement(text, choices: minus_chosen_for(text)))
     == ["3: 2026-01-05 Shoes 8000"]

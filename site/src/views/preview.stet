@@ -9,20 +9,22 @@ import ../wording { money_in }
 const most_listed = 200
 
 pub view Preview(statement: Statement, edit choices: Choices) {
+  survey = statement.survey
+
   <p role="status">{summary(statement)}</p>
-  if statement.has_unclear_dates {
+  if survey.has_unclear_dates {
     <label>
       <input
         type="checkbox"
-        checked={not statement.is_month_first}
+        checked={not survey.is_month_first}
         on.change={@choices.is_month_first = not checked}
       />
       "The day comes first, so 03/04 is 3 April"
     </label>
   }
 
-  if statement.has_mixed_signs {
-    for at, export in statement.exports key at {
+  if survey.has_mixed_signs {
+    for at, export in survey.exports key at {
       <label>
         <input
           type="checkbox"
@@ -30,7 +32,7 @@ pub view Preview(statement: Statement, edit choices: Choices) {
           on.change={@choices.choose_sign(export.id, checked)}
         />
         "Purchases are the amounts with a minus"
-        if statement.exports.size > 1 { ", {place_of(export.id)}" }
+        if survey.exports.size > 1 { ", {place_of(export.id)}" }
       </label>
     }
   }
