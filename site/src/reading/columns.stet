@@ -2,8 +2,9 @@
 import csv
 import text_search
 import ./amounts { Amount, Sign, currency_symbol, parse_amount_cell }
+import ./cells { separators, split_cells }
 import ./dates { parse_date_cell }
-import ./entry { Entry, Reason, has_date_or_price, parse_entry, price_among, split_cells }
+import ./entry { Entry, Reason, has_date_or_price, parse_entry, price_among }
 
 // Each Int is a cell's position.
 pub type Columns {
@@ -63,7 +64,7 @@ const other_subjects: List<Text> = [
 pub fn parse_headings(line: Str) -> Columns? {
   folded = text_search.fold(line)
   if not folded.contains("dat") { return none }
-  for separator in "\t;|,".bytes {
+  for separator in separators.bytes {
     names = split_cells(folded, separator).map(cell => "{cell.trim()}")
     columns = columns_named(as_money_in_and_out(names), separator) else continue
 

@@ -1,6 +1,7 @@
 // Finds the date, the shop and the amount in one line, with no headings to go by.
 import csv
 import ./amounts { Amount, currency_symbol, parse_amount, parse_amount_cell }
+import ./cells { separators, split_cells }
 import ./dates { WrittenDate, is_weekday, parse_date, parse_date_cell }
 
 // `converted` is the line's next amount, if that and the first are written in different currencies.
@@ -16,13 +17,15 @@ pub table Reason | label: Str {
   other_currency | "Another currency"
 }
 
+const edge_characters = ascii_set_where(c => c == '"' or separators.has(c))
+
 pub fn parse_entry(line: Str) -> Entry fails Reason {
-  for separator in "\t;|,".bytes {
+  for separator in separators.bytes {
     pieces = rejoin_cells(split_cells(line, separator), line, separator)
     if pieces.size >= 3 and pieces.any(is_date_cell) { return entry_of(pieces, are_words: false) }
   }
 
-  words = line.words().list().map(word => "{word.trim_chars(ascii_set(",;|\""))}")
+  words = line.words().list().map(word => "{word.trim_chars(edge_characters)}")
   pieces = rejoin(words, " ")
   has_weekday = pieces is [first, second, _, _, ..] and is_weekday(first) and is_date(second)
   entry_of(if has_weekday { pieces[1..] } else { pieces[..] }, are_words: true)
@@ -45,13 +48,6 @@ pub fn has_date_or_price(line: Str, separator: csv.Separator) -> Bool {
   }
 
   true
-}
-
-pub fn split_cells(line: Str, separator: csv.Separator) -> List<Text> {
-  if not line.has('"') { return line.split(separator).list().map(cell => copy cell) }
-  leniency = csv.Leniency { quotes: :allow_bare, trim_around_quotes: true }
-  rows = csv.rows(csv.repair(line, separator, leniency), separator) catch _ { return [] }
-  rows.first() else []
 }
 
 fn rejoin_cells(take cells: List<Text>, line: Str, separator: csv.Separator) -> List<Text> {

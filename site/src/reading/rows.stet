@@ -1,6 +1,7 @@
 // Splits pasted text into rows. A row is one line, unless a quoted cell holds line breaks.
 import csv
-import ./entry { is_entry, split_cells }
+import ./cells { separators, split_cells }
+import ./entry { is_entry }
 
 // `first` and `last` are its lines' numbers. In `text`, each line break has become a space.
 pub data Row { first: Int, last: Int, text: Text }
@@ -20,7 +21,7 @@ pub fn rows_of(text: Str) -> List<Row> {
   }
 
   lines = without_byte_order_mark(text).lines()
-  endings = "\t;|,".bytes.map(separator => Endings(lines, separator))
+  endings = separators.bytes.map(separator => Endings(lines, separator))
   var rows = List<Row>(), at = 0
   while at < lines.size {
     invariant every number: Int {

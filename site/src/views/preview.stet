@@ -1,5 +1,6 @@
 // Shows how pasted text is being read, so that a person can catch a mistake before they freeze it.
 import locale
+import ../reading/cells { separators }
 import ../reading/choices { Choices }
 import ../reading/parsed_text { ExportId }
 import ../reading/statement { LeftOut, Statement }
@@ -42,7 +43,7 @@ pub view Preview(statement: Statement, edit choices: Choices) {
 
 fn place_of(export: ExportId) -> Text {
   :headings(headings) = export else return "before any headings"
-  "under “{headings.split_in(ascii_set("\t;|,")).map(it => "{it.trim()}").join(", ")}”"
+  "under “{headings.split_in(ascii_set(separators)).map(it => "{it.trim()}").join(", ")}”"
 }
 
 fn summary(statement: Statement) -> Text {
