@@ -1,10 +1,13 @@
 // A bank's export begins with headings, which say what each cell of the later lines is.
 import csv
 import text_search
+import ./among_cells { price_among_cells }
 import ./amounts { Amount, Sign, currency_symbol, parse_amount_cell }
 import ./cells { separators, split_cells }
 import ./dates { parse_date_cell }
-import ./entry { Entry, Reason, has_date_or_price, parse_entry, price_among }
+import ./entry { Entry, Reason }
+import ./pieces { rejoin_cells }
+import ./unheaded { has_date_or_price, parse_entry }
 
 // Each Int is a cell's position.
 pub type Columns {
@@ -180,14 +183,16 @@ fn Columns.amount_in(self, cells: [Text]) -> Amount? {
 
 // With no heading of its own, the price is found as in a line with none. But a shop such as 76
 // isn't the price, nor is a credit of 0.00, and under "Paid with", Credit is a card.
-fn Columns.unheaded_price(self, take cells: List<Text>, line: Str) -> Amount fails Reason {
+fn Columns.unheaded_price(self, cells: [Text], line: Str) -> Amount fails Reason {
   if @names_price() { fail Reason.no_amount }
-  for at, edit text in cells {
+  var candidates = List<Text?>()
+  for at, text in cells {
     is_numbered_shop = @shops.has(at) and parse_amount_cell(text) is not none
-    if is_numbered_shop or at == @money_in or at == @paid_with { text = "hidden" }
+    is_passed_over = is_numbered_shop or at == @money_in or at == @paid_with
+    candidates.push(if is_passed_over { none } else { text })
   }
 
-  price_among(cells, line, @separator)
+  price_among_cells(rejoin_cells(candidates, line, @separator))
 }
 
 table as_debit(sign: Sign) -> Sign {

@@ -69,3 +69,9 @@ test "with no heading for the amount, the price is found as with no headings" {
   expect reading("Date,Shop,Total", "2026-01-03,76,120.00") == "2026-01-03 | 76 | 12000 plain"
   expect reading("Date,Shop,Total", each("2026-01-03,Gym,", "2026-01-03,76,")) == "No amount"
 }
+
+test "a cell that's passed over for the price still keeps its neighbors apart" {
+  headings = "Date,Shop,Total,Paid with,Notes"
+  expect reading(headings, "2026-01-03,Gym,42.00,Credit,CR") == "2026-01-03 | Gym | 4200 plain"
+  expect reading(headings, "2026-01-03,Gym,$42,500,100") == "2026-01-03 | Gym | 4200 plain"
+}

@@ -1,9 +1,10 @@
 // Reads each row by the headings above it. That leaves open only what an export's habits decide,
 // which is the order of a date's numbers and the meaning of a minus.
 import ./columns { Columns, parse_headings }
-import ./entry { Entry, Reason, parse_entry }
+import ./entry { Entry, Reason }
 import ./rows { Row, rows_of }
 import ./spaces { with_plain_spaces }
+import ./unheaded { parse_entry }
 
 pub type Content = entry(Entry) | other(Reason)
 

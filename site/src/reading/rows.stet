@@ -1,7 +1,7 @@
 // Splits pasted text into rows. A row is one line, unless a quoted cell holds line breaks.
 import csv
 import ./cells { separators, split_cells }
-import ./entry { is_entry }
+import ./unheaded { is_entry }
 
 // `first` and `last` are its lines' numbers. In `text`, each line break has become a space.
 pub data Row { first: Int, last: Int, text: Text }
