@@ -1,6 +1,6 @@
 // Reads each row by the headings above it. That leaves open only what an export's habits decide,
 // which is the order of a date's numbers and the meaning of a minus.
-import ./columns { Columns, parse_headings }
+import ./headings { Headings, parse_headings }
 import ./entry { Entry, Reason }
 import ./rows { Row, rows_of }
 import ./spaces { with_plain_spaces }
@@ -8,10 +8,11 @@ import ./unheaded { parse_entry }
 
 pub type Content = entry(Entry) | other(Reason)
 
-// `line` is the number of its first line, and `headings` is the latest row of those, if any.
+// `line` is the number of its first line, and `headings` is its export's row of them, if it has
+// one.
 pub data ParsedRow { line: Int, is_one_line: Bool, text: Text, headings: Text?, content: Content }
 
-// Where a row has a price in `currency` and another beside it, that one is its entry's amount.
+// `currency` is the statement's. If a row has two prices, its entry has the one in that currency.
 pub type ParsedText { pub readonly rows: List<ParsedRow>, pub readonly currency: Text }
   claim every number: Int { @rows.count(it => it.line == number) <= 1 }
 
@@ -31,12 +32,10 @@ fn parse_rows(rows: [Row]) -> List<ParsedRow> {
     result.count(it => it.line == number) == rows.count(it => it.first == number)
   }
 
-  var parsed = List<ParsedRow>(), columns: Columns? = none, headings: Text? = none
+  var parsed = List<ParsedRow>(), known: Headings? = none, headings: Text? = none
   for row in rows {
     text = row.text.trim()
-    content = Content.entry(parse_row(row.text, edit columns)) catch reason {
-      Content.other(reason)
-    }
+    content = Content.entry(parse_row(row.text, edit known)) catch reason { Content.other(reason) }
 
     if content is :other(:heading) { headings = text }
     is_one_line = row.first == row.last
@@ -46,14 +45,14 @@ fn parse_rows(rows: [Row]) -> List<ParsedRow> {
   parsed
 }
 
-fn parse_row(written: Str, edit columns: Columns?) -> Entry fails Reason {
-  line = with_plain_spaces(written)
-  if parse_headings(line) is some(headings) {
-    columns = headings
+fn parse_row(written: Str, edit known: Headings?) -> Entry fails Reason {
+  row = with_plain_spaces(written)
+  if parse_headings(row) is some(headings) {
+    known = headings
     fail Reason.heading
   }
 
-  if columns is some(known) { known.parse_row(line) } else { parse_entry(line) }
+  if known is some(headings) { headings.parse_row(row) } else { parse_entry(row) }
 }
 
 // An export is known by its row of headings. With none, it's known only by its own lines.

@@ -106,10 +106,10 @@ fn Endings.new(lines: [Str], separator: csv.Separator) -> Endings {
 
 // Where a reader of CSV is. The quote that it's just after may yet be the first of a doubled one.
 type Place = cell_start | unquoted | quoted | just_after_quote | closed | malformed
-type Mark = quote | separator | space | other
+type CharKind = quote | separator | space | other
 
 // As in split_cells, a quoted cell may have spaces around it, and any other may hold a quote.
-table next_place(place: Place, mark: Mark) -> Place {
+table next_place(place: Place, kind: CharKind) -> Place {
   :malformed                   | _          => :malformed
   :quoted                      | :quote     => :just_after_quote
   :quoted                      | _          => :quoted
@@ -125,14 +125,14 @@ table next_place(place: Place, mark: Mark) -> Place {
 fn place_after(line: Str, separator: csv.Separator, start: Place) -> Place {
   var place = start
   for byte in line.bytes {
-    place = next_place(place, mark_of(byte, separator))
+    place = next_place(place, kind_of(byte, separator))
     if place == :malformed { break }
   }
 
   place
 }
 
-fn mark_of(byte: u8, separator: csv.Separator) -> Mark {
+fn kind_of(byte: u8, separator: csv.Separator) -> CharKind {
   if byte == separator { return :separator }
   if byte == '"' { :quote } else if byte.is_space() { :space } else { :other }
 }

@@ -1,7 +1,7 @@
 // Choices as the browser keeps them. Only this file knows what older versions of the page saved.
 import json { Json }
 import ./choices { Choices }
-import ./columns { parse_headings }
+import ./headings { parse_headings }
 import ./parsed_text { ExportId, ParsedText }
 import ./rows { without_byte_order_mark }
 import ./spaces { with_plain_spaces }

@@ -8,6 +8,7 @@ import ./parsed_text { ParsedRow, ParsedText, parse_text }
 import ./rows { rows_of }
 import ./saved_choices { SavedChoices }
 
+// A row that isn't a purchase. `line` is the number of its first line.
 pub data LeftOut { key line: Int, text: Text, reason: Reason }
 
 pub type Statement {

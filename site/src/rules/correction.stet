@@ -10,8 +10,13 @@ import ./stack { Stack }
 // Picks out one of a shop's purchases, wherever its line moves. `turn` is how many that are alike
 // come before it. A rename can put several shops in one column, so `other_shop` has the key of any
 // that isn't the correction's own.
-pub data Mark { date: Date, cents: Cents, turn: Int, other_shop: Text? = none }
-pub type Ruling = not_recurring(List<Mark>) | one_off(Mark) | repeats(Mark, Cadence)
+pub data Fingerprint { date: Date, cents: Cents, turn: Int, other_shop: Text? = none }
+
+pub type Ruling =
+  | not_recurring(List<Fingerprint>)
+  | one_off(Fingerprint)
+  | repeats(Fingerprint, Cadence)
+
 pub data Correction { shop: Shop, ruling: Ruling }
 pub Correction is Json
 
@@ -21,60 +26,70 @@ pub fn not_recurring(stack: Stack, purchases: [Purchase]) -> Correction {
   latest = stack.latest().pasted_shop()
   spellings = stack.charges.map(it => copy it.pasted_shop()).filter(it => it.key == latest.key)
   shop = Shop { ..latest, name: latest.name_shared_with(spellings) }
-  Correction { shop, ruling: :not_recurring(stack.charges.map(it => mark_of(it, shop, purchases))) }
+  Correction {
+    shop,
+    ruling: :not_recurring(stack.charges.map(it => fingerprint_of(it, shop, purchases))),
+  }
 }
 
 pub fn one_off(purchase: Purchase, purchases: [Purchase]) -> Correction {
   claim result.ruling is :one_off(_) and result.marked(purchases) == [purchase]
 
   shop = purchase.pasted_shop()
-  Correction { shop, ruling: :one_off(mark_of(purchase, shop, purchases)) }
+  Correction { shop, ruling: :one_off(fingerprint_of(purchase, shop, purchases)) }
 }
 
 pub fn repeats(purchase: Purchase, cadence: Cadence, purchases: [Purchase]) -> Correction {
   claim result.marked(purchases) == [purchase]
 
   shop = purchase.pasted_shop()
-  Correction { shop, ruling: :repeats(mark_of(purchase, shop, purchases), cadence) }
+  Correction { shop, ruling: :repeats(fingerprint_of(purchase, shop, purchases), cadence) }
 }
 
 // The purchases that it marks, less any that are gone.
 pub fn Correction.marked(self, purchases: [Purchase]) -> List<Purchase> {
-  claim result == @ruling.marks().filter_map(mark => mark.found_in(purchases, @shop))
+  claim result
+    == @ruling.fingerprints().filter_map(fingerprint => fingerprint.found_in(purchases, @shop))
 
-  marks = @ruling.marks()
-  shops = Set.of(marks.map(mark => mark.shop_key(@shop))).keys()
+  fingerprints = @ruling.fingerprints()
+  shops = Set.of(fingerprints.map(fingerprint => fingerprint.shop_key(@shop))).keys()
   at_shops = from_shops(shops, purchases)
-  prove every mark in marks {
-    mark.found_in(at_shops, @shop) == mark.found_in(purchases, @shop)
+  prove every fingerprint in fingerprints {
+    fingerprint.found_in(at_shops, @shop) == fingerprint.found_in(purchases, @shop)
   } by {
-    other_shops_are_not_alike(mark.date, mark.cents, mark.shop_key(@shop), shops, purchases)
+    other_shops_are_not_alike(
+      fingerprint.date,
+      fingerprint.cents,
+      fingerprint.shop_key(@shop),
+      shops,
+      purchases,
+    )
   }
 
-  marks.filter_map(mark => mark.found_in(at_shops, @shop))
+  fingerprints.filter_map(fingerprint => fingerprint.found_in(at_shops, @shop))
 }
 
-fn Mark.shop_key(self, usual_shop: Shop) -> Text { @other_shop else usual_shop.key }
+fn Fingerprint.shop_key(self, usual_shop: Shop) -> Text { @other_shop else usual_shop.key }
 
-fn Mark.found_in(self, purchases: [Purchase], usual_shop: Shop) -> Purchase? {
+fn Fingerprint.found_in(self, purchases: [Purchase], usual_shop: Shop) -> Purchase? {
   alike(@date, @cents, @shop_key(usual_shop), purchases).get(@turn)
 }
 
-pub fn Ruling.marks(self) -> List<Mark> {
+pub fn Ruling.fingerprints(self) -> List<Fingerprint> {
   match self {
-    :not_recurring(marks) => marks
-    :one_off(mark) | :repeats(mark, _) => [mark]
+    :not_recurring(fingerprints) => fingerprints
+    :one_off(fingerprint) | :repeats(fingerprint, _) => [fingerprint]
   }
 }
 
-fn mark_of(purchase: Purchase, usual_shop: Shop, purchases: [Purchase]) -> Mark {
+fn fingerprint_of(purchase: Purchase, usual_shop: Shop, purchases: [Purchase]) -> Fingerprint {
   claim result.found_in(purchases, usual_shop) == purchase
 
   shop = purchase.pasted_shop().key
   turn = alike(purchase.date, purchase.cents, shop, purchases).find(purchase)
     else panic("only a purchase that's there is corrected")
   other_shop: Text? = if shop == usual_shop.key { none } else { shop }
-  Mark { date: purchase.date, cents: purchase.cents, turn, other_shop }
+  Fingerprint { date: purchase.date, cents: purchase.cents, turn, other_shop }
 }
 
 fn from_shops(shops: [Text], purchases: [Purchase]) -> List<Purchase> {

@@ -23,14 +23,14 @@ pub fn Depths.of(self, date: Date) -> F64 {
 }
 
 // A line across the lake, at the first day of a month.
-pub data Mark { month: YearMonth, y: F64 }
+pub data MonthMark { month: YearMonth, y: F64 }
 
 // If every month won't fit, these are every quarter, every year, and so on.
-pub fn Depths.marks(self) -> List<Mark> {
+pub fn Depths.marks(self) -> List<MonthMark> {
   months = @span.first.year_month().through(@span.last.year_month())
   month_height = @pixels / F64(max(1, months.size))
   step = [1, 3, 6, 12, 24].first_where(it => F64(it) * month_height >= least_mark_gap) else 60
   months
     .filter(it => (12 * it.year + it.month - 1) % step == 0 and it.first_day() >= @span.first)
-    .map(month => Mark { month, y: @of(month.first_day()) })
+    .map(month => MonthMark { month, y: @of(month.first_day()) })
 }

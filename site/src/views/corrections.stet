@@ -72,8 +72,9 @@ fn verdict_of(ruling: Ruling) -> Text {
 
 // A column is told by its latest charge.
 fn subject_of(ruling: Ruling) -> Text {
-  marks = ruling.marks()
-  latest = marks.last() else return ""
+  fingerprints = ruling.fingerprints()
+  latest = fingerprints.last() else return ""
   purchase = "{money(latest.cents)} on {locale.date(latest.date)}"
-  if marks.size == 1 { purchase } else { "{purchase}, and {marks.size - 1} before it" }
+  earlier = fingerprints.size - 1
+  if earlier == 0 { purchase } else { "{purchase}, and {earlier} before it" }
 }

@@ -38,7 +38,7 @@ pub view Preview(statement: Statement, edit choices: Choices) {
     }
   }
 
-  <LeftOutLines lines={statement.left_out.filter(it => it.reason != :heading)}/>
+  <LeftOutRows rows={statement.left_out.filter(it => it.reason != :heading)}/>
 }
 
 fn place_of(export: ExportId) -> Text {
@@ -54,19 +54,19 @@ fn summary(statement: Statement) -> Text {
   "{count} for {total}, from {locale.date(span.first)} to {locale.date(span.last)}"
 }
 
-view LeftOutLines(lines: [LeftOut]) {
-  if lines.is_empty() { return }
+view LeftOutRows(rows: [LeftOut]) {
+  if rows.is_empty() { return }
 
-  // The lines that couldn't be read are the ones that a person can mend, so they go first.
-  listed = lines.sorted_by(it => it.reason == :money_in)
+  // The rows that couldn't be read are the ones that a person can mend, so they go first.
+  listed = rows.sorted_by(it => it.reason == :money_in)
 
   <details>
-    <summary>"{lines.size.with_noun("line is", "lines are")} left out"</summary>
+    <summary>"{rows.size.with_noun("line is", "lines are")} left out"</summary>
     <ul tabindex="0">
       for item in listed[..min(listed.size, most_listed)] {
         <li><span>"Line {item.line}: {item.reason.label}"</span>" "<code>{item.text}</code></li>
       }
-      if lines.size > most_listed { <li>"…and {lines.size - most_listed} more"</li> }
+      if rows.size > most_listed { <li>"…and {rows.size - most_listed} more"</li> }
     </ul>
   </details>
 }

@@ -57,7 +57,7 @@ pub view PurchaseDialog() {
         if spending.corrected.makers.has(purchase.line) {
           <p class="muted">"It's in a column of yours."</p>
         } else {
-          <Rhythms purchase={purchase}/>
+          <CadenceButtons purchase={purchase}/>
         }
       }
       <div class="renaming"><RenameForm shop={purchase.shop} on.done={@subject = none}/></div>
@@ -65,7 +65,7 @@ pub view PurchaseDialog() {
   }
 }
 
-view Rhythms(purchase: Purchase) {
+view CadenceButtons(purchase: Purchase) {
   var refusal = ""
 
   fn choose(cadence: Cadence) {

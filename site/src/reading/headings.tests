@@ -1,8 +1,8 @@
 import ./helpers { summary }
 
 fn reading(headings: Str, line: Str) -> Text {
-  columns = parse_headings(headings) else panic("those are headings")
-  summary(columns.parse_row(line)) catch reason { reason.label }
+  known = parse_headings(headings) else panic("those are headings")
+  summary(known.parse_row(line)) catch reason { reason.label }
 }
 
 test "headings pick out the right cells" {

@@ -1,4 +1,4 @@
-// A bank's export begins with headings, which say what each cell of the later lines is.
+// A bank's export begins with headings, which say what each cell of the later rows is.
 import csv
 import text_search
 import ./among_cells { price_among_cells }
@@ -10,7 +10,7 @@ import ./pieces { rejoin_cells }
 import ./unheaded { has_date_or_price, parse_entry }
 
 // Each Int is a cell's position.
-pub type Columns {
+pub type Headings {
   separator: csv.Separator,
   count: Int,
   date: Int,
@@ -63,16 +63,16 @@ const other_subjects: List<Text> = [
   "type",
 ]
 
-// This is none unless the line is a row of headings.
-pub fn parse_headings(line: Str) -> Columns? {
-  folded = text_search.fold(line)
+// This is none unless the row is one of headings.
+pub fn parse_headings(row: Str) -> Headings? {
+  folded = text_search.fold(row)
   if not folded.contains("dat") { return none }
   for separator in separators.bytes {
     names = split_cells(folded, separator).map(cell => "{cell.trim()}")
-    columns = columns_named(as_money_in_and_out(names), separator) else continue
+    headings = headings_named(as_money_in_and_out(names), separator) else continue
 
     // Two known words are thin evidence, since a purchase may be a "Date night" at "Shop Rite".
-    if columns.names_price() or not has_date_or_price(line, separator) { return columns }
+    if headings.names_price() or not has_date_or_price(row, separator) { return headings }
   }
 
   none
@@ -93,12 +93,12 @@ fn is_amount_going(way: Str, name: Str) -> Bool {
   name.strip_prefix("amount ")?.cut_in(ascii_set(" (")).0 == way
 }
 
-fn columns_named(names: [Text], separator: csv.Separator) -> Columns? {
+fn headings_named(names: [Text], separator: csv.Separator) -> Headings? {
   if names.count(name => not name.is_empty()) < 3 { return none }
   if names.any(name => parse_date_cell(name) is not none) { return none }
   date = try date_position(names)
   two_way = positions(names, two_way_headings, unless: [])
-  var columns = Columns {
+  var headings = Headings {
     separator,
     count: names.size,
     date,
@@ -111,16 +111,16 @@ fn columns_named(names: [Text], separator: csv.Separator) -> Columns? {
     paid_with: names.find("paid with"),
   }
 
-  money_heading = cell(names, columns.money_out else columns.amount).upper_ascii()
-  columns.usual_currency =
+  money_heading = cell(names, headings.money_out else headings.amount).upper_ascii()
+  headings.usual_currency =
     money_heading.split_in(ascii_set(" ()")).filter_map(it => currency_symbol(it)).first() else ""
-  if columns.shops.is_empty() { none } else { columns }
+  if headings.shops.is_empty() { none } else { headings }
 }
 
 // A name that only begins with a heading doesn't count if that very heading is there too.
-fn positions(names: [Text], headings: [Text], unless: [Text] = other_subjects) -> List<Int> {
-  exact = headings.filter(heading => names.has(heading))
-  headings.filter_map(
+fn positions(names: [Text], known: [Text], unless: [Text] = other_subjects) -> List<Int> {
+  exact = known.filter(heading => names.has(heading))
+  known.filter_map(
     heading => names.find(heading) else names.find_where(
       name => is_headed(name, heading, unless) and not exact.any(it => name.starts_with(it))
     )
@@ -142,17 +142,17 @@ fn date_position(names: [Text]) -> Int? {
     else names.find_where(name => name.contains("update"))
 }
 
-pub fn Columns.names_price(self) -> Bool { @amount is not none or @money_out is not none }
+pub fn Headings.names_price(self) -> Bool { @amount is not none or @money_out is not none }
 
-pub fn Columns.parse_row(self, line: Str) -> Entry fails Reason {
-  cells = split_cells(line, @separator)
+pub fn Headings.parse_row(self, row: Str) -> Entry fails Reason {
+  cells = split_cells(row, @separator)
 
-  // A line that doesn't fit was added by hand, or has a stray separator that shifts its cells.
+  // A row that doesn't fit was added by hand, or has a stray separator that shifts its cells.
   fits = cells.size >= 3 and (cells.find_last_where(it => not it.is_blank()) else 0) < @count
-  if not fits { return parse_entry(line) }
-  date = parse_date_cell(cell(cells, @date)) else return parse_entry(line)
+  if not fits { return parse_entry(row) }
+  date = parse_date_cell(cell(cells, @date)) else return parse_entry(row)
 
-  var amount = @amount_in(cells) else @unheaded_price(cells, line)
+  var amount = @amount_in(cells) else @unheaded_price(cells, row)
   if amount.currency.is_empty() { amount.currency = @currency_in(cells) }
   is_credit = @directions.any(it => cell(cells, it).lower_ascii() is "credit" | "cr" | "c")
   if is_credit { amount.sign = :money_in }
@@ -160,7 +160,7 @@ pub fn Columns.parse_row(self, line: Str) -> Entry fails Reason {
   Entry { date, description: cell(cells, shop), amount }
 }
 
-fn Columns.currency_in(self, cells: [Text]) -> Text {
+fn Headings.currency_in(self, cells: [Text]) -> Text {
   written = cell(cells, @currency)
   if written.is_empty() or written.bytes.any(byte => byte.is_digit()) {
     @usual_currency
@@ -169,7 +169,7 @@ fn Columns.currency_in(self, cells: [Text]) -> Text {
   }
 }
 
-fn Columns.amount_in(self, cells: [Text]) -> Amount? {
+fn Headings.amount_in(self, cells: [Text]) -> Amount? {
   if parse_amount_cell(cell(cells, @money_out)) is some(spent) and spent.cents > 0 {
     return Amount { ..spent, sign: as_debit(spent.sign) }
   }
@@ -181,9 +181,9 @@ fn Columns.amount_in(self, cells: [Text]) -> Amount? {
   parse_amount_cell(cell(cells, @amount))
 }
 
-// With no heading of its own, the price is found as in a line with none. But a shop such as 76
-// isn't the price, nor is a credit of 0.00, and under "Paid with", Credit is a card.
-fn Columns.unheaded_price(self, cells: [Text], line: Str) -> Amount fails Reason {
+// With no heading of its own, the price is found as in a row with no headings. But a shop such as
+// 76 isn't the price, nor is a credit of 0.00, and under "Paid with", Credit is a card.
+fn Headings.unheaded_price(self, cells: [Text], row: Str) -> Amount fails Reason {
   if @names_price() { fail Reason.no_amount }
   var candidates = List<Text?>()
   for at, text in cells {
@@ -192,7 +192,7 @@ fn Columns.unheaded_price(self, cells: [Text], line: Str) -> Amount fails Reason
     candidates.push(if is_passed_over { none } else { text })
   }
 
-  price_among_cells(rejoin_cells(candidates, line, @separator))
+  price_among_cells(rejoin_cells(candidates, row, @separator))
 }
 
 table as_debit(sign: Sign) -> Sign {
