@@ -1,4 +1,5 @@
-// How often a charge repeats, and whether its next one came on time.
+// How often a charge repeats. That decides whether its next one came on time, and so which
+// purchases are stacked and when they've stopped. What a year of them costs goes by their Rhythm.
 import time { Date }
 import ./rhythm { Rhythm }
 

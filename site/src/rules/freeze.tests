@@ -4,7 +4,7 @@ import ./helpers {
   visits, wobbling_dates,
 }
 
-test "each rhythm is found at its third appearance, though its dates shift" {
+test "each cadence is found at its third appearance, though its dates shift" {
   (dates, name) = each(
     ("2026-01-05 2026-01-13 2026-01-19", "weekly"),
     ("2026-01-02 2026-01-30 2026-03-03", "monthly"),
@@ -64,7 +64,7 @@ test "a weekly charge isn't also monthly, nor a monthly one yearly" {
   expect found(bought_on("Gym", 4200, every_months(1, "2023-01-09", 40))) == ["Gym monthly 40"]
 }
 
-test "other rhythms aren't passed off as one of the three" {
+test "other cadences aren't passed off as one of the three" {
   count = each(3, 5, 6, 12, 26)
   expect found(bought_on("Bus", 275, every_days(each(1, 14), "2026-01-05", count))) == []
 }

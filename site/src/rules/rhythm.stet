@@ -1,5 +1,5 @@
-// How often a stack is paid. Its cadence can't tell a month from four weeks, so that only decides
-// which purchases are stacked, and when they've stopped.
+// How often the page says that a stack is paid, and so what a year of it costs. That's its cadence,
+// except that a monthly one may turn out to come every four weeks.
 
 // `label` stands alone, and `after_price` is as in "$25.00 a month".
 pub table Rhythm | per_year: Int | label: Str       | after_price: Str {

@@ -21,7 +21,8 @@ pub type Stack {
   claim every i in 1..@charges.size {
     @charges[i - 1].date < @charges[i].date and @charges[i - 1].shop.key == @charges[i].shop.key
   }
-  // The page guesses only three rhythms, and only after three appearances with small price changes.
+  // The page guesses only three cadences, and only after three appearances with small price
+  // changes.
   claim @is_mine or @cadence is :weekly | :monthly | :yearly
   claim @is_mine or every i in 1..3 {
     4 * @charges[i].cents <= 5 * @charges[i - 1].cents
@@ -89,9 +90,9 @@ pub fn are_spaced(cadence: Cadence, purchases: [Purchase]) -> Bool {
 }
 
 pub fn count_on_time(cadence: Cadence, charges: [Purchase]) -> Int {
-  claim every rhythm: Cadence {
-    if are_on_time(rhythm, charges) {
-      result == if rhythm == cadence { max(0, charges.size - 1) } else { 0 }
+  claim every kept: Cadence {
+    if are_on_time(kept, charges) {
+      result == if kept == cadence { max(0, charges.size - 1) } else { 0 }
     }
   }
 

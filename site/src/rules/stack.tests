@@ -5,7 +5,7 @@ test "it takes three appearances to make a stack" {
   expect Stack.of(:monthly, bought("Gym", 3000, "2026-01-05 2026-02-05 2026-03-05")) is not none
 }
 
-test "a stack has one shop, separate days and the right rhythm" {
+test "a stack has one shop, separate days and the right cadence" {
   start = bought("Gym", 4000, "2026-01-05 2026-02-05 2026-03-05")
   expect Stack.of(:monthly, start + bought("Gym", 5000, "2026-04-05")) is not none
   expect Stack.of(:monthly, start + bought("Pool", 4000, "2026-04-05")) is none
@@ -93,7 +93,7 @@ test "a charge every four weeks stops when a monthly one would" {
   expect stack.has_stopped(day("2026-07-04"))
 }
 
-test "a rhythm that only a person can choose has its own days, payments and silence" {
+test "a cadence that only a person can choose has its own days, payments and silence" {
   (cadence, soonest, latest, payments, silence) = each(
     (Cadence.fortnightly, 11, 17, 26, 42),
     (Cadence.quarterly, 82, 99, 4, 130),

@@ -65,19 +65,19 @@ test "a weekly box that has gone fortnightly is running once I say so" {
   expect totals(tab) == "$1,170.00 + $390.00 = $1,560.00"
 }
 
-test "a rhythm that doesn't fit is refused, and every 2 weeks melts and stops like any other" {
+test "a cadence that doesn't fit is refused, and every 2 weeks melts and stops like any other" {
   set_time_limit(120s)
   cleaner =
     ["01-02", "01-16", "01-30", "02-27", "03-13"].map(it => "2026-{it} Cleaner $80.00\n").join("")
   tab = open_with(cleaner)
   expect tab.is_visible("5 loose")
   open_dialog(tab, "Cleaner, $80.00 on 2026-01-30")
-  for (rhythm, lack) in [
+  for (label, lack) in [
     ("every 3 months", "charges. A column needs three."),
     ("weekly", "gaps on time. A column needs two in three."),
   ] {
-    tab.click(css(".rhythms button", text: rhythm))
-    expect tab.texts(role(:alert)) == ["That can't repeat {rhythm}. It has too few {lack}"]
+    tab.click(css(".rhythms button", text: label))
+    expect tab.texts(role(:alert)) == ["That can't repeat {label}. It has too few {lack}"]
   }
 
   choose(tab, "every 2 weeks")
@@ -142,7 +142,7 @@ test "a one-off changes my column, or makes its correction idle" {
   expect tab.texts(charges) == ["Bazaar Mine $179.88 $14.99 a month"]
   expect totals(tab) == "$44.97 + $109.70 = $154.67"
 
-  // Neither a purchase in my column nor a one-off is offered a rhythm.
+  // Neither a purchase in my column nor a one-off is offered a cadence.
   open_dialog(tab, "Bazaar, $14.99 on 2026-02-17")
   expect tab.count(css(".rhythms")) == 0
   choose(tab, "One-off")

@@ -23,7 +23,7 @@ pub fn best_chain(cadence: Cadence, purchases: [Purchase]) -> Chain {
   proved require guessed_cadences.has(cadence)
   claim result.cadence == cadence
 
-  // A clear beginning is a chain, and scores better at its own rhythm than at any other.
+  // A clear beginning is a chain, and scores better at its own cadence than at any other.
   claim if is_clear_beginning(cadence, purchases) {
     identical(result.charges, purchases) and result.score >= 30
   }

@@ -4,7 +4,7 @@ import ./pass_helpers {
   billed, busy_shop, days_for_next, followed, monthly, outside, shop_with_renewals,
 }
 
-test "a jump is followed up or down, again and again, at each rhythm" {
+test "a jump is followed up or down, again and again, at each cadence" {
   cadence = each(Cadence.weekly, :monthly, :yearly)
   prices = each("10 10 10 1", "10 10 10 90 2 500", "10 10 10 20 20 20 5 5 5 10 10 10")
   expect followed(billed(cadence, "2026-01-31", prices)) == ["{cadence.name} {prices}"]
@@ -41,7 +41,7 @@ test "a stack that loses its later charges keeps the earlier ones only if they'r
     == ["monthly 10 10 10", "monthly 50 50 50 10 10"]
 }
 
-test "a stack isn't lost by taking on charges that would break its rhythm" {
+test "a stack isn't lost by taking on charges that would break its cadence" {
   expect followed(monthly("9 9 9 9 9 9 9 - 50 50 50 9 - 9 - 9"))
     == ["monthly 9 9 9 9 9 9 9 9", "monthly 50 50 50 9 9"]
   expect followed(monthly("9 9 9 9 9 9 9 - 50 50 50 9 - 9 - 10"))

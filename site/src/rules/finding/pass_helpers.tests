@@ -6,7 +6,7 @@ import ../purchase { Purchase }
 import ../stack { Stack }
 import ./guess { guess_stacks }
 
-// Each stack's rhythm and its prices in dollars, as in "monthly 10 10 12", with the oldest first.
+// Each stack's cadence and its prices in dollars, as in "monthly 10 10 12", with the oldest first.
 pub fn followed(purchases: List<Purchase>) -> List<Text> {
   guess_stacks(numbered(purchases).sorted_by(it => it.date))
     .sorted_by(stack => stack.first().date)

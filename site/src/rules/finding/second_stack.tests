@@ -29,14 +29,14 @@ test "a stack that has ended doesn't take a charge that keeps to another's day" 
     == ["monthly 7 7 7 7", "monthly 3 3 3 3 3"]
 }
 
-test "a stack of another rhythm isn't in a jump's way" {
+test "a stack of another cadence isn't in a jump's way" {
   expect followed(billed(:yearly, "2024-04-01", "99 99 99") + monthly("3 3 3 5"))
     == ["yearly 99 99 99", "monthly 3 3 3 5"]
   expect followed(billed(:yearly, "2023-04-01", "60 60 60 99") + monthly("3 3 3 3"))
     == ["yearly 60 60 60 99", "monthly 3 3 3 3"]
 }
 
-test "a move to a plan of another rhythm leaves that plan its column" {
+test "a move to a plan of another cadence leaves that plan its column" {
   expect followed(monthly("10 10 10") + billed(:yearly, "2026-04-03", "99 99 99"))
     == ["monthly 10 10 10", "yearly 99 99 99"]
   expect followed(billed(:yearly, "2023-01-03", "99 99 99") + monthly("10 10 10"))

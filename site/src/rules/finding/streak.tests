@@ -6,7 +6,7 @@ import ../helpers {
   wobbling_dates,
 }
 
-// Up to 30 purchases on either side of this day, at some other rhythm or at none.
+// Up to 30 purchases on either side of this day, at some other cadence or at none.
 fn other_purchases(edit rng: random.Rng, from: Date, way: Int) -> List<Purchase> {
   (gap, wobble) =
     [(1, 1), (1, 12), (1, 60), (7, 1), (14, 1), (14, 3), (28, 4), (91, 1)][rng.below(8)]
@@ -31,7 +31,7 @@ test "six on-time charges in a row at one price are in one column, whatever else
     purchases.append(other_purchases(edit rng, purchases[purchases.size - 1].date, 1))
   }
 
-  // The purchase just before them is at another price, so that the first isn't an earlier run's
+  // The purchase just before them is at another price, so that the first isn't an earlier streak's
   // last.
   if rng.below(2) == 0 {
     fee = bought_on("Box", 500, [days_after(dates[0], -1 - rng.below(9))])
@@ -66,12 +66,12 @@ test "a missed week doesn't split the column of a box that later comes fortnight
   expect found(before_fortnightly_boxes(bought_on("Box", 3000, dates))) == ["Box weekly 16"]
 }
 
-test "a charge that ends a weekly run and begins a monthly one stays with the weekly" {
+test "a charge that ends a weekly streak and begins a monthly one stays with the weekly" {
   dates = every_days(7, "2025-01-06", 6) + every_months(1, "2025-03-10", 12)
   expect found(bought_on("Box", 3000, dates)) == ["Box monthly 12", "Box weekly 6"]
 }
 
-test "after many hasty visits at its price, a weekly run needs one weekday or ten charges" {
+test "after many hasty visits at its price, a weekly streak needs one weekday or ten charges" {
   wobbling = every_days(7, "2025-06-02", 10).map(it => days_after(it, it.day % 2))
   (hasty, dates, has_column) = each(
     (35, wobbling[..6].list(), true),
