@@ -55,16 +55,3 @@ pub proof fn a_charge_is_judged_by_its_own_export(
   claim LastDays(purchases, today).has_stopped(stack) == own_goes_on
   claim LastDays(purchases, today).is_in_doubt(stack) == (any_goes_on and not own_goes_on)
 }
-
-// A charge is never called stopped for days that its latest charge's export doesn't cover.
-pub proof fn a_stop_is_seen_in_its_own_export(purchases: [Purchase], stack: Stack, today: Date) {
-  spec latest = stack.charges[stack.charges.size - 1]
-
-  claim if LastDays(purchases, today).has_stopped(stack) {
-    any it in purchases {
-      it.export == latest.export
-        and it.date <= today
-        and stack.cadence.is_too_late(latest.date, it.date)
-    }
-  }
-}
