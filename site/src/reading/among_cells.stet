@@ -17,8 +17,7 @@ pub fn entry_among_cells(cells: [Text?]) -> Entry fails Reason {
   Entry { date, description: shop.trim(), amount }
 }
 
-// The row has to have a date too, and a cell that could be its shop, as any that's passed over
-// could.
+// As for an entry, the row needs a date and a name. A cell that's passed over may be the name.
 pub fn price_among_cells(cells: [Text?]) -> Amount fails Reason {
   if not cells.any(holds_date) { fail Reason.no_date }
   (amount, rest) = split_off_price(cells)

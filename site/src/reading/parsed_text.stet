@@ -8,8 +8,7 @@ import ./unheaded { parse_entry }
 
 pub type Content = entry(Entry) | other(Reason)
 
-// `line` is the number of its first line, and `headings` is its export's row of them, if it has
-// one.
+// `line` is the number of its first line, and `headings` is the nearest row of those above it.
 pub data ParsedRow { line: Int, is_one_line: Bool, text: Text, headings: Text?, content: Content }
 
 // `currency` is the statement's. If a row has two prices, its entry has the one in that currency.

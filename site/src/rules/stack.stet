@@ -21,8 +21,7 @@ pub type Stack {
   claim every i in 1..@charges.size {
     @charges[i - 1].date < @charges[i].date and @charges[i - 1].shop.key == @charges[i].shop.key
   }
-  // The page guesses only three cadences, and only after three appearances with small price
-  // changes.
+  // The page guesses just three cadences, and needs three appearances with small price changes.
   claim @is_mine or @cadence is :weekly | :monthly | :yearly
   claim @is_mine or every i in 1..3 {
     4 * @charges[i].cents <= 5 * @charges[i - 1].cents
