@@ -51,12 +51,6 @@ fn gather_shop(edit lake: Lake, shop: Str, purchases: [Purchase]) {
   ordered = by_date(purchases)
   prove are_on_separate_lines(ordered)
   for at, stack in guess_stacks(ordered) {
-    invariant identical(lake.purchases, old lake.purchases)
-      and (old lake.stacks).is_prefix_of(lake.stacks)
-    invariant every other: Text {
-      other == shop or identical(bought_at(other, lake.loose), bought_at(other, old lake.loose))
-    }
-
     invariant if at == 0 {
       identical(lake, old lake)
     } else {

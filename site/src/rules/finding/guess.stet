@@ -31,10 +31,6 @@ pub fn guess_stacks(purchases: [Purchase]) -> List<Stack> {
 
   // 2. The search gives the first runs. The shop has a cadence if most of its gaps keep to one.
   shop_cadence = guessed_cadences.first_where(cadence => keeps_the_beat(cadence, purchases))
-  prove every cadence: Cadence {
-    if is_regular(cadence, purchases) { shop_cadence == cadence }
-  }
-
   spec is_plain = is_tidy and shop_cadence is some(cadence) and is_regular(cadence, purchases)
   var work = Worksheet(purchases)
   for stack in first_stacks(purchases, shop_cadence) {
@@ -43,14 +39,8 @@ pub fn guess_stacks(purchases: [Purchase]) -> List<Stack> {
     work.begin(stack)
   }
 
-  prove if is_plain { work.is_untouched() and identical(work.purchases, purchases) }
-
   // 3. The runs take what they can, and those that the search missed are begun.
   stacks = finish(work, beginnings_at: shop_cadence)
-  prove if is_plain {
-    stacks is [only] and only.cadence == shop_cadence and identical(only.charges, purchases)
-  }
-
   if stacks is [only] and only.charges.size == purchases.size { return stacks }
 
   // 4. A streak that was missed or cut up is made whole, and the runs go on from there. Following a

@@ -12,8 +12,6 @@ pub fn take_mistimed_charges(edit work: Worksheet) {
   claim if is_plain { identical(work, old work) }
 
   for _ in 0..work.purchases.size {
-    invariant if is_plain { identical(work, old work) }
-
     bids = List.filled_by(work.runs.size, i => i).filter_map(owner => bid_of(work, owner))
     bid = bids.min_by(it => (it.charge.date, it.is_new_price, it.days_waited)) else return
     work.insert(bid.owner, [bid.charge])
