@@ -1,7 +1,10 @@
 import random
 import test_tabs { css, open_tab, wait }
 import time { Date }
-import ./helpers { columns, open_with, rename_to, spring, totals }
+import ./helpers {
+  charges, columns, counts, headline, open_still, open_with, paste_over, rename_to, saving_card,
+  spring, totals,
+}
 import ./rules/helpers as dates { days_after, months_after }
 
 with test_tabs
@@ -13,6 +16,29 @@ test "the first screen shows the sample's columns, with the dearest first" {
     "Lingo Owl", "Cloudlocker", "Spark Dating",
   ]
   expect tab.attribute(css("#loose"), "aria-label") == "258 loose bubbles"
+}
+
+test "README.md's example gives the figures that it shows" {
+  tab = open_still()
+  tab.click("Paste your purchases")
+  paste_over(tab, """
+    2026-01-14 Flixly $15.99
+    2026-01-31 Ironworks Gym $44.00
+    2026-02-16 Flixly $15.99
+    2026-02-28 Ironworks Gym $44.00
+    2026-03-13 Flixly $17.99
+    2026-03-20 Corner Market $23.80
+    2026-03-31 Ironworks Gym $44.00
+    """)
+  expect tab.is_visible("7 purchases for $205.77, from Jan 14, 2026 to Mar 31, 2026")
+  tab.click("Freeze")
+  expect headline(tab) == "2 running charges cost $743.88 a year"
+  expect tab.texts(charges)
+    == ["Ironworks Gym $528.00 $44.00 a month", "Flixly $215.88 $17.99 a month, up from $15.99"]
+  expect counts(tab) == "6 in columns, 1 loose, 7 purchases"
+  expect totals(tab) == "$181.97 + $23.80 = $205.77"
+  tab.click(css(".column", text: "Flixly"))
+  expect tab.texts(saving_card) == ["A year without Flixly would save $215.88"]
 }
 
 test "the sky is dark behind the title, and the surface is pale behind the columns' names" {
