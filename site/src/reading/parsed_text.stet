@@ -1,7 +1,7 @@
 // Reads each row by the headings above it. That leaves open only what an export's habits decide,
 // which is the order of a date's numbers and the meaning of a minus.
-import ./headings { Headings, parse_headings }
 import ./entry { Entry, Reason }
+import ./headings { Headings, parse_headings }
 import ./rows { Row, rows_of }
 import ./spaces { with_plain_spaces }
 import ./unheaded { parse_entry }

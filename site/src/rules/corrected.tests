@@ -1,8 +1,8 @@
 import random
 import time
 import ./correction { not_recurring, one_off, repeats }
-import ./helpers { numbered, priced }
 import ./grow_model { drawn_shop, model_column, on_time_days }
+import ./helpers { numbered, priced }
 import ./rename { Rename, rename_shops }
 import ./stack { Stack }
 

@@ -1,6 +1,6 @@
 import random
-import ./helpers { priced }
 import ./grow_model { drawn_shop, model_column }
+import ./helpers { priced }
 
 // The lines of the monthly column that grows from the first purchase.
 fn lines_grown(purchases: Str) -> Text {

@@ -1,8 +1,8 @@
 import random
 import ../reading/statement { read_statement }
 import ./freeze { freeze }
-import ./helpers { numbered, priced }
 import ./grow_model { drawn_shop }
+import ./helpers { numbered, priced }
 
 fn at_shops(shops: [Str]) -> List<Purchase> {
   numbered(shops.flat_map(shop => priced(shop, "01-05 1000")))

@@ -2,8 +2,8 @@
 // a real subscription, by how exact the chain is and how many similar purchases it leaves over.
 import time { Date }
 import ../cadence { Cadence }
-import ./chain { Chain }
 import ../regular { falls_on, is_clear_beginning, is_slight_change }
+import ./chain { Chain }
 
 // `lookalikes` is how many of the shop's purchases at such a price aren't in the chain.
 pub fn is_convincing(chain: Chain, lookalikes: Int) -> Bool {

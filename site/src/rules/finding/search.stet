@@ -1,10 +1,10 @@
 // The search, which finds the stacks whose price changes are small among one shop's purchases.
 import ../cadence { Cadence, guessed_cadences }
-import ./chain { Chain, best_chain }
-import ./evidence
 import ../purchase { Purchase, are_close, lines_of }
 import ../regular { is_clear_beginning }
 import ../stack { Stack, fewest_charges }
+import ./chain { Chain, best_chain }
+import ./evidence
 
 // A busy shop has so many prices that a few will line up by chance. So a chain that's picked out by
 // its exact price has to be punctual, or else this long.
