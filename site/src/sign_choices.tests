@@ -138,3 +138,93 @@ test "a choice for lines with no headings lasts while one is left, and then is g
   freeze_in(tab, unheaded_bank)
   expect figures(tab) == ["= 2,000.00"]
 }
+
+// The space keeps this byte-order mark in the headings, where it can't be seen.
+const january = " \u{feff}{bank}"
+const february = "Date,Payee,Amount\n2026-02-05,Gym,-40.00\n2026-02-06,Pay,2000.00"
+
+// Returns the preview's count and total, and leaves the dialog open.
+fn preview_of(tab: BrowserTab, text: Str) -> Text {
+  tab.click("Edit your purchases")
+  paste_over(tab, text)
+  tab.texts(css("form [role=status]")).join("").cut_text(", from").0
+}
+
+fn figures_after_reload(tab: BrowserTab) -> List<Text> {
+  tab.reload()
+  wait(100ms)
+  figures(tab)
+}
+
+fn warnings_on_editing(tab: BrowserTab) -> List<Text> {
+  tab.click("Edit your purchases")
+  tab.texts(css("form .alert"))
+}
+
+test "a choice for headings with a stray mark applies to the same headings without it" {
+  tab = open_with_minus_chosen(january)
+  expect preview_of(tab, "{january}\n{february}") == "2 purchases for 80.00"
+  tab.click("Freeze")
+  expect figures(tab) == ["= 80.00"]
+  expect figures_after_reload(tab) == ["= 80.00"]
+}
+
+test "the preview and the lake agree once the headings with a stray mark are replaced" {
+  tab = open_with_minus_chosen(january)
+  expect preview_of(tab, february) == "1 purchase for 40.00"
+  tab.click("Freeze")
+  expect figures(tab) == ["= 40.00"]
+  expect warnings_on_editing(tab) == []
+}
+
+test "removing headings with a stray mark isn't taken for another tab's change" {
+  tab = open_with_minus_chosen(january)
+  freeze_in(tab, "Date,Name,Amount\n2026-01-02,Tv,10.00")
+  expect figures(tab) == ["= 10.00"]
+  expect warnings_on_editing(tab) == []
+}
+
+test "a choice for headings with a stray mark leaves other headings alone" {
+  tab = open_with_minus_chosen(january)
+  rows = "2026-02-05,Tv,10.00\n2026-02-06,Bus,2.00\n2026-02-07,Refund,-9.00"
+  freeze_in(tab, "{january}\nDate,Name,Amount\n{rows}")
+  expect figures(tab) == ["= 52.00"]
+}
+
+test "the same headings without the stray mark can have a choice of their own" {
+  tab = open_with_minus_chosen(january)
+  _ = preview_of(tab, "{january}\n{february}")
+  tab.click(css("form label:nth-of-type(2) [type=checkbox]"))
+  tab.click("Freeze")
+  expect figures(tab) == ["= 2,040.00"]
+  expect figures_after_reload(tab) == ["= 2,040.00"]
+}
+
+test "a file that has its byte-order mark twice has a stray one" {
+  set_time_limit(120s)
+  cafe = "2026-01-01 Cafe 3.00"
+  text = "{cafe}\n\u{feff}\u{feff}{bank}"
+  tab = open_still()
+  tab.click("Paste your purchases")
+  paste_over(tab, text)
+  tab.click(css("form label:nth-of-type(2) [type=checkbox]"))
+  tab.click("Freeze")
+  expect figures(tab) == ["= 43.00"]
+  freeze_in(tab, "{text}\n{february}")
+  expect figures(tab) == ["= 83.00"]
+  freeze_in(tab, cafe)
+  expect figures(tab) == ["= 3.00"]
+  expect warnings_on_editing(tab) == []
+}
+
+test "a saved choice for headings with a stray mark applies with and without it" {
+  text = `" \ufeffDate,Payee,Amount\n2026-01-05,Gym,-40.00\n2026-01-06,Pay,2000.00\n`
+    + `Date,Payee,Amount\n2026-02-05,Gym,-40.00\n2026-02-06,Pay,2000.00"`
+  choices = `{"is_minus_spent_under":{"\ufeffDate,Payee,Amount":true},"unheaded_lines":[]}`
+  rest = `"melted":[],"corrections":[],"renames":[]`
+  tab = open_still()
+  pasted = `{"text":` + text + `,"choices":` + choices + "}"
+  tab.store(:local, "spending", `{"pasted":` + pasted + "," + rest + "}")
+  wait(100ms)
+  expect figures(tab) == ["= 80.00"]
+}
