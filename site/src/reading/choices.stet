@@ -11,6 +11,22 @@ pub data Choices {
 pub data SignForLines { lines: List<Text>, is_minus_spent: Bool }
 
 pub fn Choices.choose_sign(edit self, export: ExportId, is_minus_spent: Bool) {
+  // A choice applies to its own headings. If they have a stray mark, it also applies to the same
+  // ones without it, unless those have a choice of their own. It touches no other headings.
+  claim every other: Text {
+    is_reached = export == :headings(other)
+      or (export == :headings("\u{feff}{other}") and not (old @is_minus_spent_under).has(other))
+    @is_minus_spent_in(:headings(other))
+      == if is_reached {
+        some(is_minus_spent)
+      } else {
+        (old self).is_minus_spent_in(:headings(other))
+      }
+  }
+
+  // Nor does a choice for headings touch the lines that have none.
+  claim if export is :headings(_) { @without_headings == old @without_headings }
+
   match export {
     :headings(headings) => @is_minus_spent_under[headings] = is_minus_spent
     :lines(lines) => @without_headings = SignForLines { lines, is_minus_spent }
