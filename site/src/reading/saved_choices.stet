@@ -18,6 +18,12 @@ pub data SavedChoices {
 pub SavedChoices is Json { for_first_export as "is_minus_spent" }
 
 pub fn SavedChoices.new(choices: Choices) -> SavedChoices {
+  // Choices open just as they were saved, whatever the text. Otherwise the lake could differ from
+  // the preview, and the page would take its own save for another tab's. No headings are empty.
+  claim if not choices.is_minus_spent_under.has("") {
+    every parsed: ParsedText { result.open(parsed) == choices }
+  }
+
   var saved = SavedChoices {
     is_month_first: choices.is_month_first,
     is_minus_spent_under: choices.is_minus_spent_under,

@@ -28,6 +28,19 @@ test "any choices open as they were saved" {
   expect reopen_statement(text, true, SavedChoices(choices)) == read_statement(text, true, choices)
 }
 
+test "choices open as they were saved, though their exports have since been replaced" {
+  starts = ["Date", "\u{feff}Date", " \u{feff}Date", " \u{feff}\u{feff}Date", "Posting Date"]
+  var choices = Choices {}
+  for export in read_statement(notes_and_bank.replace("Date", starts[each(0..5)])).survey.exports {
+    choices.choose_sign(export.id, each(true, false))
+  }
+
+  text = notes_and_bank.replace("Date", starts[each(0..5)])
+  preview = read_statement(text, true, choices)
+  stored = json.encode(SavedChoices(preview.choices))
+  expect reopen_statement(text, true, json.decode<SavedChoices>(stored)) == preview
+}
+
 test "a choice stays with headings that have a byte-order mark" {
   bank = "\u{feff}Date,Payee,Amount\n2026-01-05,Gym,-40.00\n2026-01-06,Pay,2000.00"
   saved = each(for_the_first_export, SavedChoices {
