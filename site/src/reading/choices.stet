@@ -14,8 +14,9 @@ pub fn Choices.choose_sign(edit self, export: ExportId, is_minus_spent: Bool) {
   // A choice applies to its own headings. If they have a stray mark, it also applies to the same
   // ones without it, unless those have a choice of their own. It touches no other headings.
   claim every other: Text {
-    is_reached = export == :headings(other)
-      or (export == :headings("\u{feff}{other}") and not (old @is_minus_spent_under).has(other))
+    has_its_own = (old @is_minus_spent_under).has(other)
+    is_reached = export is :headings(chosen)
+      and (chosen == other or (chosen == "\u{feff}{other}" and not has_its_own))
     @is_minus_spent_in(:headings(other))
       == if is_reached {
         some(is_minus_spent)
@@ -33,10 +34,13 @@ pub fn Choices.choose_sign(edit self, export: ExportId, is_minus_spent: Bool) {
   }
 }
 
-// A choice for lines applies while one of them still has no headings.
+// Headings with no choice of their own take the one for the same headings with a byte-order mark.
+// That may be a stray one, or a file's own that an older page left in them. A choice for lines
+// applies while one of them still has no headings.
 pub fn Choices.is_minus_spent_in(self, export: ExportId) -> Bool? {
   match export {
-    :headings(headings) => @is_minus_spent_under.get(headings)
+    :headings(headings) =>
+      @is_minus_spent_under.get(headings) else @is_minus_spent_under.get("\u{feff}{headings}")
     :lines(lines) => {
       choice = try @without_headings
       chosen_for = Set.of(choice.lines)

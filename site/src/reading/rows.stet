@@ -45,7 +45,7 @@ pub fn rows_of(text: Str) -> List<Row> {
 }
 
 // A file may begin with one, and so may any row, since a file can be put below another.
-pub fn without_byte_order_mark(text: Str) -> Str { text.trim_prefix("\u{feff}") }
+fn without_byte_order_mark(text: Str) -> Str { text.trim_prefix("\u{feff}") }
 
 // Whether the text has a line with this number that isn't blank. The first is number 1.
 pub spec fn is_written_on(text: Str, number: Int) -> Bool {

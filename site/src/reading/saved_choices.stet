@@ -3,7 +3,6 @@ import json { Json }
 import ./choices { Choices }
 import ./headings { parse_headings }
 import ./parsed_text { ExportId, ParsedText }
-import ./rows { without_byte_order_mark }
 import ./spaces { with_plain_spaces }
 
 // The sign for `unheaded_lines` is under empty headings. Only older saves have `for_first_export`,
@@ -39,17 +38,13 @@ pub fn SavedChoices.new(choices: Choices) -> SavedChoices {
 
 // `parsed` is the text that these were saved with.
 pub fn SavedChoices.open(self, parsed: ParsedText) -> Choices {
-  var choices = Choices { is_month_first: @is_month_first }
-  if @is_minus_spent_under.get("") is some(is_minus_spent) {
-    choices.choose_sign(:lines(@unheaded_lines), is_minus_spent)
+  var choices = Choices {
+    is_month_first: @is_month_first,
+    is_minus_spent_under: @is_minus_spent_under,
   }
 
-  for headings, is_minus_spent in @is_minus_spent_under {
-    if headings.is_empty() { continue }
-    choices.choose_sign(:headings(headings), is_minus_spent)
-    if as_read_now(headings, parsed) is some(bare) and not @is_minus_spent_under.has(bare) {
-      choices.choose_sign(:headings(bare), is_minus_spent)
-    }
+  if choices.is_minus_spent_under.swap_remove("") is some(is_minus_spent) {
+    choices.choose_sign(:lines(@unheaded_lines), is_minus_spent)
   }
 
   if @for_first_export is some(is_minus_spent) {
@@ -57,12 +52,6 @@ pub fn SavedChoices.open(self, parsed: ParsedText) -> Choices {
   }
 
   choices
-}
-
-// An older page left a file's byte-order mark in its headings. This is none unless these lost one.
-fn as_read_now(headings: Str, parsed: ParsedText) -> Text? {
-  bare = without_byte_order_mark(headings)
-  if bare == headings or parsed.rows.any(it => it.headings == headings) { none } else { bare }
 }
 
 // The page that made such a save couldn't read a row of several lines, and it took all the lines
