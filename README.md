@@ -54,6 +54,11 @@ and still not be what you spent. No proof covers a call that panics or never end
 - **Each line that isn't blank is in exactly one row, and each row is one purchase or is left out
   with one reason**, under its first line's number. A row of several lines has a quote on its first
   and on its last.
+- **A choice of sign for headings is recorded for those, and for the same ones without a stray mark
+  unless they have their own, and for no other export.** Reading each export by its choice is only
+  tested.
+- **Your choices come out of their saved form just as they went in, whatever the text.** That takes
+  for granted that no row of headings is empty. Storing that form in the browser is only tested.
 - **Each purchase is in one column or is loose, and together they equal the total to the cent.** No
   correction changes the total.
 - **A charge is called recurring only after three appearances**, at one shop and on three different
@@ -93,6 +98,8 @@ Everything else is only tested.
 
 - **Reading** is tested with drawn purchases in many banks' formats. That covers which lines make a
   row, its date, shop and amount, its export, and which names are one shop.
+- **Choices of sign** are compared with a slow model, through drawn edits, ticks and saves. That
+  covers whether what you freeze is what the preview showed.
 - **Finding any other column, and refusing a chance one**, is tested with drawn shops. They have
   missed months, other orders, two subscriptions, streaks, late renewals or random visits. Counting
   the gaps that are on time is only tested, as is whether a picked jump ends up in its column at a
@@ -167,10 +174,14 @@ any case and with or without accents. The best of each kind is first.
   a balance or a currency's own cell, it means nothing.
 - An export's commoner sign is taken for spending, and one date such as 31/01 settles its order of
   days and months. If there's doubt about either, the preview lets you choose.
-- A choice of sign stays with its export's headings, wherever they are in the text, and touches no
-  other export. With no headings, it's for the lines that had none when it was made. It applies
-  while one of those still has none, and is dropped once you freeze text that has none of them left.
-  A choice that an older version saved goes to the export that it then applied to.
+- A choice of sign stays with its export's headings, wherever they are in the text. With no
+  headings, it's for the lines that had none when it was made. It applies while one of those still
+  has none, and is dropped once you freeze text that has none of them left. A choice that an older
+  version saved goes to the export that it then applied to.
+- Headings can begin with a stray byte-order mark (U+FEFF), which you can't see, if there's a space
+  before the mark or a file has it twice. A choice of sign for headings with a stray mark also
+  applies to the same headings without it, unless those have a choice of their own. A choice touches
+  no other export.
 
 ### Shops
 
@@ -310,9 +321,10 @@ including purchases that you paste later, and leaves the text that you pasted al
 
 ### What is kept
 
-- What you freeze is kept in your browser, with your choices, corrections and renames, and reaches
-  your other tabs. **Forget them** erases it all. Edits that you haven't frozen last until you
-  reload, even if another tab changes the purchases.
+- What you freeze is what the preview showed, also after a reload. It's kept in your browser, with
+  your choices, corrections and renames, and reaches your other tabs. **Forget them** erases it all.
+- Edits that you haven't frozen last until you reload, even if another tab changes the purchases.
+  The page says that another tab has changed them only if one has.
 - Renames and then corrections are listed, each with an Undo for just that one, even if the same
   rename is there twice. One that can't apply now is listed as idle, and works again when it can.
 - They outlast any edit of your purchases, but freezing your own drops those made on the sample. A
@@ -336,6 +348,9 @@ Each of these can mislead you, often with no warning, and no claim rules it out.
 - Two cards whose exports have the same headings share one last day, so the older one's charges may
   be called stopped.
 - A second file with no headings shares the first's choice of sign, even if it writes the opposite.
+- Headings with a stray mark are an export of their own, and don't take a choice of sign that was
+  made without the mark. Nor does their choice reach the plain headings if they have two stray
+  marks, or a space after one. Tick each export's box to mend that.
 
 ### In reading prices
 
