@@ -34,9 +34,8 @@ pub fn Choices.choose_sign(edit self, export: ExportId, is_minus_spent: Bool) {
   }
 }
 
-// Headings with no choice of their own take the one for the same headings with a byte-order mark.
-// That may be a stray one, or a file's own that an older page left in them. A choice for lines
-// applies while one of them still has no headings.
+// Headings with no choice of their own take the one for the same headings with a stray byte-order
+// mark. A choice for lines applies while one of them still has no headings.
 pub fn Choices.is_minus_spent_in(self, export: ExportId) -> Bool? {
   match export {
     :headings(headings) =>

@@ -36,7 +36,8 @@ pub fn SavedChoices.new(choices: Choices) -> SavedChoices {
   saved
 }
 
-// `parsed` is the text that these were saved with.
+// `parsed` is the text that these were saved with. An older page left a file's own byte-order mark
+// in its headings, where it now counts as a stray one.
 pub fn SavedChoices.open(self, parsed: ParsedText) -> Choices {
   var choices = Choices {
     is_month_first: @is_month_first,
